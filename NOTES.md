@@ -1,0 +1,39 @@
+# Notes
+
+## Open questions
+The brief is silent on these. Each says what the app does until the owner decides otherwise.
+
+1. **Does a changed request keep its place in the queue?** No. It counts as newly filed and goes to the back, so that a later choice never takes a proxy from someone who asked earlier. Saving the same choices again keeps the place.
+2. **Does the carrying limit count the carrier's own vote?** No. A limit of 2 means two proxies, and so three votes.
+3. **May a motion open without a quorum?** No. For a second call, the secretary plans a meeting that needs none.
+4. **Who may see a grower's choices?** Only that grower and the secretaries, since a ranking of one's neighbors is delicate. Everyone sees who ends up carrying the vote.
+5. **Does the app take the votes?** No. The hall votes as it always has, and the secretary records the count. Abstentions count toward neither side, and a tie is rejected.
+6. **May a spouse or an employee be a proxy?** No. Only growers on the register may.
+
+## Rules that must always hold
+
+### Who may see and do what
+- **A visitor** can only sign in or create an account.
+- **A newcomer,** whose account isn't linked to a current grower, sees nothing of the cooperative.
+- **A grower** sees the register, the meetings, who carries which votes, the quorum, the motions and the journal. They file, change and withdraw their own request, and nobody else's.
+- **A secretary** also keeps the register, links accounts to growers, plans and runs meetings, checks people in and out, and opens motions. They see every request, and can file one for a grower who hands it in on paper.
+- **An admin** is a secretary who also gives out roles.
+
+### Votes
+- Requests are taken in the order filed. Each absent grower's vote goes to their first choice who is present and has room.
+- Each vote is carried by at most one person, and only by someone whom its grower named.
+- A grower who attends in person holds their own vote.
+- Nobody carries more proxies than the limit.
+- Nobody passes a proxy on.
+- No vote is left out while someone whom its grower named is in the hall with room to spare.
+
+### Motions
+- A motion's roll is the hall's at the moment when it opens, and never changes afterward. Nor does its wording.
+- A motion opens only with a quorum, and only one is open at a time.
+- A count never has more votes than the motion's roll.
+- The carrying limit and the quorum can't change once a motion has opened.
+
+### Records
+- Nothing about an adjourned meeting changes.
+- The journal is only ever added to.
+- An account speaks for at most one grower, and a grower has at most one account.
