@@ -1,5 +1,5 @@
 // The register of growers. Each has one vote, whether or not they have an account.
-import calls
+import calls { Edit }
 import fields
 import unicode
 import extra/text_order
@@ -23,6 +23,49 @@ export mutation add(_: Staff, edit db: State, edit tx: Tx, details: GrowerDetail
   check_name_is_free(db, details.name, id)
   db.growers.insert(id, state.Grower { details })
   id
+}
+
+// Each line is a name, and then any estate after a tab or a semicolon. One bad line stops them all.
+export mutation add_pasted(_: Staff, edit db: State, edit tx: Tx, lines: Text) {
+  for index, line in lines.lines() {
+    if line.is_blank() { continue }
+    details = parse_line(line) else fail calls.invalid(
+      "Line {index + 1} should be a name, with or without one estate after it."
+    )
+
+    id = tx.new_id()
+    check_name_is_free(db, details.name, id)
+    db.growers.insert(id, state.Grower { details })
+  }
+}
+
+export mutation update(
+  _: Staff,
+  edit db: State,
+  id: Text,
+  details: Edit<GrowerDetails>,
+) -> GrowerDetails {
+  var grower = saved(db, id)
+  grower.details = details.over(grower.details)
+  check_name_is_free(db, grower.details.name, id)
+  db.growers.put(id, grower)
+  grower.details
+}
+
+pub fn saved(db: State, id: Str) -> state.Grower {
+  db.growers.get(id) else fail calls.not_found("That grower isn't on the register.")
+}
+
+fn parse_line(line: Str) -> GrowerDetails? {
+  (name, rest) = line.cut(if line.has('\t') { '\t' } else { ';' })
+  estate = unicode.trim(rest else "")
+
+  // A third column might be a phone number, which shouldn't be shown to everyone.
+  if estate.has('\t') or estate.has(';') { return none }
+  GrowerDetails {
+    name: try state.UserName.of(Text(unicode.trim(name))),
+    estate: try state.Place.of(Text(estate)),
+  }
 }
 
 // A roll lists people by name, so two growers can't share one.

@@ -35,6 +35,42 @@ test "nobody is put on the register twice" {
   })
 }
 
+test "a pasted list is added whole, or not at all" with test_tabs {
+  play(() => {
+    secretary = signed_in("admin")
+    tab = secretary.open_tab("/")
+    tab.click("Paste a list")
+    tab.type("One grower to a line", "Anne Vidal\n\n; Mas Neuf")
+    tab.click("Add them all")
+    expect tab.is_visible("Line 3 should be a name, with or without one estate after it.")
+    expect secretary.send(Server.growers.add_pasted("Luc\nluc")) fails e and e.kind is :invalid
+    expect secretary.send(Server.growers.list()).is_empty()
+
+    tab.type("One grower to a line", "Luc Roux\tLes Aires\r\nAnne Vidal ; Mas Neuf\n")
+    tab.click("Add them all")
+    expect tab.texts(css("tbody tr > :first-child")) == ["Anne Vidal", "Luc Roux"]
+    expect tab.texts(css("tbody tr > :nth-child(2)")) == ["Mas Neuf", "Les Aires"]
+  })
+}
+
+expect parse_line("Anne Vidal\tMas Neuf\t06 12 34 56 78") is none
+
+test "a name can be corrected, but not to another grower's" with test_tabs {
+  play(() => {
+    secretary = signed_in("admin")
+    secretary.send(Server.growers.add_pasted("Ane\nLuc"))
+    tab = secretary.open_tab("/")
+    tab.click("More for Ane")
+    tab.click("Edit")
+    tab.type("Full name", "Luc")
+    tab.click("Save")
+    expect tab.has_text(css("dialog"), "Luc is already on the register.")
+    tab.type("Full name", "Anne")
+    tab.click("Save")
+    expect tab.texts(css("tbody tr > :first-child")) == ["Anne", "Luc"]
+  })
+}
+
 test "a newcomer can't read the register, or add to it" {
   play(() => {
     newcomer = joined("mal")

@@ -1,7 +1,7 @@
 // The dialogs in which the secretary keeps the register.
 import editing { Draft }
 import widgets/dialog { Dialog }
-import ../../src/growers
+import ../../src/growers { Grower }
 import ../../src/state { GrowerDetails }
 import ./layout { Field, FormButtons }
 
@@ -20,6 +20,51 @@ pub view NewGrowerDialog(on.close) {
     >
       <GrowerFields details={edit @draft}/>
       <FormButtons accept="Add to the register" on.cancel={on.close()}/>
+    </form>
+  </Dialog>
+}
+
+pub view EditGrowerDialog(grower: Grower, on.close) {
+  var draft = Draft.of(grower.details)
+
+  <Dialog aria-label="Edit a grower" on.close={on.close()}>
+    <h2>"Edit a grower"</h2>
+    <form
+      edits={edit @draft}
+      key={grower.id}
+      on.submit={
+        await Server.growers.update(grower.id, form)
+        on.close()
+      }
+    >
+      <GrowerFields details={edit @draft}/>
+      <FormButtons accept="Save" on.cancel={on.close()}/>
+    </form>
+  </Dialog>
+}
+
+pub view PasteGrowersDialog(on.close) {
+  <Dialog aria-label="Add many growers" on.close={on.close()}>
+    <h2>"Add many growers"</h2>
+    <form
+      on.submit={
+        await Server.growers.add_pasted(form)
+        on.close()
+      }
+    >
+      <label>
+        "One grower to a line"
+        <textarea
+          name="lines"
+          rows="8"
+          required
+          placeholder="Anne Vidal; Mas des Oliviers"
+        ></textarea>
+      </label>
+      <p class="muted">
+        "You can paste two columns from a spreadsheet: the name, and then the estate."
+      </p>
+      <FormButtons accept="Add them all" on.cancel={on.close()}/>
     </form>
   </Dialog>
 }
