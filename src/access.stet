@@ -3,15 +3,18 @@
 import calls
 import server/backend { User }
 import ./roles { Role }
+import ./state { State }
 
-// Someone who may see the cooperative's business. Only this module can make one.
-pub check Viewer { pub readonly is_secretary: Bool }
+// Someone who may see the cooperative's business. Only this module can make one. A secretary
+// needn't be a grower.
+pub check Viewer { pub readonly grower_id: Text?, pub readonly is_secretary: Bool }
 
-pub fn viewer(user: User) -> Viewer {
+pub fn viewer(db: State, user: User) -> Viewer {
+  grower_id = db.growers.find(it => it.account, user.id).map(found => copy found.0)
   is_secretary = user.role >= Role.secretary.rank()
-  if not is_secretary {
+  if grower_id is none and not is_secretary {
     fail calls.forbidden("Ask the secretary to link your account to your name on the register.")
   }
 
-  Viewer { is_secretary }
+  Viewer { grower_id, is_secretary }
 }

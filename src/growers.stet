@@ -7,13 +7,13 @@ import server/backend { Staff, Tx, User }
 import ./access
 import ./state { GrowerDetails, State }
 
-pub data Grower { key id: Text, details: GrowerDetails }
+pub data Grower { key id: Text, details: GrowerDetails, has_account: Bool }
 
 pub Grower is fields.Fields
 
 export query list(user: User, db: State) -> List<Grower> {
-  _ = access.viewer(user)
-  var growers = db.growers.all().map(row => Grower { id: row.key(), details: row.value().details })
+  _ = access.viewer(db, user)
+  var growers = db.growers.all().map(row => shown(row.key(), row.value()))
   text_order.sort_by(edit growers, grower => grower.details.name)
   growers
 }
@@ -54,6 +54,10 @@ export mutation update(
 
 pub fn saved(db: State, id: Str) -> state.Grower {
   db.growers.get(id) else fail calls.not_found("That grower isn't on the register.")
+}
+
+fn shown(id: Str, grower: state.Grower) -> Grower {
+  Grower { id, details: grower.details, has_account: grower.account_id is not none }
 }
 
 fn parse_line(line: Str) -> GrowerDetails? {

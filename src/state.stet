@@ -13,13 +13,14 @@ pub type UserName = Text
 pub type Place = Text where it.char_count() <= 120, "Keep this to 120 characters."
 
 pub data GrowerDetails { name: UserName, estate: Place }
-pub data Grower { details: GrowerDetails }
+pub data Grower { details: GrowerDetails, account_id: Text? = none }
 
-pub data GrowerIndexes { name: store.Index<Text> }
+pub data GrowerIndexes { name: store.Index<Text>, account: store.Index<Text> }
 
 pub GrowerIndexes is store.Indexes<Text, Grower> {
   fn add_keys(edit self, _id: Text, grower: Grower) {
     @name.add_unique(unicode.name_key(grower.details.name))
+    if grower.account_id is some(account_id) { @account.add_unique(account_id) }
   }
 }
 

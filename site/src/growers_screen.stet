@@ -1,22 +1,20 @@
 // The register, which every grower can read and the secretary keeps.
-import icons { Icon }
 import extra/data_table
-import widgets/menus
+import widgets/menus { MenuItem }
+import ../../src/account
 import ../../src/growers { Grower }
 import ./grower_forms { EditGrowerDialog, NewGrowerDialog, PasteGrowersDialog }
-import ./layout { Shell }
+import ./layout { MoreMenu, Shell }
+import ./link_forms { InviteGrowerDialog }
+
+// The dialog that's open, with its grower's id.
+type Task = adding | pasting | editing(Text) | inviting(Text)
 
 view GrowersScreen() at "/" in Shell {
   live register = await Server.growers.list()
-  live columns = [
-    data_table.column("details.name", "Name"),
-    data_table.column("details.estate", "Estate or village"),
-    data_table.actions_column("Actions"),
-  ]
-  live table = data_table.table(@register, grower => grower.id, @columns)
-  var is_adding = false
-  var is_pasting = false
-  var editing_id: Text? = none
+  live is_secretary = await Server.account.is_secretary()
+  live table = data_table.table(@register, grower => grower.id, columns(@is_secretary))
+  var open_task: Task? = none
 
   <title>"Growers"</title>
   <header>
@@ -24,29 +22,61 @@ view GrowersScreen() at "/" in Shell {
       <h1>"Growers"</h1>
       <p>"{@register.size.with_noun("member", "members")}, with one vote each"</p>
     </hgroup>
-    <button on.click={@is_pasting = true}>"Paste a list"</button>
-    <button class="primary" on.click={@is_adding = true}>"Add a grower"</button>
+    if @is_secretary {
+      <button on.click={@open_task = :pasting}>"Paste a list"</button>
+      <button class="primary" on.click={@open_task = :adding}>"Add a grower"</button>
+    }
   </header>
   <data_table.Search table={@table} label="Find a grower"/>
   <data_table.Table table={@table} label="Growers" empty="Nobody is on the register yet.">
     view cell(grower, field) {
       match field {
-        "actions" => <GrowerMenu grower={grower} on.edit={@editing_id = grower.id}/>
+        "has_account" => if grower.has_account {
+          <span class="status success">"Has an account"</span>
+        }
+        "actions" => <GrowerMenu grower={grower} on.choose={@open_task = value}/>
         else => "{@table.cell_text(grower, field)}"
       }
     }
   </data_table.Table>
   <data_table.Footer table={@table}/>
-  if @is_adding { <NewGrowerDialog on.close={@is_adding = false}/> }
-  if @is_pasting { <PasteGrowersDialog on.close={@is_pasting = false}/> }
-  if @register.first_where(grower => grower.id == @editing_id) is some(grower) {
-    <EditGrowerDialog grower={grower} on.close={@editing_id = none}/>
+  if @open_task is some(chosen) {
+    <TaskDialog chosen={chosen} register={@register} on.close={@open_task = none}/>
   }
 }
 
-view GrowerMenu(grower: Grower, on.edit) {
-  <menus.Menu class="ghost icon small" aria-label="More for {grower.details.name}">
-    view label() { <Icon name={icons.ellipsis}/> }
-    <menus.MenuItem on.click={on.edit()}>"Edit"</menus.MenuItem>
-  </menus.Menu>
+fn columns(is_secretary: Bool) -> List<data_table.Column> {
+  var shown: List<data_table.Column> = [
+    data_table.column("details.name", "Name"),
+    data_table.column("details.estate", "Estate or village"),
+  ]
+
+  if is_secretary {
+    shown.push(data_table.column("has_account", "Account", searchable: false))
+    shown.push(data_table.actions_column("Actions"))
+  }
+
+  shown
+}
+
+view GrowerMenu(grower: Grower, on.choose: Task) {
+  <MoreMenu subject={grower.details.name}>
+    <MenuItem on.click={on.choose(:editing(grower.id))}>"Edit"</MenuItem>
+    if not grower.has_account {
+      <MenuItem on.click={on.choose(:inviting(grower.id))}>"Invite by email"</MenuItem>
+    }
+  </MoreMenu>
+}
+
+view TaskDialog(chosen: Task, register: List<Grower>, on.close) {
+  match chosen {
+    :adding => <NewGrowerDialog on.close={on.close()}/>
+    :pasting => <PasteGrowersDialog on.close={on.close()}/>
+    :editing(id) => if register.first_where(it => it.id == id) is some(grower) {
+      <EditGrowerDialog grower={grower} on.close={on.close()}/>
+    }
+    :inviting(id) => if register.first_where(it => it.id == id) is some(grower) {
+      <InviteGrowerDialog grower={grower} on.close={on.close()}/>
+    }
+  }
 }

@@ -3,6 +3,7 @@ import avatar { Avatar }
 import icons { Icon }
 import router
 import widgets/dialog
+import widgets/menus
 import widgets/toasts
 import ../../src/account
 import ./sign_in { SignInAgain }
@@ -75,4 +76,12 @@ pub view FormButtons(accept: Str, on.cancel) {
     <button type="button" on.click={on.cancel()}>"Cancel"</button>
     <button class="primary">{accept}</button>
   </footer>
+}
+
+// The menu at the end of a row.
+pub view MoreMenu(subject: Str, children: view()) {
+  <menus.Menu class="ghost icon small" aria-label="More for {subject}">
+    view label() { <Icon name={icons.ellipsis}/> }
+    children()
+  </menus.Menu>
 }

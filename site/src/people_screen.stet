@@ -1,19 +1,27 @@
-// The staff's list of accounts. For anyone else the query is refused, and they get the error page.
+// The secretary's list of accounts. For anyone else the query is refused, and they get the error
+// page.
+import avatar { Avatar }
+import widgets/menus { MenuItem }
 import ../../src/account
+import ../../src/links
 import ../../src/people { Person }
 import ../../src/roles { Role }
-import ./layout { Field, Shell }
+import ./layout { Field, MoreMenu, Shell }
+import ./link_forms { LinkDialog }
 
 view PeopleScreen() at "/people" in Shell {
   live everyone = await Server.people.list()
   live is_admin = await Server.account.is_admin()
 
   <title>"Accounts"</title>
-  <h1>"Accounts"</h1>
+  <hgroup>
+    <h1>"Accounts"</h1>
+    <p>"Someone who joins sees nothing until you link their account to a grower."</p>
+  </hgroup>
   <ul class="list">
     for person in @everyone { <PersonRow person={person} is_admin={@is_admin}/> }
   </ul>
-  <h2>"Invite someone"</h2>
+  <h2>"Invite someone who isn't a grower"</h2>
   <form
     class="card"
     on.submit={
@@ -39,38 +47,47 @@ view PeopleScreen() at "/people" in Shell {
 }
 
 view PersonRow(person: Person, is_admin: Bool) {
+  var is_linking = false
+
   <li tabindex="-1">
-    <div>
-      "{person.name} ({person.email})"
-      <small>
-        {person.role.name}
-        if person.is_invited { ", invited" }
-      </small>
-    </div>
-    if person.may_change {
-      for role in Role.all.filter(it => is_admin and it != person.role) key role {
-        <button
-          aria-label="Make {person.email} {role.name}"
-          on.click={await Server.people.set_role(person.id, role)}
-        >
-          "Make {role.name}"
-        </button>
-      }
-      verb = if person.is_disabled { "Enable" } else { "Disable" }
-      <button
-        aria-label="{verb} {person.email}"
-        on.click={await Server.people.set_disabled(person.id, not person.is_disabled)}
-      >
-        {verb}
+    <Avatar name={person.name}/>
+    <div>{person.name} <small>{person.email}</small></div>
+    if person.role is not :member { <span class="badge primary">{person.role.name}</span> }
+    if person.is_invited { <span class="badge">"invited"</span> }
+    if person.is_disabled { <span class="badge danger">"disabled"</span> }
+    if person.grower is some(grower) {
+      <span class="muted">"Speaks for {grower.name}"</span>
+    } else {
+      <button class="small" aria-label="Link {person.email}" on.click={@is_linking = true}>
+        "Link to a grower"
       </button>
-      if person.is_invited {
-        <button
-          aria-label="Delete {person.email}"
-          on.click={await Server.people.withdraw(person.id)}
-        >
-          "Delete"
-        </button>
-      }
+    }
+    if person.may_change or person.grower is not none {
+      <PersonMenu person={person} is_admin={is_admin}/>
+    }
+    if @is_linking {
+      <LinkDialog person={person} on.close={@is_linking = false}/>
     }
   </li>
+}
+
+view PersonMenu(person: Person, is_admin: Bool) {
+  <MoreMenu subject={person.email}>
+    if person.grower is some(grower) {
+      <MenuItem on.click={Server.links.unlink(person.id, grower.id)}>
+        "Unlink from {grower.name}"
+      </MenuItem>
+    }
+    if person.may_change {
+      for role in Role.all.filter(it => is_admin and it != person.role) key role {
+        <MenuItem on.click={Server.people.set_role(person.id, role)}>"Make {role.name}"</MenuItem>
+      }
+      <MenuItem on.click={Server.people.set_disabled(person.id, not person.is_disabled)}>
+        if person.is_disabled { "Enable" } else { "Disable" }
+      </MenuItem>
+      if person.is_invited {
+        <MenuItem on.click={Server.people.withdraw(person.id)}>"Withdraw the invitation"</MenuItem>
+      }
+    }
+  </MoreMenu>
 }
