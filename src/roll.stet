@@ -1,0 +1,55 @@
+// A roll says who holds each member's vote at one moment. It has its own copy of the names and the
+// terms, so one that's been frozen reads the same whatever happens to the register.
+import ../share/terms { Terms }
+import ./allocation { Request }
+
+pub data Roll {
+  names: Map<Text, Text>,  // of every member, by grower id
+  present: Set<Text>,
+  carriers: Map<Text, Text>,  // by the id of the grower whose vote they carry
+  terms: Terms,
+}
+
+pub data Headcount { members: Int, in_person: Int, by_proxy: Int, needed: Int, has_quorum: Bool }
+
+pub fn call(
+  take names: Map<Text, Text>,
+  take present: Set<Text>,
+  queue: [Request],
+  terms: Terms,
+) -> Roll {
+  claim result.is_sound()
+
+  carriers = allocation.allocate(queue, present, terms.limit)
+  Roll { names, present, carriers, terms }
+}
+
+// Only an absent grower's vote is carried, by someone who is present and within the limit.
+pub fn Roll.is_sound(self) -> Bool {
+  carrier_ids = @carriers.values()
+  @carriers.all((grower_id, carrier_id) => {
+    not @present.has(grower_id)
+      and @present.has(carrier_id)
+      and carrier_ids.count(it => it == carrier_id) <= @terms.limit
+  })
+}
+
+pub fn Roll.votes(self) -> Int { @present.size + @carriers.size }
+
+pub fn Roll.needed(self) -> Int { @terms.quorum.needed(@names.size) }
+
+pub fn Roll.has_quorum(self) -> Bool { @votes() >= @needed() }
+
+pub fn Roll.headcount(self) -> Headcount {
+  Headcount {
+    members: @names.size,
+    in_person: @present.size,
+    by_proxy: @carriers.size,
+    needed: @needed(),
+    has_quorum: @has_quorum(),
+  }
+}
+
+pub fn Roll.name_of(self, grower_id: Str) -> Text {
+  @names.get(grower_id) else panic("only members are checked in or have requests")
+}
