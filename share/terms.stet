@@ -3,12 +3,12 @@
 // How many proxies one person may carry, besides their own vote.
 pub type CarryingLimit = Int where 1 <= it <= 20, "Choose a limit from 1 to 20."
 
-pub table Quorum | label: Str | numerator: u8 | denominator: u8 {
-  quarter | "A quarter of the members" | 1 | 4
-  third | "A third of the members" | 1 | 3
-  half | "Half of the members" | 1 | 2
-  two_thirds | "Two thirds of the members" | 2 | 3
-  second_call | "Whoever comes (second call)" | 0 | 1
+pub table Quorum | label: Str                    | numerator: u8 | denominator: u8 {
+  quarter        | "A quarter of the members"    | 1             | 4
+  third          | "A third of the members"      | 1             | 3
+  half           | "Half of the members"         | 1             | 2
+  two_thirds     | "Two thirds of the members"   | 2             | 3
+  second_call    | "Whoever comes (second call)" | 0             | 1
 }
 
 pub data Terms { limit: CarryingLimit = 2, quorum: Quorum = :third }

@@ -7,6 +7,7 @@
 
 .brand { font-family: var(--font-heading); color: var(--primary-text) }
 .own-account { display: flex; align-items: center; gap: .5rem; color: inherit; text-decoration: none }
+.side-by-side { display: grid; grid-auto-flow: column; grid-auto-columns: minmax(0, 1fr); gap: 1rem }
 
 .porch { max-width: 30rem; padding-top: 10vh }
 .porch > hgroup { text-align: center }

@@ -3,7 +3,7 @@
 import calls
 import server/backend { User }
 import ./roles { Role }
-import ./state { State }
+import ./state { Meeting, State }
 
 // Someone who may see the cooperative's business. Only this module can make one. A secretary
 // needn't be a grower.
@@ -17,4 +17,18 @@ pub fn viewer(db: State, user: User) -> Viewer {
   }
 
   Viewer { grower_id, is_secretary }
+}
+
+pub fn Viewer.meeting(self, db: State, id: Str) -> Meeting { find_meeting(db, id) }
+
+// Each mutation that changes something about a meeting gets it from here.
+pub fn unfinished_meeting(db: State, id: Str) -> Meeting {
+  meeting = find_meeting(db, id)
+  if meeting.stage is :adjourned { fail calls.invalid("This meeting has been adjourned.") }
+  meeting
+}
+
+fn find_meeting(db: State, id: Str) -> Meeting {
+  db.meetings.get(id)
+    else fail calls.not_found("There's no such meeting. It may have been canceled.")
 }

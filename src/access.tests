@@ -5,6 +5,7 @@ import ./account { joined, signed_in }
 import ./growers { enrolled }
 import ./links { linked }
 import ./main { play }
+import ./meetings { details_for }
 import ./people { invited }
 
 // This fails if a user can see or change what's another's, or use what's only for staff. It finds
@@ -15,6 +16,7 @@ test "each route keeps users apart" with scenarios {
     :shared("/_calls/account/join"),
     :shared("/_calls/reset/*"),
     :shared("/_calls/growers/list"),
+    :shared("/_calls/meetings/list /_calls/meetings/one"),
   ])
 }
 
@@ -39,7 +41,7 @@ const not_for_newcomers = """
   """
 
 const not_for_growers = """
-  {not_for_newcomers} /_calls/growers/list
+  {not_for_newcomers} /_calls/growers/list /_calls/meetings/list /_calls/meetings/one
   """
 
 const only_for_admins = """
@@ -55,6 +57,7 @@ fn set_up_users(name: Str) -> Customer {
   expect signed_out.post("/_calls/sign_out", "").status() == 204
   ((clerk, _), (leaver, leaver_id)) =
     (invited("clerk-{name}", :secretary), invited("left-{name}", :secretary))
+  _ = admin.send(Server.meetings.plan(details_for("2027-03-12")))
   Customer {
     people: [copy grower],
     staff: [copy admin, copy clerk],  // They may see every user's data.
@@ -62,6 +65,7 @@ fn set_up_users(name: Str) -> Customer {
       "/_calls/people/*",
       "/_calls/links/*",
       "/_calls/growers/* except /_calls/growers/list",
+      "/_calls/meetings/* except /_calls/meetings/list /_calls/meetings/one",
     ],
     refused: [
       (signed_out, "/_calls/account/my_name"),

@@ -13,7 +13,7 @@ pub fn enrolled(secretary: TestClient, name: UserName) -> Text {
 
 test "the secretary adds growers, who are listed by name" with test_tabs {
   play(() => {
-    tab = signed_in("admin").open_tab("/")
+    tab = signed_in("admin").open_tab("/growers")
     expect tab.is_visible("Nobody is on the register yet.")
     for name in ["Zoé Roux", "Émile Fabre", "Anne Vidal"] {
       tab.click("Add a grower")
@@ -38,7 +38,7 @@ test "nobody is put on the register twice" {
 test "a pasted list is added whole, or not at all" with test_tabs {
   play(() => {
     secretary = signed_in("admin")
-    tab = secretary.open_tab("/")
+    tab = secretary.open_tab("/growers")
     tab.click("Paste a list")
     tab.type("One grower to a line", "Anne Vidal\n\n; Mas Neuf")
     tab.click("Add them all")
@@ -59,7 +59,7 @@ test "a name can be corrected, but not to another grower's" with test_tabs {
   play(() => {
     secretary = signed_in("admin")
     secretary.send(Server.growers.add_pasted("Ane\nLuc"))
-    tab = secretary.open_tab("/")
+    tab = secretary.open_tab("/growers")
     tab.click("More for Ane")
     tab.click("Edit")
     tab.type("Full name", "Luc")

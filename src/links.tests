@@ -19,7 +19,7 @@ test "a newcomer sees the register only while their account is linked" with test
   play(() => {
     (secretary, anne) = (signed_in("admin"), joined("anne"))
     _ = enrolled(secretary, "Anne Vidal")
-    tab = anne.open_tab("/")
+    tab = anne.open_tab("/growers")
     expect tab.has_text(css("h1"), "Ask the secretary to link your account")
 
     office = secretary.open_tab("/people")
@@ -40,7 +40,7 @@ test "an invited grower is linked from the start" with test_tabs {
   play(() => {
     (secretary, since) = (signed_in("admin"), checkpoint())
     _ = enrolled(secretary, "Luc Roux")
-    office = secretary.open_tab("/")
+    office = secretary.open_tab("/growers")
     office.click("More for Luc Roux")
     office.click("Invite by email")
     office.type("Their email", "luc@example.com")

@@ -1,14 +1,19 @@
 // What the server saves, and the rules that it follows. Rows are held in memory, and each change is
 // synced to a log on disk before the reply is sent.
+import time
 import unicode
 import server/members
 import server/saved_state
 import server/store
+import ../share/terms { Terms }
 import ./roles { Role }
 
 // A form shows the message that follows each `where`.
 pub type UserName = Text
   where not it.is_blank() and it.char_count() <= 100, "Enter a name of up to 100 characters."
+
+pub type Title = Text
+  where not it.is_blank() and it.char_count() <= 160, "Enter a title of up to 160 characters."
 
 pub type Place = Text where it.char_count() <= 120, "Keep this to 120 characters."
 
@@ -24,9 +29,22 @@ pub GrowerIndexes is store.Indexes<Text, Grower> {
   }
 }
 
+pub type Stage = planned | in_session | adjourned
+
+pub data MeetingDetails {
+  title: Title,
+  day: time.Date,
+  starts_at: time.TimeOfDay,
+  place: Place,
+  terms: Terms,
+}
+
+pub data Meeting { details: MeetingDetails, stage: Stage = :planned }
+
 pub type State {
   pub names: store.Table<Text, UserName> = store.Table(),  // by account
   pub growers: store.Table<Text, Grower, store.InMemory, GrowerIndexes> = store.Table(),
+  pub meetings: store.Table<Text, Meeting> = store.Table(),
 }
 
 pub State is store.Tables
@@ -52,13 +70,14 @@ pub State is saved_state.Stored {
   // This runs after every change, whichever mutation, job or sign-up made it. If a rule is broken,
   // nothing is saved. A `proved require` has `stet prove` show that no mutation can break it.
   fn rules(before: State, after: State, edit tx: saved_state.Tx) {
-    State { names, growers } = after
+    State { names, growers, meetings } = after
     is_secretary = tx.role >= Role.secretary.rank()
 
     only_own_name = names.all_changes(before.names, (member_id, _, _) => member_id == tx.user_id)
     tx.guard_rule("only a secretary can set someone else's name", only_own_name or is_secretary)
 
     leaves_records_alone = growers.all_changes(before.growers, (_, _, _) => false)
+      and meetings.all_changes(before.meetings, (_, _, _) => false)
     kept_secretary =
       tx.keeps_rule("only a secretary keeps the records", is_secretary or leaves_records_alone)
     proved require kept_secretary

@@ -5,8 +5,10 @@ import site
 import ./layout { Porch }
 import ./account_screen
 import ./growers_screen
+import ./meetings_screen
 import ./people_screen
 import ./reset_screens
+import ./roll_screen
 import ./sign_in { SignInForm }
 
 // The page's settings, which an ordinary app leaves as they are.

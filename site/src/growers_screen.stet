@@ -10,7 +10,7 @@ import ./link_forms { InviteGrowerDialog }
 // The dialog that's open, with its grower's id.
 type Task = adding | pasting | editing(Text) | inviting(Text)
 
-view GrowersScreen() at "/" in Shell {
+view GrowersScreen() at "/growers" in Shell {
   live register = await Server.growers.list()
   live is_secretary = await Server.account.is_secretary()
   live table = data_table.table(@register, grower => grower.id, columns(@is_secretary))

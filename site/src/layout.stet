@@ -44,6 +44,9 @@ pub view Shell(children: view()) in Layout {
       <a class="brand" href="/"><Icon name={icons.grape}/>"Meeting Roll"</a>
       <nav aria-label="Main">
         <a href="/" aria-current={if @area == "meetings" { "page" }}>
+          <Icon name={icons.calendar_days}/>"Meetings"
+        </a>
+        <a href="/growers" aria-current={if @area == "growers" { "page" }}>
           <Icon name={icons.book_user}/>"Growers"
         </a>
         if @is_secretary {

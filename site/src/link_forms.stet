@@ -33,6 +33,7 @@ pub view LinkDialog(person: Person, on.close) {
 
   <Dialog aria-label="Link an account" on.close={on.close()}>
     <h2>"Whose account is {person.email}?"</h2>
+    // allow(unchecked-edit): The field starts empty, and the server never replaces a link.
     <form
       key={person.id}
       on.submit={

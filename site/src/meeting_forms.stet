@@ -1,0 +1,67 @@
+// The dialogs in which the secretary plans a meeting and edits it.
+import editing { Draft }
+import router
+import widgets/dialog { Dialog }
+import ../../share/terms { Quorum }
+import ../../src/meetings { Meeting }
+import ../../src/state { MeetingDetails }
+import ./layout { Field, FormButtons }
+
+pub view PlanMeetingDialog(on.close) {
+  var draft = Draft<MeetingDetails>.blank()
+
+  <Dialog aria-label="New meeting" on.close={on.close()}>
+    <h2>"New meeting"</h2>
+    <form
+      edits={edit @draft}
+      key="new"
+      on.submit={
+        id = await Server.meetings.plan(form)
+        router.push("/meetings/{id}")
+      }
+    >
+      <MeetingFields details={edit @draft}/>
+      <FormButtons accept="Announce it" on.cancel={on.close()}/>
+    </form>
+  </Dialog>
+}
+
+pub view EditMeetingDialog(meeting: Meeting, on.close) {
+  var draft = Draft.of(meeting.details)
+
+  <Dialog aria-label="The meeting's details" on.close={on.close()}>
+    <h2>"The meeting's details"</h2>
+    <form
+      edits={edit @draft}
+      key={meeting.id}
+      on.submit={
+        await Server.meetings.update(meeting.id, form)
+        on.close()
+      }
+    >
+      <MeetingFields details={edit @draft}/>
+      <FormButtons accept="Save" on.cancel={on.close()}/>
+    </form>
+  </Dialog>
+}
+
+view MeetingFields(edit details: Draft<MeetingDetails>) {
+  <Field label="Title" value={edit @details.title} required placeholder="Annual general meeting"/>
+  <div class="side-by-side">
+    <Field label="Day" type="date" value={edit @details.day} required/>
+    <Field label="Time" type="time" value={edit @details.starts_at} required/>
+  </div>
+  <Field label="Place" value={edit @details.place}/>
+  <label>
+    "Quorum"
+    <select value={edit @details.terms.quorum}>
+      for quorum in Quorum.all { <option value={quorum.name}>{quorum.label}</option> }
+    </select>
+  </label>
+  <Field
+    label="Proxies that one person may carry"
+    type="number"
+    value={edit @details.terms.limit}
+    required
+  />
+}

@@ -1,0 +1,61 @@
+// Planning a meeting, opening its doors and adjourning it.
+import calls { Edit, Seen }
+import time
+import tzdata
+import server/backend { Staff, Tx, User }
+import ./access
+import ./state { MeetingDetails, Stage, State }
+
+pub data Meeting { key id: Text, details: MeetingDetails, stage: Stage }
+
+// The latest date comes first.
+export query list(user: User, db: State) -> List<Meeting> {
+  _ = access.viewer(db, user)
+  meetings = db.meetings.all().map(row => shown(row.key(), row.value()))
+  meetings.sorted_by(meeting => meeting.details.day).reversed()
+}
+
+export query one(user: User, db: State, id: Text) -> Meeting {
+  shown(id, access.viewer(db, user).meeting(db, id))
+}
+
+export mutation plan(_: Staff, edit db: State, edit tx: Tx, details: MeetingDetails) -> Text {
+  check_not_past(details.day, tx.now)
+  id = tx.new_id()
+  db.meetings.insert(id, state.Meeting { details })
+  id
+}
+
+export mutation update(
+  _: Staff,
+  edit db: State,
+  edit tx: Tx,
+  id: Text,
+  details: Edit<MeetingDetails>,
+) -> MeetingDetails {
+  meeting = access.unfinished_meeting(db, id)
+  edited = details.over(meeting.details)
+  if edited.day != meeting.details.day { check_not_past(edited.day, tx.now) }
+  db.meetings.put(id, state.Meeting { ..meeting, details: edited })
+  edited
+}
+
+export mutation cancel(_: Staff, edit db: State, seen: Seen<Meeting>) {
+  id = seen.value.id
+  meeting = db.meetings.get(id) else return
+  if meeting.stage is not :planned {
+    fail calls.invalid("This meeting has begun, so it stays on record.")
+  }
+
+  seen.check_unchanged(shown(id, meeting))
+  db.meetings.remove(id)
+}
+
+fn shown(id: Str, meeting: state.Meeting) -> Meeting {
+  Meeting { id, details: meeting.details, stage: meeting.stage }
+}
+
+fn check_not_past(day: time.Date, now: Moment) {
+  france = tzdata.load("Europe/Paris") else panic("tzdata has every zone")
+  if day < france.to_local(now).date { fail calls.invalid("That day has already passed.") }
+}

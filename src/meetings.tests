@@ -1,0 +1,77 @@
+import test_tabs { css }
+import server/scenarios { TestClient, wait }
+import ../share/terms { Terms }
+import ./account { signed_in }
+import ./main { play }
+
+with scenarios
+
+pub fn details_for(day: Str, terms: Terms = Terms {}) -> MeetingDetails {
+  MeetingDetails {
+    title: "Annual meeting",
+    day: time.Date.parse(day) else panic("that isn't a date"),
+    starts_at: time.TimeOfDay.parse("18:00") else panic("that is a time"),
+    place: "",
+    terms,
+  }
+}
+
+pub fn seen_meeting(client: TestClient, id: Str) -> Seen<Meeting> {
+  Seen.of(client.send(Server.meetings.one(id)))
+}
+
+test "the secretary plans a meeting, edits it and cancels it" with test_tabs {
+  play(() => {
+    tab = signed_in("admin").open_tab("/")
+    tab.click("Plan a meeting")
+    tab.type("Title", "Harvest meeting")
+    tab.type("Day", "2027-03-12")
+    tab.type("Time", "18:30")
+    tab.click("Announce it")
+    expect tab.has_text(css("hgroup p"), "Friday, March 12, 2027 at 6:30")
+    expect tab.is_visible("Each person may carry 2 proxies besides their own vote.")
+
+    tab.click("More for this meeting")
+    tab.click("Edit the details")
+    tab.type("Proxies that one person may carry", "0")
+    tab.click("Save")
+    expect tab.is_visible("Choose a limit from 1 to 20.")
+    tab.type("Proxies that one person may carry", "1")
+    tab.click("Save")
+    expect tab.is_visible("Each person may carry 1 proxy besides their own vote.")
+
+    tab.click("More for this meeting")
+    tab.click("Cancel the meeting")
+    tab.click("Cancel it")
+    expect tab.is_visible("No meeting is planned.")
+  })
+}
+
+test "the next meeting is listed first" with test_tabs {
+  play(() => {
+    secretary = signed_in("admin")
+    for day in ["2027-04-02", "2027-03-20", "2999-01-05"] {
+      _ = secretary.send(Server.meetings.plan(details_for(day)))
+    }
+
+    days = secretary.open_tab("/").texts(css(".meeting p")).map(it => Text(it.cut_text(" at ").0))
+    expect days
+      == ["Saturday, March 20, 2027", "Friday, April 2, 2027", "Saturday, January 5, 2999"]
+  })
+}
+
+test "a meeting can't be put on a day that has passed in France, but can stay on one" {
+  play(() => {
+    (secretary, today) = (signed_in("admin"), details_for("2027-03-01"))
+    id = secretary.send(Server.meetings.plan(today))
+    wait(14h + 30m)  // It's now past midnight in France, though not in UTC.
+    expect secretary.send(Server.meetings.plan(today)) fails e
+      and e.message == "That day has already passed."
+    expect secretary.send(
+      Server.meetings.update(id, Edit.of(today, details_for("2027-02-28")))
+    ) fails e and e.message == "That day has already passed."
+
+    moved = MeetingDetails { ..today, place: "The cellar" }
+    expect secretary.send(Server.meetings.update(id, Edit.of(today, moved))) == moved
+  })
+}
