@@ -9,6 +9,15 @@
 .own-account { display: flex; align-items: center; gap: .5rem; color: inherit; text-decoration: none }
 .side-by-side { display: grid; grid-auto-flow: column; grid-auto-columns: minmax(0, 1fr); gap: 1rem }
 
+/* A vote is a grape: red if its grower is here, white if it's carried, and an outline otherwise. */
+.in_person { --grape: light-dark(#86203f, #e0708f); --skin: var(--grape) }
+.by_proxy { --grape: light-dark(#c4b445, #d3c668); --skin: light-dark(#8f8120, #d3c668) }
+.unrepresented { --grape: transparent; --skin: var(--muted-foreground) }
+.standing::before { content: ""; display: inline-block; width: .75em; height: .75em; margin-inline-end: .5em; border: 1px solid var(--skin); border-radius: 50%; background: var(--grape) }
+
+@media screen { .roll-table { max-height: 70vh } }
+@media print { .screen-only { display: none } }
+
 .porch { max-width: 30rem; padding-top: 10vh }
 .porch > hgroup { text-align: center }
 .porch .brand { display: grid; justify-items: center; font-size: 2rem; font-weight: 600 }

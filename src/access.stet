@@ -28,6 +28,12 @@ pub fn unfinished_meeting(db: State, id: Str) -> Meeting {
   meeting
 }
 
+pub fn meeting_in_session(db: State, id: Str) -> Meeting {
+  meeting = unfinished_meeting(db, id)
+  if meeting.stage is :planned { fail calls.invalid("The doors haven't been opened yet.") }
+  meeting
+}
+
 fn find_meeting(db: State, id: Str) -> Meeting {
   db.meetings.get(id)
     else fail calls.not_found("There's no such meeting. It may have been canceled.")

@@ -5,7 +5,7 @@ import ./account { joined, signed_in }
 import ./growers { enrolled }
 import ./links { linked }
 import ./main { play }
-import ./meetings { details_for }
+import ./meetings { details_for, seen_meeting }
 import ./people { invited }
 
 // This fails if a user can see or change what's another's, or use what's only for staff. It finds
@@ -16,7 +16,7 @@ test "each route keeps users apart" with scenarios {
     :shared("/_calls/account/join"),
     :shared("/_calls/reset/*"),
     :shared("/_calls/growers/list"),
-    :shared("/_calls/meetings/list /_calls/meetings/one"),
+    :shared("/_calls/meetings/list /_calls/meetings/one /_calls/hall/roll"),
   ])
 }
 
@@ -42,6 +42,7 @@ const not_for_newcomers = """
 
 const not_for_growers = """
   {not_for_newcomers} /_calls/growers/list /_calls/meetings/list /_calls/meetings/one
+  /_calls/hall/roll
   """
 
 const only_for_admins = """
@@ -58,6 +59,8 @@ fn set_up_users(name: Str) -> Customer {
   ((clerk, _), (leaver, leaver_id)) =
     (invited("clerk-{name}", :secretary), invited("left-{name}", :secretary))
   _ = admin.send(Server.meetings.plan(details_for("2027-03-12")))
+  sitting = admin.send(Server.meetings.plan(details_for("2027-03-01")))
+  admin.send(Server.meetings.open_doors(seen_meeting(admin, sitting)))
   Customer {
     people: [copy grower],
     staff: [copy admin, copy clerk],  // They may see every user's data.
@@ -65,6 +68,7 @@ fn set_up_users(name: Str) -> Customer {
       "/_calls/people/*",
       "/_calls/links/*",
       "/_calls/growers/* except /_calls/growers/list",
+      "/_calls/hall/set_present",
       "/_calls/meetings/* except /_calls/meetings/list /_calls/meetings/one",
     ],
     refused: [

@@ -40,6 +40,22 @@ export mutation update(
   edited
 }
 
+export mutation open_doors(_: Staff, edit db: State, seen: Seen<Meeting>) {
+  id = seen.value.id
+  meeting = access.unfinished_meeting(db, id)
+  if meeting.stage is :in_session { return }
+  seen.check_unchanged(shown(id, meeting))
+  db.meetings.put(id, state.Meeting { details: meeting.details, stage: :in_session })
+}
+
+export mutation adjourn(_: Staff, edit db: State, seen: Seen<Meeting>) {
+  id = seen.value.id
+  meeting = access.meeting_in_session(db, id)
+  seen.check_unchanged(shown(id, meeting))
+  last_roll = db.call_roll(id, meeting.details.terms)
+  db.meetings.put(id, state.Meeting { details: meeting.details, stage: :adjourned, last_roll })
+}
+
 export mutation cancel(_: Staff, edit db: State, seen: Seen<Meeting>) {
   id = seen.value.id
   meeting = db.meetings.get(id) else return

@@ -4,6 +4,7 @@ import server/http
 import ./account
 import ./account_mail
 import ./growers
+import ./hall
 import ./links
 import ./meetings
 import ./people
@@ -21,6 +22,7 @@ pub fn config() -> http.Config {
 pub fn add(edit router: backend.Router) {
   account.add_routes(edit router)
   growers.add_routes(edit router)
+  hall.add_routes(edit router)
   links.add_routes(edit router)
   meetings.add_routes(edit router)
   people.add_routes(edit router)

@@ -6,6 +6,7 @@ import server/members
 import server/saved_state
 import server/store
 import ../share/terms { Terms }
+import ./roll { Roll }
 import ./roles { Role }
 
 // A form shows the message that follows each `where`.
@@ -39,15 +40,28 @@ pub data MeetingDetails {
   terms: Terms,
 }
 
-pub data Meeting { details: MeetingDetails, stage: Stage = :planned }
+pub data Meeting { details: MeetingDetails, stage: Stage = :planned, last_roll: Roll? = none }
+  where (stage is :adjourned) == (last_roll is not none)
 
 pub type State {
   pub names: store.Table<Text, UserName> = store.Table(),  // by account
   pub growers: store.Table<Text, Grower, store.InMemory, GrowerIndexes> = store.Table(),
   pub meetings: store.Table<Text, Meeting> = store.Table(),
+
+  // When each person who is in the hall came in, by meeting and grower.
+  pub attendance: store.Table<(Text, Text), Moment> = store.Table(),
 }
 
 pub State is store.Tables
+
+// Works out who holds each vote right now.
+pub fn State.call_roll(self, meeting_id: Str, terms: Terms) -> Roll {
+  claim result.is_sound()
+
+  names = Map.of(@growers.all().to_list(), ((id, grower)) => (id, Text(grower.details.name)))
+  present = Set.of(@attendance.all().under(meeting_id).keys().map(key => key.1))
+  roll.call(names, present, [], terms)
+}
 
 pub const database = saved_state.Database<State>.new()
 
@@ -70,7 +84,7 @@ pub State is saved_state.Stored {
   // This runs after every change, whichever mutation, job or sign-up made it. If a rule is broken,
   // nothing is saved. A `proved require` has `stet prove` show that no mutation can break it.
   fn rules(before: State, after: State, edit tx: saved_state.Tx) {
-    State { names, growers, meetings } = after
+    State { names, growers, meetings, attendance } = after
     is_secretary = tx.role >= Role.secretary.rank()
 
     only_own_name = names.all_changes(before.names, (member_id, _, _) => member_id == tx.user_id)
@@ -78,8 +92,23 @@ pub State is saved_state.Stored {
 
     leaves_records_alone = growers.all_changes(before.growers, (_, _, _) => false)
       and meetings.all_changes(before.meetings, (_, _, _) => false)
+      and attendance.all_changes(before.attendance, (_, _, _) => false)
     kept_secretary =
       tx.keeps_rule("only a secretary keeps the records", is_secretary or leaves_records_alone)
     proved require kept_secretary
+
+    is_final = meetings.all_old_rows(before.meetings, meeting => meeting.stage is not :adjourned)
+    kept_final = tx.keeps_rule("nothing about an adjourned meeting changes", is_final)
+    proved require kept_final
+
+    doors_are_open = attendance.all_changes(before.attendance, (key, _, _) => {
+      before.stage_of(key.0) == :in_session
+    })
+
+    kept_doors =
+      tx.keeps_rule("people come and go only while a meeting is in session", doors_are_open)
+    proved require kept_doors
   }
 }
+
+fn State.stage_of(self, meeting_id: Str) -> Stage? { @meetings.get(meeting_id)?.stage }

@@ -1,9 +1,28 @@
 // These tests break each rule in `State.rules` on purpose. The mutations never do, so nothing else
 // would notice if a rule were weakened or removed.
+import ./meetings { details_for }
+import ./roll { sample_roll }
 
 const secretary = "secretary"
 
 fn grower(name: UserName) -> Grower { Grower { details: GrowerDetails { name, estate: "" } } }
+
+fn meeting_at(stage: Stage) -> Meeting {
+  last_roll = if stage is :adjourned { some(sample_roll([])) } else { none }
+  Meeting { details: details_for("2027-03-01"), stage, last_roll }
+}
+
+// Ann, Bo and Cy each have an account, and there's one meeting, "agm".
+fn sample_state(stage: Stage) -> State {
+  var db = State {}
+  names: List<UserName> = ["ann", "bo", "cy"]
+  for name in names {
+    db.growers.put(name, Grower { ..grower(name), account_id: name })
+  }
+
+  db.meetings.put("agm", meeting_at(stage))
+  db
+}
 
 // Returns the name of the rule that stops `user_id` from making this edit, if any does.
 fn broken_rule(before: State, user_id: Str, make_edit: fn(edit State)) -> Text? {
@@ -24,4 +43,24 @@ test "only a secretary keeps the register" {
   expect broken_rule(State {}, secretary, db => db.growers.put("di", grower("Di"))) is none
   expect broken_rule(State {}, "ann", db => db.growers.put("di", grower("Di")))
     == "only a secretary keeps the records"
+}
+
+fn check_in_ann(edit db: State) { db.attendance.put(("agm", "ann"), Moment.epoch()) }
+
+test "only a secretary runs a meeting" {
+  (sitting, rule) = (sample_state(:in_session), "only a secretary keeps the records")
+  expect broken_rule(sitting, secretary, check_in_ann) is none
+  expect broken_rule(sitting, "ann", check_in_ann) == rule
+  expect broken_rule(sitting, "ann", db => db.meetings.remove("agm")) == rule
+}
+
+test "people come and go only while a meeting is in session" {
+  expect broken_rule(sample_state(each(:planned, :adjourned)), secretary, check_in_ann)
+    == "people come and go only while a meeting is in session"
+}
+
+test "nothing about an adjourned meeting changes" {
+  (over, rule) = (sample_state(:adjourned), "nothing about an adjourned meeting changes")
+  expect broken_rule(over, secretary, db => db.meetings.put("agm", meeting_at(:planned))) == rule
+  expect broken_rule(over, secretary, db => db.meetings.remove("agm")) == rule
 }

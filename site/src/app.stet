@@ -4,6 +4,7 @@ import calls { CallError }
 import site
 import ./layout { Porch }
 import ./account_screen
+import ./door_screen
 import ./growers_screen
 import ./meetings_screen
 import ./people_screen

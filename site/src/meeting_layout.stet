@@ -1,14 +1,12 @@
 // What goes around each of a meeting's screens.
-import calls
+import icons { Icon }
 import locale
 import router
-import widgets/dialog
-import widgets/menus { MenuItem }
 import ../../src/account
-import ../../src/meetings { Meeting }
+import ../../src/meetings
 import ../../src/state { MeetingDetails, Stage }
-import ./layout { MoreMenu, Shell }
-import ./meeting_forms { EditMeetingDialog }
+import ./layout { Shell }
+import ./meeting_controls { MeetingControls }
 
 pub view MeetingLayout(id: Text, children: view()) at "/meetings/{id}" in Shell {
   live meeting = await Server.meetings.one(id)
@@ -23,38 +21,21 @@ pub view MeetingLayout(id: Text, children: view()) at "/meetings/{id}" in Shell 
     <StageBadge stage={@meeting.stage}/>
     if @is_secretary and @meeting.stage is not :adjourned { <MeetingControls meeting={@meeting}/> }
   </header>
+  <nav class="sections" aria-label="This meeting">
+    <SectionLink href="/meetings/{id}" section="roll" icon={icons.grape} label="Roll"/>
+    if @is_secretary {
+      <SectionLink href="/meetings/{id}/door" section="door" icon={icons.door_open} label="Door"/>
+    }
+  </nav>
   children()
 }
 
-view MeetingControls(meeting: Meeting) {
-  live decision = calls.deciding_on(meeting)
-  var is_editing = false
+view SectionLink(section: Str, icon: icons.Drawing, label: Str, ...a) {
+  live is_current = (router.segments().get(2) else "roll") == section
 
-  action cancel() {
-    skip if running
-
-    is_sure = await dialog.confirm(
-      "Cancel this meeting?",
-      detail: "Any requests for proxies go with it.",
-      accept: "Cancel it",
-      decline: "Keep it",
-      is_destructive: true,
-    )
-
-    if not is_sure { return }
-    await Server.meetings.cancel(@decision.seen)
-    router.push("/")
-  }
-
-  <MoreMenu subject="this meeting">
-    <MenuItem on.click={@is_editing = true}>"Edit the details"</MenuItem>
-    if meeting.stage is :planned {
-      <MenuItem on.click={cancel()}>"Cancel the meeting"</MenuItem>
-    }
-  </MoreMenu>
-  if @is_editing {
-    <EditMeetingDialog meeting={meeting} on.close={@is_editing = false}/>
-  }
+  <a aria-current={if @is_current { "page" }} ...>
+    <Icon name={icon} class="wide-only"/>{label}
+  </a>
 }
 
 pub view StageBadge(stage: Stage) {

@@ -1,0 +1,6 @@
+.sections { display: flex; gap: clamp(1rem, 4vw, 2rem); overflow-x: auto; border-bottom: 1px solid var(--border) }
+.sections a { display: flex; align-items: center; gap: .4rem; padding-block: .6rem; border-bottom: 2px solid transparent; color: var(--muted-foreground); font-weight: 500; text-decoration: none; white-space: nowrap }
+.sections a:hover { color: var(--foreground) }
+.sections a[aria-current] { border-color: currentColor; color: var(--primary-text) }
+
+@media print { .sections { display: none } }

@@ -1,0 +1,52 @@
+// A roll as a table of every member, for the door and for a motion's record.
+import extra/data_table { Column, FilterOption }
+import ../../src/sheet { Line, Standing }
+
+pub table standing_label(standing: Standing) -> Str {
+  :in_person     => "In person"
+  :by_proxy      => "By proxy"
+  :unrepresented => "Not represented"
+}
+
+pub view RollTable(lines: List<Line>, has_buttons: Bool = false, button: view(Line)) {
+  live table = data_table.table(lines, line => line.id, columns(has_buttons), is_paged: false)
+
+  <div class="row screen-only">
+    <data_table.Search table={@table} label="Find a grower"/>
+    <data_table.Filter table={@table} field="standing"/>
+  </div>
+  <data_table.Table table={@table} label="Roll" class="roll-table">
+    view cell(line, field) {
+      match field {
+        "standing" => <StandingMark line={line}/>
+        "carries" => "{line.carries.join(", ")}"
+        "votes" => if line.votes > 0 { "{line.votes}" }
+        "actions" => button(line)
+        else => "{line.name}"
+      }
+    }
+  </data_table.Table>
+}
+
+fn columns(has_buttons: Bool) -> List<Column> {
+  standings = Standing.all.map(it => FilterOption { value: it.name, label: standing_label(it) })
+  var shown: List<Column> = [
+    data_table.column("name", "Grower"),
+    data_table.column("standing", "Standing", options: standings, searchable: false),
+    data_table.column("carries", "Carries", sortable: false, cell_class: "wrap", searchable: false),
+    data_table.column("votes", "Votes", width: 90, searchable: false),
+  ]
+
+  if has_buttons { shown.push(data_table.actions_column("Door", width: 140)) }
+  shown
+}
+
+view StandingMark(line: Line) {
+  <span class="standing {line.standing.name}">
+    if line.carrier is some(carrier) {
+      "Carried by {carrier}"
+    } else {
+      {standing_label(line.standing)}
+    }
+  </span>
+}

@@ -1,0 +1,59 @@
+// A small cooperative with one meeting, for scenes to begin from.
+import test_tabs { BrowserTab, css }
+import server/scenarios { TestClient }
+import ../share/terms { Terms }
+import ./account { signed_in }
+import ./growers
+import ./hall
+import ./links { linked }
+import ./meetings { details_for, seen_meeting }
+
+pub data Cooperative { secretary: TestClient, meeting: Text, ids: Map<Text, Text> }
+
+// Three of the six members make a quorum, and each may carry one proxy.
+pub fn planned() -> Cooperative {
+  secretary = signed_in("admin")
+  secretary.send(Server.growers.add_pasted("Flore\nAnne\nBruno\nClaire\nDenis\nÉlise"))
+  details = details_for("2027-03-01", Terms { limit: 1, quorum: :half })
+  Cooperative {
+    secretary,
+    meeting: secretary.send(Server.meetings.plan(details)),
+    ids: Map.of(secretary.send(Server.growers.list()), it => (Text(it.details.name), it.id)),
+  }
+}
+
+pub fn in_session() -> Cooperative {
+  coop = planned()
+  coop.open_doors()
+  coop
+}
+
+pub fn Cooperative.id(self, name: Str) -> Text { @ids.get(name) else panic("no such grower") }
+
+// Gives a grower an account, and signs them in.
+pub fn Cooperative.grower(self, name: Str) -> TestClient {
+  linked(@secretary, name.lower_ascii(), @id(name))
+}
+
+pub fn Cooperative.open_doors(self) {
+  @secretary.send(Server.meetings.open_doors(seen_meeting(@secretary, @meeting)))
+}
+
+pub fn Cooperative.adjourn(self) {
+  @secretary.send(Server.meetings.adjourn(seen_meeting(@secretary, @meeting)))
+}
+
+pub fn Cooperative.check_in(self, names: [Str]) {
+  for name in names {
+    @secretary.send(Server.hall.set_present(@meeting, @id(name), true))
+  }
+}
+
+pub fn Cooperative.check_out(self, name: Str) {
+  @secretary.send(Server.hall.set_present(@meeting, @id(name), false))
+}
+
+// Reads one column of the table that's on the screen, counting from 1.
+pub fn column(tab: BrowserTab, number: Int) -> List<Text> {
+  tab.texts(css("tbody tr[aria-rowindex] > :nth-child({number})"))
+}
