@@ -7,6 +7,8 @@
 
 .brand { font-family: var(--font-heading); color: var(--primary-text) }
 .own-account { display: flex; align-items: center; gap: .5rem; color: inherit; text-decoration: none }
+.spread { align-items: end; justify-content: space-between }
+.tight { --gap: .35rem }
 .side-by-side { display: grid; grid-auto-flow: column; grid-auto-columns: minmax(0, 1fr); gap: 1rem }
 
 /* A vote is a grape: red if its grower is here, white if it's carried, and an outline otherwise. */

@@ -1,9 +1,11 @@
 // Who may see and do what. An export that's only for secretaries takes `Staff`. Every other one
 // asks here, and doesn't test the user itself.
 import calls
-import server/backend { User }
+import server/backend { Tx, User }
+import server/private_rows
 import ./roles { Role }
-import ./state { Meeting, State }
+import ./roll { Roll }
+import ./state { Meeting, Request, State }
 
 // Someone who may see the cooperative's business. Only this module can make one. A secretary
 // needn't be a grower.
@@ -17,6 +19,20 @@ pub fn viewer(db: State, user: User) -> Viewer {
   }
 
   Viewer { grower_id, is_secretary }
+}
+
+pub fn secretary(db: State, user: User) -> Viewer {
+  found = viewer(db, user)
+  if not found.is_secretary { fail calls.forbidden("Only the secretary can see that.") }
+  found
+}
+
+// ## Meetings
+
+// The roll as it stands, or as it stood when the meeting was adjourned.
+pub fn Viewer.roll(self, db: State, meeting_id: Str) -> Roll {
+  meeting = find_meeting(db, meeting_id)
+  meeting.last_roll else db.call_roll(meeting_id, meeting.details.terms)
 }
 
 pub fn Viewer.meeting(self, db: State, id: Str) -> Meeting { find_meeting(db, id) }
@@ -37,4 +53,26 @@ pub fn meeting_in_session(db: State, id: Str) -> Meeting {
 fn find_meeting(db: State, id: Str) -> Meeting {
   db.meetings.get(id)
     else fail calls.not_found("There's no such meeting. It may have been canceled.")
+}
+
+// ## Requests
+
+// Returns none if the viewer may not see them.
+pub fn Viewer.choices_in(self, request: Request) -> List<Text>? {
+  claim if result is not none { @is_secretary or @grower_id == request.choices.owner }
+
+  if not @is_secretary and @grower_id != request.choices.owner { return none }
+  request.choices.read(private_rows.read_as(request.choices.owner))
+}
+
+// Returns a grower's choices if the caller may change them. With no request, there are none.
+pub fn choices_to_change(db: State, tx: Tx, meeting_id: Str, grower_id: Str) -> List<Text> {
+  if tx.role < Role.secretary.rank() and not db.speaks_for(tx.user_id, grower_id) {
+    fail calls.forbidden("You can only name proxies for yourself.")
+  }
+
+  _ = unfinished_meeting(db, meeting_id)
+  request = db.requests.get((meeting_id, grower_id)) else return []
+  on_their_behalf = Viewer { grower_id: Text(grower_id), is_secretary: false }
+  on_their_behalf.choices_in(request) else panic("a request's choices are its grower's")
 }

@@ -1,12 +1,15 @@
+import calls { Edit, Seen }
 import server/access_test { Customer }
 import server/scenarios { anonymous }
 import server/two_worlds
 import ./account { joined, signed_in }
+import ./cooperative
 import ./growers { enrolled }
 import ./links { linked }
 import ./main { play }
 import ./meetings { details_for, seen_meeting }
 import ./people { invited }
+import ./proxies
 
 // This fails if a user can see or change what's another's, or use what's only for staff. It finds
 // each export by itself.
@@ -17,6 +20,10 @@ test "each route keeps users apart" with scenarios {
     :shared("/_calls/reset/*"),
     :shared("/_calls/growers/list"),
     :shared("/_calls/meetings/list /_calls/meetings/one /_calls/hall/roll"),
+    :shared_input("/_calls/proxies/mine /_calls/proxies/file /_calls/proxies/withdraw", "id"),
+
+    // A grower may name anyone on the register.
+    :shared_input("/_calls/proxies/file", "now"),
   ])
 }
 
@@ -35,14 +42,35 @@ test "only staff can tell what a member's email address is" with scenarios {
   })
 }
 
+test "a neighbor can't tell whom a grower has named, beyond who carries the vote" with scenarios {
+  set_time_limit(5m)
+  two_worlds.run(play, worlds => {
+    coop = cooperative.in_session()
+    (anne, bruno) = (coop.grower("Anne"), coop.grower("Bruno"))
+    coop.check_in(["Bruno", "Claire"])
+    _ = worlds.secretly_either(
+      owner: anne,
+      outsiders: [bruno, anonymous()],
+      () => anne.post_call(coop.first_filing("Anne", ["Claire", "Bruno"])),
+      () => anne.post_call(coop.first_filing("Anne", ["Denis", "Claire", "Flore"])),
+    )
+
+    guess = Seen.of(["Claire", "Bruno"].map(name => coop.id(name)))
+    for outsider in [copy bruno, anonymous()] {
+      expect outsider.send(Server.proxies.withdraw(coop.meeting, coop.id("Anne"), guess)) fails _
+    }
+  })
+}
+
 // List what a lower role may use after `except`, so that a route that's added later is refused too.
 const not_for_newcomers = """
   /_calls/* except /_calls/account/* /_calls/reset/* /_calls/session /_calls/sign_out
   """
 
 const not_for_growers = """
-  {not_for_newcomers} /_calls/growers/list /_calls/meetings/list /_calls/meetings/one
-  /_calls/hall/roll
+  {not_for_newcomers} /_calls/growers/list /_calls/growers/own_id
+  /_calls/meetings/list /_calls/meetings/one
+  /_calls/hall/roll /_calls/proxies/mine /_calls/proxies/file /_calls/proxies/withdraw
   """
 
 const only_for_admins = """
@@ -54,21 +82,28 @@ const only_for_admins = """
 // prints a line to add here, and a release waits for that.
 fn set_up_users(name: Str) -> Customer {
   (newcomer, signed_out, admin) = (joined("new-{name}"), joined("old-{name}"), signed_in("admin"))
-  grower = linked(admin, name, enrolled(admin, "Grower {name}"))
+  grower_id = enrolled(admin, "Grower {name}")
+  neighbors: List<Text> = [enrolled(admin, "Uphill {name}"), enrolled(admin, "Downhill {name}")]
+  grower = linked(admin, name, grower_id)
   expect signed_out.post("/_calls/sign_out", "").status() == 204
   ((clerk, _), (leaver, leaver_id)) =
     (invited("clerk-{name}", :secretary), invited("left-{name}", :secretary))
   _ = admin.send(Server.meetings.plan(details_for("2027-03-12")))
   sitting = admin.send(Server.meetings.plan(details_for("2027-03-01")))
   admin.send(Server.meetings.open_doors(seen_meeting(admin, sitting)))
+  filing = Server.proxies.file(sitting, grower_id, Edit.of([], neighbors))
+  _ = grower.send(filing)
+  grower.send(Server.proxies.withdraw(sitting, grower_id, Seen.of(neighbors)))
+  _ = grower.send(filing)
   Customer {
     people: [copy grower],
     staff: [copy admin, copy clerk],  // They may see every user's data.
     staff_only: [
       "/_calls/people/*",
       "/_calls/links/*",
-      "/_calls/growers/* except /_calls/growers/list",
+      "/_calls/growers/* except /_calls/growers/list /_calls/growers/own_id",
       "/_calls/hall/set_present",
+      "/_calls/proxies/queue",
       "/_calls/meetings/* except /_calls/meetings/list /_calls/meetings/one",
     ],
     refused: [

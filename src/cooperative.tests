@@ -1,4 +1,5 @@
 // A small cooperative with one meeting, for scenes to begin from.
+import calls { Edit, ExportCall }
 import test_tabs { BrowserTab, css }
 import server/scenarios { TestClient }
 import ../share/terms { Terms }
@@ -7,6 +8,8 @@ import ./growers
 import ./hall
 import ./links { linked }
 import ./meetings { details_for, seen_meeting }
+import ./proxies
+import ./sheet { Sheet }
 
 pub data Cooperative { secretary: TestClient, meeting: Text, ids: Map<Text, Text> }
 
@@ -51,6 +54,30 @@ pub fn Cooperative.check_in(self, names: [Str]) {
 
 pub fn Cooperative.check_out(self, name: Str) {
   @secretary.send(Server.hall.set_present(@meeting, @id(name), false))
+}
+
+// Has the secretary file a request, in place of any that the grower has.
+pub fn Cooperative.file(self, name: Str, choices: [Str]) {
+  change = Edit.of(@choices_of(name), choices.map(choice => @id(choice)))
+  _ = @secretary.send(Server.proxies.file(@meeting, @id(name), change))
+}
+
+pub fn Cooperative.first_filing(self, name: Str, choices: [Str]) -> ExportCall<List<Text>> {
+  Server.proxies.file(@meeting, @id(name), Edit.of([], choices.map(choice => @id(choice))))
+}
+
+pub fn Cooperative.choices_of(self, name: Str) -> List<Text> {
+  queue = @secretary.send(Server.proxies.queue(@meeting))
+  request = queue.first_where(it => it.name == name) else return []
+  request.choices.map(choice => choice.id)
+}
+
+pub fn Cooperative.carried(self) -> List<Text> {
+  carried_on(@secretary.send(Server.hall.roll(@meeting)))
+}
+
+pub fn carried_on(shown: Sheet) -> List<Text> {
+  shown.lines.filter_map(line => line.carrier.map(carrier => Text("{line.name} by {carrier}")))
 }
 
 // Reads one column of the table that's on the screen, counting from 1.

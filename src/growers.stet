@@ -18,6 +18,9 @@ export query list(user: User, db: State) -> List<Grower> {
   growers
 }
 
+// The grower whom this account speaks for.
+export query own_id(user: User, db: State) -> Text? { access.viewer(db, user).grower_id }
+
 export mutation add(_: Staff, edit db: State, edit tx: Tx, details: GrowerDetails) -> Text {
   id = tx.new_id()
   check_name_is_free(db, details.name, id)

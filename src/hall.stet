@@ -6,11 +6,9 @@ import ./growers
 import ./sheet { Sheet }
 import ./state { State }
 
-// The roll as it stands, or as it stood when the meeting was adjourned.
 export query roll(user: User, db: State, id: Text) -> Sheet {
   viewer = access.viewer(db, user)
-  meeting = viewer.meeting(db, id)
-  Sheet(meeting.last_roll else db.call_roll(id, meeting.details.terms), viewer)
+  Sheet(viewer.roll(db, id), viewer)
 }
 
 // This isn't a toggle, so two secretaries who check in the same person don't undo each other.

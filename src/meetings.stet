@@ -64,6 +64,7 @@ export mutation cancel(_: Staff, edit db: State, seen: Seen<Meeting>) {
   }
 
   seen.check_unchanged(shown(id, meeting))
+  for key in db.requests.all().under(id).keys() { db.requests.remove(key) }
   db.meetings.remove(id)
 }
 

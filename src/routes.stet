@@ -8,6 +8,7 @@ import ./hall
 import ./links
 import ./meetings
 import ./people
+import ./proxies
 import ./reset
 import ./state { database }
 
@@ -26,6 +27,7 @@ pub fn add(edit router: backend.Router) {
   links.add_routes(edit router)
   meetings.add_routes(edit router)
   people.add_routes(edit router)
+  proxies.add_routes(edit router)
   reset.add_routes(edit router)
   backend.add_sign_out(edit router, database)
   router.background(() => account_mail.send_codes(database))

@@ -3,9 +3,11 @@
 import time
 import unicode
 import server/members
+import server/private_rows { Private }
 import server/saved_state
 import server/store
 import ../share/terms { Terms }
+import ./allocation
 import ./roll { Roll }
 import ./roles { Role }
 
@@ -43,6 +45,13 @@ pub data MeetingDetails {
 pub data Meeting { details: MeetingDetails, stage: Stage = :planned, last_roll: Roll? = none }
   where (stage is :adjourned) == (last_roll is not none)
 
+pub data Request {
+  number: Int,  // A later request has a higher one.
+  filed_at: Moment,
+  is_on_paper: Bool,             // A secretary filed it for the grower.
+  choices: Private<List<Text>>,  // Their owner is the grower.
+}
+
 pub type State {
   pub names: store.Table<Text, UserName> = store.Table(),  // by account
   pub growers: store.Table<Text, Grower, store.InMemory, GrowerIndexes> = store.Table(),
@@ -50,6 +59,9 @@ pub type State {
 
   // When each person who is in the hall came in, by meeting and grower.
   pub attendance: store.Table<(Text, Text), Moment> = store.Table(),
+
+  pub requests: store.Table<(Text, Text), Request> = store.Table(),  // by meeting and grower
+  pub filings: Int = 0,                                              // the latest request's number
 }
 
 pub State is store.Tables
@@ -60,7 +72,22 @@ pub fn State.call_roll(self, meeting_id: Str, terms: Terms) -> Roll {
 
   names = Map.of(@growers.all().to_list(), ((id, grower)) => (id, Text(grower.details.name)))
   present = Set.of(@attendance.all().under(meeting_id).keys().map(key => key.1))
-  roll.call(names, present, [], terms)
+  queue = @requests_in_order(meeting_id).map(((grower_id, request)) => {
+    choices = request.choices.read(private_rows.read_as(grower_id)) else panic("they're the owner")
+    allocation.Request { grower_id, choices }
+  })
+
+  roll.call(names, present, queue, terms)
+}
+
+// Each request comes with its grower's id.
+pub fn State.requests_in_order(self, meeting_id: Str) -> List<(Text, Request)> {
+  requests = @requests.all().under(meeting_id).map(row => (row.key().1, row.value()))
+  requests.sorted_by(((_, request)) => request.number)
+}
+
+pub fn State.speaks_for(self, account_id: Str, grower_id: Str) -> Bool {
+  @growers.get(grower_id) is some(grower) and grower.account_id == account_id
 }
 
 pub const database = saved_state.Database<State>.new()
@@ -84,7 +111,7 @@ pub State is saved_state.Stored {
   // This runs after every change, whichever mutation, job or sign-up made it. If a rule is broken,
   // nothing is saved. A `proved require` has `stet prove` show that no mutation can break it.
   fn rules(before: State, after: State, edit tx: saved_state.Tx) {
-    State { names, growers, meetings, attendance } = after
+    State { names, growers, meetings, attendance, requests, filings } = after
     is_secretary = tx.role >= Role.secretary.rank()
 
     only_own_name = names.all_changes(before.names, (member_id, _, _) => member_id == tx.user_id)
@@ -98,6 +125,7 @@ pub State is saved_state.Stored {
     proved require kept_secretary
 
     is_final = meetings.all_old_rows(before.meetings, meeting => meeting.stage is not :adjourned)
+      and requests.all_changes(before.requests, (key, _, _) => before.stage_of(key.0) != :adjourned)
     kept_final = tx.keeps_rule("nothing about an adjourned meeting changes", is_final)
     proved require kept_final
 
@@ -108,6 +136,23 @@ pub State is saved_state.Stored {
     kept_doors =
       tx.keeps_rule("people come and go only while a meeting is in session", doors_are_open)
     proved require kept_doors
+
+    only_own_request =
+      requests.all_changes(before.requests, (key, _, _) => before.speaks_for(tx.user_id, key.1))
+    kept_own_request = tx.keeps_rule(
+      "only its grower or a secretary can change a request",
+      only_own_request or is_secretary,
+    )
+    proved require kept_own_request
+
+    joins_at_back = filings >= before.filings
+      and requests.all_changes(before.requests, (_, _, request) => {
+        filed = request else return true
+        before.filings < filed.number <= filings
+      })
+
+    kept_queue = tx.keeps_rule("nobody jumps the queue", joins_at_back)
+    proved require kept_queue
   }
 }
 

@@ -64,3 +64,33 @@ test "nothing about an adjourned meeting changes" {
   expect broken_rule(over, secretary, db => db.meetings.put("agm", meeting_at(:planned))) == rule
   expect broken_rule(over, secretary, db => db.meetings.remove("agm")) == rule
 }
+
+fn file_for_ann(edit db: State, number: Int) {
+  choices: List<Text> = ["bo"]
+  request = Request {
+    number,
+    filed_at: Moment.epoch(),
+    is_on_paper: false,
+    choices: Private("ann", choices),
+  }
+
+  db.requests.put(("agm", "ann"), request)
+  db.filings += 1
+}
+
+test "only its grower or a secretary can change a request, and only until the meeting is over" {
+  var planned = sample_state(:planned)
+  rule = "only its grower or a secretary can change a request"
+  expect broken_rule(planned, each("ann", secretary), db => file_for_ann(edit db, 1)) is none
+  expect broken_rule(planned, each("bo", ""), db => file_for_ann(edit db, 1)) == rule
+  expect broken_rule(sample_state(:adjourned), "ann", db => file_for_ann(edit db, 1))
+    == "nothing about an adjourned meeting changes"
+
+  file_for_ann(edit planned, 1)
+  expect broken_rule(planned, "bo", db => db.requests.remove(("agm", "ann"))) == rule
+}
+
+test "nobody jumps the queue" {
+  expect broken_rule(sample_state(:planned), "ann", db => file_for_ann(edit db, each(0, 2)))
+    == "nobody jumps the queue"
+}

@@ -8,6 +8,8 @@ import ./door_screen
 import ./growers_screen
 import ./meetings_screen
 import ./people_screen
+import ./queue_screen
+import ./request_screens
 import ./reset_screens
 import ./roll_screen
 import ./sign_in { SignInForm }

@@ -3,6 +3,7 @@ import icons { Icon }
 import locale
 import router
 import ../../src/account
+import ../../src/growers
 import ../../src/meetings
 import ../../src/state { MeetingDetails, Stage }
 import ./layout { Shell }
@@ -11,6 +12,7 @@ import ./meeting_controls { MeetingControls }
 pub view MeetingLayout(id: Text, children: view()) at "/meetings/{id}" in Shell {
   live meeting = await Server.meetings.one(id)
   live is_secretary = await Server.account.is_secretary()
+  live own_id = await Server.growers.own_id()
 
   <title>{@meeting.details.title}</title>
   <header>
@@ -23,7 +25,21 @@ pub view MeetingLayout(id: Text, children: view()) at "/meetings/{id}" in Shell 
   </header>
   <nav class="sections" aria-label="This meeting">
     <SectionLink href="/meetings/{id}" section="roll" icon={icons.grape} label="Roll"/>
+    if @own_id is not none {
+      <SectionLink
+        href="/meetings/{id}/proxies"
+        section="proxies"
+        icon={icons.handshake}
+        label="My proxies"
+      />
+    }
     if @is_secretary {
+      <SectionLink
+        href="/meetings/{id}/requests"
+        section="requests"
+        icon={icons.list_ordered}
+        label="Requests"
+      />
       <SectionLink href="/meetings/{id}/door" section="door" icon={icons.door_open} label="Door"/>
     }
   </nav>

@@ -1,0 +1,134 @@
+// The form in which a grower, or the secretary on their behalf, ranks the neighbors who may vote
+// for them.
+import calls
+import editing { Draft }
+import icons { Icon }
+import text_search
+import extra/sortable { Sortable }
+import widgets/combobox
+import widgets/dialog
+import widgets/toasts
+import ../../share/choices { max_choices }
+import ../../src/growers { Grower }
+import ../../src/proxies
+
+pub view RequestEditor(
+  meeting_id: Text,
+  grower_id: Text,
+  saved: List<Text>,
+  register: List<Grower>,
+) {
+  var draft = Draft.of(saved)
+  live chosen: List<Text> = @draft.value() else []
+  live others = register.filter(it => it.id != grower_id and not @chosen.has(it.id))
+
+  <form
+    edits={edit @draft}
+    key={grower_id}
+    on.submit={
+      await Server.proxies.file(meeting_id, grower_id, form)
+      toasts.show("The request is filed.", kind: :success)
+    }
+  >
+    if not @chosen.is_empty() {
+      <Ranking ids={@chosen} register={register} on.rank={@draft.set(value)}/>
+    }
+    if @chosen.size < max_choices {
+      <GrowerPicker
+        label="Add a neighbor"
+        offered={@others}
+        on.pick={@draft.set(@chosen + [value])}
+      />
+    }
+    if not saved.is_empty() and @chosen != saved {
+      <p class="alert warning">"A changed request goes to the back of the queue."</p>
+    }
+    <footer>
+      if not saved.is_empty() {
+        <WithdrawButton meeting_id={meeting_id} grower_id={grower_id} saved={saved}/>
+      }
+      <button class="primary">"File the request"</button>
+    </footer>
+  </form>
+}
+
+view Ranking(ids: List<Text>, register: List<Grower>, on.rank: List<Text>) {
+  live ranked = ids.filter_map(id => register.first_where(grower => grower.id == id))
+
+  <Sortable
+    class="ranking"
+    items={@ranked}
+    id={grower => grower.id}
+    name={grower => grower.details.name}
+    label="Choices, in order of preference"
+    on.move={
+      var moved = copy ids
+      value.apply(edit moved, id => id)
+      on.rank(moved)
+    }
+  >
+    view row(grower) {
+      <Neighbor grower={grower}/>
+      <button
+        type="button"
+        class="ghost icon small"
+        aria-label="Remove {grower.details.name}"
+        on.click={on.rank(ids.filter(id => id != grower.id))}
+      >
+        <Icon name={icons.x}/>
+      </button>
+    }
+  </Sortable>
+}
+
+pub view GrowerPicker(label: Str, offered: List<Grower>, on.pick: Text) {
+  var search = ""
+  live matches =
+    offered.filter(it => text_search.contains("{it.details.name} {it.details.estate}", @search))
+
+  <label>
+    {label}
+    <combobox.Combobox
+      text={@search}
+      options={@matches[..min(@matches.size, 50)]}
+      mode={:auto_highlight}
+      placeholder="Type a name or an estate"
+      on.input={@search = value}
+      on.pick={
+        @search = ""
+        on.pick(value.id)
+      }
+    >
+      view row(grower) { <Neighbor grower={grower}/> }
+    </combobox.Combobox>
+  </label>
+}
+
+view Neighbor(grower: Grower) {
+  <span class="neighbor">
+    {grower.details.name} <small class="muted">{grower.details.estate}</small>
+  </span>
+}
+
+view WithdrawButton(meeting_id: Text, grower_id: Text, saved: List<Text>) {
+  live decision = calls.deciding_on(saved)
+
+  <button
+    type="button"
+    class="ghost"
+    on.click={
+      is_sure = await dialog.confirm(
+        "Withdraw this request?",
+        detail: "Nobody will carry the vote, and its place in the queue is lost.",
+        accept: "Withdraw it",
+        is_destructive: true,
+      )
+
+      if is_sure {
+        await Server.proxies.withdraw(meeting_id, grower_id, @decision.seen)
+      }
+    }
+  >
+    "Withdraw"
+  </button>
+}

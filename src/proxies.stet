@@ -1,0 +1,131 @@
+// Requests for a proxy: filing one, withdrawing it, and seeing what has come of it.
+import calls { Edit, Seen }
+import fields
+import server/backend { Staff, Tx, User }
+import server/private_rows { Private }
+import ../share/choices { max_choices }
+import ./access { Viewer }
+import ./growers
+import ./roll { Roll }
+import ./state { State }
+
+// Why someone who was named does or doesn't carry the vote.
+pub type Outcome = carrying | absent | full | in_reserve
+
+pub data Choice { key id: Text, name: Text, outcome: Outcome }
+
+pub data Request {
+  key grower_id: Text,
+  name: Text,
+  place: Int,  // in the queue, from 1
+  filed_at: Moment,
+  is_on_paper: Bool,
+  choices: List<Choice>,
+}
+
+pub Request is fields.Fields
+
+export query mine(user: User, db: State, id: Text) -> Request? {
+  viewer = access.viewer(db, user)
+  readable_requests(db, viewer, id).first_where(request => viewer.grower_id == request.grower_id)
+}
+
+export query queue(user: User, db: State, id: Text) -> List<Request> {
+  readable_requests(db, access.secretary(db, user), id)
+}
+
+export mutation file(
+  _: User,
+  edit db: State,
+  edit tx: Tx,
+  id: Text,
+  grower_id: Text,
+  choices: Edit<List<Text>>,
+) -> List<Text> {
+  current = access.choices_to_change(db, tx, id, grower_id)
+  wanted = choices.over(current)
+  check_choices(db, grower_id, wanted)
+
+  // Saving the form as it was mustn't cost a grower their place.
+  if wanted == current { return current }
+
+  db.filings += 1
+  request = state.Request {
+    number: db.filings,
+    filed_at: tx.now,
+    is_on_paper: not db.speaks_for(tx.user_id, grower_id),
+    choices: Private(grower_id, wanted),
+  }
+
+  db.requests.put((id, grower_id), request)
+  wanted
+}
+
+export mutation withdraw(
+  _: User,
+  edit db: State,
+  edit tx: Tx,
+  id: Text,
+  grower_id: Text,
+  choices: Seen<List<Text>>,
+) {
+  current = access.choices_to_change(db, tx, id, grower_id)
+  if current.is_empty() { return }
+  choices.check_unchanged(current)
+  db.requests.remove((id, grower_id))
+}
+
+fn check_choices(db: State, grower_id: Str, choices: [Text]) {
+  _ = growers.saved(db, grower_id)
+  if choices.is_empty() { fail calls.invalid("Name at least one neighbor.") }
+  if choices.size > max_choices { fail calls.invalid("Name at most {max_choices} neighbors.") }
+
+  for rank, id in choices {
+    name = growers.saved(db, id).details.name
+    if id == grower_id { fail calls.invalid("Nobody can be their own proxy.") }
+    if choices[..rank].has(id) { fail calls.invalid("{name} is named twice.") }
+  }
+}
+
+fn readable_requests(db: State, viewer: Viewer, meeting_id: Str) -> List<Request> {
+  called = viewer.roll(db, meeting_id)
+  var readable = List<Request>()
+  for ahead, (grower_id, request) in db.requests_in_order(meeting_id) {
+    choices = viewer.choices_in(request) else continue
+    readable.push(Request {
+      grower_id,
+      name: called.name_of(grower_id),
+      place: ahead + 1,
+      filed_at: request.filed_at,
+      is_on_paper: request.is_on_paper,
+      choices: explain(db, called, grower_id, choices),
+    })
+  }
+
+  readable
+}
+
+// Anyone who is in the hall and was passed over must have been full, as allocation.stet proves.
+fn explain(db: State, called: Roll, grower_id: Str, choices: [Text]) -> List<Choice> {
+  var explained = List<Choice>(), is_held = called.present.has(grower_id)
+  for id in choices {
+    is_carrier = called.carriers.get(grower_id) == id
+    name = growers.saved(db, id).details.name
+    explained.push(Choice {
+      id,
+      name,
+      outcome: outcome(is_held, is_carrier, called.present.has(id)),
+    })
+
+    if is_carrier { is_held = true }
+  }
+
+  explained
+}
+
+table outcome(is_already_held: Bool, is_carrier: Bool, is_present: Bool) -> Outcome {
+  true  | _     | _     => :in_reserve
+  false | true  | _     => :carrying
+  false | false | true  => :full
+  false | false | false => :absent
+}

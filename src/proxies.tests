@@ -1,0 +1,172 @@
+import test_tabs { BrowserTab, css }
+import server/scenarios { becomes_true }
+import ./cooperative { column }
+import ./main { play }
+import ./meetings { details_for, seen_meeting }
+
+with scenarios
+
+test "votes move as people arrive and leave" {
+  play(() => {
+    coop = cooperative.in_session()
+    coop.file("Flore", ["Anne", "Bruno"])
+    coop.file("Claire", ["Bruno", "Denis"])
+    coop.file("Bruno", ["Denis"])
+
+    coop.check_in(["Bruno"])
+    expect coop.carried() == ["Flore by Bruno"]
+    coop.check_in(["Anne", "Denis"])
+    expect coop.carried() == ["Claire by Bruno", "Flore by Anne"]
+    coop.check_in(["Flore"])
+    expect coop.carried() == ["Claire by Bruno"]
+    coop.check_out("Bruno")
+    expect coop.carried() == ["Claire by Denis"]
+    coop.check_out("Flore")
+    expect coop.carried() == ["Claire by Denis", "Flore by Anne"]
+  })
+}
+
+test "a changed request goes to the back of the queue, and an unchanged one keeps its place" {
+  play(() => {
+    coop = cooperative.in_session()
+    coop.check_in(["Anne"])
+    coop.file("Flore", ["Anne"])
+    coop.file("Claire", ["Anne"])
+    coop.file("Flore", ["Anne"])
+    expect coop.carried() == ["Flore by Anne"]
+    coop.file("Flore", ["Anne", "Bruno"])
+    expect coop.carried() == ["Claire by Anne"]
+  })
+}
+
+test "a request says why each choice does or doesn't carry the vote" {
+  play(() => {
+    coop = cooperative.in_session()
+    coop.file("Élise", ["Bruno"])
+    coop.file("Flore", ["Anne", "Bruno", "Claire", "Denis"])
+    coop.check_in(["Bruno", "Claire", "Denis"])
+    request = coop.grower("Flore").send(Server.proxies.mine(coop.meeting)) else panic("it's filed")
+    expect request.place == 2 and request.is_on_paper
+    expect request.choices.map(it => it.outcome) == [:absent, :full, :carrying, :in_reserve]
+  })
+}
+
+test "a request that makes no sense is refused, with the reason" {
+  play(() => {
+    coop = cooperative.planned()
+    expect coop.file("Anne", []) fails e and e.message == "Name at least one neighbor."
+    expect coop.file("Anne", ["Anne"]) fails e and e.message == "Nobody can be their own proxy."
+    expect coop.file("Anne", ["Bruno", "Denis", "Bruno"]) fails e
+      and e.message == "Bruno is named twice."
+    expect coop.file("Anne", ["Bruno"; 6]) fails e and e.message == "Name at most 5 neighbors."
+    naming_stranger = Server.proxies.file(coop.meeting, coop.id("Anne"), Edit.of([], ["nobody"]))
+    expect coop.secretary.send(naming_stranger) fails e and e.kind is :not_found
+    coop.file("Anne", ["Bruno", "Claire", "Denis", "Élise", "Flore"])
+  })
+}
+
+test "a grower can't file, withdraw or read another's request" {
+  play(() => {
+    coop = cooperative.planned()
+    coop.file("Anne", ["Claire"])
+    (bruno, annes) = (coop.grower("Bruno"), coop.choices_of("Anne"))
+    taking = Server.proxies.file(coop.meeting, coop.id("Anne"), Edit.of(annes, [coop.id("Bruno")]))
+    withdrawing = Server.proxies.withdraw(coop.meeting, coop.id("Anne"), Seen.of(annes))
+    expect bruno.send(taking) fails e and e.kind is :forbidden
+    expect bruno.send(withdrawing) fails e and e.kind is :forbidden
+    expect bruno.send(Server.proxies.queue(coop.meeting)) fails e and e.kind is :forbidden
+    expect bruno.send(Server.proxies.mine(coop.meeting)) is none
+  })
+}
+
+test "a request isn't withdrawn from a screen that's out of date, or after the meeting" {
+  play(() => {
+    coop = cooperative.in_session()
+    coop.file("Anne", ["Claire"])
+    withdrawing =
+      Server.proxies.withdraw(coop.meeting, coop.id("Anne"), Seen.of(coop.choices_of("Anne")))
+    coop.file("Anne", ["Denis"])
+    expect coop.secretary.send(withdrawing) fails e and e.code == "changed_elsewhere"
+    coop.adjourn()
+    expect coop.secretary.send(withdrawing) fails e
+      and e.message == "This meeting has been adjourned."
+    expect coop.file("Anne", ["Bruno"]) fails e and e.message == "This meeting has been adjourned."
+  })
+}
+
+test "each meeting has its own requests and its own hall" {
+  play(() => {
+    coop = cooperative.in_session()
+    var other = copy coop
+    other.meeting = coop.secretary.send(Server.meetings.plan(details_for("2027-06-01")))
+    coop.file("Flore", ["Anne"])
+    other.file("Claire", ["Bruno"])
+    coop.check_in(["Anne", "Bruno"])
+    expect coop.carried() == ["Flore by Anne"] and other.carried().is_empty()
+
+    coop.secretary.send(Server.meetings.cancel(seen_meeting(coop.secretary, other.meeting)))
+    expect coop.carried() == ["Flore by Anne"]
+  })
+}
+
+// ## Through the page
+
+fn pick(tab: BrowserTab, field: Str, search: Str) {
+  tab.type(field, search)
+  tab.press_in(field, "enter")
+}
+
+test "a grower ranks their neighbors, follows their vote, and withdraws" with test_tabs {
+  play(() => {
+    coop = cooperative.in_session()
+    coop.file("Flore", ["Bruno"])
+    tab = coop.grower("Anne").open_tab("/meetings/{coop.meeting}/proxies")
+    for search in ["bru", "elise", "cla", "den"] { pick(tab, "Add a neighbor", search) }
+    tab.click("Remove Claire")
+    tab.drag(css(".ranking .neighbor", text: "Denis"), css(".ranking .neighbor", text: "Bruno"))
+    tab.click("File the request")
+    expect tab.texts(css(".on-file div")) == ["1. Denis", "2. Bruno", "3. Élise"]
+    expect tab.is_visible("Number 2 in the queue") and tab.has_text(css("main"), "Filed by Anne")
+
+    coop.check_in(["Bruno", "Élise"])
+    expect becomes_true(5s, () => tab.is_visible("Carries the vote"))
+    expect tab.texts(css(".on-file .badge"))
+      == ["Not in the hall", "Full from earlier requests", "Carries the vote"]
+
+    tab.click("Withdraw")
+    tab.click("Withdraw it")
+    expect tab.is_visible("No request is on file.") and tab.count(css(".ranking")) == 0
+    expect coop.carried() == ["Flore by Bruno"]
+  })
+}
+
+test "the secretary enters a paper form, which joins the queue" with test_tabs {
+  play(() => {
+    coop = cooperative.in_session()
+    coop.file("Flore", ["Denis", "Bruno"])
+    coop.check_in(["Bruno"])
+    tab = coop.secretary.open_tab("/meetings/{coop.meeting}/requests")
+    pick(tab, "Enter a paper form for", "claire")
+    pick(tab, "Add a neighbor", "bruno")
+    tab.click("File the request")
+    tab.click("Requests")
+    expect column(tab, 1) == ["Flore", "Claire"] and column(tab, 2) == ["1", "2"]
+    expect tab.texts(css("tbody .badge")) == ["1. Denis", "2. Bruno ✓", "1. Bruno"]
+  })
+}
+
+test "a grower is warned before losing their place, or replacing a change that they haven't seen"
+    with test_tabs {
+  play(() => {
+    coop = cooperative.planned()
+    coop.file("Anne", ["Bruno"])
+    tab = coop.grower("Anne").open_tab("/meetings/{coop.meeting}/proxies")
+    pick(tab, "Add a neighbor", "denis")
+    expect tab.is_visible("A changed request goes to the back of the queue.")
+
+    coop.file("Anne", ["Flore"])
+    tab.click("File the request")
+    expect tab.is_visible("Keep mine")
+    expect coop.choices_of("Anne") == [coop.id("Flore")]
+  })
+}
