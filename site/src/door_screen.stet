@@ -5,6 +5,7 @@ import ../../src/hall
 import ../../src/meetings
 import ../../src/sheet { Line }
 import ./meeting_layout { MeetingLayout }
+import ./quorum { QuorumBar }
 import ./roll_table { RollTable }
 
 view DoorScreen(id: Text) at "/meetings/{id}/door" in MeetingLayout {
@@ -15,6 +16,7 @@ view DoorScreen(id: Text) at "/meetings/{id}/door" in MeetingLayout {
   if @meeting.stage is :planned {
     <p class="alert">"People can be checked in once the doors are open."</p>
   }
+  <QuorumBar count={@roll.headcount}/>
   <RollTable lines={@roll.lines} has_buttons={@is_secretary and @meeting.stage is :in_session}>
     view button(line) { <DoorButton meeting_id={id} line={line}/> }
   </RollTable>
