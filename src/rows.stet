@@ -1,0 +1,43 @@
+// The rows of State's tables.
+part of state
+
+// A form shows the message that follows each `where`.
+pub type UserName = Text
+  where not it.is_blank() and it.char_count() <= 100, "Enter a name of up to 100 characters."
+
+pub type Title = Text
+  where not it.is_blank() and it.char_count() <= 160, "Enter a title of up to 160 characters."
+
+pub type Place = Text where it.char_count() <= 120, "Keep this to 120 characters."
+
+pub data GrowerDetails { name: UserName, estate: Place }
+pub data Grower { details: GrowerDetails, account_id: Text? = none }
+
+pub data GrowerIndexes { name: store.Index<Text>, account: store.Index<Text> }
+
+pub GrowerIndexes is store.Indexes<Text, Grower> {
+  fn add_keys(edit self, _id: Text, grower: Grower) {
+    @name.add_unique(unicode.name_key(grower.details.name))
+    if grower.account_id is some(account_id) { @account.add_unique(account_id) }
+  }
+}
+
+pub type Stage = planned | in_session | adjourned
+
+pub data MeetingDetails {
+  title: Title,
+  day: time.Date,
+  starts_at: time.TimeOfDay,
+  place: Place,
+  terms: Terms,
+}
+
+pub data Meeting { details: MeetingDetails, stage: Stage = :planned, last_roll: Roll? = none }
+  where (stage is :adjourned) == (last_roll is not none)
+
+pub data Request {
+  number: Int,  // A later request has a higher one.
+  filed_at: Moment,
+  is_on_paper: Bool,             // A secretary filed it for the grower.
+  choices: Private<List<Text>>,  // Their owner is the grower.
+}
