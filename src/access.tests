@@ -10,6 +10,8 @@ import ./main { play }
 import ./meetings { details_for, seen_meeting }
 import ./people { invited }
 import ./proxies
+import ./state { Wording }
+import ./motions
 
 // This fails if a user can see or change what's another's, or use what's only for staff. It finds
 // each export by itself.
@@ -20,6 +22,7 @@ test "each route keeps users apart" with scenarios {
     :shared("/_calls/reset/*"),
     :shared("/_calls/growers/list"),
     :shared("/_calls/meetings/list /_calls/meetings/one /_calls/hall/roll"),
+    :shared("/_calls/motions/list /_calls/motions/one"),
     :shared_input("/_calls/proxies/mine /_calls/proxies/file /_calls/proxies/withdraw", "id"),
 
     // A grower may name anyone on the register.
@@ -69,7 +72,7 @@ const not_for_newcomers = """
 
 const not_for_growers = """
   {not_for_newcomers} /_calls/growers/list /_calls/growers/own_id
-  /_calls/meetings/list /_calls/meetings/one
+  /_calls/meetings/list /_calls/meetings/one /_calls/motions/list /_calls/motions/one
   /_calls/hall/roll /_calls/proxies/mine /_calls/proxies/file /_calls/proxies/withdraw
   """
 
@@ -91,6 +94,7 @@ fn set_up_users(name: Str) -> Customer {
   _ = admin.send(Server.meetings.plan(details_for("2027-03-12")))
   sitting = admin.send(Server.meetings.plan(details_for("2027-03-01")))
   admin.send(Server.meetings.open_doors(seen_meeting(admin, sitting)))
+  _ = admin.send(Server.motions.add(sitting, Wording { title: "Thank {name}", text: "" }))
   filing = Server.proxies.file(sitting, grower_id, Edit.of([], neighbors))
   _ = grower.send(filing)
   grower.send(Server.proxies.withdraw(sitting, grower_id, Seen.of(neighbors)))
@@ -104,6 +108,7 @@ fn set_up_users(name: Str) -> Customer {
       "/_calls/growers/* except /_calls/growers/list /_calls/growers/own_id",
       "/_calls/hall/set_present",
       "/_calls/proxies/queue",
+      "/_calls/motions/* except /_calls/motions/list /_calls/motions/one",
       "/_calls/meetings/* except /_calls/meetings/list /_calls/meetings/one",
     ],
     refused: [

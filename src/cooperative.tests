@@ -1,15 +1,18 @@
 // A small cooperative with one meeting, for scenes to begin from.
-import calls { Edit, ExportCall }
+import calls { Edit, ExportCall, Seen }
 import test_tabs { BrowserTab, css }
 import server/scenarios { TestClient }
+import ../share/tally { Tally, Votes }
 import ../share/terms { Terms }
 import ./account { signed_in }
 import ./growers
 import ./hall
 import ./links { linked }
 import ./meetings { details_for, seen_meeting }
+import ./motions { Motion }
 import ./proxies
 import ./sheet { Sheet }
+import ./state { Title, Wording }
 
 pub data Cooperative { secretary: TestClient, meeting: Text, ids: Map<Text, Text> }
 
@@ -28,6 +31,14 @@ pub fn planned() -> Cooperative {
 pub fn in_session() -> Cooperative {
   coop = planned()
   coop.open_doors()
+  coop
+}
+
+// Anne and Denis are in the hall, and Denis carries Flore's vote.
+pub fn with_quorum() -> Cooperative {
+  coop = in_session()
+  coop.file("Flore", ["Denis"])
+  coop.check_in(["Anne", "Denis"])
   coop
 }
 
@@ -78,6 +89,34 @@ pub fn Cooperative.carried(self) -> List<Text> {
 
 pub fn carried_on(shown: Sheet) -> List<Text> {
   shown.lines.filter_map(line => line.carrier.map(carrier => Text("{line.name} by {carrier}")))
+}
+
+// Puts a motion on the agenda, and returns its id.
+pub fn Cooperative.proposed(self, title: Title) -> Text {
+  @secretary.send(Server.motions.add(@meeting, Wording { title, text: "" }))
+}
+
+pub fn Cooperative.opened(self, title: Title) -> Text {
+  id = @proposed(title)
+  @open(id)
+  id
+}
+
+pub fn Cooperative.seen_motion(self, id: Str) -> Seen<Motion> {
+  Seen.of(@secretary.send(Server.motions.one(@meeting, id)).motion)
+}
+
+pub fn Cooperative.open(self, id: Str) {
+  @secretary.send(Server.motions.open(@meeting, @seen_motion(id)))
+}
+
+pub fn Cooperative.count(self, id: Str, in_favor: Votes, against: Votes) {
+  count = Edit.of(@seen_motion(id).value.tally, Tally { in_favor, against, abstaining: 0 })
+  _ = @secretary.send(Server.motions.record_count(@meeting, id, count))
+}
+
+pub fn Cooperative.roll_of(self, id: Str) -> Sheet {
+  @secretary.send(Server.motions.one(@meeting, id)).roll else panic("it hasn't been opened")
 }
 
 // Reads one column of the table that's on the screen, counting from 1.

@@ -4,6 +4,7 @@ import time
 import tzdata
 import server/backend { Staff, Tx, User }
 import ./access
+import ./motions
 import ./state { MeetingDetails, Stage, State }
 
 pub data Meeting { key id: Text, details: MeetingDetails, stage: Stage }
@@ -36,6 +37,10 @@ export mutation update(
   meeting = access.unfinished_meeting(db, id)
   edited = details.over(meeting.details)
   if edited.day != meeting.details.day { check_not_past(edited.day, tx.now) }
+  if edited.terms != meeting.details.terms and motions.has_any_opened(db, id) {
+    fail calls.invalid("The limit and the quorum can't change once a motion has opened.")
+  }
+
   db.meetings.put(id, state.Meeting { ..meeting, details: edited })
   edited
 }
@@ -52,6 +57,7 @@ export mutation adjourn(_: Staff, edit db: State, seen: Seen<Meeting>) {
   id = seen.value.id
   meeting = access.meeting_in_session(db, id)
   seen.check_unchanged(shown(id, meeting))
+  motions.check_none_is_open(db, id)
   last_roll = db.call_roll(id, meeting.details.terms)
   db.meetings.put(id, state.Meeting { details: meeting.details, stage: :adjourned, last_roll })
 }
@@ -59,12 +65,13 @@ export mutation adjourn(_: Staff, edit db: State, seen: Seen<Meeting>) {
 export mutation cancel(_: Staff, edit db: State, seen: Seen<Meeting>) {
   id = seen.value.id
   meeting = db.meetings.get(id) else return
-  if meeting.stage is not :planned {
+  if meeting.stage is not :planned or motions.has_any_opened(db, id) {
     fail calls.invalid("This meeting has begun, so it stays on record.")
   }
 
   seen.check_unchanged(shown(id, meeting))
   for key in db.requests.all().under(id).keys() { db.requests.remove(key) }
+  motions.clear_agenda(edit db, id)
   db.meetings.remove(id)
 }
 

@@ -7,6 +7,7 @@ import ./growers
 import ./hall
 import ./links
 import ./meetings
+import ./motions
 import ./people
 import ./proxies
 import ./reset
@@ -26,6 +27,7 @@ pub fn add(edit router: backend.Router) {
   hall.add_routes(edit router)
   links.add_routes(edit router)
   meetings.add_routes(edit router)
+  motions.add_routes(edit router)
   people.add_routes(edit router)
   proxies.add_routes(edit router)
   reset.add_routes(edit router)

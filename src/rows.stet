@@ -41,3 +41,28 @@ pub data Request {
   is_on_paper: Bool,             // A secretary filed it for the grower.
   choices: Private<List<Text>>,  // Their owner is the grower.
 }
+
+pub type MotionText = Text where it.char_count() <= 5_000, "Keep this to 5,000 characters."
+
+pub data Wording { title: Title, text: MotionText, majority: Majority = :simple }
+pub data Opening { at: Moment, roll: Roll }
+
+// A count never has more votes than the motion's roll.
+pub data Motion { wording: Wording, opening: Opening? = none, tally: Tally? = none }
+  where fits_roll(tally, opening)
+
+fn fits_roll(count: Tally?, opening: Opening?) -> Bool {
+  counted = count else return true
+  opening is some(opened) and counted.total() <= opened.roll.votes()
+}
+
+// Both go by the meeting's id. A meeting has at most one motion that's still open.
+pub data MotionIndexes { ever_opened: store.Index<Text>, open: store.Index<Text> }
+
+pub MotionIndexes is store.Indexes<(Text, Text), Motion> {
+  fn add_keys(edit self, key: (Text, Text), motion: Motion) {
+    if motion.opening is none { return }
+    @ever_opened.add(key.0)
+    if motion.tally is none { @open.add_unique(key.0) }
+  }
+}

@@ -9,7 +9,7 @@ pub State is saved_state.Stored {
   // This runs after every change, whichever mutation, job or sign-up made it. If a rule is broken,
   // nothing is saved. A `proved require` has `stet prove` show that no mutation can break it.
   fn rules(before: State, after: State, edit tx: saved_state.Tx) {
-    State { names, growers, meetings, attendance, requests, filings } = after
+    State { names, growers, meetings, attendance, requests, filings, motions } = after
     is_secretary = tx.role >= Role.secretary.rank()
 
     only_own_name = names.all_changes(before.names, (member_id, _, _) => member_id == tx.user_id)
@@ -18,12 +18,14 @@ pub State is saved_state.Stored {
     leaves_records_alone = growers.all_changes(before.growers, (_, _, _) => false)
       and meetings.all_changes(before.meetings, (_, _, _) => false)
       and attendance.all_changes(before.attendance, (_, _, _) => false)
+      and motions.all_changes(before.motions, (_, _, _) => false)
     kept_secretary =
       tx.keeps_rule("only a secretary keeps the records", is_secretary or leaves_records_alone)
     proved require kept_secretary
 
     is_final = meetings.all_old_rows(before.meetings, meeting => meeting.stage is not :adjourned)
       and requests.all_changes(before.requests, (key, _, _) => before.stage_of(key.0) != :adjourned)
+      and motions.all_changes(before.motions, (key, _, _) => before.stage_of(key.0) != :adjourned)
     kept_final = tx.keeps_rule("nothing about an adjourned meeting changes", is_final)
     proved require kept_final
 
@@ -51,7 +53,48 @@ pub State is saved_state.Stored {
 
     kept_queue = tx.keeps_rule("nobody jumps the queue", joins_at_back)
     proved require kept_queue
+
+    is_frozen = motions.all_changes(before.motions, (_, was, now) => stays_frozen(was, now))
+    kept_frozen = tx.keeps_rule("an opened motion keeps its roll and its wording", is_frozen)
+    proved require kept_frozen
+
+    opens_soundly = motions.all_changes(before.motions, (_, was, now) => {
+      frozen = newly_frozen(was, now) else return true
+      frozen.is_sound() and frozen.has_quorum()
+    })
+
+    kept_sound = tx.keeps_rule("a motion opens on a sound roll that has a quorum", opens_soundly)
+    proved require kept_sound
+
+    matches_hall = motions.all_changes(before.motions, (key, was, now) => {
+      frozen = newly_frozen(was, now) else return true
+      meetings.get(key.0) is some(meeting)
+        and frozen == after.call_roll(key.0, meeting.details.terms)
+    })
+
+    tx.guard_rule("a motion's roll is the hall's as it opens", matches_hall)
+
+    keeps_terms = meetings.all_changes(before.meetings, (id, was, now) => {
+      was is none
+        or was?.details.terms == now?.details.terms
+        or before.motions.count_by(it => it.ever_opened, id) == 0
+    })
+
+    kept_terms = tx.keeps_rule("the terms are fixed once a motion has opened", keeps_terms)
+    proved require kept_terms
   }
 }
 
 fn State.stage_of(self, meeting_id: Str) -> Stage? { @meetings.get(meeting_id)?.stage }
+
+fn stays_frozen(was: Motion?, now: Motion?) -> Bool {
+  earlier = was else return true
+  if earlier.opening is none { return true }
+  now is some(later) and later.opening == earlier.opening and later.wording == earlier.wording
+}
+
+// Returns the motion's roll if this change is what opens it.
+fn newly_frozen(was: Motion?, now: Motion?) -> Roll? {
+  if was?.opening is not none { return none }
+  now?.opening?.roll
+}

@@ -9,6 +9,7 @@ import server/members
 import server/private_rows { Private }
 import server/saved_state
 import server/store
+import ../share/tally { Majority, Tally }
 import ../share/terms { Terms }
 import ./allocation
 import ./roll { Roll }
@@ -24,6 +25,9 @@ pub type State {
 
   pub requests: store.Table<(Text, Text), Request> = store.Table(),  // by meeting and grower
   pub filings: Int = 0,                                              // the latest request's number
+
+  // By meeting and id, which puts each agenda in the order that it was written.
+  pub motions: store.Table<(Text, Text), Motion, store.InMemory, MotionIndexes> = store.Table(),
 }
 
 pub State is store.Tables

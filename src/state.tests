@@ -94,3 +94,49 @@ test "nobody jumps the queue" {
   expect broken_rule(sample_state(:planned), "ann", db => file_for_ann(edit db, each(0, 2)))
     == "nobody jumps the queue"
 }
+
+// Ann and Bo are in the hall.
+fn quorate_state() -> State {
+  var db = sample_state(:in_session)
+  for id in ["ann", "bo"] { db.attendance.put(("agm", id), Moment.epoch()) }
+  db
+}
+
+fn open_motion(edit db: State, frozen: Roll, title: Title = "Accounts") {
+  opening = Opening { at: Moment.epoch(), roll: frozen }
+  db.motions.put(("agm", "1"), Motion { wording: Wording { title, text: "" }, opening })
+}
+
+test "a motion opens only on the hall's own roll, which is sound and has a quorum" {
+  sitting = quorate_state()
+  honest = sitting.call_roll("agm", Terms {})
+  expect broken_rule(sitting, secretary, db => open_motion(edit db, honest)) is none
+  expect broken_rule(sitting, "ann", db => open_motion(edit db, honest))
+    == "only a secretary keeps the records"
+
+  var doubled = copy honest, emptied = copy honest, invented = copy honest
+  doubled.carriers["bo"] = "ann"
+  emptied.present = Set()
+  invented.carriers["cy"] = "ann"
+  expect broken_rule(sitting, secretary, db => open_motion(edit db, each(doubled, emptied)))
+    == "a motion opens on a sound roll that has a quorum"
+  expect broken_rule(sitting, secretary, db => open_motion(edit db, invented))
+    == "a motion's roll is the hall's as it opens"
+}
+
+test "an opened motion keeps its roll and its wording, and fixes the terms" {
+  var voting = quorate_state()
+  frozen = voting.call_roll("agm", Terms {})
+  open_motion(edit voting, frozen)
+  voting.attendance.put(("agm", "cy"), Moment.epoch())
+  (newer, rule) =
+    (voting.call_roll("agm", Terms {}), "an opened motion keeps its roll and its wording")
+  expect broken_rule(voting, secretary, db => open_motion(edit db, newer)) == rule
+  expect broken_rule(voting, secretary, db => open_motion(edit db, frozen, "Loan")) == rule
+  expect broken_rule(voting, secretary, db => db.motions.remove(("agm", "1"))) == rule
+
+  var loosened = meeting_at(:in_session)
+  loosened.details.terms.limit = 9
+  expect broken_rule(voting, secretary, db => db.meetings.put("agm", loosened))
+    == "the terms are fixed once a motion has opened"
+}

@@ -1,0 +1,126 @@
+// A meeting's agenda. Opening a motion freezes its roll, and recording its count closes it.
+import calls { Edit, Seen }
+import server/backend { Staff, Tx, User }
+import ../share/tally { Tally }
+import ./access
+import ./sheet { Sheet }
+import ./state { State, Wording }
+
+pub data Motion { key id: Text, wording: Wording, opened: Opened?, tally: Tally? }
+pub data Opened { at: Moment, votes: Int }
+
+pub data MotionRecord { motion: Motion, roll: Sheet? }
+
+export query list(user: User, db: State, id: Text) -> List<Motion> {
+  _ = access.viewer(db, user).meeting(db, id)
+  db.motions.all().under(id).map(row => shown(row.key().1, row.value()))
+}
+
+export query one(user: User, db: State, id: Text, motion_id: Text) -> MotionRecord {
+  viewer = access.viewer(db, user)
+  motion = saved(db, id, motion_id)
+  MotionRecord {
+    motion: shown(motion_id, motion),
+    roll: motion.opening.map(opening => Sheet(opening.roll, viewer)),
+  }
+}
+
+export mutation add(_: Staff, edit db: State, edit tx: Tx, id: Text, wording: Wording) -> Text {
+  _ = access.unfinished_meeting(db, id)
+  motion_id = tx.new_id()
+  db.motions.insert((id, motion_id), state.Motion { wording })
+  motion_id
+}
+
+export mutation reword(
+  _: Staff,
+  edit db: State,
+  id: Text,
+  motion_id: Text,
+  wording: Edit<Wording>,
+) -> Wording {
+  edited = wording.over(unopened(db, id, motion_id).wording)
+  db.motions.put((id, motion_id), state.Motion { wording: edited })
+  edited
+}
+
+export mutation remove(_: Staff, edit db: State, id: Text, seen: Seen<Motion>) {
+  motion_id = seen.value.id
+  seen.check_unchanged(shown(motion_id, unopened(db, id, motion_id)))
+  db.motions.remove((id, motion_id))
+}
+
+// The roll is the hall's as this is saved, whatever the secretary's screen showed.
+export mutation open(_: Staff, edit db: State, edit tx: Tx, id: Text, seen: Seen<Motion>) {
+  motion_id = seen.value.id
+  meeting = access.meeting_in_session(db, id)
+  motion = unopened(db, id, motion_id)
+  seen.check_unchanged(shown(motion_id, motion))
+  check_none_is_open(db, id)
+
+  roll = db.call_roll(id, meeting.details.terms)
+  if not roll.has_quorum() {
+    fail calls.invalid(
+      "There's no quorum. It takes {roll.needed()}, and the hall has {roll.votes()}."
+    )
+  }
+
+  opening = state.Opening { at: tx.now, roll }
+  db.motions.put((id, motion_id), state.Motion { wording: motion.wording, opening })
+}
+
+// A slip in the count can be corrected until the meeting is adjourned.
+export mutation record_count(
+  _: Staff,
+  edit db: State,
+  id: Text,
+  motion_id: Text,
+  count: Edit<Tally?>,
+) -> Tally? {
+  _ = access.meeting_in_session(db, id)
+  motion = saved(db, id, motion_id)
+  opening = motion.opening else fail calls.invalid("This motion hasn't been opened yet.")
+  tally = count.over(motion.tally) else fail calls.invalid("Enter the count.")
+  if tally.total() > opening.roll.votes() {
+    fail calls.invalid(
+      "That makes {tally.total()} votes, but this motion's roll has only {opening.roll.votes()}."
+    )
+  }
+
+  db.motions.put((id, motion_id), state.Motion { ..motion, tally })
+  tally
+}
+
+pub fn check_none_is_open(db: State, meeting_id: Str) {
+  if db.motions.find(it => it.open, meeting_id) is some((_, motion)) {
+    fail calls.invalid("“{motion.wording.title}” is still open. Record its count first.")
+  }
+}
+
+pub fn has_any_opened(db: State, meeting_id: Str) -> Bool {
+  db.motions.count_by(it => it.ever_opened, meeting_id) > 0
+}
+
+// Removes the motions that haven't been opened.
+pub fn clear_agenda(edit db: State, meeting_id: Str) {
+  for key in db.motions.all().under(meeting_id).keys() {
+    if db.motions.get(key)?.opening is none { db.motions.remove(key) }
+  }
+}
+
+fn saved(db: State, meeting_id: Str, motion_id: Str) -> state.Motion {
+  db.motions.get((meeting_id, motion_id))
+    else fail calls.not_found("That motion isn't on the agenda.")
+}
+
+fn unopened(db: State, meeting_id: Str, motion_id: Str) -> state.Motion {
+  _ = access.unfinished_meeting(db, meeting_id)
+  motion = saved(db, meeting_id, motion_id)
+  if motion.opening is not none { fail calls.invalid("This motion has already been opened.") }
+  motion
+}
+
+fn shown(id: Str, motion: state.Motion) -> Motion {
+  opened = motion.opening.map(opening => Opened { at: opening.at, votes: opening.roll.votes() })
+  Motion { id, wording: motion.wording, opened, tally: motion.tally }
+}
