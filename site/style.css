@@ -17,6 +17,9 @@
 .unrepresented { --grape: transparent; --skin: var(--muted-foreground) }
 .standing::before { content: ""; display: inline-block; width: .75em; height: .75em; margin-inline-end: .5em; border: 1px solid var(--skin); border-radius: 50%; background: var(--grape) }
 
+.own-vote { padding: .9rem 1.1rem; border-inline-start: 4px solid var(--skin); border-radius: var(--radius); background: color-mix(in srgb, var(--skin) 10%, var(--background)) }
+p.own-vote, .own-vote p { font: 1.2rem/1.35 var(--font-heading) }
+
 @media screen { .roll-table { max-height: 70vh } }
 @media print { .screen-only { display: none } }
 

@@ -69,7 +69,7 @@ test "a grower's screen follows the hall" with test_tabs {
     coop.check_in(["Denis"])
     expect becomes_true(5s, () => tab.is_visible("Denis carries your vote."))
     coop.check_in(["Flore"])
-    expect becomes_true(5s, () => tab.is_visible("You're checked in, and hold your own vote."))
+    expect becomes_true(5s, () => tab.is_visible("You hold your own vote, in person."))
     expect tab.texts(css(".holder p")) == ["for Bruno"]
   })
 }

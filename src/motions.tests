@@ -1,5 +1,6 @@
+import test_tabs { css }
 import server/scenarios
-import ./cooperative { carried_on }
+import ./cooperative { carried_on, column }
 import ./growers { enrolled }
 import ./main { play }
 import ./meetings
@@ -94,5 +95,78 @@ test "the terms are fixed once a motion has opened, though the other details are
     ) fails e and e.message.contains("once a motion has opened")
     expect coop.secretary.send(Server.meetings.update(coop.meeting, Edit.of(details, moved)))
       == moved
+  })
+}
+
+// ## Through the page
+
+test "the secretary writes the agenda" with test_tabs {
+  play(() => {
+    coop = cooperative.planned()
+    tab = coop.secretary.open_tab("/meetings/{coop.meeting}/motions")
+    for title in ["Reprot", "New press", "Accounts"] {
+      tab.click("Add a motion")
+      tab.type("Title", title)
+      tab.click("Add to the agenda")
+    }
+
+    tab.click("More for Reprot")
+    tab.click("Reword")
+    tab.type("Title", "Report")
+    tab.type("Adopted by", "two_thirds")
+    tab.click("Save")
+    tab.click("More for New press")
+    tab.click("Remove")
+    tab.click("Remove it")
+    expect tab.texts(css(".agenda h3")) == ["Report", "Accounts"]
+    expect tab.texts(css(".agenda p")) == ["Two-thirds majority", "Simple majority"]
+    expect not tab.is_visible("Open Report")
+  })
+}
+
+test "the secretary opens a motion, records its count, and corrects it" with test_tabs {
+  play(() => {
+    coop = cooperative.with_quorum()
+    coop.check_in(["Bruno", "Claire", "Élise"])
+    merger = Wording { title: "Merger", text: "", majority: :two_thirds }
+    _ = coop.secretary.send(Server.motions.add(coop.meeting, merger))
+    tab = coop.secretary.open_tab("/meetings/{coop.meeting}/motions")
+    tab.click("Open Merger")
+    tab.click("Freeze the roll")
+    expect tab.is_visible("Voting now")
+
+    tab.click("Record the count")
+    tab.type("For", "3")
+    tab.type("Against", "2")
+    tab.type("Abstaining", "1")
+    expect tab.is_visible("That's 6 of the roll's 6 votes, proxies included.")
+    tab.click("Save the count")
+    expect tab.is_visible("Rejected") and tab.is_visible("3 for, 2 against, 1 abstaining")
+
+    tab.click("Correct the count")
+    tab.type("Against", "1")
+    tab.click("Save the count")
+    tab.click("Motions")
+    expect tab.is_visible("Adopted")
+    expect tab.is_visible("Two-thirds majority · 3 for, 1 against, 1 abstaining, 1 not cast")
+  })
+}
+
+test "a latecomer is shown that their proxy still holds the open motion's vote" with test_tabs {
+  play(() => {
+    coop = cooperative.with_quorum()
+    _ = coop.opened("Accounts")
+    coop.check_in(["Bruno", "Flore"])
+    tab = coop.grower("Flore").open_tab("/meetings/{coop.meeting}")
+    expect tab.is_visible("You hold your own vote, in person.")
+
+    tab.click("Go by its frozen roll.")
+    expect tab.is_visible("Denis carries your vote.")
+      and tab.is_visible("3 of 6 members represented")
+    away = "Not represented"
+    expect column(tab, 2) == ["In person", away, away, "In person", away, "Carried by Denis"]
+    expect column(tab, 3) == ["", "", "", "Flore", "", ""]
+    expect column(tab, 4) == ["1", "", "", "2", "", ""]
+    expect not tab.is_visible("Record the count") and not tab.is_visible("Adjourn")
   })
 }

@@ -4,9 +4,11 @@ import calls { CallError }
 import site
 import ./layout { Porch }
 import ./account_screen
+import ./agenda_screen
 import ./door_screen
 import ./growers_screen
 import ./meetings_screen
+import ./motion_screen
 import ./people_screen
 import ./queue_screen
 import ./request_screens

@@ -5,6 +5,7 @@ import router
 import ../../src/account
 import ../../src/growers
 import ../../src/meetings
+import ../../src/motions
 import ../../src/state { MeetingDetails, Stage }
 import ./layout { Shell }
 import ./meeting_controls { MeetingControls }
@@ -13,6 +14,9 @@ pub view MeetingLayout(id: Text, children: view()) at "/meetings/{id}" in Shell 
   live meeting = await Server.meetings.one(id)
   live is_secretary = await Server.account.is_secretary()
   live own_id = await Server.growers.own_id()
+  live agenda = await Server.motions.list(id)
+  live open_motion =
+    @agenda.first_where(motion => motion.opened is not none and motion.tally is none)
 
   <title>{@meeting.details.title}</title>
   <header>
@@ -42,7 +46,23 @@ pub view MeetingLayout(id: Text, children: view()) at "/meetings/{id}" in Shell 
       />
       <SectionLink href="/meetings/{id}/door" section="door" icon={icons.door_open} label="Door"/>
     }
+    <SectionLink
+      href="/meetings/{id}/motions"
+      section="motions"
+      icon={icons.gavel}
+      label="Motions"
+    />
   </nav>
+
+  // The hall may have changed since the motion opened, so nobody should vote by the live roll.
+  if @open_motion is some(motion) and router.segments().get(2) != "motions" {
+    <p class="alert warning">
+      <span>
+        "“{motion.wording.title}” is being voted on. "
+        <a href="/meetings/{id}/motions/{motion.id}">"Go by its frozen roll."</a>
+      </span>
+    </p>
+  }
   children()
 }
 

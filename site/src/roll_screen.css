@@ -1,5 +1,3 @@
-.own-vote { padding: .9rem 1.1rem; border-inline-start: 4px solid var(--skin); border-radius: var(--radius); background: color-mix(in srgb, var(--skin) 10%, var(--background)) }
-.own-vote p { font: 1.2rem/1.35 var(--font-heading) }
 .finder { width: min(16rem, 55%) }
 
 .holders, .missing { display: grid; grid-template-columns: repeat(auto-fill, minmax(16rem, 1fr)); gap: .75rem; padding: 0; list-style: none }

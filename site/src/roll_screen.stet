@@ -46,7 +46,7 @@ fn mentions(line: Line, search: Str) -> Bool {
 
 view OwnVote(meeting_id: Text, own: Line, has_request: Bool) {
   <div class="own-vote row {own.standing.name}">
-    <p role="status">{describe_own_vote(own, has_request)}</p>
+    <p role="status">{describe_holding(own) else describe_absence(has_request)}</p>
     if own.standing is :unrepresented and not has_request {
       <a class="button primary end" href="/meetings/{meeting_id}/proxies">"Name your proxies"</a>
     } else if own.standing is not :in_person {
@@ -55,13 +55,17 @@ view OwnVote(meeting_id: Text, own: Line, has_request: Bool) {
   </div>
 }
 
-fn describe_own_vote(own: Line, has_request: Bool) -> Text {
+// Returns none for a grower who isn't represented.
+pub fn describe_holding(own: Line) -> Text? {
   if own.carrier is some(carrier) { return "{carrier} carries your vote." }
   if not own.carries.is_empty() {
     return "You hold {own.votes} votes: your own, and by proxy for {locale.list(own.carries)}."
   }
 
-  if own.standing is :in_person { return "You're checked in, and hold your own vote." }
+  if own.standing is :in_person { "You hold your own vote, in person." } else { none }
+}
+
+fn describe_absence(has_request: Bool) -> Text {
   if has_request {
     return "Nobody carries your vote until someone you named is in the hall and has room."
   }

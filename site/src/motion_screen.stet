@@ -1,0 +1,95 @@
+// One motion, with its frozen roll and its count. It prints as a sheet for the minutes.
+import icons { Icon }
+import locale
+import ../../share/tally { Tally }
+import ../../src/account
+import ../../src/meetings
+import ../../src/motions { Motion }
+import ./meeting_layout { MeetingLayout }
+import ./motion_forms { CountDialog }
+import ./quorum { QuorumCard }
+import ./roll_screen { describe_holding }
+import ./roll_table { RollTable }
+
+view MotionScreen(
+  id: Text,
+  motion_id: Text,
+) at "/meetings/{id}/motions/{motion_id}" in MeetingLayout {
+  live meeting = await Server.meetings.one(id)
+  live record = await Server.motions.one(id, motion_id)
+  live is_secretary = await Server.account.is_secretary()
+  live may_count = @is_secretary and @meeting.stage is :in_session
+
+  <title>{@record.motion.wording.title}</title>
+  <MotionCard meeting_id={id} motion={@record.motion} may_count={@may_count}/>
+  if @record.motion.opened is some(opened) and @record.roll is some(frozen) {
+    <div class="row spread">
+      <hgroup>
+        <h2>"The roll, frozen at {locale.moment_time(opened.at)}"</h2>
+        <p>"Later arrivals, departures and requests don't change it."</p>
+      </hgroup>
+      <button class="ghost screen-only" on.click={Window.print()}>
+        <Icon name={icons.printer}/>"Print"
+      </button>
+    </div>
+    if frozen.lines.first_where(line => line.is_yours) is some(own) {
+      <p class="own-vote screen-only {own.standing.name}">
+        {describe_holding(own) else "You weren't represented when this motion opened."}
+      </p>
+    }
+    <QuorumCard shown={frozen}/>
+    <RollTable lines={frozen.lines}/>
+  } else {
+    <p class="empty">"This motion hasn't been opened, so it has no roll."</p>
+  }
+}
+
+view MotionCard(meeting_id: Text, motion: Motion, may_count: Bool) {
+  var is_counting = false
+
+  <div class="card stack motion">
+    <div class="row spread">
+      <hgroup><h2>{motion.wording.title}</h2><p>{motion.wording.majority.label}</p></hgroup>
+      <MotionBadge motion={motion}/>
+    </div>
+    if not motion.wording.text.is_blank() { <p class="wording">{motion.wording.text}</p> }
+    if motion.opened is some(opened) {
+      if motion.tally is some(count) { <p class="count">{describe_count(count, opened.votes)}</p> }
+      if may_count {
+        <div class="screen-only">
+          <button class.primary={motion.tally is none} on.click={@is_counting = true}>
+            if motion.tally is none { "Record the count" } else { "Correct the count" }
+          </button>
+        </div>
+      }
+      if @is_counting {
+        <CountDialog
+          meeting_id={meeting_id}
+          motion={motion}
+          votes={opened.votes}
+          on.close={@is_counting = false}
+        />
+      }
+    }
+  </div>
+}
+
+pub view MotionBadge(motion: Motion) {
+  if motion.tally is some(count) {
+    if count.adopts(motion.wording.majority) {
+      <span class="badge success">"Adopted"</span>
+    } else {
+      <span class="badge danger">"Rejected"</span>
+    }
+  } else if motion.opened is not none {
+    <span class="badge warning">"Voting now"</span>
+  } else {
+    <span class="badge">"Not opened"</span>
+  }
+}
+
+pub fn describe_count(count: Tally, votes_on_roll: Int) -> Text {
+  counted = "{count.in_favor} for, {count.against} against, {count.abstaining} abstaining"
+  silent = votes_on_roll - count.total()
+  if silent == 0 { counted } else { "{counted}, {silent} not cast" }
+}
