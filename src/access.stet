@@ -32,7 +32,7 @@ pub fn secretary(db: State, user: User) -> Viewer {
 // The roll as it stands, or as it stood when the meeting was adjourned.
 pub fn Viewer.roll(self, db: State, meeting_id: Str) -> Roll {
   meeting = find_meeting(db, meeting_id)
-  meeting.last_roll else db.call_roll(meeting_id, meeting.details.terms)
+  meeting.last_roll else db.call_roll(meeting_id)
 }
 
 pub fn Viewer.meeting(self, db: State, id: Str) -> Meeting { find_meeting(db, id) }

@@ -22,7 +22,7 @@ test "each route keeps users apart" with scenarios {
     :shared("/_calls/reset/*"),
     :shared("/_calls/growers/list"),
     :shared("/_calls/meetings/list /_calls/meetings/one /_calls/hall/roll"),
-    :shared("/_calls/motions/list /_calls/motions/one"),
+    :shared("/_calls/motions/list /_calls/motions/one /_calls/journal/page"),
     :shared_input("/_calls/proxies/mine /_calls/proxies/file /_calls/proxies/withdraw", "id"),
 
     // A grower may name anyone on the register.
@@ -74,6 +74,7 @@ const not_for_growers = """
   {not_for_newcomers} /_calls/growers/list /_calls/growers/own_id
   /_calls/meetings/list /_calls/meetings/one /_calls/motions/list /_calls/motions/one
   /_calls/hall/roll /_calls/proxies/mine /_calls/proxies/file /_calls/proxies/withdraw
+  /_calls/journal/page
   """
 
 const only_for_admins = """

@@ -59,12 +59,12 @@ pub fn Cooperative.adjourn(self) {
 
 pub fn Cooperative.check_in(self, names: [Str]) {
   for name in names {
-    @secretary.send(Server.hall.set_present(@meeting, @id(name), true))
+    _ = @secretary.send(Server.hall.set_present(@meeting, @id(name), true))
   }
 }
 
 pub fn Cooperative.check_out(self, name: Str) {
-  @secretary.send(Server.hall.set_present(@meeting, @id(name), false))
+  _ = @secretary.send(Server.hall.set_present(@meeting, @id(name), false))
 }
 
 // Has the secretary file a request, in place of any that the grower has.

@@ -1,8 +1,9 @@
 // Who is in the hall, and the roll that follows from that.
-import calls
 import server/backend { Staff, Tx, User }
 import ./access
 import ./growers
+import ./journal
+import ./roll { Move }
 import ./sheet { Sheet }
 import ./state { State }
 
@@ -11,7 +12,8 @@ export query roll(user: User, db: State, id: Text) -> Sheet {
   Sheet(viewer.roll(db, id), viewer)
 }
 
-// This isn't a toggle, so two secretaries who check in the same person don't undo each other.
+// Returns the votes that change hands. This isn't a toggle, so two secretaries who check in the
+// same person don't undo each other.
 export mutation set_present(
   _: Staff,
   edit db: State,
@@ -19,14 +21,19 @@ export mutation set_present(
   id: Text,
   grower_id: Text,
   is_present: Bool,
-) {
+) -> List<Move> {
   _ = access.meeting_in_session(db, id)
-  _ = growers.saved(db, grower_id)
-  if db.attendance.has((id, grower_id)) == is_present { return }
+  name = growers.saved(db, grower_id).details.name
+  if db.attendance.has((id, grower_id)) == is_present { return [] }
 
+  earlier = db.call_roll(id)
   if is_present {
     db.attendance.put((id, grower_id), tx.now)
   } else {
     db.attendance.remove((id, grower_id))
   }
+
+  moves = db.call_roll(id).moves_since(earlier)
+  journal.record(edit db, edit tx, id, if is_present { :arrived(name) } else { :left(name) }, moves)
+  moves
 }

@@ -4,6 +4,7 @@ import time
 import tzdata
 import server/backend { Staff, Tx, User }
 import ./access
+import ./journal
 import ./motions
 import ./state { MeetingDetails, Stage, State }
 
@@ -41,25 +42,33 @@ export mutation update(
     fail calls.invalid("The limit and the quorum can't change once a motion has opened.")
   }
 
+  earlier = db.call_roll(id)
   db.meetings.put(id, state.Meeting { ..meeting, details: edited })
+  if meeting.stage is :in_session and edited.terms != meeting.details.terms {
+    moves = db.call_roll(id).moves_since(earlier)
+    journal.record(edit db, edit tx, id, :terms_changed(edited.terms), moves)
+  }
+
   edited
 }
 
-export mutation open_doors(_: Staff, edit db: State, seen: Seen<Meeting>) {
+export mutation open_doors(_: Staff, edit db: State, edit tx: Tx, seen: Seen<Meeting>) {
   id = seen.value.id
   meeting = access.unfinished_meeting(db, id)
   if meeting.stage is :in_session { return }
   seen.check_unchanged(shown(id, meeting))
   db.meetings.put(id, state.Meeting { details: meeting.details, stage: :in_session })
+  journal.record(edit db, edit tx, id, :doors_opened)
 }
 
-export mutation adjourn(_: Staff, edit db: State, seen: Seen<Meeting>) {
+export mutation adjourn(_: Staff, edit db: State, edit tx: Tx, seen: Seen<Meeting>) {
   id = seen.value.id
   meeting = access.meeting_in_session(db, id)
   seen.check_unchanged(shown(id, meeting))
   motions.check_none_is_open(db, id)
-  last_roll = db.call_roll(id, meeting.details.terms)
+  last_roll = db.call_roll(id)
   db.meetings.put(id, state.Meeting { details: meeting.details, stage: :adjourned, last_roll })
+  journal.record(edit db, edit tx, id, :adjourned)
 }
 
 export mutation cancel(_: Staff, edit db: State, seen: Seen<Meeting>) {

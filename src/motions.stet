@@ -3,6 +3,7 @@ import calls { Edit, Seen }
 import server/backend { Staff, Tx, User }
 import ../share/tally { Tally }
 import ./access
+import ./journal
 import ./sheet { Sheet }
 import ./state { State, Wording }
 
@@ -58,7 +59,7 @@ export mutation open(_: Staff, edit db: State, edit tx: Tx, id: Text, seen: Seen
   seen.check_unchanged(shown(motion_id, motion))
   check_none_is_open(db, id)
 
-  roll = db.call_roll(id, meeting.details.terms)
+  roll = db.call_roll(id)
   if not roll.has_quorum() {
     fail calls.invalid(
       "There's no quorum. It takes {roll.needed()}, and the hall has {roll.votes()}."
@@ -67,12 +68,14 @@ export mutation open(_: Staff, edit db: State, edit tx: Tx, id: Text, seen: Seen
 
   opening = state.Opening { at: tx.now, roll }
   db.motions.put((id, motion_id), state.Motion { wording: motion.wording, opening })
+  journal.record(edit db, edit tx, id, :motion_opened(motion.wording.title))
 }
 
 // A slip in the count can be corrected until the meeting is adjourned.
 export mutation record_count(
   _: Staff,
   edit db: State,
+  edit tx: Tx,
   id: Text,
   motion_id: Text,
   count: Edit<Tally?>,
@@ -87,7 +90,11 @@ export mutation record_count(
     )
   }
 
-  db.motions.put((id, motion_id), state.Motion { ..motion, tally })
+  if motion.tally != tally {
+    db.motions.put((id, motion_id), state.Motion { ..motion, tally })
+    journal.record(edit db, edit tx, id, :counted(motion.wording.title, tally))
+  }
+
   tally
 }
 

@@ -6,6 +6,7 @@ import server/private_rows { Private }
 import ../share/choices { max_choices }
 import ./access { Viewer }
 import ./growers
+import ./journal
 import ./roll { Roll }
 import ./state { State }
 
@@ -57,7 +58,9 @@ export mutation file(
     choices: Private(grower_id, wanted),
   }
 
+  earlier = db.call_roll(id)
   db.requests.put((id, grower_id), request)
+  record_moves(edit db, edit tx, id, grower_id, earlier)
   wanted
 }
 
@@ -72,7 +75,16 @@ export mutation withdraw(
   current = access.choices_to_change(db, tx, id, grower_id)
   if current.is_empty() { return }
   choices.check_unchanged(current)
+  earlier = db.call_roll(id)
   db.requests.remove((id, grower_id))
+  record_moves(edit db, edit tx, id, grower_id, earlier)
+}
+
+// A request that moves no vote is nobody else's business.
+fn record_moves(edit db: State, edit tx: Tx, meeting_id: Str, grower_id: Str, earlier: Roll) {
+  moves = db.call_roll(meeting_id).moves_since(earlier)
+  if moves.is_empty() { return }
+  journal.record(edit db, edit tx, meeting_id, :request_changed(earlier.name_of(grower_id)), moves)
 }
 
 fn check_choices(db: State, grower_id: Str, choices: [Text]) {

@@ -53,3 +53,20 @@ pub fn Roll.headcount(self) -> Headcount {
 pub fn Roll.name_of(self, grower_id: Str) -> Text {
   @names.get(grower_id) else panic("only members are checked in or have requests")
 }
+
+// A vote that has changed carriers. Everyone is given by name.
+pub data Move { grower: Text, from: Text?, to: Text?, is_taken_back: Bool }
+
+pub fn Roll.moves_since(self, earlier: Roll) -> List<Move> {
+  moved = @names.keys().filter(id => earlier.carriers.get(id) != @carriers.get(id))
+  moved.map(id => Move {
+    grower: @name_of(id),
+    from: earlier.carrier_name(id),
+    to: @carrier_name(id),
+    is_taken_back: @present.has(id),
+  })
+}
+
+pub fn Roll.carrier_name(self, grower_id: Str) -> Text? {
+  @carriers.get(grower_id).map(carrier_id => @name_of(carrier_id))
+}

@@ -5,6 +5,7 @@ import ./account
 import ./account_mail
 import ./growers
 import ./hall
+import ./journal
 import ./links
 import ./meetings
 import ./motions
@@ -25,6 +26,7 @@ pub fn add(edit router: backend.Router) {
   account.add_routes(edit router)
   growers.add_routes(edit router)
   hall.add_routes(edit router)
+  journal.add_routes(edit router)
   links.add_routes(edit router)
   meetings.add_routes(edit router)
   motions.add_routes(edit router)

@@ -66,3 +66,16 @@ pub MotionIndexes is store.Indexes<(Text, Text), Motion> {
     if motion.tally is none { @open.add_unique(key.0) }
   }
 }
+
+// An event keeps names and titles as they were at the time.
+pub type Event =
+  | doors_opened
+  | arrived(name: Text)
+  | left(name: Text)
+  | request_changed(name: Text)
+  | terms_changed(terms: Terms)
+  | motion_opened(title: Text)
+  | counted(title: Text, tally: Tally)
+  | adjourned
+
+pub data JournalEntry { at: Moment, account_id: Text, event: Event, moves: List<Move> }

@@ -9,7 +9,7 @@ pub State is saved_state.Stored {
   // This runs after every change, whichever mutation, job or sign-up made it. If a rule is broken,
   // nothing is saved. A `proved require` has `stet prove` show that no mutation can break it.
   fn rules(before: State, after: State, edit tx: saved_state.Tx) {
-    State { names, growers, meetings, attendance, requests, filings, motions } = after
+    State { names, growers, meetings, attendance, requests, filings, motions, journal } = after
     is_secretary = tx.role >= Role.secretary.rank()
 
     only_own_name = names.all_changes(before.names, (member_id, _, _) => member_id == tx.user_id)
@@ -26,6 +26,7 @@ pub State is saved_state.Stored {
     is_final = meetings.all_old_rows(before.meetings, meeting => meeting.stage is not :adjourned)
       and requests.all_changes(before.requests, (key, _, _) => before.stage_of(key.0) != :adjourned)
       and motions.all_changes(before.motions, (key, _, _) => before.stage_of(key.0) != :adjourned)
+      and journal.all_changes(before.journal, (key, _, _) => before.stage_of(key.0) != :adjourned)
     kept_final = tx.keeps_rule("nothing about an adjourned meeting changes", is_final)
     proved require kept_final
 
@@ -68,8 +69,7 @@ pub State is saved_state.Stored {
 
     matches_hall = motions.all_changes(before.motions, (key, was, now) => {
       frozen = newly_frozen(was, now) else return true
-      meetings.get(key.0) is some(meeting)
-        and frozen == after.call_roll(key.0, meeting.details.terms)
+      meetings.has(key.0) and frozen == after.call_roll(key.0)
     })
 
     tx.guard_rule("a motion's roll is the hall's as it opens", matches_hall)
@@ -82,6 +82,10 @@ pub State is saved_state.Stored {
 
     kept_terms = tx.keeps_rule("the terms are fixed once a motion has opened", keeps_terms)
     proved require kept_terms
+
+    only_grows = journal.all_old_rows(before.journal, _ => false)
+    kept_journal = tx.keeps_rule("the journal is only ever added to", only_grows)
+    proved require kept_journal
   }
 }
 

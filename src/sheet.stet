@@ -33,7 +33,7 @@ pub fn Sheet.new(called: Roll, viewer: Viewer) -> Sheet {
       id,
       name,
       standing: standing(called.present.has(id), called.carriers.has(id)),
-      carrier: called.carriers.get(id).map(carrier_id => called.name_of(carrier_id)),
+      carrier: called.carrier_name(id),
       carries,
       votes: if called.present.has(id) { 1 + carries.size } else { 0 },
       is_yours: viewer.grower_id == id,

@@ -12,7 +12,7 @@ import server/store
 import ../share/tally { Majority, Tally }
 import ../share/terms { Terms }
 import ./allocation
-import ./roll { Roll }
+import ./roll { Move, Roll }
 import ./roles { Role }
 
 pub type State {
@@ -28,14 +28,16 @@ pub type State {
 
   // By meeting and id, which puts each agenda in the order that it was written.
   pub motions: store.Table<(Text, Text), Motion, store.InMemory, MotionIndexes> = store.Table(),
+  pub journal: store.Table<(Text, Text), JournalEntry> = store.Table(),  // by meeting and id
 }
 
 pub State is store.Tables
 
 // Works out who holds each vote right now.
-pub fn State.call_roll(self, meeting_id: Str, terms: Terms) -> Roll {
+pub fn State.call_roll(self, meeting_id: Str) -> Roll {
   claim result.is_sound()
 
+  meeting = @meetings.get(meeting_id) else panic("the caller has found the meeting")
   names = Map.of(@growers.all().to_list(), ((id, grower)) => (id, Text(grower.details.name)))
   present = Set.of(@attendance.all().under(meeting_id).keys().map(key => key.1))
   queue = @requests_in_order(meeting_id).map(((grower_id, request)) => {
@@ -43,7 +45,7 @@ pub fn State.call_roll(self, meeting_id: Str, terms: Terms) -> Roll {
     allocation.Request { grower_id, choices }
   })
 
-  roll.call(names, present, queue, terms)
+  roll.call(names, present, queue, meeting.details.terms)
 }
 
 // Each request comes with its grower's id.

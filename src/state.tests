@@ -109,7 +109,7 @@ fn open_motion(edit db: State, frozen: Roll, title: Title = "Accounts") {
 
 test "a motion opens only on the hall's own roll, which is sound and has a quorum" {
   sitting = quorate_state()
-  honest = sitting.call_roll("agm", Terms {})
+  honest = sitting.call_roll("agm")
   expect broken_rule(sitting, secretary, db => open_motion(edit db, honest)) is none
   expect broken_rule(sitting, "ann", db => open_motion(edit db, honest))
     == "only a secretary keeps the records"
@@ -126,11 +126,10 @@ test "a motion opens only on the hall's own roll, which is sound and has a quoru
 
 test "an opened motion keeps its roll and its wording, and fixes the terms" {
   var voting = quorate_state()
-  frozen = voting.call_roll("agm", Terms {})
+  frozen = voting.call_roll("agm")
   open_motion(edit voting, frozen)
   voting.attendance.put(("agm", "cy"), Moment.epoch())
-  (newer, rule) =
-    (voting.call_roll("agm", Terms {}), "an opened motion keeps its roll and its wording")
+  (newer, rule) = (voting.call_roll("agm"), "an opened motion keeps its roll and its wording")
   expect broken_rule(voting, secretary, db => open_motion(edit db, newer)) == rule
   expect broken_rule(voting, secretary, db => open_motion(edit db, frozen, "Loan")) == rule
   expect broken_rule(voting, secretary, db => db.motions.remove(("agm", "1"))) == rule
@@ -139,4 +138,19 @@ test "an opened motion keeps its roll and its wording, and fixes the terms" {
   loosened.details.terms.limit = 9
   expect broken_rule(voting, secretary, db => db.meetings.put("agm", loosened))
     == "the terms are fixed once a motion has opened"
+}
+
+test "the journal is only ever added to" {
+  var sitting = sample_state(:in_session)
+  entry = JournalEntry {
+    at: Moment.epoch(),
+    account_id: secretary,
+    event: :doors_opened,
+    moves: [],
+  }
+
+  sitting.journal.put(("agm", "1"), entry)
+  expect broken_rule(sitting, secretary, db => db.journal.put(("agm", "2"), entry)) is none
+  expect broken_rule(sitting, secretary, db => db.journal.remove(("agm", "1")))
+    == "the journal is only ever added to"
 }

@@ -52,6 +52,12 @@ pub view MeetingLayout(id: Text, children: view()) at "/meetings/{id}" in Shell 
       icon={icons.gavel}
       label="Motions"
     />
+    <SectionLink
+      href="/meetings/{id}/journal"
+      section="journal"
+      icon={icons.scroll_text}
+      label="Journal"
+    />
   </nav>
 
   // The hall may have changed since the motion opened, so nobody should vote by the live roll.

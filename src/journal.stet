@@ -1,0 +1,35 @@
+// What happened during a meeting, and which votes changed hands because of it.
+import server/backend { Tx, User }
+import ./access
+import ./account
+import ./roll { Move }
+import ./state { Event, JournalEntry, State }
+
+pub data Entry { key id: Text, at: Moment, recorded_by: Text, event: Event, moves: List<Move> }
+
+// `next` is what to pass as `before` for the following page, if there is one.
+pub data JournalPage { entries: List<Entry>, next: Text? }
+
+const page_size = 50
+
+// The newest entries come first.
+export query page(user: User, db: State, id: Text, before: Text?) -> JournalPage {
+  _ = access.viewer(db, user).meeting(db, id)
+  found = db.journal.all()
+    .under(id)
+    .reversed()
+    .page(before else "", page_size, (key, saved) => Entry {
+      id: key.1,
+      at: saved.at,
+      recorded_by: account.name_of(db, saved.account_id),
+      event: saved.event,
+      moves: saved.moves,
+    })
+
+  JournalPage { entries: found.items, next: found.next }
+}
+
+pub fn record(edit db: State, edit tx: Tx, meeting_id: Str, event: Event, moves: [Move] = []) {
+  entry = JournalEntry { at: tx.now, account_id: tx.user_id, event, moves }
+  db.journal.insert((meeting_id, tx.new_id()), entry)
+}

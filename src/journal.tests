@@ -1,0 +1,85 @@
+import calls { Edit, Seen }
+import test_tabs { css }
+import server/scenarios
+import ./cooperative
+import ./main { play }
+import ./meetings
+import ./proxies
+
+with scenarios
+
+test "the journal tells what happened, and how each vote moved" with test_tabs {
+  play(() => {
+    coop = cooperative.in_session()
+    coop.file("Flore", ["Anne", "Denis"])
+    coop.check_in(["Denis", "Anne"])
+    coop.file("Bruno", ["Denis"])
+    coop.count(coop.opened("Accounts"), 3, 1)
+    coop.check_in(["Flore", "Flore"])
+    coop.check_out("Denis")
+    coop.adjourn()
+
+    tab = coop.grower("Claire").open_tab("/meetings/{coop.meeting}/journal")
+    expect tab.texts(css(".journal strong, .journal p")) == [
+      "The meeting was adjourned",
+      "Denis left",
+      "Nobody carries Bruno's vote now.",
+      "Flore arrived",
+      "Flore takes their vote back from Anne.",
+      "“Accounts” was counted: 3 for, 1 against, 0 abstaining",
+      "“Accounts” opened, and its roll froze",
+      "Bruno's request changed",
+      "Denis now carries Bruno's vote.",
+      "Anne arrived",
+      "Flore's vote goes from Denis to Anne.",
+      "Denis arrived",
+      "Denis now carries Flore's vote.",
+      "The doors opened",
+    ]
+  })
+}
+
+test "a new limit and a withdrawal are recorded with the votes that they move" {
+  play(() => {
+    coop = cooperative.with_quorum()
+    coop.file("Bruno", ["Denis"])
+    details = coop.secretary.send(Server.meetings.one(coop.meeting)).details
+    var raised = copy details
+    raised.terms.limit = 2
+    _ = coop.secretary.send(Server.meetings.update(coop.meeting, Edit.of(details, raised)))
+    flores = Seen.of(coop.choices_of("Flore"))
+    coop.secretary.send(Server.proxies.withdraw(coop.meeting, coop.id("Flore"), flores))
+
+    entries = coop.secretary.send(Server.journal.page(coop.meeting, none)).entries
+    expect entries[0].moves
+      == [Move { grower: "Flore", from: "Denis", to: none, is_taken_back: false }]
+    expect entries[1].moves
+      == [Move { grower: "Bruno", from: none, to: "Denis", is_taken_back: false }]
+  })
+}
+
+test "the secretary at the door is told which votes have just moved" with test_tabs {
+  play(() => {
+    coop = cooperative.with_quorum()
+    coop.file("Bruno", ["Denis"])
+    tab = coop.secretary.open_tab("/meetings/{coop.meeting}/door")
+    tab.click("Check in Flore")
+    expect tab.has_text(css(".toast"), "Flore takes their vote back from Denis.")
+    expect tab.has_text(css(".toast"), "Denis now carries Bruno's vote.")
+  })
+}
+
+test "a long journal goes on to a second page" with test_tabs {
+  play(() => {
+    coop = cooperative.in_session()
+    for _ in 0..25 {
+      coop.check_in(["Anne"])
+      coop.check_out("Anne")
+    }
+
+    tab = coop.secretary.open_tab("/meetings/{coop.meeting}/journal")
+    expect tab.count(css(".journal li")) == 50
+    tab.click("Earlier entries")
+    expect tab.texts(css(".journal strong")) == ["The doors opened"]
+  })
+}
