@@ -12,7 +12,8 @@ import ./state { Meeting, Request, State }
 pub check Viewer { pub readonly grower_id: Text?, pub readonly is_secretary: Bool }
 
 pub fn viewer(db: State, user: User) -> Viewer {
-  grower_id = db.growers.find(it => it.account, user.id).map(found => copy found.0)
+  linked = db.growers.find(it => it.account, user.id)
+  grower_id: Text? = if linked is some((id, grower)) and grower.is_member { id } else { none }
   is_secretary = user.role >= Role.secretary.rank()
   if grower_id is none and not is_secretary {
     fail calls.forbidden("Ask the secretary to link your account to your name on the register.")

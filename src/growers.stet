@@ -7,7 +7,7 @@ import server/backend { Staff, Tx, User }
 import ./access
 import ./state { GrowerDetails, State }
 
-pub data Grower { key id: Text, details: GrowerDetails, has_account: Bool }
+pub data Grower { key id: Text, details: GrowerDetails, has_account: Bool, is_member: Bool }
 
 pub Grower is fields.Fields
 
@@ -55,12 +55,45 @@ export mutation update(
   grower.details
 }
 
+// This waits until no meeting is in session, so that nobody reaches a quorum by shortening the
+// register.
+export mutation end_membership(_: Staff, edit db: State, id: Text) {
+  grower = saved(db, id)
+  if db.has_meeting_in_session() {
+    fail calls.invalid("A membership can't be ended while a meeting is in session.")
+  }
+
+  for meeting_id in db.meetings.all().keys() {
+    if db.meetings.get(meeting_id)?.stage == :planned { db.requests.remove((meeting_id, id)) }
+  }
+
+  db.growers.put(id, state.Grower { ..grower, is_member: false })
+}
+
+export mutation restore_membership(_: Staff, edit db: State, id: Text) {
+  db.growers.put(id, state.Grower { ..saved(db, id), is_member: true })
+}
+
+pub fn member(db: State, id: Str) -> state.Grower {
+  grower = saved(db, id)
+  if not grower.is_member {
+    fail calls.invalid("{grower.details.name} is no longer a member.")
+  }
+
+  grower
+}
+
 pub fn saved(db: State, id: Str) -> state.Grower {
   db.growers.get(id) else fail calls.not_found("That grower isn't on the register.")
 }
 
 fn shown(id: Str, grower: state.Grower) -> Grower {
-  Grower { id, details: grower.details, has_account: grower.account_id is not none }
+  Grower {
+    id,
+    details: grower.details,
+    has_account: grower.account_id is not none,
+    is_member: grower.is_member,
+  }
 }
 
 fn parse_line(line: Str) -> GrowerDetails? {

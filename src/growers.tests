@@ -1,8 +1,10 @@
 import test_tabs { css }
 import server/scenarios { TestClient }
 import ./account { joined, signed_in }
+import ./cooperative
 import ./main { play }
 import ./state { UserName }
+import ./hall
 
 with scenarios
 
@@ -76,5 +78,46 @@ test "a newcomer can't read the register, or add to it" {
     newcomer = joined("mal")
     expect newcomer.send(Server.growers.list()) fails e and e.kind is :forbidden
     expect enrolled(newcomer, "Mal") fails e and e.kind is :forbidden
+  })
+}
+
+test "a former member has no vote, no request and no access, until they're restored"
+    with test_tabs {
+  play(() => {
+    coop = cooperative.planned()
+    flore = coop.grower("Flore")
+    coop.file("Flore", ["Anne"])
+    tab = coop.secretary.open_tab("/growers")
+    tab.click("More for Flore")
+    tab.click("End their membership")
+    tab.click("End it")
+    expect tab.is_visible("5 members, with one vote each")
+      and tab.is_visible("Flore (former member)")
+
+    coop.open_doors()
+    coop.check_in(["Anne"])
+    count = coop.secretary.send(Server.hall.roll(coop.meeting)).headcount
+    expect count.members == 5 and count.by_proxy == 0
+    expect flore.send(Server.hall.roll(coop.meeting)) fails e and e.kind is :forbidden
+    refusal = "Flore is no longer a member."
+    expect flore.send(coop.first_filing("Flore", ["Anne"])) fails e and e.message == refusal
+    expect coop.file("Bruno", ["Flore"]) fails e and e.message == refusal
+    expect coop.check_in(["Flore"]) fails e and e.message == refusal
+
+    tab.click("More for Flore")
+    tab.click("Restore their membership")
+    coop.check_in(["Flore"])
+  })
+}
+
+test "no membership ends during a meeting, whose record then outlasts it" {
+  play(() => {
+    coop = cooperative.with_quorum()
+    ending = Server.growers.end_membership(coop.id("Flore"))
+    expect coop.secretary.send(ending) fails e
+      and e.message.contains("while a meeting is in session")
+    coop.adjourn()
+    coop.secretary.send(ending)
+    expect coop.carried() == ["Flore by Denis"] and coop.choices_of("Flore") == [coop.id("Denis")]
   })
 }

@@ -23,7 +23,7 @@ export mutation set_present(
   is_present: Bool,
 ) -> List<Move> {
   _ = access.meeting_in_session(db, id)
-  name = growers.saved(db, grower_id).details.name
+  name = growers.member(db, grower_id).details.name
   if db.attendance.has((id, grower_id)) == is_present { return [] }
 
   earlier = db.call_roll(id)

@@ -88,12 +88,12 @@ fn record_moves(edit db: State, edit tx: Tx, meeting_id: Str, grower_id: Str, ea
 }
 
 fn check_choices(db: State, grower_id: Str, choices: [Text]) {
-  _ = growers.saved(db, grower_id)
+  _ = growers.member(db, grower_id)
   if choices.is_empty() { fail calls.invalid("Name at least one neighbor.") }
   if choices.size > max_choices { fail calls.invalid("Name at most {max_choices} neighbors.") }
 
   for rank, id in choices {
-    name = growers.saved(db, id).details.name
+    name = growers.member(db, id).details.name
     if id == grower_id { fail calls.invalid("Nobody can be their own proxy.") }
     if choices[..rank].has(id) { fail calls.invalid("{name} is named twice.") }
   }

@@ -11,7 +11,9 @@ pub type Title = Text
 pub type Place = Text where it.char_count() <= 120, "Keep this to 120 characters."
 
 pub data GrowerDetails { name: UserName, estate: Place }
-pub data Grower { details: GrowerDetails, account_id: Text? = none }
+
+// A grower who has left the cooperative keeps their row, since old requests name them.
+pub data Grower { details: GrowerDetails, account_id: Text? = none, is_member: Bool = true }
 
 pub data GrowerIndexes { name: store.Index<Text>, account: store.Index<Text> }
 
@@ -34,6 +36,12 @@ pub data MeetingDetails {
 
 pub data Meeting { details: MeetingDetails, stage: Stage = :planned, last_roll: Roll? = none }
   where (stage is :adjourned) == (last_roll is not none)
+
+pub data MeetingIndexes { stage: store.Index<Int> }
+
+pub MeetingIndexes is store.Indexes<Text, Meeting> {
+  fn add_keys(edit self, _id: Text, meeting: Meeting) { @stage.add(Int(meeting.stage)) }
+}
 
 pub data Request {
   number: Int,  // A later request has a higher one.

@@ -38,6 +38,27 @@ pub State is saved_state.Stored {
       tx.keeps_rule("people come and go only while a meeting is in session", doors_are_open)
     proved require kept_doors
 
+    only_members = attendance.all_changes(
+      before.attendance,
+      (key, _, now) => now is none or before.is_member(key.1),
+    )
+      and requests.all_changes(
+        before.requests,
+        (key, _, now) => now is none or before.is_member(key.1),
+      )
+    kept_members = tx.keeps_rule("only a member is checked in or files a request", only_members)
+    proved require kept_members
+
+    nobody_struck_off = growers.all_changes(before.growers, (_, was, now) => {
+      was?.is_member != true or now?.is_member == true
+    })
+
+    kept_register = tx.keeps_rule(
+      "no membership ends during a meeting",
+      nobody_struck_off or not before.has_meeting_in_session(),
+    )
+    proved require kept_register
+
     only_own_request =
       requests.all_changes(before.requests, (key, _, _) => before.speaks_for(tx.user_id, key.1))
     kept_own_request = tx.keeps_rule(
@@ -90,6 +111,8 @@ pub State is saved_state.Stored {
 }
 
 fn State.stage_of(self, meeting_id: Str) -> Stage? { @meetings.get(meeting_id)?.stage }
+
+fn State.is_member(self, grower_id: Str) -> Bool { @growers.get(grower_id)?.is_member == true }
 
 fn stays_frozen(was: Motion?, now: Motion?) -> Bool {
   earlier = was else return true

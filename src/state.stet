@@ -18,7 +18,7 @@ import ./roles { Role }
 pub type State {
   pub names: store.Table<Text, UserName> = store.Table(),  // by account
   pub growers: store.Table<Text, Grower, store.InMemory, GrowerIndexes> = store.Table(),
-  pub meetings: store.Table<Text, Meeting> = store.Table(),
+  pub meetings: store.Table<Text, Meeting, store.InMemory, MeetingIndexes> = store.Table(),
 
   // When each person who is in the hall came in, by meeting and grower.
   pub attendance: store.Table<(Text, Text), Moment> = store.Table(),
@@ -38,7 +38,8 @@ pub fn State.call_roll(self, meeting_id: Str) -> Roll {
   claim result.is_sound()
 
   meeting = @meetings.get(meeting_id) else panic("the caller has found the meeting")
-  names = Map.of(@growers.all().to_list(), ((id, grower)) => (id, Text(grower.details.name)))
+  current = @growers.all().to_list().filter(((_, grower)) => grower.is_member)
+  names = Map.of(current, ((id, grower)) => (id, Text(grower.details.name)))
   present = Set.of(@attendance.all().under(meeting_id).keys().map(key => key.1))
   queue = @requests_in_order(meeting_id).map(((grower_id, request)) => {
     choices = request.choices.read(private_rows.read_as(grower_id)) else panic("they're the owner")
@@ -56,6 +57,10 @@ pub fn State.requests_in_order(self, meeting_id: Str) -> List<(Text, Request)> {
 
 pub fn State.speaks_for(self, account_id: Str, grower_id: Str) -> Bool {
   @growers.get(grower_id) is some(grower) and grower.account_id == account_id
+}
+
+pub fn State.has_meeting_in_session(self) -> Bool {
+  @meetings.count_by(it => it.stage, Int(Stage.in_session)) > 0
 }
 
 pub const database = saved_state.Database<State>.new()

@@ -154,3 +154,21 @@ test "the journal is only ever added to" {
   expect broken_rule(sitting, secretary, db => db.journal.remove(("agm", "1")))
     == "the journal is only ever added to"
 }
+
+fn strike_off_ann(edit db: State) {
+  db.growers.put("ann", Grower { ..grower("ann"), is_member: false })
+}
+
+test "no membership ends during a meeting" {
+  expect broken_rule(sample_state(:planned), secretary, strike_off_ann) is none
+  expect broken_rule(sample_state(:in_session), secretary, strike_off_ann)
+    == "no membership ends during a meeting"
+}
+
+test "only a member is checked in or files a request" {
+  var sitting = sample_state(:in_session)
+  strike_off_ann(edit sitting)
+  rule = "only a member is checked in or files a request"
+  expect broken_rule(sitting, secretary, check_in_ann) == rule
+  expect broken_rule(sitting, secretary, db => file_for_ann(edit db, 1)) == rule
+}

@@ -1,5 +1,6 @@
 // The register, which every grower can read and the secretary keeps.
 import extra/data_table
+import widgets/dialog
 import widgets/menus { MenuItem }
 import ../../src/account
 import ../../src/growers { Grower }
@@ -20,7 +21,9 @@ view GrowersScreen() at "/growers" in Shell {
   <header>
     <hgroup>
       <h1>"Growers"</h1>
-      <p>"{@register.size.with_noun("member", "members")}, with one vote each"</p>
+      <p>
+        "{@register.count(it => it.is_member).with_noun("member", "members")}, with one vote each"
+      </p>
     </hgroup>
     if @is_secretary {
       <button on.click={@open_task = :pasting}>"Paste a list"</button>
@@ -31,6 +34,9 @@ view GrowersScreen() at "/growers" in Shell {
   <data_table.Table table={@table} label="Growers" empty="Nobody is on the register yet.">
     view cell(grower, field) {
       match field {
+        "details.name" if not grower.is_member => <span class="muted">
+          "{grower.details.name} (former member)"
+        </span>
         "has_account" => if grower.has_account {
           <span class="status success">"Has an account"</span>
         }
@@ -60,10 +66,30 @@ fn columns(is_secretary: Bool) -> List<data_table.Column> {
 }
 
 view GrowerMenu(grower: Grower, on.choose: Task) {
+  action end_membership() {
+    skip if running
+
+    is_sure = await dialog.confirm(
+      "End {grower.details.name}'s membership?",
+      detail: "They lose their vote, and any request for a coming meeting. Earlier rolls still list them.",
+      accept: "End it",
+      is_destructive: true,
+    )
+
+    if is_sure { await Server.growers.end_membership(grower.id) }
+  }
+
   <MoreMenu subject={grower.details.name}>
     <MenuItem on.click={on.choose(:editing(grower.id))}>"Edit"</MenuItem>
-    if not grower.has_account {
+    if grower.is_member and not grower.has_account {
       <MenuItem on.click={on.choose(:inviting(grower.id))}>"Invite by email"</MenuItem>
+    }
+    if grower.is_member {
+      <MenuItem on.click={end_membership()}>"End their membership"</MenuItem>
+    } else {
+      <MenuItem on.click={Server.growers.restore_membership(grower.id)}>
+        "Restore their membership"
+      </MenuItem>
     }
   </MoreMenu>
 }

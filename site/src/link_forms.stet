@@ -58,6 +58,7 @@ pub view LinkDialog(person: Person, on.close) {
 
 fn unlinked_growers(register: [Grower], search: Str) -> List<combobox.Option> {
   register
-    .filter(grower => not grower.has_account and text_search.contains(grower.details.name, search))
+    .filter(grower => grower.is_member and not grower.has_account)
+    .filter(grower => text_search.contains(grower.details.name, search))
     .map(grower => combobox.Option { value: grower.id, label: grower.details.name })
 }

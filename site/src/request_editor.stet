@@ -83,8 +83,9 @@ view Ranking(ids: List<Text>, register: List<Grower>, on.rank: List<Text>) {
 
 pub view GrowerPicker(label: Str, offered: List<Grower>, on.pick: Text) {
   var search = ""
-  live matches =
-    offered.filter(it => text_search.contains("{it.details.name} {it.details.estate}", @search))
+  live matches = offered
+    .filter(it => it.is_member)
+    .filter(it => text_search.contains("{it.details.name} {it.details.estate}", @search))
 
   <label>
     {label}
