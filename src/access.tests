@@ -1,9 +1,9 @@
 import calls { Edit, Seen }
 import server/access_test { Customer }
-import server/scenarios { anonymous }
+import server/scenarios { TestClient, anonymous }
 import server/two_worlds
 import ./account { joined, signed_in }
-import ./cooperative
+import ./cooperative { Cooperative }
 import ./growers { enrolled }
 import ./links { linked }
 import ./main { play }
@@ -12,6 +12,7 @@ import ./people { invited }
 import ./proxies
 import ./state { Wording }
 import ./motions
+import ./hall
 
 // This fails if a user can see or change what's another's, or use what's only for staff. It finds
 // each export by itself.
@@ -36,12 +37,15 @@ test "only staff can tell what a member's email address is" with scenarios {
   set_time_limit(5m)
   two_worlds.run(play, worlds => {
     (admin, (bo, _)) = (signed_in("admin"), invited("bo"))
+    coop = cooperative.planned()
     _ = worlds.secretly_either(
       owner: admin,
       outsiders: [bo, anonymous()],
       () => admin.post_call(Server.people.invite("Ann", "ann@example.com", :member)),
       () => admin.post_call(Server.people.invite("Ann", "amy@example.com", :member)),
     )
+
+    for outsider in [copy bo, anonymous()] { try_to_run_meeting(outsider, coop) }
   })
 }
 
@@ -61,8 +65,29 @@ test "a neighbor can't tell whom a grower has named, beyond who carries the vote
     guess = Seen.of(["Claire", "Bruno"].map(name => coop.id(name)))
     for outsider in [copy bruno, anonymous()] {
       expect outsider.send(Server.proxies.withdraw(coop.meeting, coop.id("Anne"), guess)) fails _
+      try_to_run_meeting(outsider, coop)
     }
   })
+}
+
+// two_worlds can't make up arguments for these calls.
+fn try_to_run_meeting(outsider: TestClient, coop: Cooperative) {
+  (id, meeting) = (coop.meeting, seen_meeting(coop.secretary, coop.meeting))
+  (details, motion) = (meeting.value.details, coop.seen_motion(coop.proposed("Accounts")))
+  replies = [
+    outsider.post_call(Server.meetings.plan(details)),
+    outsider.post_call(Server.meetings.update(id, Edit.of(details, details))),
+    outsider.post_call(Server.meetings.open_doors(meeting)),
+    outsider.post_call(Server.meetings.adjourn(meeting)),
+    outsider.post_call(Server.meetings.cancel(meeting)),
+    outsider.post_call(Server.motions.open(id, motion)),
+    outsider.post_call(Server.motions.remove(id, motion)),
+    outsider.post_call(Server.motions.record_count(id, motion.value.id, Edit.of(none, none))),
+    outsider.post_call(Server.hall.set_present(id, coop.id("Anne"), true)),
+    outsider.post_call(coop.first_filing("Anne", ["Bruno"])),
+  ]
+
+  expect replies.all(reply => reply.status() is 401 | 403)
 }
 
 // List what a lower role may use after `except`, so that a route that's added later is refused too.
@@ -92,14 +117,15 @@ fn set_up_users(name: Str) -> Customer {
   expect signed_out.post("/_calls/sign_out", "").status() == 204
   ((clerk, _), (leaver, leaver_id)) =
     (invited("clerk-{name}", :secretary), invited("left-{name}", :secretary))
-  _ = admin.send(Server.meetings.plan(details_for("2027-03-12")))
+  coming = admin.send(Server.meetings.plan(details_for("2027-03-12")))
   sitting = admin.send(Server.meetings.plan(details_for("2027-03-01")))
   admin.send(Server.meetings.open_doors(seen_meeting(admin, sitting)))
   _ = admin.send(Server.motions.add(sitting, Wording { title: "Thank {name}", text: "" }))
-  filing = Server.proxies.file(sitting, grower_id, Edit.of([], neighbors))
-  _ = grower.send(filing)
-  grower.send(Server.proxies.withdraw(sitting, grower_id, Seen.of(neighbors)))
-  _ = grower.send(filing)
+  for id in [sitting, coming] {
+    _ = grower.send(Server.proxies.file(id, grower_id, Edit.of([], neighbors)))
+  }
+
+  grower.send(Server.proxies.withdraw(coming, grower_id, Seen.of(neighbors)))
   Customer {
     people: [copy grower],
     staff: [copy admin, copy clerk],  // They may see every user's data.

@@ -54,7 +54,7 @@ export mutation remove(_: Staff, edit db: State, id: Text, seen: Seen<Motion>) {
 // The roll is the hall's as this is saved, whatever the secretary's screen showed.
 export mutation open(_: Staff, edit db: State, edit tx: Tx, id: Text, seen: Seen<Motion>) {
   motion_id = seen.value.id
-  meeting = access.meeting_in_session(db, id)
+  _ = access.meeting_in_session(db, id)
   motion = unopened(db, id, motion_id)
   seen.check_unchanged(shown(motion_id, motion))
   check_none_is_open(db, id)
