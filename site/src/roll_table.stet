@@ -1,6 +1,7 @@
 // A roll as a table of every member, for the door and for a motion's record.
 import extra/data_table { Column, FilterOption }
 import ../../src/sheet { Line, Standing }
+import ./door_buttons { DoorButtons }
 
 pub table standing_label(standing: Standing) -> Str {
   :in_person     => "In person"
@@ -8,8 +9,10 @@ pub table standing_label(standing: Standing) -> Str {
   :unrepresented => "Not represented"
 }
 
-pub view RollTable(lines: List<Line>, has_buttons: Bool = false, button: view(Line)) {
-  live table = data_table.table(lines, line => line.id, columns(has_buttons), is_paged: false)
+// With a meeting's id in `door_of`, each row has buttons to check its grower in and out.
+pub view RollTable(lines: List<Line>, door_of: Text? = none) {
+  live table =
+    data_table.table(lines, line => line.id, columns(door_of is not none), is_paged: false)
 
   <div class="row screen-only">
     <data_table.Search table={@table} label="Find a grower"/>
@@ -21,7 +24,7 @@ pub view RollTable(lines: List<Line>, has_buttons: Bool = false, button: view(Li
         "standing" => <StandingMark line={line}/>
         "carries" => "{line.carries.join(", ")}"
         "votes" => if line.votes > 0 { "{line.votes}" }
-        "actions" => button(line)
+        "actions" => if door_of is some(id) { <DoorButtons meeting_id={id} line={line}/> }
         else => "{line.name}"
       }
     }

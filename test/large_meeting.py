@@ -1,0 +1,84 @@
+#!/usr/bin/env python3
+"""Takes the built server through a meeting of 1,000 growers, and checks the frozen roll."""
+import json
+import os
+import random
+import subprocess
+import time
+import urllib.request
+
+GROWERS, PRESENT, LIMIT = 1000, 300, 2
+browser = urllib.request.build_opener(
+    urllib.request.ProxyHandler({}), urllib.request.HTTPCookieProcessor()
+)
+
+
+def call(export, **arguments):
+    request = urllib.request.Request(
+        f"{os.environ['URL']}/_calls/{export}",
+        json.dumps(arguments).encode(),
+        {"content-type": "application/json", "origin": os.environ["URL"]},
+    )
+    with browser.open(request, timeout=30) as reply:
+        return json.loads(reply.read() or "null")
+
+
+def wait_for_server():
+    for _ in range(300):
+        try:
+            return browser.open(f"{os.environ['URL']}/healthz", timeout=5).close()
+        except OSError:
+            time.sleep(0.1)
+    raise TimeoutError("the server didn't start")
+
+
+def expected_carriers(queue, present):
+    room = dict.fromkeys(present, LIMIT)
+    carriers = {}
+    for grower, choices in queue:
+        able = [choice for choice in choices if room.get(choice)]
+        if grower not in room and able:
+            carriers[grower] = able[0]
+            room[able[0]] -= 1
+    return carriers
+
+
+def hold_meeting():
+    call("account/sign_in", email="admin@example.com", password="a-long-password")
+    call("growers/add_pasted", lines="\n".join(f"Grower {n}" for n in range(GROWERS)))
+    names = {grower["id"]: grower["details"]["name"] for grower in call("growers/list")}
+    terms = {"limit": LIMIT, "quorum": "half"}
+    details = {"title": "AGM", "day": "2999-01-01", "starts_at": "18:00", "place": "", "terms": terms}
+    meeting = call("meetings/plan", details=details)
+
+    chance, ids, queue = random.Random(1), list(names), []
+    for grower in chance.sample(ids, GROWERS):
+        choices = [choice for choice in chance.sample(ids, 5) if choice != grower]
+        call("proxies/file", id=meeting, grower_id=grower, choices={"was": [], "now": choices})
+        queue.append((grower, choices))
+
+    call("meetings/open_doors", seen=call("meetings/one", id=meeting))
+    present, started = chance.sample(ids, PRESENT), time.monotonic()
+    for grower in present:
+        call("hall/set_present", id=meeting, grower_id=grower, is_present=True)
+    print(f"A check-in took {(time.monotonic() - started) / PRESENT * 1000:.1f} ms.")
+
+    wording = {"title": "Accounts", "text": "", "majority": "simple"}
+    motion = call("motions/add", id=meeting, wording=wording)
+    call("motions/open", id=meeting, seen=call("motions/list", id=meeting)[0])
+    lines = call("motions/one", id=meeting, motion_id=motion)["roll"]["lines"]
+    carriers = {line["id"]: line["carrier"] for line in lines if line.get("carrier")}
+    expected = expected_carriers(queue, present)
+    assert carriers == {grower: names[carrier] for grower, carrier in expected.items()}
+    assert sum(line["votes"] for line in lines) == PRESENT + len(expected)
+
+
+settings = {"ADMIN_EMAIL": "admin@example.com", "ADMIN_PASSWORD": "a-long-password"}
+with open("server.log", "w") as log:
+    server = subprocess.Popen([os.environ["PROGRAM"]], env=os.environ | settings, stderr=log)
+try:
+    wait_for_server()
+    hold_meeting()
+finally:
+    server.terminate()
+    server.wait()
