@@ -20,7 +20,7 @@ test "the secretary opens the doors, and checks people in and out" with test_tab
     expect column(tab, 4) == ["1", "", "", "", "1", ""]
 
     tab.type("Find a grower", "elise")
-    expect column(tab, 2) == ["In person"]
+    expect column(tab, 2) == ["In person"] and tab.is_visible("Showing 1 of 6 members")
   })
 }
 

@@ -1,8 +1,10 @@
 // The page. Each screen is a view with an address. To add one, write it in a file of its own and
 // import that file here.
 import calls { CallError }
+import icons { Icon }
+import router
 import site
-import ./layout { Porch }
+import ./layout { Layout, Porch }
 import ./account_screen
 import ./agenda_screen
 import ./door_screen
@@ -22,17 +24,15 @@ const config = site.Config {}
 
 // This takes a screen's place if there's no such address, or if a query that the screen awaits is
 // refused.
-view ErrorPage(error: CallError) at else in Porch {
+view ErrorPage(error: CallError) at else in Layout {
   // If a session has just ended, the layout is already offering a sign-in.
   if error.kind is :signed_out and not Server.session_ended {
-    <SignInForm/>
+    <Porch><SignInForm/></Porch>
   } else {
-    <div class="card stack">
+    <div class="empty">
+      <Icon name={icons.grape}/>
       <h1>{error.message}</h1>
-      <div class="row">
-        <a class="button primary" href="/" rel="external">"Go to the meetings"</a>
-        <button on.click={Server.sign_out("/")}>"Sign out"</button>
-      </div>
+      if not router.segments().is_empty() { <a href="/">"Go to the meetings"</a> }
     </div>
   }
 }

@@ -18,7 +18,7 @@ pub view DoorButtons(meeting_id: Text, line: Line) {
       "Out"
     </button>
     <button
-      class="small"
+      class="small entry"
       aria-label="Check in {line.name}"
       aria-pressed={@is_in}
       on.click={await set_present(meeting_id, line.id, true)}

@@ -21,7 +21,9 @@ pub view Layout(children: view()) {
 }
 
 // Goes around the screens that a visitor may see.
-pub view Porch(children: view()) in Layout {
+pub view VisitorLayout(children: view()) in Layout { <Porch>children()</Porch> }
+
+pub view Porch(children: view()) {
   <main class="flow narrow porch">
     <hgroup>
       <p class="brand"><Icon name={icons.grape}/>"Meeting Roll"</p>

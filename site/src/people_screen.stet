@@ -1,6 +1,7 @@
 // The secretary's list of accounts. For anyone else the query is refused, and they get the error
 // page.
 import avatar { Avatar }
+import text_search
 import widgets/menus { MenuItem }
 import ../../src/account
 import ../../src/links
@@ -9,17 +10,28 @@ import ../../src/roles { Role }
 import ./layout { Field, MoreMenu, Shell }
 import ./link_forms { LinkDialog }
 
-view PeopleScreen() at "/people" in Shell {
+view PeopleScreen(edit search: Text = "") at "/people" in Shell {
   live everyone = await Server.people.list()
   live is_admin = await Server.account.is_admin()
+  live found = @everyone.filter(it => text_search.contains("{it.name} {it.email}", @search))
 
   <title>"Accounts"</title>
   <hgroup>
     <h1>"Accounts"</h1>
     <p>"Someone who joins sees nothing until you link their account to a grower."</p>
   </hgroup>
+  <input
+    type="search"
+    aria-label="Find an account"
+    placeholder="Find an account"
+    value={edit @search}
+  />
+  if @found.is_empty() { <p class="empty">"No account matches."</p> }
   <ul class="list">
-    for person in @everyone { <PersonRow person={person} is_admin={@is_admin}/> }
+    // Those who are waiting to be linked come first.
+    for person in @found.sorted_by(it => it.grower is not none) {
+      <PersonRow person={person} is_admin={@is_admin}/>
+    }
   </ul>
   <h2>"Invite someone who isn't a grower"</h2>
   <form

@@ -18,6 +18,9 @@ pub view RollTable(lines: List<Line>, door_of: Text? = none) {
     <data_table.Search table={@table} label="Find a grower"/>
     <data_table.Filter table={@table} field="standing"/>
   </div>
+  if @table.total is some(total) and total < lines.size {
+    <p class="muted">"Showing {total} of {lines.size} members"</p>
+  }
   <data_table.Table table={@table} label="Roll" class="roll-table">
     view cell(line, field) {
       match field {
