@@ -16,6 +16,7 @@ pub fn viewer(db: State, user: User) -> Viewer {
   grower_id: Text? = if linked is some((id, grower)) and grower.is_member { id } else { none }
   is_secretary = user.role >= Role.secretary.rank()
   if grower_id is none and not is_secretary {
+    if linked is not none { fail calls.forbidden("Your membership has ended.") }
     fail calls.forbidden("Ask the secretary to link your account to your name on the register.")
   }
 

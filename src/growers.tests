@@ -98,7 +98,9 @@ test "a former member has no vote, no request and no access, until they're resto
     coop.check_in(["Anne"])
     count = coop.secretary.send(Server.hall.roll(coop.meeting)).headcount
     expect count.members == 5 and count.by_proxy == 0
-    expect flore.send(Server.hall.roll(coop.meeting)) fails e and e.kind is :forbidden
+    expect flore.send(Server.hall.roll(coop.meeting)) fails e
+      and e.kind is :forbidden
+      and e.message == "Your membership has ended."
     refusal = "Flore is no longer a member."
     expect flore.send(coop.first_filing("Flore", ["Anne"])) fails e and e.message == refusal
     expect coop.file("Bruno", ["Flore"]) fails e and e.message == refusal

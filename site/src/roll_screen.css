@@ -1,6 +1,6 @@
 .finder { width: min(16rem, 55%) }
 
-.holders, .missing { display: grid; grid-template-columns: repeat(auto-fill, minmax(16rem, 1fr)); gap: .75rem; padding: 0; list-style: none }
+.holders, .missing { display: grid; grid-template-columns: repeat(auto-fill, minmax(18rem, 1fr)); gap: .75rem; padding: 0; list-style: none }
 .missing { grid-template-columns: repeat(auto-fill, minmax(10rem, 1fr)); color: var(--muted-foreground) }
 li { margin: 0 }
 

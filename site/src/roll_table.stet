@@ -21,7 +21,7 @@ pub view RollTable(lines: List<Line>, door_of: Text? = none) {
   if @table.total is some(total) and total < lines.size {
     <p class="muted">"Showing {total} of {lines.size} members"</p>
   }
-  <data_table.Table table={@table} label="Roll" class="roll-table">
+  <data_table.Table table={@table} label="Roll">
     view cell(line, field) {
       match field {
         "standing" => <StandingMark line={line}/>
@@ -37,8 +37,14 @@ pub view RollTable(lines: List<Line>, door_of: Text? = none) {
 fn columns(has_buttons: Bool) -> List<Column> {
   standings = Standing.all.map(it => FilterOption { value: it.name, label: standing_label(it) })
   var shown: List<Column> = [
-    data_table.column("name", "Grower"),
-    data_table.column("standing", "Standing", options: standings, searchable: false),
+    data_table.column("name", "Grower", cell_class: "wrap"),
+    data_table.column(
+      "standing",
+      "Standing",
+      options: standings,
+      cell_class: "wrap",
+      searchable: false,
+    ),
     data_table.column("carries", "Carries", sortable: false, cell_class: "wrap", searchable: false),
     data_table.column("votes", "Votes", width: 90, searchable: false),
   ]
