@@ -14,11 +14,12 @@ pub data Headcount { members: Int, in_person: Int, by_proxy: Int, needed: Int, h
 
 pub fn call(
   take names: Map<Text, Text>,
-  take present: Set<Text>,
+  present: Set<Text>,
   queue: [Request],
   terms: Terms,
 ) -> Roll {
   claim result.is_sound()
+  claim result.present == present and result.terms == terms
 
   carriers = allocation.allocate(queue, present, terms.limit)
   Roll { names, present, carriers, terms }

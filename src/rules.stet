@@ -9,116 +9,158 @@ pub State is saved_state.Stored {
   // This runs after every change, whichever mutation, job or sign-up made it. If a rule is broken,
   // nothing is saved. A `proved require` has `stet prove` show that no mutation can break it.
   fn rules(before: State, after: State, edit tx: saved_state.Tx) {
-    State { names, growers, meetings, attendance, requests, filings, motions, journal } = after
     is_secretary = tx.role >= Role.secretary.rank()
 
-    only_own_name = names.all_changes(before.names, (member_id, _, _) => member_id == tx.user_id)
+    only_own_name = after.names.all_changes(before.names, (id, _, _) => id == tx.user_id)
     tx.guard_rule("only a secretary can set someone else's name", only_own_name or is_secretary)
 
-    leaves_records_alone = growers.all_changes(before.growers, (_, _, _) => false)
-      and meetings.all_changes(before.meetings, (_, _, _) => false)
-      and attendance.all_changes(before.attendance, (_, _, _) => false)
-      and motions.all_changes(before.motions, (_, _, _) => false)
-    kept_secretary =
-      tx.keeps_rule("only a secretary keeps the records", is_secretary or leaves_records_alone)
+    kept_secretary = tx.keeps_rule(
+      "only a secretary keeps the records",
+      is_secretary or leaves_records_alone(before, after),
+    )
     proved require kept_secretary
 
-    is_final = meetings.all_old_rows(before.meetings, meeting => meeting.stage is not :adjourned)
-      and requests.all_changes(before.requests, (key, _, _) => before.stage_of(key.0) != :adjourned)
-      and motions.all_changes(before.motions, (key, _, _) => before.stage_of(key.0) != :adjourned)
-      and journal.all_changes(before.journal, (key, _, _) => before.stage_of(key.0) != :adjourned)
-    kept_final = tx.keeps_rule("nothing about an adjourned meeting changes", is_final)
-    proved require kept_final
-
-    doors_are_open = attendance.all_changes(before.attendance, (key, _, _) => {
-      before.stage_of(key.0) == :in_session
-    })
-
-    kept_doors =
-      tx.keeps_rule("people come and go only while a meeting is in session", doors_are_open)
-    proved require kept_doors
-
-    only_members = attendance.all_changes(
-      before.attendance,
-      (key, _, now) => now is none or before.is_member(key.1),
-    )
-      and requests.all_changes(
-        before.requests,
-        (key, _, now) => now is none or before.is_member(key.1),
-      )
-    kept_members = tx.keeps_rule("only a member is checked in or files a request", only_members)
-    proved require kept_members
-
-    nobody_struck_off = growers.all_changes(before.growers, (_, was, now) => {
-      was?.is_member != true or now?.is_member == true
-    })
-
-    kept_register = tx.keeps_rule(
-      "no membership ends during a meeting",
-      nobody_struck_off or not before.has_meeting_in_session(),
-    )
-    proved require kept_register
-
-    only_own_request =
-      requests.all_changes(before.requests, (key, _, _) => before.speaks_for(tx.user_id, key.1))
     kept_own_request = tx.keeps_rule(
       "only its grower or a secretary can change a request",
-      only_own_request or is_secretary,
+      is_secretary or changes_only_own_request(before, after, tx.user_id),
     )
     proved require kept_own_request
 
-    joins_at_back = filings >= before.filings
-      and requests.all_changes(before.requests, (_, _, request) => {
-        filed = request else return true
-        before.filings < filed.number <= filings
-      })
+    kept_members = tx.keeps_rule(
+      "only a member is checked in or files a request",
+      admits_only_members(before, after),
+    )
+    proved require kept_members
 
-    kept_queue = tx.keeps_rule("nobody jumps the queue", joins_at_back)
+    kept_register = tx.keeps_rule(
+      "no membership ends during a meeting",
+      keeps_every_member(before, after) or not before.has_meeting_in_session(),
+    )
+    proved require kept_register
+
+    kept_queue = tx.keeps_rule("nobody jumps the queue", files_at_back(before, after))
     proved require kept_queue
 
-    is_frozen = motions.all_changes(before.motions, (_, was, now) => stays_frozen(was, now))
-    kept_frozen = tx.keeps_rule("an opened motion keeps its roll and its wording", is_frozen)
+    kept_doors = tx.keeps_rule(
+      "people come and go only while a meeting is in session",
+      uses_open_doors(before, after),
+    )
+    proved require kept_doors
+
+    kept_final =
+      tx.keeps_rule("nothing about an adjourned meeting changes", leaves_past_alone(before, after))
+    proved require kept_final
+
+    kept_frozen =
+      tx.keeps_rule("an opened motion keeps its roll and its wording", stays_frozen(before, after))
     proved require kept_frozen
 
-    opens_soundly = motions.all_changes(before.motions, (_, was, now) => {
-      frozen = newly_frozen(was, now) else return true
-      frozen.is_sound() and frozen.has_quorum()
-    })
-
-    kept_sound = tx.keeps_rule("a motion opens on a sound roll that has a quorum", opens_soundly)
+    kept_sound = tx.keeps_rule(
+      "a motion opens on a sound roll that has a quorum",
+      opens_soundly(before, after),
+    )
     proved require kept_sound
 
-    matches_hall = motions.all_changes(before.motions, (key, was, now) => {
-      frozen = newly_frozen(was, now) else return true
-      meetings.has(key.0) and frozen == after.call_roll(key.0)
-    })
-
-    tx.guard_rule("a motion's roll is the hall's as it opens", matches_hall)
-
-    keeps_terms = meetings.all_changes(before.meetings, (id, was, now) => {
-      was is none
-        or was?.details.terms == now?.details.terms
-        or before.motions.count_by(it => it.ever_opened, id) == 0
-    })
-
-    kept_terms = tx.keeps_rule("the terms are fixed once a motion has opened", keeps_terms)
+    kept_terms =
+      tx.keeps_rule("the terms are fixed once a motion has opened", keeps_terms(before, after))
     proved require kept_terms
 
-    only_grows = journal.all_old_rows(before.journal, _ => false)
-    kept_journal = tx.keeps_rule("the journal is only ever added to", only_grows)
+    kept_journal = tx.keeps_rule(
+      "the journal is only ever added to",
+      after.journal.all_old_rows(before.journal, _ => false),
+    )
     proved require kept_journal
+
+    tx.guard_rule("a motion's roll is the hall's as it opens", matches_hall(before, after))
   }
 }
 
-fn State.stage_of(self, meeting_id: Str) -> Stage? { @meetings.get(meeting_id)?.stage }
+fn leaves_records_alone(before: State, after: State) -> Bool {
+  after.growers.all_changes(before.growers, (_, _, _) => false)
+    and after.meetings.all_changes(before.meetings, (_, _, _) => false)
+    and after.attendance.all_changes(before.attendance, (_, _, _) => false)
+    and after.motions.all_changes(before.motions, (_, _, _) => false)
+}
+
+fn changes_only_own_request(before: State, after: State, account_id: Str) -> Bool {
+  after.requests.all_changes(before.requests, (key, _, _) => before.speaks_for(account_id, key.1))
+}
+
+fn admits_only_members(before: State, after: State) -> Bool {
+  arrivals_are_members = after.attendance.all_changes(before.attendance, (key, _, now) => {
+    now is none or before.is_member(key.1)
+  })
+
+  filers_are_members = after.requests.all_changes(before.requests, (key, _, now) => {
+    now is none or before.is_member(key.1)
+  })
+
+  arrivals_are_members and filers_are_members
+}
+
+fn keeps_every_member(before: State, after: State) -> Bool {
+  after.growers.all_changes(before.growers, (_, was, now) => {
+    was?.is_member != true or now?.is_member == true
+  })
+}
+
+fn files_at_back(before: State, after: State) -> Bool {
+  has_new_numbers = after.requests.all_changes(before.requests, (_, _, now) => {
+    request = now else return true
+    before.filings < request.number <= after.filings
+  })
+
+  has_new_numbers and after.filings >= before.filings
+}
+
+fn uses_open_doors(before: State, after: State) -> Bool {
+  after.attendance.all_changes(before.attendance, (key, _, _) => {
+    before.meetings.get(key.0)?.stage == :in_session
+  })
+}
+
+fn leaves_past_alone(before: State, after: State) -> Bool {
+  after.meetings.all_old_rows(before.meetings, meeting => meeting.stage is not :adjourned)
+    and after.requests.all_changes(before.requests, (key, _, _) => not before.is_adjourned(key.0))
+    and after.motions.all_changes(before.motions, (key, _, _) => not before.is_adjourned(key.0))
+    and after.journal.all_changes(before.journal, (key, _, _) => not before.is_adjourned(key.0))
+}
+
+fn stays_frozen(before: State, after: State) -> Bool {
+  after.motions.all_changes(before.motions, (_, was, now) => {
+    earlier = was else return true
+    if earlier.opening is none { return true }
+    now is some(later) and later.opening == earlier.opening and later.wording == earlier.wording
+  })
+}
+
+fn opens_soundly(before: State, after: State) -> Bool {
+  after.motions.all_changes(before.motions, (_, was, now) => {
+    frozen = newly_frozen(was, now) else return true
+    frozen.is_sound() and frozen.has_quorum()
+  })
+}
+
+fn matches_hall(before: State, after: State) -> Bool {
+  after.motions.all_changes(before.motions, (key, was, now) => {
+    frozen = newly_frozen(was, now) else return true
+    after.meetings.has(key.0) and frozen == after.call_roll(key.0)
+  })
+}
+
+fn keeps_terms(before: State, after: State) -> Bool {
+  after.meetings.all_changes(before.meetings, (id, was, now) => {
+    was is none
+      or was?.details.terms == now?.details.terms
+      or before.motions.count_by(it => it.ever_opened, id) == 0
+  })
+}
+
+fn State.is_adjourned(self, meeting_id: Str) -> Bool {
+  @meetings.get(meeting_id)?.stage == :adjourned
+}
 
 fn State.is_member(self, grower_id: Str) -> Bool { @growers.get(grower_id)?.is_member == true }
-
-fn stays_frozen(was: Motion?, now: Motion?) -> Bool {
-  earlier = was else return true
-  if earlier.opening is none { return true }
-  now is some(later) and later.opening == earlier.opening and later.wording == earlier.wording
-}
 
 // Returns the motion's roll if this change is what opens it.
 fn newly_frozen(was: Motion?, now: Motion?) -> Roll? {
