@@ -64,6 +64,7 @@ test "a grower's screen follows the hall" with test_tabs {
     coop.file("Bruno", ["Denis"])
     coop.check_in(["Anne"])
     expect becomes_true(5s, () => tab.is_visible("2 more needed for a quorum"))
+    expect tab.is_visible("1 of 6 members represented") and tab.is_visible("Quorum 3")
     expect tab.has_text(css(".own-vote"), "Nobody carries your vote until")
 
     coop.check_in(["Denis"])

@@ -2,6 +2,7 @@ import test_tabs { css }
 import server/scenarios { TestClient, wait }
 import ../share/terms { Terms }
 import ./account { signed_in }
+import ./cooperative
 import ./main { play }
 
 with scenarios
@@ -73,5 +74,19 @@ test "a meeting can't be put on a day that has passed in France, but can stay on
 
     moved = MeetingDetails { ..today, place: "The cellar" }
     expect secretary.send(Server.meetings.update(id, Edit.of(today, moved))) == moved
+  })
+}
+
+test "an adjourned meeting moves to the earlier ones" with test_tabs {
+  play(() => {
+    coop = cooperative.with_quorum()
+    _ = coop.secretary.send(Server.meetings.plan(details_for("2027-06-01")))
+    tab = coop.secretary.open_tab("/meetings/{coop.meeting}")
+    tab.click("Adjourn")
+    tab.click("Adjourn it")
+    expect tab.is_visible("This is the roll as it stood when the meeting was adjourned.")
+    tab.click("Meetings")
+    expect tab.texts(css(".meeting .badge, main h2"))
+      == ["Taking proxies", "Earlier meetings", "Adjourned"]
   })
 }

@@ -168,5 +168,9 @@ test "a latecomer is shown that their proxy still holds the open motion's vote" 
     expect column(tab, 3) == ["", "", "", "Flore", "", ""]
     expect column(tab, 4) == ["1", "", "", "2", "", ""]
     expect not tab.is_visible("Record the count") and not tab.is_visible("Adjourn")
+
+    tab.click("Motions")
+    expect tab.has_text(css(".agenda p"), "3 votes on the roll at 9:00")
+    expect tab.is_visible("4 of 6 members represented")
   })
 }
