@@ -9,6 +9,7 @@ The brief is silent on these. Each says what the app does until the owner decide
 4. **Who may see a grower's choices?** Only that grower and the secretaries, since a ranking of one's neighbors is delicate. Everyone sees who ends up carrying the vote.
 5. **Does the app take the votes?** No. The hall votes as it always has, and the secretary records the count. Abstentions count toward neither side, and a tie is rejected.
 6. **May a spouse or an employee be a proxy?** No. Only growers on the register may.
+7. **Should the screens be in French?** They're in English, like the brief.
 
 ## Rules that must always hold
 
@@ -35,5 +36,19 @@ The brief is silent on these. Each says what the app does until the owner decide
 
 ### Records
 - Nothing about an adjourned meeting changes.
+- No membership ends while a meeting is in session, so nobody reaches a quorum by shortening the register.
 - The journal is only ever added to.
 - An account speaks for at most one grower, and a grower has at most one account.
+
+## Other rules that people will notice
+- A request is for one meeting, and names one to five different members other than its grower. It can be filed, changed or withdrawn until the meeting is adjourned.
+- Votes are worked out afresh after every change. So a vote moves up when a better choice arrives, and a grower who leaves has their request honored again, in its old place. That can take a carrier from a later request.
+- An earlier request is never moved to a lesser choice to make room for a later one.
+- Every member has one vote. The quorum counts members who are present or carried, and is rounded up.
+- A two-thirds majority is at least two thirds of the votes for and against.
+- Recording a motion's count closes it. The count may be short of the roll, and can be corrected until the meeting is adjourned. A meeting can't be adjourned while a motion is open.
+- A meeting can't be put on a day that has passed in France. Its doors open when the secretary says, whatever the day, and after that it can't be canceled.
+- No two growers share a name, whatever its case.
+- A grower who is added or restored during a meeting counts toward its quorum at once.
+- Ending a membership withdraws that grower's requests for coming meetings. Where others have named them, they're passed over as absent.
+- The journal mentions a request only when changing it moves a vote.
