@@ -20,11 +20,11 @@ fn journal_size(coop: Cooperative) -> Int {
 test "three growers race for a neighbor's last place, and the first in the queue gets it" {
   set_time_limit(2m)
   play(() => {
+    coop = cooperative.in_session()
+    coop.check_in(["Anne"])
+    names = ["Bruno", "Claire", "Denis"]
+    clients = names.map(name => coop.grower(name))
     simulate(only: [], () => {
-      coop = cooperative.in_session()
-      coop.check_in(["Anne"])
-      names = ["Bruno", "Claire", "Denis"]
-      clients = names.map(name => coop.grower(name))
       _ = tasks.map_index(3, i => clients[i].send(coop.first_filing(names[i], ["Anne"])))
 
       queue = coop.secretary.send(Server.proxies.queue(coop.meeting))
@@ -36,12 +36,12 @@ test "three growers race for a neighbor's last place, and the first in the queue
 test "two secretaries check in the same person and open the same motion, and each happens once" {
   set_time_limit(2m)
   play(() => {
+    coop = cooperative.with_quorum()
+    desks = [copy coop.secretary, invited("clerk", :secretary).0]
+    opening = Server.motions.open(coop.meeting, coop.seen_motion(coop.proposed("Accounts")))
+    arriving = Server.hall.set_present(coop.meeting, coop.id("Flore"), true)
+    entries = journal_size(coop)
     simulate(only: [], () => {
-      coop = cooperative.with_quorum()
-      desks = [copy coop.secretary, invited("clerk", :secretary).0]
-      opening = Server.motions.open(coop.meeting, coop.seen_motion(coop.proposed("Accounts")))
-      arriving = Server.hall.set_present(coop.meeting, coop.id("Flore"), true)
-      entries = journal_size(coop)
       replies = tasks.map_index(2, i => {
         _ = desks[i].send(arriving)
         desks[i].post_call(opening)
