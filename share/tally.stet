@@ -6,6 +6,8 @@ pub data Tally { in_favor: Votes, against: Votes, abstaining: Votes }
 
 pub fn Tally.total(self) -> Int { @in_favor + @against + @abstaining }
 
+expect Tally { in_favor: 1, against: 2, abstaining: 4 }.total() == 7
+
 pub table Majority | label: Str {
   simple           | "Simple majority"
   two_thirds       | "Two-thirds majority"
@@ -15,6 +17,13 @@ pub table Majority | label: Str {
 pub fn Tally.adopts(self, majority: Majority) -> Bool {
   // Nothing is adopted on a tie, or with no vote in favor.
   claim if result { @in_favor > @against }
+
+  // It takes more than half of the votes for and against, or else two for each one against.
+  claim if majority is :simple { result == (2 * @in_favor > @in_favor + @against) }
+  claim if majority is :two_thirds { result == (@in_favor >= max(1, 2 * @against)) }
+
+  // No number of abstentions defeats a motion that has support and no opposition.
+  claim if @in_favor > 0 and @against == 0 { result }
 
   match majority {
     :simple => @in_favor > @against
@@ -26,3 +35,4 @@ expect Tally { in_favor: 3, against: 2, abstaining: 9 }.adopts(:simple)
 expect not Tally { in_favor: 3, against: 3, abstaining: 0 }.adopts(:simple)
 expect Tally { in_favor: 4, against: 2, abstaining: 9 }.adopts(:two_thirds)
 expect not Tally { in_favor: 5, against: 3, abstaining: 0 }.adopts(:two_thirds)
+expect not Tally { in_favor: 0, against: 0, abstaining: 9 }.adopts(:two_thirds)
