@@ -28,11 +28,20 @@ pub fn allocate(queue: [Request], present: Set<Text>, limit: Size) -> Map<Text, 
     }
   }
 
+  claim if has_one_request_each(queue) { is_fair(result, queue, present, limit) }
+  claim if has_one_request_each(queue) { wastes_no_vote(result, queue, present, limit) }
+
   assigned = assign(queue, present, limit)
   var carriers = Map<Text, Text>()
   for at, request in queue {
     invariant every id: Text {
       carriers.values().count(it => it == id) <= load(assigned[..at], id)
+    }
+
+    invariant if has_one_request_each(queue) {
+      every id: Text {
+        carriers.values().count(it => it == id) == load(assigned[..at], id)
+      }
     }
 
     invariant if has_one_request_each(queue) {
@@ -44,6 +53,7 @@ pub fn allocate(queue: [Request], present: Set<Text>, limit: Size) -> Map<Text, 
     if assigned[at] is some(carrier_id) { carriers[request.grower_id] = carrier_id }
   }
 
+  prove if has_one_request_each(queue) { identical(in_queue_order(carriers, queue), assigned) }
   carriers
 }
 
@@ -88,7 +98,47 @@ fn choose(request: Request, present: Set<Text>, loads: Map<Text, Int>, limit: Si
 
 // ## The words that the claims use
 
-spec fn has_one_request_each(queue: [Request]) -> Bool {
+// The whole rule. Each request in turn has its first choice who is present and has room after the
+// earlier ones, and no vote is carried without a request that names its carrier.
+pub spec fn is_fair(
+  carriers: Map<Text, Text>,
+  queue: [Request],
+  present: Set<Text>,
+  limit: Size,
+) -> Bool {
+  assigned = in_queue_order(carriers, queue)
+  takes_turns = every at in 0..queue.size {
+    follows_rule(queue[at], assigned[at], assigned[..at], present, limit)
+  }
+
+  takes_turns and every grower_id, carrier_id in carriers {
+    any request in queue {
+      request.grower_id == grower_id and request.choices.has(carrier_id)
+    }
+  }
+}
+
+// No vote is left out while someone whom its grower named is in the hall with room to spare.
+pub spec fn wastes_no_vote(
+  carriers: Map<Text, Text>,
+  queue: [Request],
+  present: Set<Text>,
+  limit: Size,
+) -> Bool {
+  every request in queue {
+    present.has(request.grower_id)
+      or carriers.has(request.grower_id)
+      or every id in request.choices {
+        not present.has(id) or carriers.values().count(it => it == id) >= limit
+      }
+  }
+}
+
+spec fn in_queue_order(carriers: Map<Text, Text>, queue: [Request]) -> [Text?] {
+  queue.map(request => carriers.get(request.grower_id))
+}
+
+pub spec fn has_one_request_each(queue: [Request]) -> Bool {
   every at in 0..queue.size {
     every earlier in 0..at { queue[earlier].grower_id != queue[at].grower_id }
   }

@@ -19,10 +19,18 @@ pub fn call(
   terms: Terms,
 ) -> Roll {
   claim result.is_sound()
-  claim result.present == present and result.terms == terms
+  claim identical(result.names, names)
+    and identical(result.present, present)
+    and result.terms == terms
+  claim if allocation.has_one_request_each(queue) { result.honors(queue) }
 
   carriers = allocation.allocate(queue, present, terms.limit)
   Roll { names, present, carriers, terms }
+}
+
+pub spec fn Roll.honors(self, queue: [Request]) -> Bool {
+  allocation.is_fair(@carriers, queue, @present, @terms.limit)
+    and allocation.wastes_no_vote(@carriers, queue, @present, @terms.limit)
 }
 
 // Only an absent grower's vote is carried, by someone who is present and within the limit.
