@@ -1,5 +1,6 @@
 // What the server saves. Rows are held in memory, and each change is synced to a log on disk before
 // the reply is sent.
+part roll_call
 part rows
 part rules
 
@@ -32,28 +33,6 @@ pub type State {
 }
 
 pub State is store.Tables
-
-// Works out who holds each vote right now.
-pub fn State.call_roll(self, meeting_id: Str) -> Roll {
-  claim result.is_sound()
-
-  meeting = @meetings.get(meeting_id) else panic("the caller has found the meeting")
-  current = @growers.all().to_list().filter(((_, grower)) => grower.is_member)
-  names = Map.of(current, ((id, grower)) => (id, Text(grower.details.name)))
-  present = Set.of(@attendance.all().under(meeting_id).keys().map(key => key.1))
-  queue = @requests_in_order(meeting_id).map(((grower_id, request)) => {
-    choices = request.choices.read(private_rows.read_as(grower_id)) else panic("they're the owner")
-    allocation.Request { grower_id, choices }
-  })
-
-  roll.call(names, present, queue, meeting.details.terms)
-}
-
-// Each request comes with its grower's id.
-pub fn State.requests_in_order(self, meeting_id: Str) -> List<(Text, Request)> {
-  requests = @requests.all().under(meeting_id).map(row => (row.key().1, row.value()))
-  requests.sorted_by(((_, request)) => request.number)
-}
 
 pub fn State.speaks_for(self, account_id: Str, grower_id: Str) -> Bool {
   @growers.get(grower_id) is some(grower) and grower.account_id == account_id
