@@ -51,6 +51,33 @@ pub State is saved_state.Stored {
       tx.keeps_rule("nothing about an adjourned meeting changes", leaves_past_alone(before, after))
     proved require kept_final
 
+    kept_stages = tx.keeps_rule(
+      "a meeting is planned, then in session, then adjourned",
+      moves_forward(before, after),
+    )
+    proved require kept_stages
+
+    kept_last_roll = tx.keeps_rule(
+      "a meeting's last roll is the hall's as it adjourns",
+      adjourns_on_halls_roll(before, after),
+    )
+    proved require kept_last_roll
+
+    kept_business = tx.keeps_rule(
+      "a meeting isn't adjourned while a motion is open",
+      finishes_its_business(before, after),
+    )
+    proved require kept_business
+
+    kept_voting = tx.keeps_rule(
+      "a motion is opened and counted only in session",
+      votes_in_session(before, after),
+    )
+    proved require kept_voting
+
+    kept_closed = tx.keeps_rule("a counted motion stays closed", stays_closed(before, after))
+    proved require kept_closed
+
     kept_frozen =
       tx.keeps_rule("an opened motion keeps its roll and its wording", stays_frozen(before, after))
     proved require kept_frozen
@@ -71,7 +98,9 @@ pub State is saved_state.Stored {
     )
     proved require kept_journal
 
-    tx.guard_rule("a motion's roll is the hall's as it opens", matches_hall(before, after))
+    kept_hall =
+      tx.keeps_rule("a motion's roll is the hall's as it opens", matches_hall(before, after))
+    proved require kept_hall
   }
 }
 
@@ -119,11 +148,49 @@ fn uses_open_doors(before: State, after: State) -> Bool {
   })
 }
 
+fn moves_forward(before: State, after: State) -> Bool {
+  after.meetings.all_changes(before.meetings, (_, was, now) => may_follow(was?.stage, now?.stage))
+}
+
+// A meeting has no stage before it's planned, or once it's canceled.
+table may_follow(was: Stage?, now: Stage?) -> Bool {
+  none              | some(:planned)                        => true
+  some(:planned)    | none or some(:planned) or some(:in_session) => true
+  some(:in_session) | some(:in_session) or some(:adjourned) => true
+  _                 | _                                     => false
+}
+
+fn adjourns_on_halls_roll(before: State, after: State) -> Bool {
+  after.meetings.all_changes(before.meetings, (id, was, now) => {
+    last_roll = now?.last_roll else return true
+    was is not none and last_roll == before.call_roll(id)
+  })
+}
+
+fn finishes_its_business(before: State, after: State) -> Bool {
+  after.meetings.all_changes(before.meetings, (id, _, now) => {
+    now?.stage != :adjourned or after.motions.count_by(it => it.open, id) == 0
+  })
+}
+
 fn leaves_past_alone(before: State, after: State) -> Bool {
   after.meetings.all_old_rows(before.meetings, meeting => meeting.stage is not :adjourned)
     and after.requests.all_changes(before.requests, (key, _, _) => not before.is_adjourned(key.0))
     and after.motions.all_changes(before.motions, (key, _, _) => not before.is_adjourned(key.0))
     and after.journal.all_changes(before.journal, (key, _, _) => not before.is_adjourned(key.0))
+}
+
+fn votes_in_session(before: State, after: State) -> Bool {
+  after.motions.all_changes(before.motions, (key, _, now) => {
+    now?.opening is none or before.meetings.get(key.0)?.stage == :in_session
+  })
+}
+
+fn stays_closed(before: State, after: State) -> Bool {
+  after.motions.all_changes(
+    before.motions,
+    (_, was, now) => was?.tally is none or now?.tally is not none,
+  )
 }
 
 fn stays_frozen(before: State, after: State) -> Bool {

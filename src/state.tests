@@ -172,3 +172,54 @@ test "only a member is checked in or files a request" {
   expect broken_rule(sitting, secretary, check_in_ann) == rule
   expect broken_rule(sitting, secretary, db => file_for_ann(edit db, 1)) == rule
 }
+
+test "a meeting only moves forward, and isn't canceled once it has begun" {
+  (planned, sitting) = (sample_state(:planned), sample_state(:in_session))
+  rule = "a meeting is planned, then in session, then adjourned"
+  expect broken_rule(planned, secretary, db => db.meetings.put("agm", meeting_at(:in_session)))
+    is none
+  expect broken_rule(planned, secretary, db => db.meetings.remove("agm")) is none
+  expect broken_rule(sitting, secretary, db => db.meetings.put("agm", meeting_at(:planned))) == rule
+  expect broken_rule(sitting, secretary, db => db.meetings.remove("agm")) == rule
+  expect broken_rule(planned, secretary, db => db.meetings.put("agm", meeting_at(:adjourned)))
+    == rule
+  expect broken_rule(planned, secretary, db => db.meetings.put("new", meeting_at(:in_session)))
+    == rule
+}
+
+fn adjourn(edit db: State, last_roll: Roll) {
+  db.meetings.put("agm", Meeting { ..meeting_at(:adjourned), last_roll })
+}
+
+test "a meeting adjourns only on the hall's own roll" {
+  sitting = quorate_state()
+  honest = sitting.call_roll("agm")
+  expect broken_rule(sitting, secretary, db => adjourn(edit db, honest)) is none
+
+  var invented = copy honest, shortened = copy honest
+  invented.carriers["cy"] = "ann"
+  _ = shortened.names.swap_remove("cy")
+  expect broken_rule(sitting, secretary, db => adjourn(edit db, each(invented, shortened)))
+    == "a meeting's last roll is the hall's as it adjourns"
+}
+
+fn set_count(edit db: State, tally: Tally?) {
+  motion = db.motions.get(("agm", "1")) else panic("it has been opened")
+  db.motions.put(("agm", "1"), Motion { ..motion, tally })
+}
+
+test "a motion is voted on in session, is counted before the meeting adjourns, and stays closed" {
+  var voting = quorate_state()
+  frozen = voting.call_roll("agm")
+  expect broken_rule(sample_state(:planned), secretary, db => open_motion(edit db, frozen))
+    == "a motion is opened and counted only in session"
+
+  open_motion(edit voting, frozen)
+  expect broken_rule(voting, secretary, db => adjourn(edit db, frozen))
+    == "a meeting isn't adjourned while a motion is open"
+
+  set_count(edit voting, Tally { in_favor: 2, against: 0, abstaining: 0 })
+  expect broken_rule(voting, secretary, db => adjourn(edit db, frozen)) is none
+  expect broken_rule(voting, secretary, db => set_count(edit db, none))
+    == "a counted motion stays closed"
+}
