@@ -33,6 +33,19 @@ pub spec fn Roll.honors(self, queue: [Request]) -> Bool {
     and allocation.wastes_no_vote(@carriers, queue, @present, @terms.limit)
 }
 
+// Every vote is a member's, and is held either by them or by one carrier in the hall.
+pub spec fn Roll.is_valid(self) -> Bool {
+  are_members = every id in @present { @names.has(id) }
+  are_members and every grower_id, carrier_id in @carriers {
+    @names.has(grower_id)
+      and not @present.has(grower_id)
+      and @present.has(carrier_id)
+      and @load(carrier_id) <= @terms.limit
+  }
+}
+
+pub spec fn Roll.load(self, id: Text) -> Int { @carriers.values().count(it => it == id) }
+
 // Only an absent grower's vote is carried, by someone who is present and within the limit.
 pub fn Roll.is_sound(self) -> Bool {
   carrier_ids = @carriers.values()
@@ -41,6 +54,10 @@ pub fn Roll.is_sound(self) -> Bool {
       and @present.has(carrier_id)
       and carrier_ids.count(it => it == carrier_id) <= @terms.limit
   })
+}
+
+pub fn Roll.counts_only_members(self) -> Bool {
+  @present.all(id => @names.has(id)) and @carriers.all((grower_id, _) => @names.has(grower_id))
 }
 
 pub fn Roll.votes(self) -> Int { @present.size + @carriers.size }

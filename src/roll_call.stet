@@ -4,6 +4,7 @@ part of state
 // Works out who holds each vote right now.
 pub fn State.call_roll(self, meeting_id: Str) -> Roll {
   claim result.is_sound()
+  claim if @is_valid() and not @is_adjourned(meeting_id) { result.is_valid() }
   claim result.honors(@queue(meeting_id))
   claim @meetings.row(meeting_id)?.details.terms == result.terms
   claim every id: Text { result.names.get(id) == @member_name(id) }

@@ -101,6 +101,47 @@ pub State is saved_state.Stored {
     kept_hall =
       tx.keeps_rule("a motion's roll is the hall's as it opens", matches_hall(before, after))
     proved require kept_hall
+
+    // No mutation can make the rows invalid.
+    if not tx.skips_proof {
+      proved require if before.is_valid() { after.is_valid() }
+    }
+  }
+
+  // This runs after every change too, and on all of the rows when a new release starts.
+  fn invariants(before: State, after: State, edit checks: saved_state.Checks) {
+    checks.guard_rule(
+      "a check-in is a member's, at a meeting that has begun",
+      has_valid_check_ins(before, after),
+    )
+    checks.guard_rule(
+      "a request is a member's own, for a meeting that exists",
+      has_valid_requests(before, after),
+    )
+    checks.guard_rule(
+      "a former member has no vote at an unfinished meeting",
+      forgets_leavers(before, after),
+    )
+    checks.guard_rule(
+      "a meeting leaves no stray check-in or request",
+      leaves_no_strays(before, after),
+    )
+    checks.guard_rule(
+      "a saved roll is sound, and counts only members",
+      has_valid_rolls(before, after),
+    )
+
+    // Those checks let through only valid rows. The first two lines are steps toward the third.
+    spec has_passed = before.is_valid() and checks.have_passed()
+    proved require if has_passed {
+      every key: (Text, Text) { is_valid_roll(after.motions.row(key)?.opening?.roll) }
+    }
+
+    proved require if has_passed {
+      every id: Text { is_valid_roll(after.meetings.row(id)?.last_roll) }
+    }
+
+    proved require if has_passed { after.is_valid() }
   }
 }
 

@@ -1,5 +1,5 @@
-// These tests break each rule in `State.rules` on purpose. The mutations never do, so nothing else
-// would notice if a rule were weakened or removed.
+// These tests break each rule and invariant on purpose. The mutations never do, so nothing else
+// would notice if one were weakened or removed.
 import ./meetings { details_for }
 import ./roll { sample_roll }
 
@@ -65,7 +65,7 @@ test "nothing about an adjourned meeting changes" {
   expect broken_rule(over, secretary, db => db.meetings.remove("agm")) == rule
 }
 
-fn file_for_ann(edit db: State, number: Int) {
+fn file_for_ann(edit db: State, number: Int, key: (Text, Text) = ("agm", "ann")) {
   choices: List<Text> = ["bo"]
   request = Request {
     number,
@@ -74,7 +74,7 @@ fn file_for_ann(edit db: State, number: Int) {
     choices: Private("ann", choices),
   }
 
-  db.requests.put(("agm", "ann"), request)
+  db.requests.put(key, request)
   db.filings += 1
 }
 
@@ -222,4 +222,39 @@ test "a motion is voted on in session, is counted before the meeting adjourns, a
   expect broken_rule(voting, secretary, db => adjourn(edit db, frozen)) is none
   expect broken_rule(voting, secretary, db => set_count(edit db, none))
     == "a counted motion stays closed"
+}
+
+// ## Invariants
+
+test "a request is its grower's own, and its meeting exists" {
+  (planned, rule) =
+    (sample_state(:planned), "a request is a member's own, for a meeting that exists")
+  (meeting_id, grower_id) = each(("agm", "cy"), ("nowhere", "ann"))
+  expect broken_rule(planned, secretary, db => file_for_ann(edit db, 1, (meeting_id, grower_id)))
+    == rule
+}
+
+test "a request goes when its grower's membership ends, or its meeting is canceled" {
+  var planned = sample_state(:planned)
+  file_for_ann(edit planned, 1)
+  expect broken_rule(planned, secretary, strike_off_ann)
+    == "a former member has no vote at an unfinished meeting"
+  expect broken_rule(planned, secretary, db => db.meetings.remove("agm"))
+    == "a meeting leaves no stray check-in or request"
+}
+
+test "a roll isn't frozen if a stray row has put a stranger on it" {
+  var sitting = quorate_state()
+  sitting.attendance.put(("agm", "mal"), Moment.epoch())
+  (padded, rule) = (sitting.call_roll("agm"), "a saved roll is sound, and counts only members")
+  expect broken_rule(sitting, secretary, db => open_motion(edit db, padded)) == rule
+  expect broken_rule(sitting, secretary, db => adjourn(edit db, padded)) == rule
+}
+
+// A rule would stop a change first, so this only comes up in rows that another release saved.
+test "a start refuses a check-in at a meeting that hasn't begun" {
+  var saved = quorate_state()
+  expect has_valid_check_ins(State {}, saved)
+  saved.meetings.put("agm", meeting_at(:planned))
+  expect not has_valid_check_ins(State {}, saved)
 }
