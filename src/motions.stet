@@ -18,6 +18,14 @@ export query list(user: User, db: State, id: Text) -> List<Motion> {
 }
 
 export query one(user: User, db: State, id: Text, motion_id: Text) -> MotionRecord {
+  // An opened motion is shown with its frozen roll.
+  claim if succeeds and db.motions.row((id, motion_id))?.opening is some(opening) {
+    result.roll is some(frozen)
+      and frozen.shows(opening.roll)
+      and result.motion.opened?.votes == opening.roll.votes()
+      and (if db.is_valid() { frozen.adds_up_to(opening.roll.votes()) })
+  }
+
   viewer = access.viewer(db, user)
   motion = saved(db, id, motion_id)
   MotionRecord {

@@ -66,6 +66,10 @@ pub fn State.requests_in_order(self, meeting_id: Str) -> List<(Text, Request)> {
 
 // ## The words that the claims use
 
+pub spec fn State.roll_in_force(self, meeting_id: Str) -> Roll {
+  @meetings.row(meeting_id)?.last_roll else @call_roll(meeting_id)
+}
+
 spec fn State.member_name(self, id: Str) -> Text? {
   grower = try @growers.row(id)
   if grower.is_member { Text(grower.details.name) } else { none }
