@@ -3,6 +3,7 @@
 import calls
 import server/backend { Tx, User }
 import server/private_rows
+import ./growers
 import ./roles { Role }
 import ./roll { Roll }
 import ./state { Meeting, Request, State }
@@ -69,8 +70,13 @@ pub fn Viewer.choices_in(self, request: Request) -> List<Text>? {
 
 // Returns a grower's choices if the caller may change them. With no request, there are none.
 pub fn choices_to_change(db: State, tx: Tx, meeting_id: Str, grower_id: Str) -> List<Text> {
-  if tx.role < Role.secretary.rank() and not db.speaks_for(tx.user_id, grower_id) {
-    fail calls.forbidden("You can only name proxies for yourself.")
+  if tx.role < Role.secretary.rank() {
+    if not db.speaks_for(tx.user_id, grower_id) {
+      fail calls.forbidden("You can only name proxies for yourself.")
+    }
+
+    // This comes first, since a refusal about the meeting would tell a former member of it.
+    _ = growers.member(db, grower_id)
   }
 
   _ = unfinished_meeting(db, meeting_id)

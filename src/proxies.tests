@@ -79,6 +79,24 @@ test "a grower can't file, withdraw or read another's request" {
   })
 }
 
+test "a former member can't tell from a refusal what has become of a meeting" {
+  play(() => {
+    coop = cooperative.in_session()
+    (flore, flore_id) = (coop.grower("Flore"), coop.id("Flore"))
+    coop.adjourn()
+    coming = coop.secretary.send(Server.meetings.plan(details_for("2027-06-01")))
+    coop.secretary.send(Server.growers.end_membership(flore_id))
+
+    refusal = "Flore is no longer a member."
+    for id in [coop.meeting, coming, Text("canceled")] {
+      filing = Server.proxies.file(id, flore_id, Edit.of([], [coop.id("Anne")]))
+      expect flore.send(filing) fails e and e.message == refusal
+      expect flore.send(Server.proxies.withdraw(id, flore_id, Seen.of([]))) fails e
+        and e.message == refusal
+    }
+  })
+}
+
 test "a request isn't withdrawn from a screen that's out of date, or after the meeting" {
   play(() => {
     coop = cooperative.in_session()
