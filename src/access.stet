@@ -13,6 +13,12 @@ import ./state { Meeting, Request, State }
 pub check Viewer { pub readonly grower_id: Text?, pub readonly is_secretary: Bool }
 
 pub fn viewer(db: State, user: User) -> Viewer {
+  claim succeeds == (is_officer(user.role) or any id: Text { is_account_of(db, user.id, id) })
+  claim if succeeds { result.is_secretary == is_officer(user.role) }
+  claim if succeeds {
+    every id: Text { (result.grower_id == id) == is_account_of(db, user.id, id) }
+  }
+
   linked = db.growers.find(it => it.account, user.id)
   grower_id: Text? = if linked is some((id, grower)) and grower.is_member { id } else { none }
   is_secretary = user.role >= Role.secretary.rank()
@@ -25,6 +31,8 @@ pub fn viewer(db: State, user: User) -> Viewer {
 }
 
 pub fn secretary(db: State, user: User) -> Viewer {
+  claim succeeds == is_officer(user.role)
+
   found = viewer(db, user)
   if not found.is_secretary { fail calls.forbidden("Only the secretary can see that.") }
   found
@@ -63,6 +71,9 @@ fn find_meeting(db: State, id: Str) -> Meeting {
 // Returns none if the viewer may not see them.
 pub fn Viewer.choices_in(self, request: Request) -> List<Text>? {
   claim if result is not none { @is_secretary or @grower_id == request.choices.owner }
+  claim if @is_secretary or @grower_id == request.choices.owner {
+    result is some(choices) and choices == request.named()
+  }
 
   if not @is_secretary and @grower_id != request.choices.owner { return none }
   request.choices.read(private_rows.read_as(request.choices.owner))
@@ -70,6 +81,9 @@ pub fn Viewer.choices_in(self, request: Request) -> List<Text>? {
 
 // Returns a grower's choices if the caller may change them. With no request, there are none.
 pub fn choices_to_change(db: State, tx: Tx, meeting_id: Str, grower_id: Str) -> List<Text> {
+  claim succeeds == may_change_request(db, tx, meeting_id, grower_id)
+  claim if succeeds { result == db.named_by(meeting_id, grower_id) }
+
   if tx.role < Role.secretary.rank() {
     if not db.speaks_for(tx.user_id, grower_id) {
       fail calls.forbidden("You can only name proxies for yourself.")
@@ -83,4 +97,20 @@ pub fn choices_to_change(db: State, tx: Tx, meeting_id: Str, grower_id: Str) -> 
   request = db.requests.get((meeting_id, grower_id)) else return []
   on_their_behalf = Viewer { grower_id: Text(grower_id), is_secretary: false }
   on_their_behalf.choices_in(request) else panic("a request's choices are its grower's")
+}
+
+// ## The words that the claims use
+
+// A secretary or an admin. This has the saved rank itself, so it would notice if that were changed.
+pub spec fn is_officer(rank: Int) -> Bool { rank >= 1 }
+
+// The account is linked to this grower, who is still a member.
+pub spec fn is_account_of(db: State, account_id: Str, grower_id: Str) -> Bool {
+  db.growers.row(grower_id) is some(grower) and grower.is_member and grower.account_id == account_id
+}
+
+pub spec fn may_change_request(db: State, tx: Tx, meeting_id: Str, grower_id: Str) -> Bool {
+  (is_officer(tx.role) or is_account_of(db, tx.user_id, grower_id))
+    and db.meetings.row(meeting_id) is some(meeting)
+    and meeting.stage is not :adjourned
 }

@@ -27,11 +27,18 @@ pub data Request {
 pub Request is fields.Fields
 
 export query mine(user: User, db: State, id: Text) -> Request? {
+  // Nobody is sent another grower's request as their own.
+  claim if succeeds and result is some(request) {
+    access.is_account_of(db, user.id, request.grower_id) and request.is_as_saved(db, id)
+  }
+
   viewer = access.viewer(db, user)
   readable_requests(db, viewer, id).first_where(request => viewer.grower_id == request.grower_id)
 }
 
 export query queue(user: User, db: State, id: Text) -> List<Request> {
+  claim if succeeds { access.is_officer(user.role) }
+
   readable_requests(db, access.secretary(db, user), id)
 }
 
@@ -100,6 +107,10 @@ fn check_choices(db: State, grower_id: Str, choices: [Text]) {
 }
 
 fn readable_requests(db: State, viewer: Viewer, meeting_id: Str) -> List<Request> {
+  claim if succeeds {
+    every request in result { request.is_as_saved(db, meeting_id) }
+  }
+
   called = viewer.roll(db, meeting_id)
   var readable = List<Request>()
   for ahead, (grower_id, request) in db.requests_in_order(meeting_id) {
@@ -119,6 +130,8 @@ fn readable_requests(db: State, viewer: Viewer, meeting_id: Str) -> List<Request
 
 // Anyone who is in the hall and was passed over must have been full, as allocation.stet proves.
 fn explain(db: State, called: Roll, grower_id: Str, choices: [Text]) -> List<Choice> {
+  claim if succeeds { result.map(choice => choice.id) == choices }
+
   var explained = List<Choice>(), is_held = called.present.has(grower_id)
   for id in choices {
     is_carrier = called.carriers.get(grower_id) == id
@@ -140,4 +153,10 @@ table outcome(is_already_held: Bool, is_carrier: Bool, is_present: Bool) -> Outc
   false | true  | _     => :carrying
   false | false | true  => :full
   false | false | false => :absent
+}
+
+// ## The words that the claims use
+
+spec fn Request.is_as_saved(self, db: State, meeting_id: Str) -> Bool {
+  @choices.map(choice => choice.id) == db.named_by(meeting_id, @grower_id)
 }

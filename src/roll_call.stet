@@ -78,3 +78,9 @@ spec fn State.member_name(self, id: Str) -> Text? {
 pub spec fn Request.named(self) -> [Text] {
   @choices.read(private_rows.read_as(@choices.owner)) else []
 }
+
+// With no request, nobody is named.
+pub spec fn State.named_by(self, meeting_id: Str, grower_id: Str) -> [Text] {
+  request = @requests.row((meeting_id, grower_id)) else return []
+  request.named()
+}
