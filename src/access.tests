@@ -8,7 +8,7 @@ import ./growers { enrolled }
 import ./links { linked }
 import ./main { play }
 import ./meetings { details_for, seen_meeting }
-import ./people { invited }
+import ./people { id_of, invited }
 import ./proxies
 import ./state { Wording }
 import ./motions
@@ -55,6 +55,7 @@ test "a neighbor can't tell whom a grower has named, beyond who carries the vote
     coop = cooperative.in_session()
     (anne, bruno) = (coop.grower("Anne"), coop.grower("Bruno"))
     coop.check_in(["Bruno", "Claire"])
+    _ = invited("gilles")  // This shows two_worlds how a password is set.
     _ = worlds.secretly_either(
       owner: anne,
       outsiders: [bruno, anonymous()],
@@ -114,6 +115,8 @@ fn set_up_users(name: Str) -> Customer {
   grower_id = enrolled(admin, "Grower {name}")
   neighbors: List<Text> = [enrolled(admin, "Uphill {name}"), enrolled(admin, "Downhill {name}")]
   grower = linked(admin, name, grower_id)
+  unlinked = linked(admin, "uphill-{name}", neighbors[0])
+  admin.send(Server.links.unlink(id_of(admin, "uphill-{name}"), neighbors[0]))
   expect signed_out.post("/_calls/sign_out", "").status() == 204
   ((clerk, _), (leaver, leaver_id)) =
     (invited("clerk-{name}", :secretary), invited("left-{name}", :secretary))
@@ -141,6 +144,7 @@ fn set_up_users(name: Str) -> Customer {
     refused: [
       (signed_out, "/_calls/account/my_name"),
       (newcomer, not_for_newcomers),
+      (unlinked, not_for_newcomers),
       (grower, not_for_growers),
       (clerk, only_for_admins),
     ],

@@ -22,6 +22,7 @@ pub data Request {
   filed_at: Moment,
   is_on_paper: Bool,
   choices: List<Choice>,
+  choice_ids: List<Text>,  // what `file` and `withdraw` are told that the caller saw
 }
 
 pub Request is fields.Fields
@@ -48,10 +49,10 @@ export mutation file(
   edit tx: Tx,
   id: Text,
   grower_id: Text,
-  choices: Edit<List<Text>>,
+  choice_ids: Edit<List<Text>>,
 ) -> List<Text> {
   current = access.choices_to_change(db, tx, id, grower_id)
-  wanted = choices.over(current)
+  wanted = choice_ids.over(current)
   check_choices(db, grower_id, wanted)
 
   // Saving the form as it was mustn't cost a grower their place.
@@ -77,11 +78,11 @@ export mutation withdraw(
   edit tx: Tx,
   id: Text,
   grower_id: Text,
-  choices: Seen<List<Text>>,
+  choice_ids: Seen<List<Text>>,
 ) {
   current = access.choices_to_change(db, tx, id, grower_id)
   if current.is_empty() { return }
-  choices.check_unchanged(current)
+  choice_ids.check_unchanged(current)
   earlier = db.call_roll(id)
   db.requests.remove((id, grower_id))
   record_moves(edit db, edit tx, id, grower_id, earlier)
@@ -122,6 +123,7 @@ fn readable_requests(db: State, viewer: Viewer, meeting_id: Str) -> List<Request
       filed_at: request.filed_at,
       is_on_paper: request.is_on_paper,
       choices: explain(db, called, grower_id, choices),
+      choice_ids: choices,
     })
   }
 
@@ -158,5 +160,6 @@ table outcome(is_already_held: Bool, is_carrier: Bool, is_present: Bool) -> Outc
 // ## The words that the claims use
 
 spec fn Request.is_as_saved(self, db: State, meeting_id: Str) -> Bool {
-  @choices.map(choice => choice.id) == db.named_by(meeting_id, @grower_id)
+  named = db.named_by(meeting_id, @grower_id)
+  @choices.map(choice => choice.id) == named and @choice_ids == named
 }

@@ -54,7 +54,7 @@ def hold_meeting():
     chance, ids, queue = random.Random(1), list(names), []
     for grower in chance.sample(ids, GROWERS):
         choices = [choice for choice in chance.sample(ids, 5) if choice != grower]
-        call("proxies/file", id=meeting, grower_id=grower, choices={"was": [], "now": choices})
+        call("proxies/file", id=meeting, grower_id=grower, choice_ids={"was": [], "now": choices})
         queue.append((grower, choices))
 
     call("meetings/open_doors", seen=call("meetings/one", id=meeting))

@@ -55,7 +55,7 @@ view RequestPanels(
   request: Request?,
   register: List<Grower>,
 ) {
-  live saved: List<Text> = request?.choices.map(choice => choice.id) else []
+  live saved: List<Text> = request?.choice_ids else []
 
   <div class="columns">
     if meeting.stage is not :adjourned {
