@@ -25,6 +25,14 @@ export mutation set_present(
   grower_id: Text,
   is_present: Bool,
 ) -> List<Move> {
+  spec is_member = (old db).growers.row(grower_id)?.is_member == true
+  claim succeeds == (is_member and (old db).meetings.row(id)?.stage == :in_session)
+  claim if succeeds {
+    (db.attendance.row((id, grower_id)) is not none) == is_present
+  }
+
+  claim db.attendance.differs_only_at((old db).attendance, (id, grower_id))
+
   _ = access.meeting_in_session(db, id)
   name = growers.member(db, grower_id).details.name
   if db.attendance.has((id, grower_id)) == is_present { return [] }

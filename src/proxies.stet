@@ -51,6 +51,27 @@ export mutation file(
   grower_id: Text,
   choice_ids: Edit<List<Text>>,
 ) -> List<Text> {
+  // From a screen that's up to date, every valid request is accepted as it was written.
+  claim every seen: List<Text> {
+    every asked: List<Text> {
+      if identical(choice_ids, Edit.of(seen, asked)) and seen == (old db).named_by(id, grower_id) {
+        is_allowed = access.may_change_request(old db, old tx, id, grower_id)
+        (succeeds and result == asked) == (is_allowed and may_name(old db, grower_id, asked))
+      }
+    }
+  }
+
+  claim if succeeds {
+    db.named_by(id, grower_id) == result and may_name(old db, grower_id, result)
+  }
+
+  claim db.requests.differs_only_at((old db).requests, (id, grower_id))
+
+  // Saving the same choices again keeps their place.
+  claim if succeeds and result == (old db).named_by(id, grower_id) {
+    identical(db.requests, (old db).requests)
+  }
+
   current = access.choices_to_change(db, tx, id, grower_id)
   wanted = choice_ids.over(current)
   check_choices(db, grower_id, wanted)
@@ -80,6 +101,9 @@ export mutation withdraw(
   grower_id: Text,
   choice_ids: Seen<List<Text>>,
 ) {
+  claim if succeeds { db.named_by(id, grower_id).is_empty() }
+  claim db.requests.differs_only_at((old db).requests, (id, grower_id))
+
   current = access.choices_to_change(db, tx, id, grower_id)
   if current.is_empty() { return }
   choice_ids.check_unchanged(current)
@@ -96,6 +120,8 @@ fn record_moves(edit db: State, edit tx: Tx, meeting_id: Str, grower_id: Str, ea
 }
 
 fn check_choices(db: State, grower_id: Str, choices: [Text]) {
+  claim succeeds == may_name(db, grower_id, choices)
+
   _ = growers.member(db, grower_id)
   if choices.is_empty() { fail calls.invalid("Name at least one neighbor.") }
   if choices.size > max_choices { fail calls.invalid("Name at most {max_choices} neighbors.") }
@@ -162,4 +188,12 @@ table outcome(is_already_held: Bool, is_carrier: Bool, is_present: Bool) -> Outc
 spec fn Request.is_as_saved(self, db: State, meeting_id: Str) -> Bool {
   named = db.named_by(meeting_id, @grower_id)
   @choices.map(choice => choice.id) == named and @choice_ids == named
+}
+
+// A member names one to five different members other than themselves.
+spec fn may_name(db: State, grower_id: Str, choices: [Text]) -> Bool {
+  db.growers.row(grower_id)?.is_member == true
+    and 1 <= choices.size <= 5
+    and choices.all_distinct(id => id)
+    and every id in choices { id != grower_id and db.growers.row(id)?.is_member == true }
 }
