@@ -12,7 +12,7 @@ import ./meetings { details_for, seen_meeting }
 import ./motions { Motion }
 import ./proxies
 import ./sheet { Sheet }
-import ./state { Title, Wording }
+import ./state { MeetingDetails, Title, Wording }
 
 pub data Cooperative { secretary: TestClient, meeting: Text, ids: Map<Text, Text> }
 
@@ -49,6 +49,14 @@ pub fn Cooperative.grower(self, name: Str) -> TestClient {
   linked(@secretary, name.lower_ascii(), @id(name))
 }
 
+pub fn Cooperative.set_terms(self, terms: Terms) {
+  details = @secretary.send(Server.meetings.one(@meeting)).details
+  _ = @secretary.send(Server.meetings.update(@meeting, Edit.of(details, MeetingDetails {
+    ..details,
+    terms,
+  })))
+}
+
 pub fn Cooperative.open_doors(self) {
   @secretary.send(Server.meetings.open_doors(seen_meeting(@secretary, @meeting)))
 }
@@ -71,6 +79,10 @@ pub fn Cooperative.check_out(self, name: Str) {
 pub fn Cooperative.file(self, name: Str, choices: [Str]) {
   change = Edit.of(@choices_of(name), choices.map(choice => @id(choice)))
   _ = @secretary.send(Server.proxies.file(@meeting, @id(name), change))
+}
+
+pub fn Cooperative.withdraw(self, name: Str) {
+  @secretary.send(Server.proxies.withdraw(@meeting, @id(name), Seen.of(@choices_of(name))))
 }
 
 pub fn Cooperative.first_filing(self, name: Str, choices: [Str]) -> ExportCall<List<Text>> {

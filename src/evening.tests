@@ -118,82 +118,3 @@ test "a motion opens once, with its entry in the journal, even if the server or 
     expect carried_on(coop.roll_of(id)) == ["Flore by Denis"] and journal_size(coop) == entries + 1
   })
 }
-
-// ## Against a secretary who works it out on paper
-
-table Who | full_name: Str {
-  anne    | "Anne"
-  bruno   | "Bruno"
-  claire  | "Claire"
-  denis   | "Denis"
-  flore   | "Flore"
-}
-
-type Step = arrive(Who) | leave(Who) | ask(Who, List<Who>) | vote
-
-type Paper { in_hall: Set<Who> = Set(), pile: List<(Who, List<Who>)> = [] }
-
-// The limit is one proxy each.
-fn Paper.carried(self) -> List<Text> {
-  var free = copy @in_hall, lines = List<Text>()
-  for (grower, choices) in @pile {
-    if @in_hall.has(grower) { continue }
-    carrier = choices.first_where(choice => free.has(choice)) else continue
-    _ = free.swap_remove(carrier)
-    lines.push("{grower.full_name} by {carrier.full_name}")
-  }
-
-  lines.sorted()
-}
-
-test "any evening's rolls match the paper's" (steps: [Step; 14]) {
-  set_time_limit(5m)
-  play(() => {
-    coop = cooperative.in_session()
-    var paper = Paper {}, frozen = Map<Text, List<Text>>()
-    for step in steps {
-      match step {
-        :arrive(who) => {
-          coop.check_in([who.full_name])
-          paper.in_hall.add(who)
-        }
-        :leave(who) => {
-          coop.check_out(who.full_name)
-          _ = paper.in_hall.swap_remove(who)
-        }
-        :ask(who, named) => ask(coop, edit paper, who, named)
-        :vote => if hold_vote(coop, paper) is some(id) { frozen[id] = paper.carried() }
-      }
-
-      expect coop.carried() == paper.carried()
-    }
-
-    for id, carried in frozen { expect carried_on(coop.roll_of(id)) == carried }
-  })
-}
-
-fn ask(coop: Cooperative, edit paper: Paper, who: Who, named: [Who]) {
-  var choices = List<Who>()
-  for other in named {
-    if other != who and not choices.has(other) { choices.push(other) }
-  }
-
-  if choices.is_empty() { return }
-  coop.file(who.full_name, choices.map(choice => choice.full_name))
-  if paper.pile.has((who, choices)) { return }
-  paper.pile.retain(((grower, _)) => grower != who)
-  paper.pile.push((who, choices))
-}
-
-// Returns the motion's id, unless there was no quorum.
-fn hold_vote(coop: Cooperative, paper: Paper) -> Text? {
-  id = coop.proposed("A motion")
-  if paper.in_hall.size + paper.carried().size < 3 {
-    expect coop.open(id) fails e and e.message.starts_with("There's no quorum.")
-    return none
-  }
-
-  coop.open(id)
-  coop.count(id, 3, 0)
-  id
-}

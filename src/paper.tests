@@ -1,0 +1,285 @@
+// Random meetings, run both by the server and by a secretary who works everything out on paper. The
+// paper follows NOTES.md, and uses none of the server's logic.
+import server/scenarios
+import ../share/tally { Tally }
+import ../share/terms { Quorum, Terms }
+import ./cooperative { Cooperative }
+import ./growers
+import ./hall
+import ./journal
+import ./main { play }
+import ./proxies { Outcome }
+import ./roll { Headcount, Move }
+import ./sheet { Line, Sheet }
+import ./state { Event }
+
+with scenarios
+
+table Who | full_name: Str {
+  anne    | "Anne"
+  bruno   | "Bruno"
+  claire  | "Claire"
+  denis   | "Denis"
+  elise   | "Élise"
+  flore   | "Flore"
+}
+
+type Limit = Int where 1 <= it <= 3
+
+type Step =
+  | arrive(Who)
+  | leave(Who)
+  | ask(Who, List<Who>)
+  | withdraw(Who)
+  | set_limit(Limit)
+  | set_quorum(Quorum)
+  | end_membership(Who)
+  | restore_membership(Who)
+  | open_doors
+  | open_motion
+  | count
+
+// ## On paper
+
+type Paper {
+  has_begun: Bool = false,
+  terms: Terms = Terms { limit: 1, quorum: :half },
+  former_members: Set<Who> = Set(),
+  in_hall: Set<Who> = Set(),
+  pile: List<(Who, List<Who>)> = [],
+  motions_opened: Int = 0,
+  is_voting: Bool = false,
+  journal: List<(Event, List<Move>)> = [],
+}
+
+const one_in_favor = Tally { in_favor: 1, against: 0, abstaining: 0 }
+
+fn Paper.is_member(self, who: Who) -> Bool { not @former_members.has(who) }
+
+fn Paper.carriers(self) -> Map<Who, Who> {
+  var found = Map<Who, Who>()
+  for (grower, choices) in @pile {
+    if @in_hall.has(grower) { continue }
+    carrier = choices.first_where(choice => {
+      @in_hall.has(choice) and found.count((_, other) => other == choice) < @terms.limit
+    }) else continue
+
+    found[grower] = carrier
+  }
+
+  found
+}
+
+fn Paper.headcount(self) -> Headcount {
+  (members, in_person, by_proxy) = (6 - @former_members.size, @in_hall.size, @carriers().size)
+  share = match @terms.quorum {
+    :quarter => (members + 3) / 4
+    :third => (members + 2) / 3
+    :half => (members + 1) / 2
+    :two_thirds => (2 * members + 2) / 3
+    :second_call => 0
+  }
+
+  needed = max(1, share)
+  Headcount { members, in_person, by_proxy, needed, has_quorum: in_person + by_proxy >= needed }
+}
+
+fn Paper.sheet(self, coop: Cooperative) -> Sheet {
+  carriers = @carriers()
+  lines = Who.all.filter(who => @is_member(who)).map(who => {
+    carries = carriers.keys().filter(grower => carriers.get(grower) == who)
+    Line {
+      id: coop.id(who.full_name),
+      name: who.full_name,
+      standing: if @in_hall.has(who) {
+        :in_person
+      } else if carriers.has(who) {
+        :by_proxy
+      } else {
+        :unrepresented
+      },
+      carrier: name_of(carriers.get(who)),
+      carries: carries.map(grower => Text(grower.full_name)),
+      votes: Int(@in_hall.has(who)) + carries.size,
+      is_yours: false,
+    }
+  })
+
+  Sheet { headcount: @headcount(), terms: @terms, lines }
+}
+
+fn name_of(who: Who?) -> Text? { who.map(it => Text(it.full_name)) }
+
+// Each request in order, with what has come of each of its choices.
+fn Paper.queue(self) -> List<(Text, List<(Text, Outcome)>)> {
+  @pile.map(((grower, choices)) => {
+    outcomes = choices.map(choice => (Text(choice.full_name), @outcome(grower, choices, choice)))
+    (Text(grower.full_name), outcomes)
+  })
+}
+
+fn Paper.outcome(self, grower: Who, choices: [Who], choice: Who) -> Outcome {
+  if @in_hall.has(grower) { return :in_reserve }
+  carriers = @carriers()
+  if carriers.get(grower) is some(carrier) {
+    if carrier == choice { return :carrying }
+    if choices.first_where(it => it == carrier or it == choice) == carrier { return :in_reserve }
+  }
+
+  if @in_hall.has(choice) { :full } else { :absent }
+}
+
+fn Paper.allows(self, step: Step) -> Bool {
+  match step {
+    :arrive(who) | :leave(who) => @has_begun and @is_member(who)
+    :ask(who, named) => {
+      choices = ranking(who, named)
+      @is_member(who) and not choices.is_empty() and choices.all(choice => @is_member(choice))
+    }
+    :set_limit(limit) => @motions_opened == 0 or limit == @terms.limit
+    :set_quorum(quorum) => @motions_opened == 0 or quorum == @terms.quorum
+    :end_membership(_) => not @has_begun
+    :open_motion => @has_begun and not @is_voting and @headcount().has_quorum
+    :withdraw(_) | :restore_membership(_) | :open_doors | :count => true
+  }
+}
+
+// The form doesn't offer the grower themselves, or anyone twice.
+fn ranking(who: Who, named: [Who]) -> List<Who> { Set.of(named).keys().filter(it => it != who) }
+
+fn Paper.record(edit self, step: Step) {
+  earlier = @carriers()
+  event = @apply(step) else return
+  later = @carriers()
+  moves = Who.all.filter(who => earlier.get(who) != later.get(who)).map(who => Move {
+    grower: who.full_name,
+    from: name_of(earlier.get(who)),
+    to: name_of(later.get(who)),
+    is_taken_back: @in_hall.has(who),
+  })
+
+  is_private = event is :request_changed(_) and moves.is_empty()
+  if @has_begun and not is_private { @journal.push((event, by_grower(moves))) }
+}
+
+fn by_grower(moves: [Move]) -> List<Move> { moves.sorted_by(move => move.grower[..]) }
+
+// Returns what happened, unless it's nothing that a journal would tell.
+fn Paper.apply(edit self, step: Step) -> Event? {
+  match step {
+    :arrive(who) => if @in_hall.add(who) { return :arrived(who.full_name) }
+    :leave(who) => if @in_hall.swap_remove(who) { return :left(who.full_name) }
+    :ask(who, named) => if not @pile.has((who, ranking(who, named))) {
+      @discard_request(who)
+      @pile.push((who, ranking(who, named)))
+      return :request_changed(who.full_name)
+    }
+    :withdraw(who) => {
+      @discard_request(who)
+      return :request_changed(who.full_name)
+    }
+    :set_limit(limit) => if replace(edit @terms.limit, limit) != limit {
+      return :terms_changed(@terms)
+    }
+    :set_quorum(quorum) => if replace(edit @terms.quorum, quorum) != quorum {
+      return :terms_changed(@terms)
+    }
+    :end_membership(who) => {
+      @discard_request(who)
+      @former_members.add(who)
+    }
+    :restore_membership(who) => _ = @former_members.swap_remove(who)
+    :open_doors => if not replace(edit @has_begun, true) { return :doors_opened }
+    :open_motion => {
+      @motions_opened += 1
+      @is_voting = true
+      return :motion_opened("A motion")
+    }
+    :count => if replace(edit @is_voting, false) { return :counted("A motion", one_in_favor) }
+  }
+
+  none
+}
+
+fn Paper.discard_request(edit self, who: Who) { @pile.retain(((grower, _)) => grower != who) }
+
+// ## Side by side
+
+// `frozen` has the paper's roll for each motion that has opened.
+type Evening { coop: Cooperative, paper: Paper = Paper {}, frozen: List<(Text, Sheet)> = [] }
+
+// Returns whether the server accepts the step.
+fn Evening.send(edit self, step: Step) -> Bool {
+  {
+    match step {
+      :arrive(who) => @coop.check_in([who.full_name])
+      :leave(who) => @coop.check_out(who.full_name)
+      :ask(who, named) => @coop.file(who.full_name, ranking(who, named).map(it => it.full_name))
+      :withdraw(who) => @coop.withdraw(who.full_name)
+      :set_limit(limit) => @coop.set_terms(Terms { ..@paper.terms, limit })
+      :set_quorum(quorum) => @coop.set_terms(Terms { ..@paper.terms, quorum })
+      :end_membership(who) =>
+        @coop.secretary.send(Server.growers.end_membership(@coop.id(who.full_name)))
+      :restore_membership(who) =>
+        @coop.secretary.send(Server.growers.restore_membership(@coop.id(who.full_name)))
+      :open_doors => @coop.open_doors()
+      :open_motion => @frozen.push((@coop.opened("A motion"), @paper.sheet(@coop)))
+      :count => if @frozen.last() is some((id, _)) { @coop.count(id, 1, 0) }
+    }
+  } catch refusal {
+    expect refusal.kind is :invalid
+    return false
+  }
+
+  true
+}
+
+fn Evening.take_step(edit self, step: Step) {
+  is_accepted = @send(step)
+  expect is_accepted == @paper.allows(step)
+  if is_accepted { @paper.record(step) }
+  @compare_hall()
+}
+
+fn Evening.compare_hall(self) {
+  expect @coop.secretary.send(Server.hall.roll(@coop.meeting)) == @paper.sheet(@coop)
+  queue = @coop.secretary.send(Server.proxies.queue(@coop.meeting))
+  expect queue.map(request => (request.name, request.choices.map(it => (it.name, it.outcome))))
+    == @paper.queue()
+}
+
+fn Evening.compare_minutes(self) {
+  for (id, expected) in @frozen { expect @coop.roll_of(id) == expected }
+  entries = @coop.secretary.send(Server.journal.page(@coop.meeting, none)).entries.reversed()
+  expect entries.map(entry => (entry.event, by_grower(entry.moves))) == @paper.journal
+}
+
+// Everyone begins with a request, and two people come early, so that carriers often fill up.
+test "any meeting's rolls, queue, refusals and journal match the paper's" (
+  limit: Limit,
+  requests: [[Who; 4]; 6],
+  beforehand: [Step; 6],
+  early: [Who; 2],
+  during: [Step; 24],
+  afterward: [Step; 4],
+) {
+  set_time_limit(5m)
+  play(() => {
+    var evening = Evening { coop: cooperative.planned() }
+    evening.take_step(:set_limit(limit))
+    for who in Who.all { evening.take_step(:ask(who, requests[Int(who)][..])) }
+    for step in beforehand { evening.take_step(step) }
+
+    evening.take_step(:open_doors)
+    for who in early { evening.take_step(:arrive(who)) }
+    for step in during { evening.take_step(step) }
+    evening.take_step(:count)
+    evening.coop.adjourn()
+    evening.paper.journal.push((:adjourned, []))
+
+    // Whatever is tried from here on, the paper stays as it is.
+    for step in afterward { _ = evening.send(step) }
+    evening.compare_hall()
+    evening.compare_minutes()
+  })
+}
