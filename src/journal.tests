@@ -1,6 +1,7 @@
 import calls { Edit, Seen }
 import test_tabs { css }
-import server/scenarios
+import server/scenarios { wait }
+import ../share/tally { Tally }
 import ./cooperative
 import ./main { play }
 import ./meetings
@@ -55,6 +56,25 @@ test "a new limit and a withdrawal are recorded with the votes that they move" {
       == [Move { grower: "Flore", from: "Denis", to: none, is_taken_back: false }]
     expect entries[1].moves
       == [Move { grower: "Bruno", from: none, to: "Denis", is_taken_back: false }]
+  })
+}
+
+test "an entry says who made it and when, and a corrected count gets one of its own" {
+  play(() => {
+    coop = cooperative.with_quorum()
+    id = coop.opened("Accounts")
+    coop.count(id, 2, 1)
+    coop.count(id, 1, 2)
+    wait(10m)
+    _ = coop.grower("Bruno").send(coop.first_filing("Bruno", ["Anne"]))
+
+    entries = coop.grower("Claire").send(Server.journal.page(coop.meeting, none)).entries
+    expect entries[0].recorded_by == "bruno" and entries[1].recorded_by == "Admin"
+    expect 10m <= entries[0].at - entries[1].at < 11m
+    expect entries[1].event
+      == :counted("Accounts", Tally { in_favor: 1, against: 2, abstaining: 0 })
+    expect entries[2].event
+      == :counted("Accounts", Tally { in_favor: 2, against: 1, abstaining: 0 })
   })
 }
 

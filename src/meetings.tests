@@ -77,6 +77,31 @@ test "a meeting can't be put on a day that has passed in France, but can stay on
   })
 }
 
+test "a meeting isn't begun or canceled from a screen that's out of date" {
+  play(() => {
+    coop = cooperative.planned()
+    seen = seen_meeting(coop.secretary, coop.meeting)
+    coop.set_terms(Terms { limit: 5, quorum: :second_call })
+    for call in [Server.meetings.open_doors(seen), Server.meetings.cancel(seen)] {
+      expect coop.secretary.send(call) fails e and e.code == "changed_elsewhere"
+    }
+  })
+}
+
+test "each meeting has its own agenda and journal, which canceling another leaves alone" {
+  play(() => {
+    coop = cooperative.in_session()
+    var other = copy coop
+    other.meeting = coop.secretary.send(Server.meetings.plan(details_for("2027-06-01")))
+    (accounts, press) = (coop.proposed("Accounts"), other.proposed("New press"))
+    expect coop.secretary.send(Server.motions.list(other.meeting)).map(it => it.id) == [press]
+    expect coop.secretary.send(Server.journal.page(other.meeting, none)).entries.is_empty()
+
+    coop.secretary.send(Server.meetings.cancel(seen_meeting(coop.secretary, other.meeting)))
+    expect coop.secretary.send(Server.motions.list(coop.meeting)).map(it => it.id) == [accounts]
+  })
+}
+
 test "an adjourned meeting moves to the earlier ones" with test_tabs {
   play(() => {
     coop = cooperative.with_quorum()

@@ -12,6 +12,10 @@ fn meeting_at(stage: Stage) -> Meeting {
   Meeting { details: details_for("2027-03-01"), stage, last_roll }
 }
 
+fn sample_entry() -> JournalEntry {
+  JournalEntry { at: Moment.epoch(), account_id: secretary, event: :doors_opened, moves: [] }
+}
+
 // Ann, Bo and Cy each have an account, and there's one meeting, "agm".
 fn sample_state(stage: Stage) -> State {
   var db = State {}
@@ -63,6 +67,10 @@ test "nothing about an adjourned meeting changes" {
   (over, rule) = (sample_state(:adjourned), "nothing about an adjourned meeting changes")
   expect broken_rule(over, secretary, db => db.meetings.put("agm", meeting_at(:planned))) == rule
   expect broken_rule(over, secretary, db => db.meetings.remove("agm")) == rule
+
+  afterthought = Motion { wording: Wording { title: "Loan", text: "" } }
+  expect broken_rule(over, secretary, db => db.motions.put(("agm", "1"), afterthought)) == rule
+  expect broken_rule(over, secretary, db => db.journal.put(("agm", "1"), sample_entry())) == rule
 }
 
 fn file_for_ann(edit db: State, number: Int, key: (Text, Text) = ("agm", "ann")) {
@@ -142,13 +150,7 @@ test "an opened motion keeps its roll and its wording, and fixes the terms" {
 
 test "the journal is only ever added to" {
   var sitting = sample_state(:in_session)
-  entry = JournalEntry {
-    at: Moment.epoch(),
-    account_id: secretary,
-    event: :doors_opened,
-    moves: [],
-  }
-
+  entry = sample_entry()
   sitting.journal.put(("agm", "1"), entry)
   expect broken_rule(sitting, secretary, db => db.journal.put(("agm", "2"), entry)) is none
   expect broken_rule(sitting, secretary, db => db.journal.remove(("agm", "1")))
