@@ -88,6 +88,14 @@ export mutation record_count(
   motion_id: Text,
   count: Edit<Tally?>,
 ) -> Tally? {
+  // No more votes are counted than were on the frozen roll, and an abstention is one of them.
+  claim if succeeds {
+    db.motions.row((id, motion_id)) is some(counted)
+      and counted.tally is some(cast)
+      and counted.opening is some(frozen)
+      and cast.in_favor + cast.against + cast.abstaining <= frozen.roll.votes()
+  }
+
   _ = access.meeting_in_session(db, id)
   motion = saved(db, id, motion_id)
   opening = motion.opening else fail calls.invalid("This motion hasn't been opened yet.")

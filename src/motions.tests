@@ -79,6 +79,10 @@ test "a count is limited by the frozen roll, and not by who is in the hall now" 
     coop.check_in(["Bruno"])
     expect coop.count(id, 3, 1) fails e
       and e.message == "That makes 4 votes, but this motion's roll has only 3."
+
+    abstaining = Edit.of(none, some(Tally { in_favor: 1, against: 1, abstaining: 2 }))
+    expect coop.secretary.send(Server.motions.record_count(coop.meeting, id, abstaining)) fails e
+      and e.message.starts_with("That makes 4 votes")
   })
 }
 

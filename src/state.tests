@@ -226,6 +226,13 @@ test "a motion is voted on in session, is counted before the meeting adjourns, a
     == "a counted motion stays closed"
 }
 
+test "a motion's row can't hold a count that's larger than its roll, or that has no roll" {
+  opening = Opening { at: Moment.epoch(), roll: quorate_state().call_roll("agm") }
+  expect fits_roll(Tally { in_favor: 1, against: 0, abstaining: 1 }, opening)
+  expect not fits_roll(Tally { in_favor: 1, against: 1, abstaining: 1 }, opening)
+  expect not fits_roll(Tally { in_favor: 0, against: 0, abstaining: 0 }, none)
+}
+
 // ## Invariants
 
 test "a request is its grower's own, and its meeting exists" {
