@@ -15,7 +15,7 @@ The brief is silent on these. Each says what the app does until the owner decide
 
 ### Who may see and do what
 - **A visitor** can only sign in or create an account.
-- **A newcomer,** whose account isn't linked to a current grower, sees nothing of the cooperative.
+- **A newcomer,** whose account isn't linked to a current grower, sees nothing of the cooperative. A former member is only told that their membership has ended.
 - **A grower** sees the register, the meetings, who carries which votes, the quorum, the motions and the journal. They file, change and withdraw their own request, and nobody else's.
 - **A secretary** also keeps the register, links accounts to growers, plans and runs meetings, checks people in and out, and opens motions. They see every request, and can file one for a grower who hands it in on paper.
 - **An admin** is a secretary who also gives out roles.
@@ -26,16 +26,18 @@ The brief is silent on these. Each says what the app does until the owner decide
 - A grower who attends in person holds their own vote.
 - Nobody carries more proxies than the limit.
 - Nobody passes a proxy on.
+- Only members have votes. The votes on a roll add up to the members represented, each counted once.
 - No vote is left out while someone whom its grower named is in the hall with room to spare.
 
 ### Motions
 - A motion's roll is the hall's at the moment when it opens, and never changes afterward. Nor does its wording.
-- A motion opens only with a quorum, and only one is open at a time.
+- A motion opens only in session and with a quorum, and only one is open at a time. Once it's counted, it stays closed.
 - A count never has more votes than the motion's roll.
 - The carrying limit and the quorum can't change once a motion has opened.
 
 ### Records
-- Nothing about an adjourned meeting changes.
+- A meeting is planned, then in session, then adjourned, and never goes back.
+- An adjourned meeting's roll is the hall's as it adjourned, and nothing about that meeting changes.
 - No membership ends while a meeting is in session, so nobody reaches a quorum by shortening the register.
 - The journal is only ever added to.
 - An account speaks for at most one grower, and a grower has at most one account.
