@@ -115,12 +115,20 @@ export mutation record_count(
 }
 
 pub fn check_none_is_open(db: State, meeting_id: Str) {
+  claim fails == any id: Text {
+    db.motions.row((meeting_id, id)) is some(motion)
+      and motion.opening is not none
+      and motion.tally is none
+  }
+
   if db.motions.find(it => it.open, meeting_id) is some((_, motion)) {
     fail calls.invalid("“{motion.wording.title}” is still open. Record its count first.")
   }
 }
 
 pub fn has_any_opened(db: State, meeting_id: Str) -> Bool {
+  claim result == any id: Text { db.motions.row((meeting_id, id))?.opening is not none }
+
   db.motions.count_by(it => it.ever_opened, meeting_id) > 0
 }
 

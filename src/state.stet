@@ -40,6 +40,8 @@ pub fn State.speaks_for(self, account_id: Str, grower_id: Str) -> Bool {
 }
 
 pub fn State.has_meeting_in_session(self) -> Bool {
+  claim result == any id: Text { @meetings.row(id)?.stage == :in_session }
+
   @meetings.count_by(it => it.stage, Int(Stage.in_session)) > 0
 }
 
