@@ -1,5 +1,5 @@
 import test_tabs { css }
-import server/scenarios
+import server/scenarios { becomes_true, wait }
 import ./cooperative { carried_on, column }
 import ./growers { enrolled }
 import ./main { play }
@@ -176,5 +176,23 @@ test "a latecomer is shown that their proxy still holds the open motion's vote" 
     tab.click("Motions")
     expect tab.has_text(css(".agenda p"), "3 votes on the roll at 9:00")
     expect tab.is_visible("4 of 6 members represented")
+  })
+}
+
+test "a carrier who is still reading the last motion's roll is sent to the next one's"
+    with test_tabs {
+  play(() => {
+    coop = cooperative.with_quorum()
+    accounts = coop.opened("Accounts")
+    tab = coop.grower("Denis").open_tab("/meetings/{coop.meeting}/motions/{accounts}")
+    expect tab.is_visible("You hold 2 votes: your own, and by proxy for Flore.")
+
+    coop.count(accounts, 3, 0)
+    coop.check_in(["Flore"])
+    _ = coop.opened("New press")
+    expect becomes_true(5s, () => tab.is_visible("Go by its frozen roll."))
+    wait(1s)
+    tab.click("Go by its frozen roll.")
+    expect tab.is_visible("You hold your own vote, in person.")
   })
 }
