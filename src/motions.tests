@@ -196,3 +196,28 @@ test "a carrier who is still reading the last motion's roll is sent to the next 
     expect tab.is_visible("You hold your own vote, in person.")
   })
 }
+
+test "while a motion is open, every other screen of its meeting points to its roll" with test_tabs {
+  play(() => {
+    coop = cooperative.with_quorum()
+    (counted, to_come) = (coop.opened("Accounts"), coop.proposed("Merger"))
+    coop.count(counted, 3, 0)
+    voting = coop.opened("New press")
+    meeting = "/meetings/{coop.meeting}"
+    tab = coop.secretary.open_tab("{meeting}/motions/{voting}")
+    expect not tab.is_visible("Go by its frozen roll.")
+
+    sections: List<Text> = ["", "/proxies", "/requests", "/door", "/motions", "/journal"]
+    records: List<Text> = [
+      "/requests/{coop.id("Flore")}",
+      "/motions/{counted}",
+      "/motions/{to_come}",
+    ]
+    unwarned = (sections + records).filter(screen => {
+      tab.visit("{meeting}{screen}")
+      tab.count(css(".alert a[href='{meeting}/motions/{voting}']")) == 0
+    })
+
+    expect unwarned == []
+  })
+}
