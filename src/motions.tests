@@ -191,6 +191,12 @@ test "a carrier who is still reading the last motion's roll is sent to the next 
     coop.check_in(["Flore"])
     _ = coop.opened("New press")
     expect becomes_true(5s, () => tab.is_visible("Go by its frozen roll."))
+
+    // The warning stays out of the earlier motion's minutes.
+    tab.set_printing(true)
+    expect not tab.is_visible("Go by its frozen roll.")
+    tab.set_printing(false)
+
     wait(1s)
     tab.click("Go by its frozen roll.")
     expect tab.is_visible("You hold your own vote, in person.")

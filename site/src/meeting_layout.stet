@@ -60,9 +60,9 @@ pub view MeetingLayout(id: Text, children: view()) at "/meetings/{id}" in Shell 
     />
   </nav>
 
-  // The hall may have changed since the motion opened, so nobody should vote by the live roll.
-  if @open_motion is some(motion) and router.segments().get(2) != "motions" {
-    <p class="alert warning">
+  // Nobody should vote by the live roll, or by an earlier motion's, since the hall keeps changing.
+  if @open_motion is some(motion) and router.segments().last() != motion.id {
+    <p class="alert warning screen-only">
       <span>
         "“{motion.wording.title}” is being voted on. "
         <a href="/meetings/{id}/motions/{motion.id}">"Go by its frozen roll."</a>
