@@ -57,6 +57,14 @@ test "a pasted list is added whole, or not at all" with test_tabs {
 
 expect parse_line("Anne Vidal\tMas Neuf\t06 12 34 56 78") is none
 
+test "a pasted phone number isn't taken for the estate of a grower who has none" {
+  play(() => {
+    secretary = signed_in("admin")
+    expect secretary.send(Server.growers.add_pasted("Luc Roux\t\t06 12 34 56 78")) fails e
+      and e.message == "Line 1 should be a name, with or without one estate after it."
+  })
+}
+
 test "a name can be corrected, but not to another grower's" with test_tabs {
   play(() => {
     secretary = signed_in("admin")
