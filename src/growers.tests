@@ -65,6 +65,17 @@ test "a pasted phone number isn't taken for the estate of a grower who has none"
   })
 }
 
+test "a pasted line is its first two cells, and is refused if a later one has anything in it" {
+  (name, estate) = (each("", "Luc Roux"), each("", " ", "Les Aires"))
+  (third, fourth) = (each("", " ", "06 12 34 56 78"), each("", "luc@example.com"))
+  line = "{name}{each("\t", ";")}{estate}{each("\t", ";")}{third}{each("\t", ";")}{fourth}"
+  if name.is_blank() or not third.is_blank() or not fourth.is_blank() {
+    expect parse_line(line) is none
+  } else {
+    expect parse_line(line) is some(saved) and saved.name == name and saved.estate == estate.trim()
+  }
+}
+
 test "a name can be corrected, but not to another grower's" with test_tabs {
   play(() => {
     secretary = signed_in("admin")
