@@ -97,14 +97,13 @@ fn shown(id: Str, grower: state.Grower) -> Grower {
 }
 
 fn parse_line(line: Str) -> GrowerDetails? {
-  (name, rest) = line.cut(if line.has('\t') { '\t' } else { ';' })
-  estate = unicode.trim(rest else "")
+  cells = unicode.split_where(line, c => c is '\t' | ';').map(cell => Text(unicode.trim(cell)))
 
   // A third column might be a phone number, which shouldn't be shown to everyone.
-  if estate.has('\t') or estate.has(';') { return none }
+  if any at in 2..cells.size { not cells[at].is_empty() } { return none }
   GrowerDetails {
-    name: try state.UserName.of(Text(unicode.trim(name))),
-    estate: try state.Place.of(Text(estate)),
+    name: try state.UserName.of(cells[0]),
+    estate: try state.Place.of(cells.get(1) else ""),
   }
 }
 
