@@ -37,6 +37,15 @@ test "nobody is put on the register twice" {
   })
 }
 
+test "a second space doesn't give a grower a second vote" {
+  play(() => {
+    secretary = signed_in("admin")
+    _ = enrolled(secretary, "Luc Roux")
+    expect enrolled(secretary, "Luc  Roux") fails e
+      and e.message.starts_with("Luc Roux is already on the register.")
+  })
+}
+
 test "a pasted list is added whole, or not at all" with test_tabs {
   play(() => {
     secretary = signed_in("admin")
