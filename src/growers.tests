@@ -1,3 +1,4 @@
+import calls { Edit }
 import test_tabs { css }
 import server/scenarios { TestClient }
 import ./account { joined, signed_in }
@@ -43,6 +44,55 @@ test "a second space doesn't give a grower a second vote" {
     _ = enrolled(secretary, "Luc Roux")
     expect enrolled(secretary, "Luc  Roux") fails e
       and e.message.starts_with("Luc Roux is already on the register.")
+  })
+}
+
+// Keyboards, word processors and spreadsheets each have their own way to write these.
+table Space      | written: Str {
+  plain          | " "
+  double         | "  "
+  no_break       | "\u{a0}"
+  narrow         | "\u{202f}"
+  direction_mark | " \u{200e} "
+}
+
+table Hyphen  | written: Str {
+  plain       | "-"
+  typographic | "\u{2010}"
+  no_break    | "\u{2011}"
+  with_soft   | "-\u{ad}"
+}
+
+table Apostrophe | written: Str {
+  straight       | "'"
+  curly          | "’"
+  letter         | "\u{2bc}"
+}
+
+type Spelling { hyphen: Hyphen, space: Space, apostrophe: Apostrophe, is_in_capitals: Bool }
+
+fn Spelling.name(self) -> UserName {
+  typed = "Marie{@hyphen.written}Ève{@space.written}d{@apostrophe.written}Arc"
+  UserName.of(if @is_in_capitals { unicode.upper(typed) } else { typed }) else panic("it's a name")
+}
+
+test "a name that reads like a grower's is refused, whether it's added, pasted or a correction" (
+  first: Spelling,
+  second: Spelling,
+) {
+  play(() => {
+    secretary = signed_in("admin")
+    (_, other) = (enrolled(secretary, first.name()), enrolled(secretary, "Marie-Ève Darc"))
+    twin = GrowerDetails { name: second.name(), estate: "" }
+    correction = Edit.of(GrowerDetails { name: "Marie-Ève Darc", estate: "" }, twin)
+    replies = [
+      secretary.post_call(Server.growers.add(twin)),
+      secretary.post_call(Server.growers.add_pasted(twin.name)),
+      secretary.post_call(Server.growers.update(other, correction)),
+    ]
+
+    expect replies.all(reply => reply.contains("is already on the register"))
+    expect secretary.send(Server.growers.list()).size == 2
   })
 }
 
