@@ -50,7 +50,7 @@ The brief is silent on these. Each says what the app does until the owner decide
 - A two-thirds majority is at least two thirds of the votes for and against.
 - Recording a motion's count closes it. The count may be short of the roll, and can be corrected until the meeting is adjourned. A meeting can't be adjourned while a motion is open.
 - A meeting can't be put on a day that has passed in France. Its doors open when the secretary says, whatever the day, and after that it can't be canceled.
-- No two growers share a name, whatever its case.
+- No grower can be given a name that reads like another's. Case, spacing, invisible marks and the style of a hyphen or an apostrophe make no difference, but an accent does.
 - A grower who is added or restored during a meeting counts toward its quorum at once.
 - Ending a membership withdraws that grower's requests for coming meetings. Where others have named them, they're passed over as absent.
 - The journal mentions a request only when changing it moves a vote.

@@ -109,10 +109,11 @@ fn parse_line(line: Str) -> GrowerDetails? {
 
 // A roll lists people by name, so two growers can't share one.
 fn check_name_is_free(db: State, name: Str, grower_id: Str) {
-  (holder_id, holder) = db.growers.find(it => it.name, unicode.name_key(name)) else return
-  if holder_id != grower_id {
+  for holder in db.growers.all_with_key(it => it.name, state.as_read(name)) {
+    if holder.key() == grower_id { continue }
+    taken = holder.value().details.name
     fail calls.invalid(
-      "{holder.details.name} is already on the register. For a namesake, add “fils” or a middle name."
+      "{taken} is already on the register. For a namesake, add “fils” or a middle name."
     )
   }
 }

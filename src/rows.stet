@@ -19,9 +19,24 @@ pub data GrowerIndexes { name: store.Index<Text>, account: store.Index<Text> }
 
 pub GrowerIndexes is store.Indexes<Text, Grower> {
   fn add_keys(edit self, _id: Text, grower: Grower) {
-    @name.add_unique(unicode.name_key(grower.details.name))
+    @name.add(as_read(grower.details.name))  // `State.rules` keeps new names unique.
     if grower.account_id is some(account_id) { @account.add_unique(account_id) }
   }
+}
+
+// Two names give the same text if they differ only in case, in spacing, in marks that aren't drawn,
+// or in the style of a hyphen or an apostrophe.
+pub fn as_read(name: Str) -> Text {
+  var drawn = ""
+  for c in unicode.name_key(name).chars {
+    match c {
+      '\u{2010}' | '\u{2011}' => drawn.push('-')
+      '’' | '\u{2bc}' => drawn.push('\'')
+      else => if not unicode.is_default_ignorable(c) { drawn.push_char(c) }
+    }
+  }
+
+  unicode.words(drawn).join(" ")
 }
 
 pub type Stage = planned | in_session | adjourned

@@ -14,6 +14,14 @@ pub State is saved_state.Stored {
     only_own_name = after.names.all_changes(before.names, (id, _, _) => id == tx.user_id)
     tx.guard_rule("only a secretary can set someone else's name", only_own_name or is_secretary)
 
+    // This isn't an invariant, so that a register which has such a pair can be opened and mended.
+    has_distinct_names = after.growers.all_new_values(
+      before.growers,
+      grower => grower.details.name,
+      name => after.growers.count_by(it => it.name, as_read(name)) == 1,
+    )
+    tx.guard_rule("no grower is given a name that reads like another's", has_distinct_names)
+
     kept_secretary = tx.keeps_rule(
       "only a secretary keeps the records",
       is_secretary or leaves_records_alone(before, after),

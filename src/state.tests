@@ -49,6 +49,17 @@ test "only a secretary keeps the register" {
     == "only a secretary keeps the records"
 }
 
+test "no grower is given a name that reads like another's, but an older pair can be mended" {
+  var register = sample_state(:planned)
+  expect broken_rule(register, secretary, db => db.growers.put(each("bo", "di"), grower("ANN")))
+    == "no grower is given a name that reads like another's"
+
+  twin = grower("a\u{ad}nn")
+  register.growers.put("twin", twin)
+  mended = each(grower("Annie"), Grower { ..twin, is_member: false })
+  expect broken_rule(register, secretary, db => db.growers.put("twin", mended)) is none
+}
+
 fn check_in_ann(edit db: State) { db.attendance.put(("agm", "ann"), Moment.epoch()) }
 
 test "only a secretary runs a meeting" {
