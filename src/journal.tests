@@ -103,3 +103,18 @@ test "a long journal goes on to a second page" with test_tabs {
     expect tab.texts(css(".journal strong")) == ["The doors opened"]
   })
 }
+
+test "a grower who keeps switching proxies can't bury the journal" {
+  play(() => {
+    coop = cooperative.with_quorum()
+    (bruno, id) = (coop.grower("Bruno"), coop.id("Bruno"))
+    coop.check_in(["Claire"])
+    for turn in 0..50 {
+      choice = coop.id(if turn % 2 == 0 { "Anne" } else { "Claire" })
+      switching = Server.proxies.file(coop.meeting, id, Edit.of(coop.choices_of("Bruno"), [choice]))
+      _ = bruno.post_call(switching)
+    }
+
+    expect coop.secretary.send(Server.journal.page(coop.meeting, none)).next is none
+  })
+}
