@@ -102,3 +102,12 @@ pub type Event =
   | adjourned
 
 pub data JournalEntry { at: Moment, account_id: Text, event: Event, moves: List<Move> }
+
+// By meeting, and the account that made the change.
+pub data JournalIndexes { request_changes: store.Index<(Text, Text)> }
+
+pub JournalIndexes is store.Indexes<(Text, Text), JournalEntry> {
+  fn add_keys(edit self, key: (Text, Text), entry: JournalEntry) {
+    if entry.event is :request_changed(_) { @request_changes.add((key.0, entry.account_id)) }
+  }
+}

@@ -106,6 +106,12 @@ pub State is saved_state.Stored {
     )
     proved require kept_journal
 
+    kept_journal_short = tx.keeps_rule(
+      "a grower can't fill or forge the journal",
+      is_secretary or spares_journal(before, after, tx.user_id),
+    )
+    proved require kept_journal_short
+
     kept_hall =
       tx.keeps_rule("a motion's roll is the hall's as it opens", matches_hall(before, after))
     proved require kept_hall
@@ -162,6 +168,20 @@ fn leaves_records_alone(before: State, after: State) -> Bool {
 
 fn changes_only_own_request(before: State, after: State, account_id: Str) -> Bool {
   after.requests.all_changes(before.requests, (key, _, _) => before.speaks_for(account_id, key.1))
+}
+
+// A change adds at most one entry, in the caller's name and about a request. After 20 of those it
+// has to use up a request, so they can't go on without a secretary.
+fn spares_journal(before: State, after: State, account_id: Str) -> Bool {
+  is_withdrawal = after.requests.size() < before.requests.size()
+  has_own_entries = after.journal.all_changes(before.journal, (key, _, now) => {
+    now is some(entry)
+      and entry.account_id == account_id
+      and entry.event is :request_changed(_)
+      and (is_withdrawal or before.moves_made(key.0, account_id) < 20)
+  })
+
+  has_own_entries and after.journal.size() <= before.journal.size() + 1
 }
 
 fn admits_only_members(before: State, after: State) -> Bool {

@@ -30,7 +30,10 @@ pub type State {
 
   // By meeting and id, which puts each agenda in the order that it was written.
   pub motions: store.Table<(Text, Text), Motion, store.InMemory, MotionIndexes> = store.Table(),
-  pub journal: store.Table<(Text, Text), JournalEntry> = store.Table(),  // by meeting and id
+
+  // By meeting and id.
+  pub journal: store.Table<(Text, Text), JournalEntry, store.InMemory, JournalIndexes> =
+    store.Table(),
 }
 
 pub State is store.Tables
@@ -43,6 +46,11 @@ pub fn State.has_meeting_in_session(self) -> Bool {
   claim result == any id: Text { @meetings.row(id)?.stage == :in_session }
 
   @meetings.count_by(it => it.stage, Int(Stage.in_session)) > 0
+}
+
+// How often this account has moved votes at a meeting by changing a request.
+pub fn State.moves_made(self, meeting_id: Str, account_id: Str) -> Int {
+  @journal.count_by(it => it.request_changes, (meeting_id, account_id))
 }
 
 pub const database = saved_state.Database<State>.new()

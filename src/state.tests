@@ -168,6 +168,23 @@ test "the journal is only ever added to" {
     == "the journal is only ever added to"
 }
 
+test "a grower can't fill or forge the journal" {
+  var sitting = sample_state(:in_session)
+  rule = "a grower can't fill or forge the journal"
+  own = JournalEntry { ..sample_entry(), account_id: "ann", event: :request_changed("ann") }
+  forged =
+    each(JournalEntry { ..own, account_id: "bo" }, JournalEntry { ..own, event: :arrived("ann") })
+  expect broken_rule(sitting, "ann", db => db.journal.put(("agm", "a"), forged)) == rule
+  expect broken_rule(sitting, "ann", db => {
+    for id in ["a", "b"] { db.journal.put(("agm", id), own) }
+  }) == rule
+
+  for number in 0..19 { sitting.journal.put(("agm", "{number}"), own) }
+  expect broken_rule(sitting, "ann", db => db.journal.put(("agm", "a"), own)) is none
+  sitting.journal.put(("agm", "19"), own)
+  expect broken_rule(sitting, "ann", db => db.journal.put(("agm", "a"), own)) == rule
+}
+
 fn strike_off_ann(edit db: State) {
   db.growers.put("ann", Grower { ..grower("ann"), is_member: false })
 }
