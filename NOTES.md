@@ -39,11 +39,12 @@ The brief is silent on these. Each says what the app does until the owner decide
 - A meeting is planned, then in session, then adjourned, and never goes back.
 - An adjourned meeting's roll is the hall's as it adjourned, and nothing about that meeting changes.
 - No membership ends while a meeting is in session, so nobody reaches a quorum by shortening the register.
-- The journal is only ever added to.
+- The journal is only ever added to, and no grower can fill it.
 - An account speaks for at most one grower, and a grower has at most one account.
 
 ## Other rules that people will notice
 - A request is for one meeting, and names one to five different members other than its grower. It can be filed, changed or withdrawn until the meeting is adjourned.
+- Once a grower's own changes have moved votes 20 times at one meeting, the secretary has to enter any further request. The grower can still withdraw one.
 - Votes are worked out afresh after every change. So a vote moves up when a better choice arrives, and a grower who leaves has their request honored again, in its old place. That can take a carrier from a later request.
 - An earlier request is never moved to a lesser choice to make room for a later one.
 - Every member has one vote. The quorum counts members who are present or carried, and is rounded up.

@@ -99,6 +99,20 @@ pub fn choices_to_change(db: State, tx: Tx, meeting_id: Str, grower_id: Str) -> 
   on_their_behalf.choices_in(request) else panic("a request's choices are its grower's")
 }
 
+const max_own_moves = 20
+
+// Each request that moves a vote stays in the journal for good, so a grower gets only so many at a
+// meeting. Withdrawing one doesn't need this check.
+pub fn check_has_moves_left(db: State, tx: Tx, meeting_id: Str) {
+  claim succeeds == has_moves_left(db, tx, meeting_id)
+
+  if tx.role < Role.secretary.rank() and db.moves_made(meeting_id, tx.user_id) >= max_own_moves {
+    fail calls.invalid(
+      "You've moved your vote {max_own_moves} times at this meeting. Ask the secretary to enter this request."
+    )
+  }
+}
+
 // ## The words that the claims use
 
 // A secretary or an admin. This has the saved rank itself, so it would notice if that were changed.
@@ -113,4 +127,8 @@ pub spec fn may_change_request(db: State, tx: Tx, meeting_id: Str, grower_id: St
   (is_officer(tx.role) or is_account_of(db, tx.user_id, grower_id))
     and db.meetings.row(meeting_id) is some(meeting)
     and meeting.stage is not :adjourned
+}
+
+pub spec fn has_moves_left(db: State, tx: Tx, meeting_id: Str) -> Bool {
+  is_officer(tx.role) or db.moves_made(meeting_id, tx.user_id) < 20
 }

@@ -56,6 +56,7 @@ export mutation file(
     every asked: List<Text> {
       if identical(choice_ids, Edit.of(seen, asked)) and seen == (old db).named_by(id, grower_id) {
         is_allowed = access.may_change_request(old db, old tx, id, grower_id)
+          and access.has_moves_left(old db, old tx, id)
         (succeeds and result == asked) == (is_allowed and may_name(old db, grower_id, asked))
       }
     }
@@ -73,6 +74,7 @@ export mutation file(
   }
 
   current = access.choices_to_change(db, tx, id, grower_id)
+  access.check_has_moves_left(db, tx, id)
   wanted = choice_ids.over(current)
   check_choices(db, grower_id, wanted)
 

@@ -39,6 +39,37 @@ test "a changed request goes to the back of the queue, and an unchanged one keep
   })
 }
 
+test "a grower who has moved their vote 20 times can still withdraw it, or go to the secretary" {
+  play(() => {
+    coop = cooperative.in_session()
+    coop.check_in(["Anne", "Denis"])
+    (bruno, id) = (coop.grower("Bruno"), coop.id("Bruno"))
+    for turn in 0..20 {
+      choice = coop.id(if turn % 2 == 0 { "Anne" } else { "Denis" })
+      _ = bruno.send(Server.proxies.file(coop.meeting, id, Edit.of(coop.choices_of("Bruno"), [
+        choice,
+      ])))
+    }
+
+    denis = coop.choices_of("Bruno")
+    expect bruno.send(Server.proxies.file(coop.meeting, id, Edit.of(denis, [
+      coop.id("Anne"),
+    ]))) fails e and e.message.ends_with("Ask the secretary to enter this request.")
+    bruno.send(Server.proxies.withdraw(coop.meeting, id, Seen.of(denis)))
+    expect coop.carried().is_empty()
+
+    // Neither the secretary, nor a neighbor, nor the next meeting is affected.
+    for turn in 0..25 {
+      coop.file("Bruno", [if turn % 2 == 0 { "Anne" } else { "Denis" }])
+    }
+
+    _ = coop.grower("Flore").send(coop.first_filing("Flore", ["Denis"]))
+    expect coop.carried() == ["Bruno by Anne", "Flore by Denis"]
+    coming = coop.secretary.send(Server.meetings.plan(details_for("2027-06-01")))
+    _ = bruno.send(Server.proxies.file(coming, id, Edit.of([], denis)))
+  })
+}
+
 test "a request says why each choice does or doesn't carry the vote" {
   play(() => {
     coop = cooperative.in_session()
