@@ -219,3 +219,18 @@ test "a grower is warned before losing their place, or replacing a change that t
     expect coop.choices_of("Anne") == [coop.id("Flore")]
   })
 }
+
+test "a request isn't filed without a name that's still in the field" with test_tabs {
+  play(() => {
+    coop = cooperative.planned()
+    tab = coop.grower("Anne").open_tab("/meetings/{coop.meeting}/proxies")
+    pick(tab, "Add a neighbor", "bruno")
+    tab.type("Add a neighbor", "Claire")
+    tab.click("File the request")
+    expect not tab.is_visible("The request is filed.")
+
+    pick(tab, "Add a neighbor", "Claire")
+    tab.click("File the request")
+    expect coop.choices_of("Anne") == [coop.id("Bruno"), coop.id("Claire")]
+  })
+}
