@@ -234,3 +234,24 @@ test "a request isn't filed without a name that's still in the field" with test_
     expect coop.choices_of("Anne") == [coop.id("Bruno"), coop.id("Claire")]
   })
 }
+
+test "however a request is sent, a name that wasn't picked stops it" with test_tabs {
+  play(() => {
+    coop = cooperative.planned()
+    if each(false, true) { coop.file("Anne", ["Denis"]) }
+    saved = coop.choices_of("Anne")
+    tab = coop.secretary.open_tab("/meetings/{coop.meeting}/requests/{coop.id("Anne")}")
+    pick(tab, "Add a neighbor", "bruno")
+    if each(false, true) {
+      pick(tab, "Add a neighbor", each("Clare", "Bruno"))  // The list offers neither.
+    } else {
+      tab.type("Add a neighbor", "cla")
+      tab.click("File the request")
+    }
+
+    expect coop.choices_of("Anne") == saved and tab.has_text(css("form"), "from the list")
+    tab.type("Add a neighbor", "")
+    tab.click("File the request")
+    expect coop.choices_of("Anne") == saved + [coop.id("Bruno")]
+  })
+}
