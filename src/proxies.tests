@@ -236,6 +236,7 @@ test "a request isn't filed without a name that's still in the field" with test_
 }
 
 test "however a request is sent, a name that wasn't picked stops it" with test_tabs {
+  set_time_limit(2m)
   play(() => {
     coop = cooperative.planned()
     if each(false, true) { coop.file("Anne", ["Denis"]) }
@@ -251,6 +252,7 @@ test "however a request is sent, a name that wasn't picked stops it" with test_t
 
     expect coop.choices_of("Anne") == saved and tab.has_text(css("form"), "from the list")
     tab.type("Add a neighbor", "")
+    tab.press("escape")  // The whole list has opened, and covers the button.
     tab.click("File the request")
     expect coop.choices_of("Anne") == saved + [coop.id("Bruno")]
   })

@@ -19,6 +19,7 @@ view QueueScreen(id: Text) at "/meetings/{id}/requests" in MeetingLayout {
     data_table.column("filed_at", "Filed", searchable: false),
   ]
   live table = data_table.table(@queue, request => request.grower_id, @columns)
+  var filer_search = ""
 
   <div class="row spread">
     <data_table.Search table={@table} label="Find a request"/>
@@ -26,6 +27,7 @@ view QueueScreen(id: Text) at "/meetings/{id}/requests" in MeetingLayout {
       <GrowerPicker
         label="Enter a paper form for"
         offered={@register}
+        search={edit @filer_search}
         on.pick={router.push("/meetings/{id}/requests/{value}")}
       />
     }

@@ -19,13 +19,19 @@ pub view RequestEditor(
   register: List<Grower>,
 ) {
   var draft = Draft.of(saved)
+  var search = ""
   live chosen: List<Text> = @draft.value() else []
   live others = register.filter(it => it.id != grower_id and not @chosen.has(it.id))
+  live has_room = @chosen.size < max_choices
 
   <form
     edits={edit @draft}
     key={grower_id}
     on.submit={
+      if @has_room and not @search.is_blank() {
+        fail calls.invalid("Pick “{@search}” from the list, or clear the field.")
+      }
+
       await Server.proxies.file(meeting_id, grower_id, form)
       toasts.show("The request is filed.", kind: :success)
     }
@@ -33,10 +39,11 @@ pub view RequestEditor(
     if not @chosen.is_empty() {
       <Ranking ids={@chosen} register={register} on.rank={@draft.set(value)}/>
     }
-    if @chosen.size < max_choices {
+    if @has_room {
       <GrowerPicker
         label="Add a neighbor"
         offered={@others}
+        search={edit @search}
         on.pick={@draft.set(@chosen + [value])}
       />
     }
@@ -81,8 +88,7 @@ view Ranking(ids: List<Text>, register: List<Grower>, on.rank: List<Text>) {
   </Sortable>
 }
 
-pub view GrowerPicker(label: Str, offered: List<Grower>, on.pick: Text) {
-  var search = ""
+pub view GrowerPicker(label: Str, offered: List<Grower>, edit search: Text, on.pick: Text) {
   live matches = offered
     .filter(it => it.is_member)
     .filter(it => text_search.contains("{it.details.name} {it.details.estate}", @search))
