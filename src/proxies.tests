@@ -257,3 +257,17 @@ test "however a request is sent, a name that wasn't picked stops it" with test_t
     expect coop.choices_of("Anne") == saved + [coop.id("Bruno")]
   })
 }
+
+test "a grower is asked before leaving choices that they haven't filed" with test_tabs {
+  play(() => {
+    coop = cooperative.planned()
+    tab = coop.grower("Anne").open_tab("/meetings/{coop.meeting}/proxies")
+    pick(tab, "Add a neighbor", "bruno")
+    tab.click("Roll")  // A test's tab says no.
+    expect tab.is_visible("Remove Bruno")
+
+    tab.click("File the request")
+    tab.click("Roll")
+    expect tab.is_visible("See your request")
+  })
+}
