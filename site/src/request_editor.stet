@@ -3,6 +3,7 @@
 import calls
 import editing { Draft }
 import icons { Icon }
+import router
 import text_search
 import extra/sortable { Sortable }
 import widgets/combobox
@@ -23,6 +24,13 @@ pub view RequestEditor(
   live chosen: List<Text> = @draft.value() else []
   live others = register.filter(it => it.id != grower_id and not @chosen.has(it.id))
   live has_room = @chosen.size < max_choices
+
+  // Choices are private, so they aren't kept on the device as a draft.
+  task guard_choices {
+    run while @chosen != saved
+
+    await router.ask_before_leaving("These choices haven't been filed. Leave anyway?")
+  }
 
   <form
     edits={edit @draft}
