@@ -227,3 +227,20 @@ test "while a motion is open, every other screen of its meeting points to its ro
     expect unwarned == []
   })
 }
+
+test "a click beside the dialog doesn't throw away a motion's text" with test_tabs {
+  play(() => {
+    coop = cooperative.planned()
+    tab = coop.secretary.open_tab("/meetings/{coop.meeting}/motions")
+    tab.click("Add a motion")
+    tab.type("Full text", "The cooperative borrows 80,000 euros.")
+    tab.point_at(css("dialog[open]"), -20.0, 20.0)
+    tab.pointer_down()
+    tab.pointer_up()
+    expect tab.is_visible("Add to the agenda")
+    expect tab.value("Full text") == "The cooperative borrows 80,000 euros."
+
+    tab.click("Cancel")
+    expect not tab.is_visible("Add to the agenda")
+  })
+}
