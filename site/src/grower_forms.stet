@@ -1,6 +1,6 @@
 // The dialogs in which the secretary keeps the register.
 import editing { Draft }
-import widgets/dialog { Dialog }
+import widgets/dialog { AlertDialog }
 import ../../src/growers { Grower }
 import ../../src/state { GrowerDetails }
 import ./layout { Field, FormButtons }
@@ -8,7 +8,7 @@ import ./layout { Field, FormButtons }
 pub view NewGrowerDialog(on.close) {
   var draft = Draft<GrowerDetails>.blank()
 
-  <Dialog aria-label="New grower" on.close={on.close()}>
+  <AlertDialog aria-label="New grower" on.close={on.close()}>
     <h2>"New grower"</h2>
     <form
       edits={edit @draft}
@@ -21,13 +21,13 @@ pub view NewGrowerDialog(on.close) {
       <GrowerFields details={edit @draft}/>
       <FormButtons accept="Add to the register" on.cancel={on.close()}/>
     </form>
-  </Dialog>
+  </AlertDialog>
 }
 
 pub view EditGrowerDialog(grower: Grower, on.close) {
   var draft = Draft.of(grower.details)
 
-  <Dialog aria-label="Edit a grower" on.close={on.close()}>
+  <AlertDialog aria-label="Edit a grower" on.close={on.close()}>
     <h2>"Edit a grower"</h2>
     <form
       edits={edit @draft}
@@ -40,11 +40,11 @@ pub view EditGrowerDialog(grower: Grower, on.close) {
       <GrowerFields details={edit @draft}/>
       <FormButtons accept="Save" on.cancel={on.close()}/>
     </form>
-  </Dialog>
+  </AlertDialog>
 }
 
 pub view PasteGrowersDialog(on.close) {
-  <Dialog aria-label="Add many growers" on.close={on.close()}>
+  <AlertDialog aria-label="Add many growers" on.close={on.close()}>
     <h2>"Add many growers"</h2>
     <form
       on.submit={
@@ -66,7 +66,7 @@ pub view PasteGrowersDialog(on.close) {
       </p>
       <FormButtons accept="Add them all" on.cancel={on.close()}/>
     </form>
-  </Dialog>
+  </AlertDialog>
 }
 
 view GrowerFields(edit details: Draft<GrowerDetails>) {

@@ -1,7 +1,7 @@
 // The two ways in which a grower gets an account: they're invited, or they join and are linked.
 import text_search
 import widgets/combobox
-import widgets/dialog { Dialog }
+import widgets/dialog { AlertDialog }
 import widgets/toasts
 import ../../src/growers { Grower }
 import ../../src/links
@@ -9,7 +9,7 @@ import ../../src/people { Person }
 import ./layout { Field, FormButtons }
 
 pub view InviteGrowerDialog(grower: Grower, on.close) {
-  <Dialog aria-label="Invite a grower" on.close={on.close()}>
+  <AlertDialog aria-label="Invite a grower" on.close={on.close()}>
     <h2>"Invite {grower.details.name}"</h2>
     <form
       key={grower.id}
@@ -23,7 +23,7 @@ pub view InviteGrowerDialog(grower: Grower, on.close) {
       <Field label="Their email" name="email" type="email" required autocomplete="off"/>
       <FormButtons accept="Send the invitation" on.cancel={on.close()}/>
     </form>
-  </Dialog>
+  </AlertDialog>
 }
 
 pub view LinkDialog(person: Person, on.close) {
@@ -31,7 +31,7 @@ pub view LinkDialog(person: Person, on.close) {
   live register = Server.growers.list()
   live options = @register.map(all => unlinked_growers(all, @search))
 
-  <Dialog aria-label="Link an account" on.close={on.close()}>
+  <AlertDialog aria-label="Link an account" on.close={on.close()}>
     <h2>"Whose account is {person.email}?"</h2>
     // allow(unchecked-edit): The field starts empty, and the server never replaces a link.
     <form
@@ -53,7 +53,7 @@ pub view LinkDialog(person: Person, on.close) {
       </label>
       <FormButtons accept="Link them" on.cancel={on.close()}/>
     </form>
-  </Dialog>
+  </AlertDialog>
 }
 
 fn unlinked_growers(register: [Grower], search: Str) -> List<combobox.Option> {

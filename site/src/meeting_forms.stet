@@ -1,7 +1,7 @@
 // The dialogs in which the secretary plans a meeting and edits it.
 import editing { Draft }
 import router
-import widgets/dialog { Dialog }
+import widgets/dialog { AlertDialog }
 import ../../share/terms { Quorum }
 import ../../src/meetings { Meeting }
 import ../../src/state { MeetingDetails }
@@ -10,7 +10,7 @@ import ./layout { Field, FormButtons }
 pub view PlanMeetingDialog(on.close) {
   var draft = Draft<MeetingDetails>.blank()
 
-  <Dialog aria-label="New meeting" on.close={on.close()}>
+  <AlertDialog aria-label="New meeting" on.close={on.close()}>
     <h2>"New meeting"</h2>
     <form
       edits={edit @draft}
@@ -23,13 +23,13 @@ pub view PlanMeetingDialog(on.close) {
       <MeetingFields details={edit @draft}/>
       <FormButtons accept="Announce it" on.cancel={on.close()}/>
     </form>
-  </Dialog>
+  </AlertDialog>
 }
 
 pub view EditMeetingDialog(meeting: Meeting, on.close) {
   var draft = Draft.of(meeting.details)
 
-  <Dialog aria-label="The meeting's details" on.close={on.close()}>
+  <AlertDialog aria-label="The meeting's details" on.close={on.close()}>
     <h2>"The meeting's details"</h2>
     <form
       edits={edit @draft}
@@ -42,7 +42,7 @@ pub view EditMeetingDialog(meeting: Meeting, on.close) {
       <MeetingFields details={edit @draft}/>
       <FormButtons accept="Save" on.cancel={on.close()}/>
     </form>
-  </Dialog>
+  </AlertDialog>
 }
 
 view MeetingFields(edit details: Draft<MeetingDetails>) {

@@ -1,6 +1,6 @@
 // The dialogs in which the secretary writes a motion and records its count.
 import editing { Draft }
-import widgets/dialog { Dialog }
+import widgets/dialog { AlertDialog }
 import ../../share/tally { Majority }
 import ../../src/motions { Motion }
 import ../../src/state { Wording }
@@ -9,7 +9,7 @@ import ./layout { Field, FormButtons }
 pub view NewMotionDialog(meeting_id: Text, on.close) {
   var draft = Draft<Wording>.blank()
 
-  <Dialog aria-label="New motion" on.close={on.close()}>
+  <AlertDialog aria-label="New motion" on.close={on.close()}>
     <h2>"New motion"</h2>
     <form
       edits={edit @draft}
@@ -22,13 +22,13 @@ pub view NewMotionDialog(meeting_id: Text, on.close) {
       <WordingFields wording={edit @draft}/>
       <FormButtons accept="Add to the agenda" on.cancel={on.close()}/>
     </form>
-  </Dialog>
+  </AlertDialog>
 }
 
 pub view RewordDialog(meeting_id: Text, motion: Motion, on.close) {
   var draft = Draft.of(motion.wording)
 
-  <Dialog aria-label="Reword a motion" on.close={on.close()}>
+  <AlertDialog aria-label="Reword a motion" on.close={on.close()}>
     <h2>"Reword a motion"</h2>
     <form
       edits={edit @draft}
@@ -41,7 +41,7 @@ pub view RewordDialog(meeting_id: Text, motion: Motion, on.close) {
       <WordingFields wording={edit @draft}/>
       <FormButtons accept="Save" on.cancel={on.close()}/>
     </form>
-  </Dialog>
+  </AlertDialog>
 }
 
 view WordingFields(edit wording: Draft<Wording>) {
@@ -61,7 +61,7 @@ pub view CountDialog(meeting_id: Text, motion: Motion, votes: Int, on.close) {
     + (@draft.against.value() else 0)
     + (@draft.abstaining.value() else 0)
 
-  <Dialog aria-label="The count" on.close={on.close()}>
+  <AlertDialog aria-label="The count" on.close={on.close()}>
     <h2>"The count on “{motion.wording.title}”"</h2>
     <form
       edits={edit @draft}
@@ -81,5 +81,5 @@ pub view CountDialog(meeting_id: Text, motion: Motion, votes: Int, on.close) {
       </output>
       <FormButtons accept="Save the count" on.cancel={on.close()}/>
     </form>
-  </Dialog>
+  </AlertDialog>
 }
