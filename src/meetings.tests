@@ -61,6 +61,17 @@ test "the next meeting is listed first" with test_tabs {
   })
 }
 
+test "of two meetings on one day, the earlier is listed first" with test_tabs {
+  play(() => {
+    (secretary, evening) = (signed_in("admin"), details_for("2027-03-20"))
+    starts_at = time.TimeOfDay.parse("14:00") else panic("that is a time")
+    afternoon = MeetingDetails { ..evening, title: "Special meeting", starts_at }
+    for details in [evening, afternoon] { _ = secretary.send(Server.meetings.plan(details)) }
+    expect secretary.open_tab("/").texts(css(".meeting h3"))
+      == ["Special meeting", "Annual meeting"]
+  })
+}
+
 test "a meeting can't be put on a day that has passed in France, but can stay on one" {
   play(() => {
     (secretary, today) = (signed_in("admin"), details_for("2027-03-01"))
