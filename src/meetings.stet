@@ -10,8 +10,14 @@ import ./state { MeetingDetails, Stage, State }
 
 pub data Meeting { key id: Text, details: MeetingDetails, stage: Stage }
 
-// The latest date comes first.
 export query list(user: User, db: State) -> List<Meeting> {
+  // The latest comes first.
+  claim if succeeds {
+    every at in 1..result.size {
+      not starts_before(result[at - 1].details, result[at].details)
+    }
+  }
+
   _ = access.viewer(db, user)
   meetings = db.meetings.all().map(row => shown(row.key(), row.value()))
   meetings.sorted_by(meeting => meeting.details.day).reversed()
@@ -91,4 +97,10 @@ fn shown(id: Str, meeting: state.Meeting) -> Meeting {
 fn check_not_past(day: time.Date, now: Moment) {
   france = tzdata.load("Europe/Paris") else panic("tzdata has every zone")
   if day < france.to_local(now).date { fail calls.invalid("That day has already passed.") }
+}
+
+// ## The words that the claims use
+
+spec fn starts_before(one: MeetingDetails, other: MeetingDetails) -> Bool {
+  one.day < other.day or (one.day == other.day and one.starts_at < other.starts_at)
 }
