@@ -20,7 +20,7 @@ export query list(user: User, db: State) -> List<Meeting> {
 
   _ = access.viewer(db, user)
   meetings = db.meetings.all().map(row => shown(row.key(), row.value()))
-  meetings.sorted_by(meeting => meeting.details.day).reversed()
+  meetings.sorted_by(meeting => (meeting.details.day, meeting.details.starts_at)).reversed()
 }
 
 export query one(user: User, db: State, id: Text) -> Meeting {
