@@ -10,12 +10,19 @@ The brief is silent on these. Each says what the app does until the owner decide
 5. **Does the app take the votes?** No. The hall votes as it always has, and the secretary records the count. Abstentions count toward neither side, and a tie is rejected.
 6. **May a spouse or an employee be a proxy?** No. Only growers on the register may.
 7. **Should the screens be in French?** They're in English, like the brief.
+8. **May the terms change after the doors open?** Yes, until the first motion, and the journal records it. So a secretary who is short of a quorum can switch to "second call", and one member out of 300 then makes one. The alternative is to fix the terms when the doors open, or when the first request is filed.
+9. **Do requests carry over to a second call?** No. It's a new meeting, so a grower who doesn't file again isn't represented. The alternative is to copy the queue.
+10. **Is a majority taken of the votes cast, or of everyone represented?** Of the votes for and against. So a count of 1 to 0 adopts a motion with 300 on its roll, even one that needs two thirds. Check this against the statutes.
+11. **When is a result final?** At adjournment. Until then a correction can reverse it, even after later motions, and the journal keeps both counts. A motion that was opened by mistake can't be voided, and a count of nothing shows it as rejected.
+12. **Does attending end a request for good?** No. It's honored again when its grower leaves, which can leave a later request with no carrier. Nor can a carrier decline a vote.
+13. **May the doors open on another day than the meeting's?** Yes. A printed roll then has the planned day with the time at which it froze, and an early opening can't be undone. The alternative is to refuse it.
+14. **Does a secretary lose that role with their membership?** No, since a secretary needn't be a grower. Until an admin demotes them, they can even restore their own membership.
 
 ## Rules that must always hold
 
 ### Who may see and do what
 - **A visitor** can only sign in or create an account.
-- **A newcomer,** whose account isn't linked to a current grower, sees nothing of the cooperative. A former member is only told that their membership has ended.
+- **A newcomer,** whose account isn't linked to a current grower, sees nothing of the cooperative. A former member who isn't a secretary is only told that their membership has ended.
 - **A grower** sees the register, the meetings, who carries which votes, the quorum, the motions and the journal. They file, change and withdraw their own request, and nobody else's.
 - **A secretary** also keeps the register, links accounts to growers, plans and runs meetings, checks people in and out, and opens motions. They see every request, and can file one for a grower who hands it in on paper.
 - **An admin** is a secretary who also gives out roles.
@@ -52,6 +59,8 @@ The brief is silent on these. Each says what the app does until the owner decide
 - Recording a motion's count closes it. The count may be short of the roll, and can be corrected until the meeting is adjourned. A meeting can't be adjourned while a motion is open.
 - A meeting can't be put on a day that has passed in France. Its doors open when the secretary says, whatever the day, and after that it can't be canceled.
 - No grower can be given a name that reads like another's. Case, spacing, invisible marks and the style of a hyphen or an apostrophe make no difference, but an accent does.
+- A pasted list is refused if any line has something in a third column, which might be private.
+- The page shows only secretaries who has an account, but that isn't secret: any grower's browser is sent it with the register.
 - A grower who is added or restored during a meeting counts toward its quorum at once.
 - Ending a membership withdraws that grower's requests for coming meetings. Where others have named them, they're passed over as absent.
 - The journal mentions a request only when changing it moves a vote.
