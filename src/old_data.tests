@@ -1,0 +1,67 @@
+// What's already on record. old_data/ was saved by a build of commit 462d0a4, and has ten growers
+// and two meetings:
+// - "Winter meeting" is adjourned. Its terms were changed in session, Luc Roux moved his vote from
+//   an account named "Admin", and the two-thirds motion "Merger" was counted 4, 2, 4.
+// - "Distant meeting" is for a day in 2999, and is in session with six in the hall. Of its
+//   two-thirds motions, "Loan" is open and "Sale" is still to come.
+// A scene can't check a real password's hash, so it signs in as the admin that its start adds.
+import test_tabs { css }
+import server/scenarios
+import ./account { signed_in }
+import ./cooperative { Cooperative }
+import ./growers
+import ./main { play_on }
+import ./meetings
+import ./motions
+
+with scenarios
+
+const first_log: [u8] = embed "old_data/state.0"
+const second_log: [u8] = embed "old_data/state.1"
+const log_end: [u8] = embed "old_data/state.end"
+
+fn play_at(title: Str, scene: fn(Cooperative)) {
+  files: [(Str, [u8])] = [
+    ("data/state.0", first_log),
+    ("data/state.1", second_log),
+    ("data/state.end", log_end),
+  ]
+
+  play_on(files, () => {
+    secretary = signed_in("admin")
+    meeting = secretary.send(Server.meetings.list()).first_where(it => it.details.title == title)
+    scene(Cooperative {
+      secretary,
+      meeting: meeting?.id else panic("no such meeting"),
+      ids: Map.of(secretary.send(Server.growers.list()), it => (Text(it.details.name), it.id)),
+    })
+  })
+}
+
+test "an adjourned meeting keeps its result, its roll and its journal" with test_tabs {
+  play_at("Winter meeting", coop => {
+    tab = coop.secretary.open_tab("/meetings/{coop.meeting}/motions")
+    expect tab.texts(css(".agenda .badge")) == ["Adopted"]
+    tab.click("Merger")
+    expect tab.is_visible("Adopted") and tab.is_visible("4 for, 2 against, 4 abstaining")
+    expect tab.is_visible("10 of 10 members represented") and tab.is_visible("Carried by Anne")
+
+    tab.click("Journal")
+    expect tab.count(css(".journal li")) == 15
+    expect tab.is_visible("The limit is now 1, and the quorum is a third of the members")
+    expect tab.is_visible("Luc Roux's request changed")
+    expect tab.texts(css(".journal small")).all(it => it.ends_with("recorded by Admin"))
+  })
+}
+
+test "a meeting whose doors opened on the wrong day can still be run and adjourned" {
+  play_at("Distant meeting", coop => {
+    agenda = coop.secretary.send(Server.motions.list(coop.meeting))
+    coop.count(agenda[0].id, 2, 1)
+    coop.check_in(["Gilles"])
+    coop.open(agenda[1].id)
+    coop.count(agenda[1].id, 5, 2)
+    coop.adjourn()
+    expect coop.secretary.send(Server.meetings.one(coop.meeting)).stage is :adjourned
+  })
+}
