@@ -17,10 +17,19 @@ import ./state { MeetingDetails, Title, Wording }
 pub data Cooperative { secretary: TestClient, meeting: Text, ids: Map<Text, Text> }
 
 // Three of the six members make a quorum, and each may carry one proxy.
-pub fn planned() -> Cooperative {
+pub fn planned(day: Str = "2027-03-01") -> Cooperative {
+  details = details_for(day, Terms { limit: 1, quorum: :half })
+  founded("Flore\nAnne\nBruno\nClaire\nDenis\nÉlise", details)
+}
+
+// The members are named "1", "2" and so on.
+pub fn numbered(members: Int, terms: Terms) -> Cooperative {
+  founded(List.filled_by(members, at => Text("{at + 1}")).join("\n"), details_for("2027-03-01", terms))
+}
+
+fn founded(register: Str, details: MeetingDetails) -> Cooperative {
   secretary = signed_in("admin")
-  secretary.send(Server.growers.add_pasted("Flore\nAnne\nBruno\nClaire\nDenis\nÉlise"))
-  details = details_for("2027-03-01", Terms { limit: 1, quorum: :half })
+  secretary.send(Server.growers.add_pasted(register))
   Cooperative {
     secretary,
     meeting: secretary.send(Server.meetings.plan(details)),
@@ -49,12 +58,16 @@ pub fn Cooperative.grower(self, name: Str) -> TestClient {
   linked(@secretary, name.lower_ascii(), @id(name))
 }
 
+pub fn Cooperative.details(self) -> MeetingDetails {
+  @secretary.send(Server.meetings.one(@meeting)).details
+}
+
+pub fn Cooperative.set_details(self, details: MeetingDetails) {
+  _ = @secretary.send(Server.meetings.update(@meeting, Edit.of(@details(), details)))
+}
+
 pub fn Cooperative.set_terms(self, terms: Terms) {
-  details = @secretary.send(Server.meetings.one(@meeting)).details
-  _ = @secretary.send(Server.meetings.update(@meeting, Edit.of(details, MeetingDetails {
-    ..details,
-    terms,
-  })))
+  @set_details(MeetingDetails { ..@details(), terms })
 }
 
 pub fn Cooperative.open_doors(self) {

@@ -126,3 +126,37 @@ test "an adjourned meeting moves to the earlier ones" with test_tabs {
       == ["Taking proxies", "Earlier meetings", "Adjourned"]
   })
 }
+
+// ## Holding a meeting to what was announced
+
+const already_fixed =
+  "The doors have opened, so the day, the time, the quorum and the carrying limit can't change."
+
+test "once the doors open, only the title and the place can be corrected" {
+  play(() => {
+    coop = cooperative.numbered(300, Terms { limit: 2, quorum: :half })
+    coop.open_doors()
+    coop.check_in(["1"])
+    announced = coop.details()
+    edits = [
+      MeetingDetails { ..announced, terms: Terms { limit: 2, quorum: :second_call } },
+      MeetingDetails { ..announced, terms: Terms { limit: 2, quorum: :two_thirds } },
+      MeetingDetails { ..announced, terms: Terms { limit: 3, quorum: :half } },
+      details_for("2027-03-02", announced.terms),
+      details_for("2027-02-28", announced.terms),
+      MeetingDetails { ..announced, starts_at: announced.starts_at.plus(1h) },
+      MeetingDetails { ..announced, place: "The cellar", terms: Terms { limit: 3, quorum: :half } },
+    ]
+
+    for edited in edits {
+      expect coop.set_details(edited) fails e and e.message == already_fixed
+      expect coop.details() == announced
+    }
+
+    corrected = MeetingDetails { ..announced, title: "General meeting", place: "The cellar" }
+    coop.set_details(corrected)
+    expect coop.details() == corrected
+    expect coop.opened("Accounts") fails e
+      and e.message == "There's no quorum. It takes 150, and the hall has 1."
+  })
+}
