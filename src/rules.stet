@@ -96,9 +96,11 @@ pub State is saved_state.Stored {
     )
     proved require kept_sound
 
-    kept_terms =
-      tx.keeps_rule("the terms are fixed once a motion has opened", keeps_terms(before, after))
-    proved require kept_terms
+    kept_announcement = tx.keeps_rule(
+      "a meeting's day, time and terms are fixed once its doors open",
+      keeps_announcement(before, after),
+    )
+    proved require kept_announcement
 
     kept_journal = tx.keeps_rule(
       "the journal is only ever added to",
@@ -284,11 +286,12 @@ fn matches_hall(before: State, after: State) -> Bool {
   })
 }
 
-fn keeps_terms(before: State, after: State) -> Bool {
-  after.meetings.all_changes(before.meetings, (id, was, now) => {
-    was is none
-      or was?.details.terms == now?.details.terms
-      or before.motions.count_by(it => it.ever_opened, id) == 0
+// Only the title and the place may differ, from the very change that opens the doors.
+fn keeps_announcement(before: State, after: State) -> Bool {
+  after.meetings.all_changes(before.meetings, (_, was, now) => {
+    (some(earlier), some(later)) = (was, now) else return true
+    (title, place) = (later.details.title, later.details.place)
+    later.stage is :planned or later.details == MeetingDetails { ..earlier.details, title, place }
   })
 }
 

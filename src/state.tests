@@ -143,7 +143,7 @@ test "a motion opens only on the hall's own roll, which is sound and has a quoru
     == "a motion's roll is the hall's as it opens"
 }
 
-test "an opened motion keeps its roll and its wording, and fixes the terms" {
+test "an opened motion keeps its roll and its wording" {
   var voting = quorate_state()
   frozen = voting.call_roll("agm")
   open_motion(edit voting, frozen)
@@ -152,11 +152,29 @@ test "an opened motion keeps its roll and its wording, and fixes the terms" {
   expect broken_rule(voting, secretary, db => open_motion(edit db, newer)) == rule
   expect broken_rule(voting, secretary, db => open_motion(edit db, frozen, "Loan")) == rule
   expect broken_rule(voting, secretary, db => db.motions.remove(("agm", "1"))) == rule
+}
 
-  var loosened = meeting_at(:in_session)
-  loosened.details.terms.limit = 9
-  expect broken_rule(voting, secretary, db => db.meetings.put("agm", loosened))
-    == "the terms are fixed once a motion has opened"
+test "a meeting's day, time and terms are fixed once its doors open" {
+  announced = meeting_at(:planned).details
+  moved = each(
+    details_for("2027-03-02"),
+    MeetingDetails { ..announced, starts_at: announced.starts_at.plus(1m) },
+    MeetingDetails { ..announced, terms: Terms { limit: 9 } },
+    MeetingDetails { ..announced, terms: Terms { quorum: :second_call } },
+  )
+
+  corrected = MeetingDetails { ..announced, title: "General meeting", place: "The cellar" }
+  rule = "a meeting's day, time and terms are fixed once its doors open"
+  expect rule_against(:planned, :planned, moved) is none
+  expect rule_against(:in_session, :in_session, corrected) is none
+  expect rule_against(each(:planned, :in_session), :in_session, moved) == rule
+}
+
+fn rule_against(was: Stage, stage: Stage, details: MeetingDetails) -> Text? {
+  broken_rule(sample_state(was), secretary, db => db.meetings.put("agm", Meeting {
+    details,
+    stage,
+  }))
 }
 
 test "the journal is only ever added to" {
