@@ -10,7 +10,6 @@ The brief is silent on these. Each says what the app does until the owner decide
 5. **Does the app take the votes?** No. The hall votes as it always has, and the secretary records the count. Abstentions count toward neither side, and a tie is rejected.
 6. **May a spouse or an employee be a proxy?** No. Only growers on the register may.
 7. **Should the screens be in French?** They're in English, like the brief.
-8. **May the terms change after the doors open?** Yes, until the first motion, and the journal records it. So a secretary who is short of a quorum can switch to "second call", and one member out of 300 then makes one. The alternative is to fix the terms when the doors open, or when the first request is filed.
 9. **Do requests carry over to a second call?** No. It's a new meeting, so a grower who doesn't file again isn't represented. The alternative is to copy the queue.
 10. **Is a majority taken of the votes cast, or of everyone represented?** Of the votes for and against. So a count of 1 to 0 adopts a motion with 300 on its roll, even one that needs two thirds. Check this against the statutes.
 11. **When is a result final?** At adjournment. Until then a correction can reverse it, even after later motions, and the journal keeps both counts. A motion that was opened by mistake can't be voided, and a count of nothing shows it as rejected.
@@ -40,10 +39,10 @@ The brief is silent on these. Each says what the app does until the owner decide
 - A motion's roll is the hall's at the moment when it opens, and never changes afterward. Nor does its wording.
 - A motion opens only in session and with a quorum, and only one is open at a time. Once it's counted, it stays closed.
 - A count never has more votes than the motion's roll.
-- The carrying limit and the quorum can't change once a motion has opened.
 
 ### Records
 - A meeting is planned, then in session, then adjourned, and never goes back.
+- Once the doors open, a meeting's day, starting time, quorum and carrying limit never change.
 - An adjourned meeting's roll is the hall's as it adjourned, and nothing about that meeting changes.
 - No membership ends while a meeting is in session, so nobody reaches a quorum by shortening the register.
 - The journal is only ever added to, and no grower can fill it.
@@ -58,6 +57,7 @@ The brief is silent on these. Each says what the app does until the owner decide
 - A two-thirds majority is at least two thirds of the votes for and against.
 - Recording a motion's count closes it. The count may be short of the roll, and can be corrected until the meeting is adjourned. A meeting can't be adjourned while a motion is open.
 - A meeting can't be put on a day that has passed in France. Its doors open when the secretary says, whatever the day, and after that it can't be canceled.
+- Once the doors open, an edit that changes the day, the time, the quorum or the limit is refused whole. The title and the place can be corrected until adjournment. "Open the doors?" states what it will fix.
 - No grower can be given a name that reads like another's. Case, spacing, invisible marks and the style of a hyphen or an apostrophe make no difference, but an accent does.
 - A pasted list is refused if any line has something in a third column, which might be private.
 - The page shows only secretaries who has an account, but that isn't secret: any grower's browser is sent it with the register.

@@ -24,7 +24,10 @@ pub fn planned(day: Str = "2027-03-01") -> Cooperative {
 
 // The members are named "1", "2" and so on.
 pub fn numbered(members: Int, terms: Terms) -> Cooperative {
-  founded(List.filled_by(members, at => Text("{at + 1}")).join("\n"), details_for("2027-03-01", terms))
+  founded(
+    List.filled_by(members, at => Text("{at + 1}")).join("\n"),
+    details_for("2027-03-01", terms),
+  )
 }
 
 fn founded(register: Str, details: MeetingDetails) -> Cooperative {

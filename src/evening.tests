@@ -1,5 +1,5 @@
 // What happens between people, and when the network or the server lets them down.
-import calls { ExportCall }
+import calls { Edit, ExportCall }
 import tasks
 import test_tabs { css }
 import server/scenarios { kill, start, wait }
@@ -7,6 +7,7 @@ import ./cooperative { Cooperative, carried_on, column }
 import ./hall
 import ./journal
 import ./main { play }
+import ./meetings { seen_meeting }
 import ./motions
 import ./people { invited }
 import ./proxies
@@ -50,6 +51,28 @@ test "two secretaries check in the same person and open the same motion, and eac
       expect replies.count(reply => reply.status() == 200) == 1
       expect replies.count(reply => reply.contains("already been opened")) == 1
       expect journal_size(coop) == entries + 2
+    })
+  })
+}
+
+test "one secretary lowers the quorum as another opens the doors, and just one of them succeeds" {
+  set_time_limit(2m)
+  play(() => {
+    coop = cooperative.planned()
+    (clerk, seen) = (invited("clerk", :secretary).0, seen_meeting(coop.secretary, coop.meeting))
+    var lowered = copy seen.value.details
+    lowered.terms.quorum = :second_call
+    lowering = Server.meetings.update(coop.meeting, Edit.of(seen.value.details, lowered))
+    opening = Server.meetings.open_doors(seen)
+    simulate(only: [], () => {
+      replies = tasks.map_index(2, i => {
+        if i == 0 { clerk.post_call(lowering) } else { coop.secretary.post_call(opening) }
+      })
+
+      meeting = coop.secretary.send(Server.meetings.one(coop.meeting))
+      expect replies.count(reply => reply.status() == 200) == 1
+      expect (meeting.stage, meeting.details.terms.quorum) is (:in_session, :half)
+        | (:planned, :second_call)
     })
   })
 }

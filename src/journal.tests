@@ -4,7 +4,6 @@ import server/scenarios { wait }
 import ../share/tally { Tally }
 import ./cooperative
 import ./main { play }
-import ./meetings
 import ./proxies
 
 with scenarios
@@ -40,22 +39,18 @@ test "the journal tells what happened, and how each vote moved" with test_tabs {
   })
 }
 
-test "a new limit and a withdrawal are recorded with the votes that they move" {
+test "a withdrawal is recorded with the votes that it moves" {
   play(() => {
     coop = cooperative.with_quorum()
     coop.file("Bruno", ["Denis"])
-    details = coop.secretary.send(Server.meetings.one(coop.meeting)).details
-    var raised = copy details
-    raised.terms.limit = 2
-    _ = coop.secretary.send(Server.meetings.update(coop.meeting, Edit.of(details, raised)))
     flores = Seen.of(coop.choices_of("Flore"))
     coop.secretary.send(Server.proxies.withdraw(coop.meeting, coop.id("Flore"), flores))
 
     entries = coop.secretary.send(Server.journal.page(coop.meeting, none)).entries
-    expect entries[0].moves
-      == [Move { grower: "Flore", from: "Denis", to: none, is_taken_back: false }]
-    expect entries[1].moves
-      == [Move { grower: "Bruno", from: none, to: "Denis", is_taken_back: false }]
+    expect entries[0].moves.sorted_by(move => move.grower[..]) == [
+      Move { grower: "Bruno", from: none, to: "Denis", is_taken_back: false },
+      Move { grower: "Flore", from: "Denis", to: none, is_taken_back: false },
+    ]
   })
 }
 

@@ -43,18 +43,9 @@ export mutation update(
 ) -> MeetingDetails {
   meeting = access.unfinished_meeting(db, id)
   edited = details.over(meeting.details)
+  if meeting.stage is :in_session { check_as_announced(edited, meeting.details) }
   if edited.day != meeting.details.day { check_not_past(edited.day, tx.now) }
-  if edited.terms != meeting.details.terms and motions.has_any_opened(db, id) {
-    fail calls.invalid("The limit and the quorum can't change once a motion has opened.")
-  }
-
-  earlier = db.call_roll(id)
   db.meetings.put(id, state.Meeting { ..meeting, details: edited })
-  if meeting.stage is :in_session and edited.terms != meeting.details.terms {
-    moves = db.call_roll(id).moves_since(earlier)
-    journal.record(edit db, edit tx, id, :terms_changed(edited.terms), moves)
-  }
-
   edited
 }
 
@@ -92,6 +83,15 @@ export mutation cancel(_: Staff, edit db: State, seen: Seen<Meeting>) {
 
 fn shown(id: Str, meeting: state.Meeting) -> Meeting {
   Meeting { id, details: meeting.details, stage: meeting.stage }
+}
+
+fn check_as_announced(edited: MeetingDetails, announced: MeetingDetails) {
+  is_moved = edited.day != announced.day or edited.starts_at != announced.starts_at
+  if is_moved or edited.terms != announced.terms {
+    fail calls.invalid(
+      "The doors have opened, so the day, the time, the quorum and the carrying limit can't change."
+    ).with_code("doors_opened")
+  }
 }
 
 fn check_not_past(day: time.Date, now: Moment) {

@@ -4,6 +4,7 @@ import ../share/terms { Terms }
 import ./account { signed_in }
 import ./cooperative
 import ./main { play }
+import ./people { invited }
 
 with scenarios
 
@@ -158,5 +159,66 @@ test "once the doors open, only the title and the place can be corrected" {
     expect coop.details() == corrected
     expect coop.opened("Accounts") fails e
       and e.message == "There's no quorum. It takes 150, and the hall has 1."
+  })
+}
+
+test "the secretary is told what opening the doors fixes, and the form then leaves it out"
+    with test_tabs {
+  play(() => {
+    coop = cooperative.numbered(300, Terms { limit: 2, quorum: :half })
+    tab = coop.secretary.open_tab("/meetings/{coop.meeting}")
+    tab.click("More for this meeting")
+    tab.click("Edit the details")
+    tab.type("Quorum", "third")
+    tab.type("Proxies that one person may carry", "1")
+    tab.click("Save")
+
+    tab.click("Open the doors")
+    question = css("dialog[open]")
+    expect tab.has_text(question, "The meeting is on Monday, March 1, 2027 at 6:00")
+    expect tab.has_text(question, "a third of the members, and each person may carry 1 proxy.")
+    expect tab.has_text(question, "These can't change afterward")
+    tab.click("Open them")
+    expect tab.is_visible("Quorum 100")
+
+    tab.click("More for this meeting")
+    tab.click("Edit the details")
+    expect tab.texts(css("dialog[open] label")) == ["Title", "Place"]
+    tab.type("Place", "The cellar")
+    tab.click("Save")
+    expect tab.has_text(css("header hgroup p"), "The cellar")
+  })
+}
+
+test "a form that was open before the doors were is refused whole, and can then save the rest"
+    with test_tabs {
+  play(() => {
+    coop = cooperative.planned()
+    announced = coop.details()
+    tab = invited("clerk", :secretary).0.open_tab("/meetings/{coop.meeting}")
+    tab.click("More for this meeting")
+    tab.click("Edit the details")
+    tab.type("Proxies that one person may carry", "2")
+    tab.type("Place", "The cellar")
+    coop.open_doors()
+    wait(each(0s, 5s))  // The page may have heard of it, or not yet.
+    tab.click("Save")
+    expect tab.is_visible(already_fixed) and coop.details() == announced
+
+    wait(5s)
+    tab.click("Save")
+    expect coop.details() == MeetingDetails { ..announced, place: "The cellar" }
+  })
+}
+
+test "the doors don't open on other terms than those in the question" with test_tabs {
+  play(() => {
+    coop = cooperative.planned()
+    tab = invited("clerk", :secretary).0.open_tab("/meetings/{coop.meeting}")
+    tab.click("Open the doors")
+    coop.set_terms(Terms { limit: 5, quorum: :second_call })
+    wait(each(0s, 5s))
+    tab.click("Open them")
+    expect seen_meeting(coop.secretary, coop.meeting).value.stage is :planned
   })
 }

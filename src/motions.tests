@@ -96,7 +96,7 @@ test "the terms are fixed once a motion has opened, though the other details are
     moved.place = "The cellar"
     expect coop.secretary.send(
       Server.meetings.update(coop.meeting, Edit.of(details, loosened))
-    ) fails e and e.message.contains("once a motion has opened")
+    ) fails e and e.message.starts_with("The doors have opened")
     expect coop.secretary.send(Server.meetings.update(coop.meeting, Edit.of(details, moved)))
       == moved
   })

@@ -7,12 +7,14 @@
 // A scene can't check a real password's hash, so it signs in as the admin that its start adds.
 import test_tabs { css }
 import server/scenarios
+import ../share/terms { Terms }
 import ./account { signed_in }
 import ./cooperative { Cooperative }
 import ./growers
 import ./main { play_on }
 import ./meetings
 import ./motions
+import ./state { MeetingDetails }
 
 with scenarios
 
@@ -54,9 +56,11 @@ test "an adjourned meeting keeps its result, its roll and its journal" with test
   })
 }
 
-test "a meeting whose doors opened on the wrong day can still be run and adjourned" {
+test "a meeting whose doors opened on the wrong day can still be run, on the terms that it has" {
   play_at("Distant meeting", coop => {
     agenda = coop.secretary.send(Server.motions.list(coop.meeting))
+    expect coop.set_terms(Terms { quorum: :second_call }) fails e and e.code == "doors_opened"
+    coop.set_details(MeetingDetails { ..coop.details(), place: "The cellar" })
     coop.count(agenda[0].id, 2, 1)
     coop.check_in(["Gilles"])
     coop.open(agenda[1].id)

@@ -47,7 +47,6 @@ type Paper {
   former_members: Set<Who> = Set(),
   in_hall: Set<Who> = Set(),
   pile: List<(Who, List<Who>)> = [],
-  motions_opened: Int = 0,
   is_voting: Bool = false,
   journal: List<(Event, List<Move>)> = [],
 }
@@ -136,8 +135,8 @@ fn Paper.allows(self, step: Step) -> Bool {
       choices = ranking(who, named)
       @is_member(who) and not choices.is_empty() and choices.all(choice => @is_member(choice))
     }
-    :set_limit(limit) => @motions_opened == 0 or limit == @terms.limit
-    :set_quorum(quorum) => @motions_opened == 0 or quorum == @terms.quorum
+    :set_limit(limit) => not @has_begun or limit == @terms.limit
+    :set_quorum(quorum) => not @has_begun or quorum == @terms.quorum
     :end_membership(_) => not @has_begun
     :open_motion => @has_begun and not @is_voting and @headcount().has_quorum
     :withdraw(_) | :restore_membership(_) | :open_doors | :count => true
@@ -178,12 +177,8 @@ fn Paper.apply(edit self, step: Step) -> Event? {
       @discard_request(who)
       return :request_changed(who.full_name)
     }
-    :set_limit(limit) => if replace(edit @terms.limit, limit) != limit {
-      return :terms_changed(@terms)
-    }
-    :set_quorum(quorum) => if replace(edit @terms.quorum, quorum) != quorum {
-      return :terms_changed(@terms)
-    }
+    :set_limit(limit) => @terms.limit = limit
+    :set_quorum(quorum) => @terms.quorum = quorum
     :end_membership(who) => {
       @discard_request(who)
       @former_members.add(who)
@@ -191,7 +186,6 @@ fn Paper.apply(edit self, step: Step) -> Event? {
     :restore_membership(who) => _ = @former_members.swap_remove(who)
     :open_doors => if not replace(edit @has_begun, true) { return :doors_opened }
     :open_motion => {
-      @motions_opened += 1
       @is_voting = true
       return :motion_opened("A motion")
     }

@@ -96,7 +96,7 @@ pub type Event =
   | arrived(name: Text)
   | left(name: Text)
   | request_changed(name: Text)
-  | terms_changed(terms: Terms)
+  | terms_changed(terms: Terms)  // Only old entries have this.
   | motion_opened(title: Text)
   | counted(title: Text, tally: Tally)
   | adjourned

@@ -1,10 +1,12 @@
 // The secretary's buttons for a meeting that hasn't been adjourned.
 import calls
 import icons { Icon }
+import locale
 import router
 import widgets/dialog
 import widgets/menus { MenuItem }
 import ../../src/meetings { Meeting }
+import ../../src/state { MeetingDetails }
 import ./layout { MoreMenu }
 import ./meeting_forms { EditMeetingDialog }
 
@@ -17,7 +19,7 @@ pub view MeetingControls(meeting: Meeting) {
 
     is_sure = await dialog.confirm(
       "Open the doors?",
-      detail: "You can then check people in. The meeting can no longer be canceled.",
+      detail: describe_opening(meeting.details),
       accept: "Open them",
     )
 
@@ -71,4 +73,12 @@ pub view MeetingControls(meeting: Meeting) {
   if @is_editing {
     <EditMeetingDialog meeting={meeting} on.close={@is_editing = false}/>
   }
+}
+
+fn describe_opening(details: MeetingDetails) -> Text {
+  quorum = details.terms.quorum.label.lower_ascii()
+  limit = details.terms.limit.with_noun("proxy", "proxies")
+  "The meeting is on {locale.date(details.day, :full)} at {locale.time(details.starts_at)}. "
+    + "The quorum is {quorum}, and each person may carry {limit}. "
+    + "These can't change afterward, and the meeting can no longer be canceled."
 }
