@@ -3,6 +3,7 @@ import server/scenarios { TestClient, wait }
 import ../share/terms { Terms }
 import ./account { signed_in }
 import ./cooperative
+import ./journal
 import ./main { play }
 import ./people { invited }
 
@@ -220,5 +221,43 @@ test "the doors don't open on other terms than those in the question" with test_
     wait(each(0s, 5s))
     tab.click("Open them")
     expect seen_meeting(coop.secretary, coop.meeting).value.stage is :planned
+  })
+}
+
+const wrong_day = "The doors can only open on the meeting's day, March 2, 2027."
+
+test "the doors stay shut until the meeting's day begins in France" with test_tabs {
+  play(() => {
+    coop = cooperative.planned("2027-03-02")
+    wait(13h + 59m)  // It's now 22:59 in UTC, and 23:59 in France.
+    tab = coop.secretary.open_tab("/meetings/{coop.meeting}")
+    tab.click("Open the doors")
+    tab.click("Open them")
+    expect tab.has_text(css("body"), wrong_day) and tab.is_visible("Taking proxies")
+    expect coop.secretary.send(Server.journal.page(coop.meeting, none)).entries.is_empty()
+
+    wait(1m)
+    coop.open_doors()
+    expect seen_meeting(coop.secretary, coop.meeting).value.stage is :in_session
+  })
+}
+
+test "a meeting whose day was missed doesn't open, but can be moved or canceled" {
+  play(() => {
+    coop = cooperative.planned("2027-03-02")
+    other = coop.secretary.send(Server.meetings.plan(coop.details()))
+    wait(48h)
+    expect coop.open_doors() fails e and e.message == wrong_day
+    coop.set_details(details_for("2027-03-03"))
+    coop.open_doors()
+    coop.secretary.send(Server.meetings.cancel(seen_meeting(coop.secretary, other)))
+    expect coop.secretary.send(Server.meetings.list()).map(it => it.stage) == [:in_session]
+  })
+}
+
+test "the doors of a meeting in 2999 don't open" {
+  play(() => {
+    expect cooperative.planned("2999-03-01").open_doors() fails e
+      and e.message == "The doors can only open on the meeting's day, March 1, 2999."
   })
 }
