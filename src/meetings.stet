@@ -1,9 +1,9 @@
 // Planning a meeting, opening its doors and adjourning it.
 import calls { Edit, Seen }
 import time
-import tzdata
 import server/backend { Staff, Tx, User }
 import ./access
+import ./france
 import ./journal
 import ./motions
 import ./state { MeetingDetails, Stage, State }
@@ -95,8 +95,7 @@ fn check_as_announced(edited: MeetingDetails, announced: MeetingDetails) {
 }
 
 fn check_not_past(day: time.Date, now: Moment) {
-  france = tzdata.load("Europe/Paris") else panic("tzdata has every zone")
-  if day < france.to_local(now).date { fail calls.invalid("That day has already passed.") }
+  if day < france.day_at(now) { fail calls.invalid("That day has already passed.") }
 }
 
 // ## The words that the claims use

@@ -102,6 +102,12 @@ pub State is saved_state.Stored {
     )
     proved require kept_announcement
 
+    kept_day = tx.keeps_rule(
+      "the doors open only on the meeting's day",
+      opens_on_its_day(before, after, tx.now),
+    )
+    proved require kept_day
+
     kept_journal = tx.keeps_rule(
       "the journal is only ever added to",
       after.journal.all_old_rows(before.journal, _ => false),
@@ -292,6 +298,13 @@ fn keeps_announcement(before: State, after: State) -> Bool {
     (some(earlier), some(later)) = (was, now) else return true
     (title, place) = (later.details.title, later.details.place)
     later.stage is :planned or later.details == MeetingDetails { ..earlier.details, title, place }
+  })
+}
+
+fn opens_on_its_day(before: State, after: State, moment: Moment) -> Bool {
+  after.meetings.all_changes(before.meetings, (_, was, now) => {
+    is_opening = was?.stage != :in_session and now?.stage == :in_session
+    not is_opening or now?.details.day == france.day_at(moment)
   })
 }
 

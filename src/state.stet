@@ -14,6 +14,7 @@ import server/store
 import ../share/tally { Majority, Tally }
 import ../share/terms { Terms }
 import ./allocation
+import ./france
 import ./roll { Move, Roll }
 import ./roles { Role }
 

@@ -28,10 +28,12 @@ fn sample_state(stage: Stage) -> State {
   db
 }
 
-// Returns the name of the rule that stops `user_id` from making this edit, if any does.
+// Returns the name of the rule that stops `user_id` from making this edit, if any does. It's made
+// on the sample meeting's day.
 fn broken_rule(before: State, user_id: Str, make_edit: fn(edit State)) -> Text? {
   role = if user_id == secretary { Role.secretary } else { Role.member }
-  var after = copy before, tx = saved_state.fake_tx(user_id, Moment.epoch(), role.rank())
+  now = time.parse("2027-03-01T17:00:00Z") else panic("that is a time")
+  var after = copy before, tx = saved_state.fake_tx(user_id, now, role.rank())
   make_edit(edit after)
   saved_state.run_rules(before, after, edit tx)
   tx.broken_rule.map(broken => "{broken.text()}")
@@ -233,6 +235,19 @@ test "a meeting only moves forward, and isn't canceled once it has begun" {
     == rule
   expect broken_rule(planned, secretary, db => db.meetings.put("new", meeting_at(:in_session)))
     == rule
+}
+
+test "the doors open only on the meeting's day, and a session outlasts that day" {
+  details = details_for(each("2027-02-28", "2027-03-02", "2999-03-01"))
+  sitting = Meeting { details, stage: :in_session }
+  var db = sample_state(:planned)
+  db.meetings.put("agm", Meeting { details })
+  expect broken_rule(db, secretary, later => later.meetings.put("agm", sitting))
+    == "the doors open only on the meeting's day"
+
+  db.meetings.put("agm", sitting)
+  renamed = Meeting { ..sitting, details: MeetingDetails { ..details, title: "General meeting" } }
+  expect broken_rule(db, secretary, later => later.meetings.put("agm", renamed)) is none
 }
 
 fn adjourn(edit db: State, last_roll: Roll) {
