@@ -14,7 +14,6 @@ The brief is silent on these. Each says what the app does until the owner decide
 10. **Is a majority taken of the votes cast, or of everyone represented?** Of the votes for and against. So a count of 1 to 0 adopts a motion with 300 on its roll, even one that needs two thirds. Check this against the statutes.
 11. **When is a result final?** At adjournment. Until then a correction can reverse it, even after later motions, and the journal keeps both counts. A motion that was opened by mistake can't be voided, and a count of nothing shows it as rejected.
 12. **Does attending end a request for good?** No. It's honored again when its grower leaves, which can leave a later request with no carrier. Nor can a carrier decline a vote.
-13. **May the doors open on another day than the meeting's?** Yes. A printed roll then has the planned day with the time at which it froze, and an early opening can't be undone. The alternative is to refuse it.
 14. **Does a secretary lose that role with their membership?** No, since a secretary needn't be a grower. Until an admin demotes them, they can even restore their own membership.
 
 ## Rules that must always hold
@@ -42,6 +41,7 @@ The brief is silent on these. Each says what the app does until the owner decide
 
 ### Records
 - A meeting is planned, then in session, then adjourned, and never goes back.
+- The doors open only on the meeting's own day in France.
 - Once the doors open, a meeting's day, starting time, quorum and carrying limit never change.
 - An adjourned meeting's roll is the hall's as it adjourned, and nothing about that meeting changes.
 - No membership ends while a meeting is in session, so nobody reaches a quorum by shortening the register.
@@ -56,7 +56,7 @@ The brief is silent on these. Each says what the app does until the owner decide
 - Every member has one vote. The quorum counts members who are present or carried, and is rounded up.
 - A two-thirds majority is at least two thirds of the votes for and against.
 - Recording a motion's count closes it. The count may be short of the roll, and can be corrected until the meeting is adjourned. A meeting can't be adjourned while a motion is open.
-- A meeting can't be put on a day that has passed in France. Its doors open when the secretary says, whatever the day, and after that it can't be canceled.
+- A meeting can't be put on a day that has passed in France. Its doors open at any hour of its day, and after that it can't be canceled. On another day the refusal names the meeting's. One whose day was missed can be moved or canceled, and one that's in session carries on past midnight.
 - Once the doors open, an edit that changes the day, the time, the quorum or the limit is refused whole. The title and the place can be corrected until adjournment. "Open the doors?" states what it will fix.
 - No grower can be given a name that reads like another's. Case, spacing, invisible marks and the style of a hyphen or an apostrophe make no difference, but an accent does.
 - A pasted list is refused if any line has something in a third column, which might be private.

@@ -1,6 +1,7 @@
 // Planning a meeting, opening its doors and adjourning it.
 import calls { Edit, Seen }
 import time
+import zone
 import server/backend { Staff, Tx, User }
 import ./access
 import ./france
@@ -54,6 +55,7 @@ export mutation open_doors(_: Staff, edit db: State, edit tx: Tx, seen: Seen<Mee
   meeting = access.unfinished_meeting(db, id)
   if meeting.stage is :in_session { return }
   seen.check_unchanged(shown(id, meeting))
+  check_is_today(meeting.details.day, tx.now)
   db.meetings.put(id, state.Meeting { details: meeting.details, stage: :in_session })
   journal.record(edit db, edit tx, id, :doors_opened)
 }
@@ -96,6 +98,13 @@ fn check_as_announced(edited: MeetingDetails, announced: MeetingDetails) {
 
 fn check_not_past(day: time.Date, now: Moment) {
   if day < france.day_at(now) { fail calls.invalid("That day has already passed.") }
+}
+
+fn check_is_today(day: time.Date, now: Moment) {
+  if day != france.day_at(now) {
+    in_words = zone.format("%B %-d, %Y", day.start_of_day())
+    fail calls.invalid("The doors can only open on the meeting's day, {in_words}.")
+  }
 }
 
 // ## The words that the claims use

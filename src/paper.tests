@@ -1,5 +1,6 @@
 // Random meetings, run both by the server and by a secretary who works everything out on paper. The
 // paper follows NOTES.md, and uses none of the server's logic.
+import time
 import server/scenarios
 import ../share/tally { Tally }
 import ../share/terms { Quorum, Terms }
@@ -8,10 +9,11 @@ import ./growers
 import ./hall
 import ./journal
 import ./main { play }
+import ./meetings { details_for }
 import ./proxies { Outcome }
 import ./roll { Headcount, Move }
 import ./sheet { Line, Sheet }
-import ./state { Event }
+import ./state { Event, MeetingDetails }
 
 with scenarios
 
@@ -26,6 +28,12 @@ table Who | full_name: Str {
 
 type Limit = Int where 1 <= it <= 3
 
+table Start    | day: Str     | hour: time.Hour {
+  tonight      | "2027-03-01" | 18
+  this_morning | "2027-03-01" | 8
+  tomorrow     | "2027-03-02" | 18
+}
+
 type Step =
   | arrive(Who)
   | leave(Who)
@@ -33,6 +41,7 @@ type Step =
   | withdraw(Who)
   | set_limit(Limit)
   | set_quorum(Quorum)
+  | move(Start)
   | end_membership(Who)
   | restore_membership(Who)
   | open_doors
@@ -43,6 +52,7 @@ type Step =
 
 type Paper {
   has_begun: Bool = false,
+  start: Start = :tonight,
   terms: Terms = Terms { limit: 1, quorum: :half },
   former_members: Set<Who> = Set(),
   in_hall: Set<Who> = Set(),
@@ -137,9 +147,11 @@ fn Paper.allows(self, step: Step) -> Bool {
     }
     :set_limit(limit) => not @has_begun or limit == @terms.limit
     :set_quorum(quorum) => not @has_begun or quorum == @terms.quorum
+    :move(start) => not @has_begun or start == @start
+    :open_doors => @start is not :tomorrow
     :end_membership(_) => not @has_begun
     :open_motion => @has_begun and not @is_voting and @headcount().has_quorum
-    :withdraw(_) | :restore_membership(_) | :open_doors | :count => true
+    :withdraw(_) | :restore_membership(_) | :count => true
   }
 }
 
@@ -179,6 +191,7 @@ fn Paper.apply(edit self, step: Step) -> Event? {
     }
     :set_limit(limit) => @terms.limit = limit
     :set_quorum(quorum) => @terms.quorum = quorum
+    :move(start) => @start = start
     :end_membership(who) => {
       @discard_request(who)
       @former_members.add(who)
@@ -212,6 +225,10 @@ fn Evening.send(edit self, step: Step) -> Bool {
       :withdraw(who) => @coop.withdraw(who.full_name)
       :set_limit(limit) => @coop.set_terms(Terms { ..@paper.terms, limit })
       :set_quorum(quorum) => @coop.set_terms(Terms { ..@paper.terms, quorum })
+      :move(start) => {
+        starts_at = time.TimeOfDay { hour: start.hour, minute: 0, second: 0, ms: 0 }
+        @coop.set_details(MeetingDetails { ..details_for(start.day, @paper.terms), starts_at })
+      }
       :end_membership(who) =>
         @coop.secretary.send(Server.growers.end_membership(@coop.id(who.full_name)))
       :restore_membership(who) =>
@@ -264,6 +281,7 @@ test "any meeting's rolls, queue, refusals and journal match the paper's" (
     for who in Who.all { evening.take_step(:ask(who, requests[Int(who)][..])) }
     for step in beforehand { evening.take_step(step) }
 
+    evening.take_step(:move(:tonight))
     evening.take_step(:open_doors)
     for who in early { evening.take_step(:arrive(who)) }
     for step in during { evening.take_step(step) }

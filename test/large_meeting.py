@@ -1,11 +1,13 @@
 #!/usr/bin/env python3
 """Takes the built server through a meeting of 1,000 growers, and checks the frozen roll."""
+import datetime
 import json
 import os
 import random
 import subprocess
 import time
 import urllib.request
+import zoneinfo
 
 GROWERS, PRESENT, LIMIT = 1000, 300, 2
 browser = urllib.request.build_opener(
@@ -43,6 +45,18 @@ def expected_carriers(queue, present):
     return carriers
 
 
+def open_doors_today(meeting):
+    now = datetime.datetime.now(zoneinfo.ZoneInfo("Europe/Paris"))
+    if (now + datetime.timedelta(seconds=10)).date() != now.date():
+        time.sleep(10)  # so that midnight doesn't come between the two calls
+        return open_doors_today(meeting)
+
+    details = call("meetings/one", id=meeting)["details"]
+    moved = details | {"day": now.date().isoformat()}
+    call("meetings/update", id=meeting, details={"was": details, "now": moved})
+    call("meetings/open_doors", seen=call("meetings/one", id=meeting))
+
+
 def hold_meeting():
     call("account/sign_in", email="admin@example.com", password="a-long-password")
     call("growers/add_pasted", lines="\n".join(f"Grower {n}" for n in range(GROWERS)))
@@ -57,7 +71,7 @@ def hold_meeting():
         call("proxies/file", id=meeting, grower_id=grower, choice_ids={"was": [], "now": choices})
         queue.append((grower, choices))
 
-    call("meetings/open_doors", seen=call("meetings/one", id=meeting))
+    open_doors_today(meeting)
     present, started = chance.sample(ids, PRESENT), time.monotonic()
     for grower in present:
         call("hall/set_present", id=meeting, grower_id=grower, is_present=True)
