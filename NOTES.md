@@ -58,6 +58,7 @@ The brief is silent on these. Each says what the app does until the owner decide
 - Recording a motion's count closes it. The count may be short of the roll, and can be corrected until the meeting is adjourned. A meeting can't be adjourned while a motion is open.
 - A meeting can't be put on a day that has passed in France. Its doors open at any hour of its day, and after that it can't be canceled. On another day the refusal names the meeting's. One whose day was missed can be moved or canceled, and one that's in session carries on past midnight.
 - Once the doors open, an edit that changes the day, the time, the quorum or the limit is refused whole. The title and the place can be corrected until adjournment. "Open the doors?" states what it will fix.
+- A motion's frozen roll shows the date and the time at which it froze, in the reader's time zone, on screen and in print.
 - No grower can be given a name that reads like another's. Case, spacing, invisible marks and the style of a hyphen or an apostrophe make no difference, but an accent does.
 - A pasted list is refused if any line has something in a third column, which might be private.
 - The page shows only secretaries who has an account, but that isn't secret: any grower's browser is sent it with the register.

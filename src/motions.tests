@@ -1,4 +1,4 @@
-import test_tabs { css }
+import test_tabs { css, open_blank_tab }
 import server/scenarios { becomes_true, wait }
 import ./cooperative { carried_on, column }
 import ./growers { enrolled }
@@ -176,6 +176,22 @@ test "a latecomer is shown that their proxy still holds the open motion's vote" 
     tab.click("Motions")
     expect tab.has_text(css(".agenda p"), "3 votes on the roll at 9:00")
     expect tab.is_visible("4 of 6 members represented")
+  })
+}
+
+test "a meeting carries on past midnight, and a roll says on which day it froze" with test_tabs {
+  play(() => {
+    coop = cooperative.planned("2027-03-03")
+    wait(48h)
+    coop.open_doors()
+    wait(14h + 10m)  // It's now 00:10 on March 4 in France, and still March 3 in UTC.
+    coop.check_in(["Anne", "Bruno", "Claire"])
+    coop.secretary.open_tab("/", browser: "office").close()  // This signs that browser in.
+    tab = open_blank_tab("office")
+    tab.set_time_zone("Europe/Paris")
+    tab.visit("/meetings/{coop.meeting}/motions/{coop.opened("Accounts")}")
+    tab.set_printing(each(false, true))
+    expect tab.is_visible("The roll, frozen on March 4, 2027 at 12:10 AM")
   })
 }
 

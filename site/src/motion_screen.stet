@@ -25,7 +25,7 @@ view MotionScreen(
   if @record.motion.opened is some(opened) and @record.roll is some(frozen) {
     <div class="row spread">
       <hgroup>
-        <h2>"The roll, frozen at {locale.moment_time(opened.at)}"</h2>
+        <h2>"The roll, frozen on {locale.moment_date(opened.at, :long)} at {locale.moment_time(opened.at)}"</h2>
         <p>"Later arrivals, departures and requests don't change it."</p>
       </hgroup>
       <button class="ghost screen-only" on.click={Window.print()}>
