@@ -2,7 +2,7 @@
 import calls { Edit, ExportCall, Seen }
 import test_tabs { BrowserTab, css }
 import server/scenarios { TestClient }
-import ../share/tally { Tally, Votes }
+import ../share/tally { Majority, Tally, Votes }
 import ../share/terms { Terms }
 import ./account { signed_in }
 import ./growers
@@ -87,6 +87,11 @@ pub fn Cooperative.check_in(self, names: [Str]) {
   }
 }
 
+// For a cooperative that's `numbered`.
+pub fn Cooperative.check_in_numbers(self, first: Int, last: Int) {
+  for number in first..=last { @check_in(["{number}"]) }
+}
+
 pub fn Cooperative.check_out(self, name: Str) {
   _ = @secretary.send(Server.hall.set_present(@meeting, @id(name), false))
 }
@@ -120,12 +125,12 @@ pub fn carried_on(shown: Sheet) -> List<Text> {
 }
 
 // Puts a motion on the agenda, and returns its id.
-pub fn Cooperative.proposed(self, title: Title) -> Text {
-  @secretary.send(Server.motions.add(@meeting, Wording { title, text: "" }))
+pub fn Cooperative.proposed(self, title: Title, majority: Majority = :simple) -> Text {
+  @secretary.send(Server.motions.add(@meeting, Wording { title, text: "", majority }))
 }
 
-pub fn Cooperative.opened(self, title: Title) -> Text {
-  id = @proposed(title)
+pub fn Cooperative.opened(self, title: Title, majority: Majority = :simple) -> Text {
+  id = @proposed(title, majority: majority)
   @open(id)
   id
 }
@@ -138,13 +143,22 @@ pub fn Cooperative.open(self, id: Str) {
   @secretary.send(Server.motions.open(@meeting, @seen_motion(id)))
 }
 
-pub fn Cooperative.count(self, id: Str, in_favor: Votes, against: Votes) {
-  count = Edit.of(@seen_motion(id).value.tally, Tally { in_favor, against, abstaining: 0 })
+pub fn Cooperative.count(self, id: Str, in_favor: Votes, against: Votes, abstaining: Votes = 0) {
+  count = Edit.of(@seen_motion(id).value.tally, Tally { in_favor, against, abstaining })
   _ = @secretary.send(Server.motions.record_count(@meeting, id, count))
 }
 
 pub fn Cooperative.roll_of(self, id: Str) -> Sheet {
   @secretary.send(Server.motions.one(@meeting, id)).roll else panic("it hasn't been opened")
+}
+
+// The badge on a motion's page, which has to be the one in the list of motions too.
+pub fn Cooperative.result_shown(self, tab: BrowserTab, id: Str) -> Text {
+  tab.visit("/meetings/{@meeting}/motions")
+  listed = tab.texts(css(".agenda li:has(a[href$='{id}']) .badge"))
+  tab.visit("/meetings/{@meeting}/motions/{id}")
+  expect tab.texts(css(".motion .badge")) == listed
+  listed.join(" ")
 }
 
 // Reads one column of the table that's on the screen, counting from 1.

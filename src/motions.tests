@@ -1,5 +1,7 @@
 import test_tabs { css, open_blank_tab }
 import server/scenarios { becomes_true, wait }
+import ../share/tally { Votes }
+import ../share/terms { Terms }
 import ./cooperative { carried_on, column }
 import ./growers { enrolled }
 import ./main { play }
@@ -258,5 +260,57 @@ test "a click beside the dialog doesn't throw away a motion's text" with test_ta
 
     tab.click("Cancel")
     expect not tab.is_visible("Add to the agenda")
+  })
+}
+
+// ## Two thirds
+
+test "a two-thirds motion needs two thirds of its frozen roll, in person and by proxy"
+    with test_tabs {
+  set_time_limit(2m)
+  play(() => {
+    coop = cooperative.numbered(20, Terms { limit: 1, quorum: :half })
+    for number in 1..=4 { coop.file("{number + 6}", ["{number}"]) }
+    coop.open_doors()
+    coop.check_in_numbers(1, 6)
+    id = coop.opened("Merger", majority: :two_thirds)
+    coop.check_in_numbers(11, 15)
+
+    tab = coop.secretary.open_tab("/")
+    counts: List<(Votes, Votes, Votes, Text)> = [
+      (7, 3, 0, "Adopted"),
+      (7, 0, 0, "Adopted"),
+      (6, 3, 1, "Rejected"),
+      (6, 0, 4, "Rejected"),
+      (6, 0, 0, "Rejected"),
+    ]
+
+    for (in_favor, against, abstaining, expected) in counts {
+      coop.count(id, in_favor, against, abstaining: abstaining)
+      expect coop.result_shown(tab, id) == expected
+    }
+  })
+}
+
+test "on a roll of 300, one vote carries a simple motion, and 199 don't carry a two-thirds one"
+    with test_tabs {
+  set_time_limit(2m)
+  play(() => {
+    coop = cooperative.numbered(300, Terms {})
+    coop.open_doors()
+    coop.check_in_numbers(1, 300)
+    (tab, merger) = (coop.secretary.open_tab("/"), coop.opened("Merger", majority: :two_thirds))
+    coop.count(merger, 1, 0)
+    expect coop.result_shown(tab, merger) == "Rejected"
+    coop.count(merger, 199, 0)
+    expect coop.result_shown(tab, merger) == "Rejected"
+    coop.count(merger, 200, 100)
+    expect coop.result_shown(tab, merger) == "Adopted"
+
+    accounts = coop.opened("Accounts")
+    coop.count(accounts, 1, 0)
+    expect coop.result_shown(tab, accounts) == "Adopted"
+    coop.count(accounts, 150, 150)
+    expect coop.result_shown(tab, accounts) == "Rejected"
   })
 }
