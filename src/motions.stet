@@ -8,11 +8,17 @@ import ./sheet { Sheet }
 import ./state { State, Wording }
 
 pub data Motion { key id: Text, wording: Wording, opened: Opened?, tally: Tally? }
-pub data Opened { at: Moment, votes: Int }
+pub data Opened { at: Moment, votes: Int, is_adopted: Bool }
 
 pub data MotionRecord { motion: Motion, roll: Sheet? }
 
 export query list(user: User, db: State, id: Text) -> List<Motion> {
+  claim if succeeds {
+    every motion in result {
+      db.motions.row((id, motion.id)) is some(row) and motion.has_result_of(row)
+    }
+  }
+
   _ = access.viewer(db, user).meeting(db, id)
   db.motions.all().under(id).map(row => shown(row.key().1, row.value()))
 }
@@ -24,6 +30,10 @@ export query one(user: User, db: State, id: Text, motion_id: Text) -> MotionReco
       and frozen.shows(opening.roll)
       and result.motion.opened?.votes == opening.roll.votes()
       and (if db.is_valid() { frozen.adds_up_to(opening.roll.votes()) })
+  }
+
+  claim if succeeds {
+    db.motions.row((id, motion_id)) is some(row) and result.motion.has_result_of(row)
   }
 
   viewer = access.viewer(db, user)
@@ -152,6 +162,33 @@ fn unopened(db: State, meeting_id: Str, motion_id: Str) -> state.Motion {
 }
 
 fn shown(id: Str, motion: state.Motion) -> Motion {
-  opened = motion.opening.map(opening => Opened { at: opening.at, votes: opening.roll.votes() })
+  claim result.id == id and result.has_result_of(motion)
+
+  // Nothing is adopted before it's counted, on a tie, or with no vote in favor.
+  claim if result.opened?.is_adopted == true {
+    motion.tally is some(count) and count.in_favor > count.against
+  }
+
+  opened = motion.opening.map(opening => Opened {
+    at: opening.at,
+    votes: opening.roll.votes(),
+    is_adopted: motion.tally is some(count) and count.adopts(motion.wording.majority),
+  })
+
   Motion { id, wording: motion.wording, opened, tally: motion.tally }
+}
+
+// ## The words that the claims use
+
+spec fn Motion.has_result_of(self, row: state.Motion) -> Bool {
+  @tally == row.tally and (@opened?.is_adopted == true) == is_won(row)
+}
+
+spec fn is_won(motion: state.Motion) -> Bool {
+  (some(opening), some(count)) = (motion.opening, motion.tally) else return false
+  count.in_favor > 0 and match (motion.wording.majority, opening.two_thirds_of) {
+    (:simple, _) => count.in_favor > count.against
+    (:two_thirds, :whole_roll) => 3 * count.in_favor >= 2 * opening.roll.votes()
+    (:two_thirds, :for_and_against) => count.in_favor >= 2 * count.against
+  }
 }

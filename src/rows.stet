@@ -68,7 +68,11 @@ pub data Request {
 pub type MotionText = Text where it.char_count() <= 5_000, "Keep this to 5,000 characters."
 
 pub data Wording { title: Title, text: MotionText, majority: Majority = :simple }
-pub data Opening { at: Moment, roll: Roll }
+
+// What a two-thirds majority is taken of. Only old motions go by the votes for and against.
+pub type Base = for_and_against | whole_roll
+
+pub data Opening { at: Moment, roll: Roll, two_thirds_of: Base = :for_and_against }
 
 // A count never has more votes than the motion's roll.
 pub data Motion { wording: Wording, opening: Opening? = none, tally: Tally? = none }

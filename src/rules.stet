@@ -96,6 +96,12 @@ pub State is saved_state.Stored {
     )
     proved require kept_sound
 
+    kept_two_thirds = tx.keeps_rule(
+      "a two-thirds motion opens needing two thirds of its whole roll",
+      needs_whole_roll(before, after),
+    )
+    proved require kept_two_thirds
+
     kept_announcement = tx.keeps_rule(
       "a meeting's day, time and terms are fixed once its doors open",
       keeps_announcement(before, after),
@@ -282,6 +288,14 @@ fn opens_soundly(before: State, after: State) -> Bool {
   after.motions.all_changes(before.motions, (_, was, now) => {
     frozen = newly_frozen(was, now) else return true
     frozen.is_sound() and frozen.has_quorum()
+  })
+}
+
+fn needs_whole_roll(before: State, after: State) -> Bool {
+  after.motions.all_changes(before.motions, (_, was, now) => {
+    newly_frozen(was, now) is none
+      or now?.wording.majority == :simple
+      or now?.opening?.two_thirds_of == :whole_roll
   })
 }
 

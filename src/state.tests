@@ -145,6 +145,24 @@ test "a motion opens only on the hall's own roll, which is sound and has a quoru
     == "a motion's roll is the hall's as it opens"
 }
 
+fn open_merger(edit db: State, two_thirds_of: Base) {
+  wording = Wording { title: "Merger", text: "", majority: :two_thirds }
+  opening = Opening { at: Moment.epoch(), roll: db.call_roll("agm"), two_thirds_of }
+  db.motions.put(("agm", "1"), Motion { wording, opening })
+}
+
+test "a two-thirds motion opens needing two thirds of its roll, and an opened one keeps its rule" {
+  var sitting = quorate_state()
+  expect broken_rule(sitting, secretary, db => open_merger(edit db, :whole_roll)) is none
+  expect broken_rule(sitting, secretary, db => open_merger(edit db, :for_and_against))
+    == "a two-thirds motion opens needing two thirds of its whole roll"
+
+  (kept, other) = each((Base.whole_roll, Base.for_and_against), (:for_and_against, :whole_roll))
+  open_merger(edit sitting, kept)
+  expect broken_rule(sitting, secretary, db => open_merger(edit db, other))
+    == "an opened motion keeps its roll and its wording"
+}
+
 test "an opened motion keeps its roll and its wording" {
   var voting = quorate_state()
   frozen = voting.call_roll("agm")

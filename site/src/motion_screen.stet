@@ -75,12 +75,10 @@ view MotionCard(meeting_id: Text, motion: Motion, may_count: Bool) {
 }
 
 pub view MotionBadge(motion: Motion) {
-  if motion.tally is some(count) {
-    if count.adopts(motion.wording.majority) {
-      <span class="badge success">"Adopted"</span>
-    } else {
-      <span class="badge danger">"Rejected"</span>
-    }
+  if motion.opened?.is_adopted == true {
+    <span class="badge success">"Adopted"</span>
+  } else if motion.tally is not none {
+    <span class="badge danger">"Rejected"</span>
   } else if motion.opened is not none {
     <span class="badge warning">"Voting now"</span>
   } else {
