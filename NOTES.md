@@ -7,11 +7,10 @@ The brief is silent on these. Each says what the app does until the owner decide
 2. **Does the carrying limit count the carrier's own vote?** No. A limit of 2 means two proxies, and so three votes.
 3. **May a motion open without a quorum?** No. For a second call, the secretary plans a meeting that needs none.
 4. **Who may see a grower's choices?** Only that grower and the secretaries, since a ranking of one's neighbors is delicate. Everyone sees who ends up carrying the vote.
-5. **Does the app take the votes?** No. The hall votes as it always has, and the secretary records the count. Abstentions count toward neither side, and a tie is rejected.
+5. **Does the app take the votes?** No. The hall votes as it always has, and the secretary records the count. For a simple majority, abstentions count toward neither side, and a tie is rejected.
 6. **May a spouse or an employee be a proxy?** No. Only growers on the register may.
 7. **Should the screens be in French?** They're in English, like the brief.
 9. **Do requests carry over to a second call?** No. It's a new meeting, so a grower who doesn't file again isn't represented. The alternative is to copy the queue.
-10. **Is a majority taken of the votes cast, or of everyone represented?** Of the votes for and against. So a count of 1 to 0 adopts a motion with 300 on its roll, even one that needs two thirds. Check this against the statutes.
 11. **When is a result final?** At adjournment. Until then a correction can reverse it, even after later motions, and the journal keeps both counts. A motion that was opened by mistake can't be voided, and a count of nothing shows it as rejected.
 12. **Does attending end a request for good?** No. It's honored again when its grower leaves, which can leave a later request with no carrier. Nor can a carrier decline a vote.
 14. **Does a secretary lose that role with their membership?** No, since a secretary needn't be a grower. Until an admin demotes them, they can even restore their own membership.
@@ -38,6 +37,7 @@ The brief is silent on these. Each says what the app does until the owner decide
 - A motion's roll is the hall's at the moment when it opens, and never changes afterward. Nor does its wording.
 - A motion opens only in session and with a quorum, and only one is open at a time. Once it's counted, it stays closed.
 - A count never has more votes than the motion's roll.
+- No two-thirds motion is adopted by less than two thirds of its frozen roll, unless it was opened under the old rule (below).
 
 ### Records
 - A meeting is planned, then in session, then adjourned, and never goes back.
@@ -54,7 +54,8 @@ The brief is silent on these. Each says what the app does until the owner decide
 - Votes are worked out afresh after every change. So a vote moves up when a better choice arrives, and a grower who leaves has their request honored again, in its old place. That can take a carrier from a later request.
 - An earlier request is never moved to a lesser choice to make room for a later one.
 - Every member has one vote. The quorum counts members who are present or carried, and is rounded up.
-- A two-thirds majority is at least two thirds of the votes for and against.
+- A two-thirds motion is adopted just when the votes for it are at least two thirds of all the votes on its frozen roll, in person and by proxy. Abstentions and votes not cast don't help it. From its opening, its page and its printed sheet say how many votes it needs.
+- A two-thirds motion that an earlier release opened goes by the old rule, also if its count is corrected: two thirds of the votes for and against. Its page says so.
 - Recording a motion's count closes it. The count may be short of the roll, and can be corrected until the meeting is adjourned. A meeting can't be adjourned while a motion is open.
 - A meeting can't be put on a day that has passed in France. Its doors open at any hour of its day, and after that it can't be canceled. On another day the refusal names the meeting's. One whose day was missed can be moved or canceled, and one that's in session carries on past midnight.
 - Once the doors open, an edit that changes the day, the time, the quorum or the limit is refused whole. The title and the place can be corrected until adjournment. "Open the doors?" states what it will fix.

@@ -13,7 +13,8 @@ pub table Majority | label: Str {
   two_thirds       | "Two-thirds majority"
 }
 
-// Abstentions count toward neither side.
+// This goes by the votes for and against, as a simple motion does. A two-thirds motion goes by its
+// roll instead, in src/motions.stet, unless it's an old one.
 pub fn Tally.adopts(self, majority: Majority) -> Bool {
   // Nothing is adopted on a tie, or with no vote in favor.
   claim if result { @in_favor > @against }

@@ -8,7 +8,9 @@ import ./sheet { Sheet }
 import ./state { State, Wording }
 
 pub data Motion { key id: Text, wording: Wording, opened: Opened?, tally: Tally? }
-pub data Opened { at: Moment, votes: Int, is_adopted: Bool }
+
+// `needed` is the votes in favor that it takes, unless it goes by the votes for and against.
+pub data Opened { at: Moment, votes: Int, needed: Int?, is_adopted: Bool }
 
 pub data MotionRecord { motion: Motion, roll: Sheet? }
 
@@ -84,7 +86,7 @@ export mutation open(_: Staff, edit db: State, edit tx: Tx, id: Text, seen: Seen
     )
   }
 
-  opening = state.Opening { at: tx.now, roll }
+  opening = state.Opening { at: tx.now, roll, two_thirds_of: :whole_roll }
   db.motions.put((id, motion_id), state.Motion { wording: motion.wording, opening })
   journal.record(edit db, edit tx, id, :motion_opened(motion.wording.title))
 }
@@ -169,10 +171,16 @@ fn shown(id: Str, motion: state.Motion) -> Motion {
     motion.tally is some(count) and count.in_favor > count.against
   }
 
-  opened = motion.opening.map(opening => Opened {
-    at: opening.at,
-    votes: opening.roll.votes(),
-    is_adopted: motion.tally is some(count) and count.adopts(motion.wording.majority),
+  opened = motion.opening.map(opening => {
+    (votes, majority) = (opening.roll.votes(), motion.wording.majority)
+    is_of_roll = majority is :two_thirds and opening.two_thirds_of is :whole_roll
+    needed = if is_of_roll { some(max(1, (2 * votes).ceil_div(3))) } else { none }
+    is_adopted = motion.tally is some(count) and match needed {
+      some(least) => count.in_favor >= least
+      none => count.adopts(majority)
+    }
+
+    Opened { at: opening.at, votes, needed, is_adopted }
   })
 
   Motion { id, wording: motion.wording, opened, tally: motion.tally }
@@ -181,14 +189,25 @@ fn shown(id: Str, motion: state.Motion) -> Motion {
 // ## The words that the claims use
 
 spec fn Motion.has_result_of(self, row: state.Motion) -> Bool {
-  @tally == row.tally and (@opened?.is_adopted == true) == is_won(row)
+  is_of_roll = row.wording.majority is :two_thirds and row.opening?.two_thirds_of == :whole_roll
+  @tally == row.tally
+    and (@opened?.is_adopted == true) == is_won(row)
+    and if @opened?.needed is some(needed) {
+      is_of_roll and reaches_two_thirds(needed, row) and not reaches_two_thirds(needed - 1, row)
+    } else {
+      not is_of_roll
+    }
 }
 
 spec fn is_won(motion: state.Motion) -> Bool {
   (some(opening), some(count)) = (motion.opening, motion.tally) else return false
-  count.in_favor > 0 and match (motion.wording.majority, opening.two_thirds_of) {
+  match (motion.wording.majority, opening.two_thirds_of) {
     (:simple, _) => count.in_favor > count.against
-    (:two_thirds, :whole_roll) => 3 * count.in_favor >= 2 * opening.roll.votes()
-    (:two_thirds, :for_and_against) => count.in_favor >= 2 * count.against
+    (:two_thirds, :whole_roll) => reaches_two_thirds(count.in_favor, motion)
+    (:two_thirds, :for_and_against) => count.in_favor >= max(1, 2 * count.against)
   }
+}
+
+spec fn reaches_two_thirds(in_favor: Int, motion: state.Motion) -> Bool {
+  motion.opening is some(opening) and in_favor > 0 and 3 * in_favor >= 2 * opening.roll.votes()
 }

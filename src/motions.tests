@@ -150,11 +150,12 @@ test "the secretary opens a motion, records its count, and corrects it" with tes
     expect tab.is_visible("Rejected") and tab.is_visible("3 for, 2 against, 1 abstaining")
 
     tab.click("Correct the count")
-    tab.type("Against", "1")
+    tab.type("For", "4")
+    tab.type("Against", "0")
     tab.click("Save the count")
     tab.click("Motions")
     expect tab.is_visible("Adopted")
-    expect tab.is_visible("Two-thirds majority · 3 for, 1 against, 1 abstaining, 1 not cast")
+    expect tab.is_visible("Two-thirds majority · 4 for, 0 against, 1 abstaining, 1 not cast")
   })
 }
 
@@ -274,9 +275,15 @@ test "a two-thirds motion needs two thirds of its frozen roll, in person and by 
     coop.open_doors()
     coop.check_in_numbers(1, 6)
     id = coop.opened("Merger", majority: :two_thirds)
+    tab = coop.secretary.open_tab("/meetings/{coop.meeting}/motions/{id}")
+    needs = "It needs 7 votes in favor, two thirds of the 10 on its roll."
+    expect tab.is_visible(needs)
     coop.check_in_numbers(11, 15)
+    tab.reload()
+    tab.set_printing(true)
+    expect tab.is_visible(needs)
+    tab.set_printing(false)
 
-    tab = coop.secretary.open_tab("/")
     counts: List<(Votes, Votes, Votes, Text)> = [
       (7, 3, 0, "Adopted"),
       (7, 0, 0, "Adopted"),
@@ -304,13 +311,31 @@ test "on a roll of 300, one vote carries a simple motion, and 199 don't carry a 
     expect coop.result_shown(tab, merger) == "Rejected"
     coop.count(merger, 199, 0)
     expect coop.result_shown(tab, merger) == "Rejected"
+    expect tab.has_text(css(".motion"), "It needs 200 votes")
     coop.count(merger, 200, 100)
     expect coop.result_shown(tab, merger) == "Adopted"
 
     accounts = coop.opened("Accounts")
     coop.count(accounts, 1, 0)
     expect coop.result_shown(tab, accounts) == "Adopted"
+    expect tab.texts(css(".motion p"))
+      == ["Simple majority", "1 for, 0 against, 0 abstaining, 299 not cast"]
     coop.count(accounts, 150, 150)
     expect coop.result_shown(tab, accounts) == "Rejected"
+  })
+}
+
+test "exactly two thirds is enough, and a roll of one needs its vote" with test_tabs {
+  play(() => {
+    (votes, needed, in_words) = each((9, 6, "6 votes"), (1, 1, "1 vote"))
+    coop = cooperative.numbered(votes, Terms {})
+    coop.open_doors()
+    coop.check_in_numbers(1, votes)
+    (tab, id) = (coop.secretary.open_tab("/"), coop.opened("Merger", majority: :two_thirds))
+    coop.count(id, needed, votes - needed)
+    expect coop.result_shown(tab, id) == "Adopted"
+    expect tab.has_text(css(".motion"), "It needs {in_words} in favor")
+    coop.count(id, needed - 1, 0)
+    expect coop.result_shown(tab, id) == "Rejected"
   })
 }

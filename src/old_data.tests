@@ -22,6 +22,8 @@ const first_log: [u8] = embed "old_data/state.0"
 const second_log: [u8] = embed "old_data/state.1"
 const log_end: [u8] = embed "old_data/state.end"
 
+const old_rule = "Its majority is of the votes for and against, as was the rule when it opened."
+
 fn play_at(title: Str, scene: fn(Cooperative)) {
   files: [(Str, [u8])] = [
     ("data/state.0", first_log),
@@ -46,6 +48,7 @@ test "an adjourned meeting keeps its result, its roll and its journal" with test
     expect tab.texts(css(".agenda .badge")) == ["Adopted"]
     tab.click("Merger")
     expect tab.is_visible("Adopted") and tab.is_visible("4 for, 2 against, 4 abstaining")
+    expect tab.is_visible(old_rule)
     expect tab.is_visible("10 of 10 members represented") and tab.is_visible("Carried by Anne")
 
     tab.click("Journal")
@@ -67,5 +70,22 @@ test "a meeting whose doors opened on the wrong day can still be run, on the ter
     coop.count(agenda[1].id, 5, 2)
     coop.adjourn()
     expect coop.secretary.send(Server.meetings.one(coop.meeting)).stage is :adjourned
+  })
+}
+
+test "a motion that was open keeps the old rule, and one that was only drafted gets the new"
+    with test_tabs {
+  play_at("Distant meeting", coop => {
+    agenda = coop.secretary.send(Server.motions.list(coop.meeting))
+    (tab, loan, sale) = (coop.secretary.open_tab("/"), agenda[0].id, agenda[1].id)
+    coop.count(loan, 3, 2)
+    expect coop.result_shown(tab, loan) == "Rejected"
+    coop.count(loan, 2, 1)
+    expect coop.result_shown(tab, loan) == "Adopted" and tab.is_visible(old_rule)
+
+    coop.open(sale)
+    coop.count(sale, 2, 1)
+    expect coop.result_shown(tab, sale) == "Rejected" and not tab.is_visible(old_rule)
+    expect tab.has_text(css(".motion"), "It needs 4 votes")
   })
 }

@@ -25,7 +25,9 @@ view MotionScreen(
   if @record.motion.opened is some(opened) and @record.roll is some(frozen) {
     <div class="row spread">
       <hgroup>
-        <h2>"The roll, frozen on {locale.moment_date(opened.at, :long)} at {locale.moment_time(opened.at)}"</h2>
+        <h2>
+          "The roll, frozen on {locale.moment_date(opened.at, :long)} at {locale.moment_time(opened.at)}"
+        </h2>
         <p>"Later arrivals, departures and requests don't change it."</p>
       </hgroup>
       <button class="ghost screen-only" on.click={Window.print()}>
@@ -54,6 +56,13 @@ view MotionCard(meeting_id: Text, motion: Motion, may_count: Bool) {
     </div>
     if not motion.wording.text.is_blank() { <p class="wording">{motion.wording.text}</p> }
     if motion.opened is some(opened) {
+      if opened.needed is some(needed) {
+        <p>
+          "It needs {needed.with_noun("vote", "votes")} in favor, two thirds of the {opened.votes} on its roll."
+        </p>
+      } else if motion.wording.majority is :two_thirds {
+        <p>"Its majority is of the votes for and against, as was the rule when it opened."</p>
+      }
       if motion.tally is some(count) { <p class="count">{describe_count(count, opened.votes)}</p> }
       if may_count {
         <div class="screen-only">
