@@ -12,7 +12,7 @@ import ./meetings { details_for, seen_meeting }
 import ./motions { Motion }
 import ./proxies
 import ./sheet { Sheet }
-import ./state { MeetingDetails, Title, Wording }
+import ./state { GrowerDetails, MeetingDetails, Title, UserName, Wording }
 
 pub data Cooperative { secretary: TestClient, meeting: Text, ids: Map<Text, Text> }
 
@@ -30,7 +30,8 @@ pub fn numbered(members: Int, terms: Terms) -> Cooperative {
   )
 }
 
-fn founded(register: Str, details: MeetingDetails) -> Cooperative {
+// `register` has a name on each line.
+pub fn founded(register: Str, details: MeetingDetails) -> Cooperative {
   secretary = signed_in("admin")
   secretary.send(Server.growers.add_pasted(register))
   Cooperative {
@@ -59,6 +60,11 @@ pub fn Cooperative.id(self, name: Str) -> Text { @ids.get(name) else panic("no s
 // Gives a grower an account, and signs them in.
 pub fn Cooperative.grower(self, name: Str) -> TestClient {
   linked(@secretary, name.lower_ascii(), @id(name))
+}
+
+pub fn Cooperative.rename(self, was: UserName, name: UserName) {
+  renaming = Edit.of(GrowerDetails { name: was, estate: "" }, GrowerDetails { name, estate: "" })
+  _ = @secretary.send(Server.growers.update(@id(was), renaming))
 }
 
 pub fn Cooperative.details(self) -> MeetingDetails {

@@ -1,9 +1,13 @@
 import calls { Edit, Seen }
-import test_tabs { css }
+import test_tabs { BrowserTab, css }
 import server/scenarios { wait }
 import ../share/tally { Tally }
+import ./account { joined_as }
 import ./cooperative
+import ./links
 import ./main { play }
+import ./meetings { details_for }
+import ./people { id_of }
 import ./proxies
 
 with scenarios
@@ -71,6 +75,32 @@ test "an entry says who made it and when, and a corrected count gets one of its 
     expect entries[2].event
       == :counted("Accounts", Tally { in_favor: 2, against: 1, abstaining: 0 })
   })
+}
+
+test "a grower signs with their name on the register, whatever their account is called"
+    with test_tabs {
+  play(() => {
+    coop = cooperative.founded("Anne Vidal\nLuc Roux", details_for("2027-03-01"))
+    (luc, account_id) = (joined_as("luc", "Admin"), id_of(coop.secretary, "luc"))
+    coop.secretary.send(Server.links.link(account_id, coop.id("Luc Roux")))
+    coop.open_doors()
+    coop.check_in(["Anne Vidal"])
+    _ = luc.send(coop.first_filing("Luc Roux", ["Anne Vidal"]))
+
+    tab = coop.secretary.open_tab("/meetings/{coop.meeting}/journal")
+    signatures: List<Text> = ["recorded by Luc Roux", "recorded by Admin", "recorded by Admin"]
+    expect signatures_on(tab) == signatures
+    coop.rename("Luc Roux", "Luc Roux fils")
+    tab.reload()
+    expect signatures_on(tab) == signatures
+    coop.secretary.send(Server.links.unlink(account_id, coop.id("Luc Roux")))
+    tab.reload()
+    expect signatures_on(tab) == signatures
+  })
+}
+
+fn signatures_on(tab: BrowserTab) -> List<Text> {
+  tab.texts(css(".journal small")).map(line => Text(line.cut_text(" · ").1 else ""))
 }
 
 test "the secretary at the door is told which votes have just moved" with test_tabs {
