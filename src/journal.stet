@@ -14,6 +14,14 @@ const page_size = 50
 
 // The newest entries come first.
 export query page(user: User, db: State, id: Text, before: Text?) -> JournalPage {
+  // An entry keeps the name that it was signed with, whatever happens to the register.
+  claim if succeeds {
+    every entry in result.entries {
+      db.journal.row((id, entry.id)) is some(saved)
+        and (saved.recorded_by is none or saved.recorded_by == entry.recorded_by)
+    }
+  }
+
   _ = access.viewer(db, user).meeting(db, id)
   found = db.journal.all()
     .under(id)
@@ -21,7 +29,7 @@ export query page(user: User, db: State, id: Text, before: Text?) -> JournalPage
     .page(before else "", page_size, (key, saved) => Entry {
       id: key.1,
       at: saved.at,
-      recorded_by: account.name_of(db, saved.account_id),
+      recorded_by: saved.recorded_by else account.name_of(db, saved.account_id),
       event: saved.event,
       moves: saved.moves,
     })
@@ -30,6 +38,7 @@ export query page(user: User, db: State, id: Text, before: Text?) -> JournalPage
 }
 
 pub fn record(edit db: State, edit tx: Tx, meeting_id: Str, event: Event, moves: [Move] = []) {
-  entry = JournalEntry { at: tx.now, account_id: tx.user_id, event, moves }
+  recorded_by = account.name_of(db, tx.user_id)
+  entry = JournalEntry { at: tx.now, account_id: tx.user_id, event, moves, recorded_by }
   db.journal.insert((meeting_id, tx.new_id()), entry)
 }

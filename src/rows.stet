@@ -105,7 +105,13 @@ pub type Event =
   | counted(title: Text, tally: Tally)
   | adjourned
 
-pub data JournalEntry { at: Moment, account_id: Text, event: Event, moves: List<Move> }
+pub data JournalEntry {
+  at: Moment,
+  account_id: Text,
+  event: Event,
+  moves: List<Move>,
+  recorded_by: Text? = none,  // An old entry has none, and goes by its account's name.
+}
 
 // By meeting, and the account that made the change.
 pub data JournalIndexes { request_changes: store.Index<(Text, Text)> }

@@ -126,6 +126,12 @@ pub State is saved_state.Stored {
     )
     proved require kept_journal_short
 
+    kept_signature = tx.keeps_rule(
+      "a linked account signs the journal with its grower's name",
+      signs_as_grower(before, after, tx.user_id),
+    )
+    proved require kept_signature
+
     kept_hall =
       tx.keeps_rule("a motion's roll is the hall's as it opens", matches_hall(before, after))
     proved require kept_hall
@@ -196,6 +202,12 @@ fn spares_journal(before: State, after: State, account_id: Str) -> Bool {
   })
 
   has_own_entries and after.journal.size() <= before.journal.size() + 1
+}
+
+// Anyone can give their account any name, but only a secretary writes the register.
+fn signs_as_grower(before: State, after: State, account_id: Str) -> Bool {
+  (_, grower) = before.growers.find(it => it.account, account_id) else return true
+  after.journal.all_changes(before.journal, (_, _, now) => now?.recorded_by == grower.details.name)
 }
 
 fn admits_only_members(before: State, after: State) -> Bool {

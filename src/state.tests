@@ -209,7 +209,13 @@ test "the journal is only ever added to" {
 test "a grower can't fill or forge the journal" {
   var sitting = sample_state(:in_session)
   rule = "a grower can't fill or forge the journal"
-  own = JournalEntry { ..sample_entry(), account_id: "ann", event: :request_changed("ann") }
+  own = JournalEntry {
+    ..sample_entry(),
+    account_id: "ann",
+    event: :request_changed("ann"),
+    recorded_by: "ann",
+  }
+
   forged =
     each(JournalEntry { ..own, account_id: "bo" }, JournalEntry { ..own, event: :arrived("ann") })
   expect broken_rule(sitting, "ann", db => db.journal.put(("agm", "a"), forged)) == rule
@@ -221,6 +227,18 @@ test "a grower can't fill or forge the journal" {
   expect broken_rule(sitting, "ann", db => db.journal.put(("agm", "a"), own)) is none
   sitting.journal.put(("agm", "19"), own)
   expect broken_rule(sitting, "ann", db => db.journal.put(("agm", "a"), own)) == rule
+}
+
+test "a linked account signs the journal with its grower's name, even if it's a secretary's" {
+  var sitting = sample_state(:in_session)
+  account_id = each("luc", secretary)
+  sitting.growers.put("luc", Grower { ..grower("Luc Roux"), account_id })
+  unsigned = JournalEntry { ..sample_entry(), account_id, event: :request_changed("Luc Roux") }
+  own = JournalEntry { ..unsigned, recorded_by: "Luc Roux" }
+  forged = each(unsigned, JournalEntry { ..unsigned, recorded_by: "Admin" })
+  expect broken_rule(sitting, account_id, db => db.journal.put(("agm", "1"), own)) is none
+  expect broken_rule(sitting, account_id, db => db.journal.put(("agm", "1"), forged))
+    == "a linked account signs the journal with its grower's name"
 }
 
 fn strike_off_ann(edit db: State) {
