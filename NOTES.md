@@ -46,6 +46,7 @@ The brief is silent on these. Each says what the app does until the owner decide
 - An adjourned meeting's roll is the hall's as it adjourned, and nothing about that meeting changes.
 - No membership ends while a meeting is in session, so nobody reaches a quorum by shortening the register.
 - The journal is only ever added to, and no grower can fill it.
+- An account that's linked to a grower signs the journal with that grower's name, and no entry's name changes afterward.
 - An account speaks for at most one grower, and a grower has at most one account.
 
 ## Other rules that people will notice
@@ -65,4 +66,5 @@ The brief is silent on these. Each says what the app does until the owner decide
 - The page shows only secretaries who has an account, but that isn't secret: any grower's browser is sent it with the register.
 - A grower who is added or restored during a meeting counts toward its quorum at once.
 - Ending a membership withdraws that grower's requests for coming meetings. Where others have named them, they're passed over as absent.
+- An entry is recorded by the name that its account's grower has on the register at that moment, even for a secretary or a former member. Any other account goes by its own name, and so does an entry that an earlier release wrote.
 - The journal mentions a request only when changing it moves a vote.

@@ -38,7 +38,13 @@ export query page(user: User, db: State, id: Text, before: Text?) -> JournalPage
 }
 
 pub fn record(edit db: State, edit tx: Tx, meeting_id: Str, event: Event, moves: [Move] = []) {
-  recorded_by = account.name_of(db, tx.user_id)
+  recorded_by = signature(db, tx.user_id)
   entry = JournalEntry { at: tx.now, account_id: tx.user_id, event, moves, recorded_by }
   db.journal.insert((meeting_id, tx.new_id()), entry)
+}
+
+fn signature(db: State, account_id: Str) -> Text {
+  (_, grower) =
+    db.growers.find(it => it.account, account_id) else return account.name_of(db, account_id)
+  grower.details.name
 }

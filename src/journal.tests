@@ -3,12 +3,13 @@ import test_tabs { BrowserTab, css }
 import server/scenarios { wait }
 import ../share/tally { Tally }
 import ./account { joined_as }
-import ./cooperative
+import ./cooperative { Cooperative }
 import ./links
 import ./main { play }
 import ./meetings { details_for }
-import ./people { id_of }
+import ./people { id_of, invited }
 import ./proxies
+import ./growers
 
 with scenarios
 
@@ -68,7 +69,7 @@ test "an entry says who made it and when, and a corrected count gets one of its 
     _ = coop.grower("Bruno").send(coop.first_filing("Bruno", ["Anne"]))
 
     entries = coop.grower("Claire").send(Server.journal.page(coop.meeting, none)).entries
-    expect entries[0].recorded_by == "bruno" and entries[1].recorded_by == "Admin"
+    expect entries[0].recorded_by == "Bruno" and entries[1].recorded_by == "Admin"
     expect 10m <= entries[0].at - entries[1].at < 11m
     expect entries[1].event
       == :counted("Accounts", Tally { in_favor: 1, against: 2, abstaining: 0 })
@@ -96,6 +97,26 @@ test "a grower signs with their name on the register, whatever their account is 
     coop.secretary.send(Server.links.unlink(account_id, coop.id("Luc Roux")))
     tab.reload()
     expect signatures_on(tab) == signatures
+  })
+}
+
+test "a secretary signs with the name that they have at the time, on the register or off it" {
+  play(() => {
+    coop = cooperative.planned()
+    coop.secretary.send(Server.growers.end_membership(coop.id("Flore")))
+    coop.open_doors()
+    (clerk, account_id) = invited("clerk", :secretary)
+    desk = Cooperative { ..coop, secretary: clerk }
+    desk.check_in(["Anne"])
+    coop.secretary.send(Server.links.link(account_id, coop.id("Flore")))
+    desk.check_in(["Bruno"])
+    coop.rename("Flore", "Flora")
+    desk.check_in(["Claire"])
+    coop.secretary.send(Server.links.unlink(account_id, coop.id("Flore")))
+    desk.check_in(["Denis"])
+
+    entries = coop.secretary.send(Server.journal.page(coop.meeting, none)).entries.reversed()
+    expect entries.map(it => it.recorded_by) == ["Admin", "clerk", "Flore", "Flora", "clerk"]
   })
 }
 

@@ -21,11 +21,7 @@ test "a motion's roll stays as it opened, whoever comes, goes or changes their c
     coop.check_in(["Bruno", "Claire"])
     coop.check_out("Denis")
     _ = enrolled(coop.secretary, "Gilles")
-    renaming = Edit.of(
-      GrowerDetails { name: "Flore", estate: "" },
-      GrowerDetails { name: "Flora", estate: "" },
-    )
-    _ = coop.secretary.send(Server.growers.update(coop.id("Flore"), renaming))
+    coop.rename("Flore", "Flora")
     coop.count(accounts, 2, 1)
     expect coop.roll_of(accounts) == frozen
     expect carried_on(coop.roll_of(coop.opened("New press"))) == ["Flora by Anne"]
