@@ -1,26 +1,14 @@
 # Notes
 
 ## Open questions
-The brief is silent on these. Each says what the app does until the owner decides otherwise.
-
-1. **Does a changed request keep its place in the queue?** No. It counts as newly filed and goes to the back, so that a later choice never takes a proxy from someone who asked earlier. Saving the same choices again keeps the place.
-2. **Does the carrying limit count the carrier's own vote?** No. A limit of 2 means two proxies, and so three votes.
-3. **May a motion open without a quorum?** No. For a second call, the secretary plans a meeting that needs none.
-4. **Who may see a grower's choices?** Only that grower and the secretaries, since a ranking of one's neighbors is delicate. Everyone sees who ends up carrying the vote.
-5. **Does the app take the votes?** No. The hall votes as it always has, and the secretary records the count. For a simple majority, abstentions count toward neither side, and a tie is rejected.
-6. **May a spouse or an employee be a proxy?** No. Only growers on the register may.
-7. **Should the screens be in French?** They're in English, like the brief.
-9. **Do requests carry over to a second call?** No. It's a new meeting, so a grower who doesn't file again isn't represented. The alternative is to copy the queue.
-11. **When is a result final?** At adjournment. Until then a correction can reverse it, even after later motions, and the journal keeps both counts. A motion that was opened by mistake can't be voided, and a count of nothing shows it as rejected.
-12. **Does attending end a request for good?** No. It's honored again when its grower leaves, which can leave a later request with no carrier. Nor can a carrier decline a vote.
-14. **Does a secretary lose that role with their membership?** No, since a secretary needn't be a grower. Until an admin demotes them, they can even restore their own membership.
+None.
 
 ## Rules that must always hold
 
 ### Who may see and do what
 - **A visitor** can only sign in or create an account.
 - **A newcomer,** whose account isn't linked to a current grower, sees nothing of the cooperative. A former member who isn't a secretary is only told that their membership has ended.
-- **A grower** sees the register, the meetings, who carries which votes, the quorum, the motions and the journal. They file, change and withdraw their own request, and nobody else's.
+- **A grower** sees the register, the meetings, who carries which votes, the quorum, the motions and the journal. They file, change and withdraw their own request, and nobody else's. Only that grower and the secretaries see its choices.
 - **A secretary** also keeps the register, links accounts to growers, plans and runs meetings, checks people in and out, and opens motions. They see every request, and can file one for a grower who hands it in on paper.
 - **An admin** is a secretary who also gives out roles.
 
@@ -44,6 +32,7 @@ The brief is silent on these. Each says what the app does until the owner decide
 - The doors open only on the meeting's own day in France.
 - Once the doors open, a meeting's day, starting time, quorum and carrying limit never change.
 - An adjourned meeting's roll is the hall's as it adjourned, and nothing about that meeting changes.
+- What's already on record keeps its result, its roll and its journal in every later release.
 - No membership ends while a meeting is in session, so nobody reaches a quorum by shortening the register.
 - The journal is only ever added to, and no grower can fill it.
 - An account that's linked to a grower signs the journal with that grower's name, and no entry's name changes afterward.
@@ -51,15 +40,22 @@ The brief is silent on these. Each says what the app does until the owner decide
 
 ## Other rules that people will notice
 - A request is for one meeting, and names one to five different members other than its grower. It can be filed, changed or withdrawn until the meeting is adjourned.
+- Only growers on the register may be proxies, so a spouse or an employee may not.
+- A changed request counts as newly filed, and goes to the back of the queue. Saving the same choices again keeps its place.
+- The carrying limit doesn't count the carrier's own vote. A limit of 2 means two proxies, and so three votes.
+- A second call is a new meeting, which the secretary plans with no quorum. Requests don't carry over to it, so a grower who doesn't file again isn't represented.
 - Once a grower's own changes have moved votes 20 times at one meeting, the secretary has to enter any further request. The grower can still withdraw one.
-- Votes are worked out afresh after every change. So a vote moves up when a better choice arrives, and a grower who leaves has their request honored again, in its old place. That can take a carrier from a later request.
+- Votes are worked out afresh after every change. So a vote moves up when a better choice arrives, and a grower who leaves has their request honored again, in its old place. That can take a carrier from a later request. A carrier can't decline a vote.
 - An earlier request is never moved to a lesser choice to make room for a later one.
 - Every member has one vote. The quorum counts members who are present or carried, and is rounded up.
+- The app doesn't take the votes. The hall votes as it always has, and the secretary records the count.
+- A simple majority is of the votes for and against, so 1 to 0 adopts on any roll. Abstentions count toward neither side, and a tie is rejected.
 - A two-thirds motion is adopted just when the votes for it are at least two thirds of all the votes on its frozen roll, in person and by proxy. Abstentions and votes not cast don't help it. From its opening, its page and its printed sheet say how many votes it needs.
 - A two-thirds motion that an earlier release opened goes by the old rule, also if its count is corrected: two thirds of the votes for and against. Its page says so.
 - Recording a motion's count closes it. The count may be short of the roll, and can be corrected until the meeting is adjourned. A meeting can't be adjourned while a motion is open.
+- A result is final at adjournment. Until then a correction can reverse it, even after later motions, and the journal keeps both counts. A motion that was opened by mistake can't be voided, and a count of nothing shows it as rejected.
 - A meeting can't be put on a day that has passed in France. Its doors open at any hour of its day, and after that it can't be canceled. On another day the refusal names the meeting's. One whose day was missed can be moved or canceled, and one that's in session carries on past midnight.
-- Once the doors open, an edit that changes the day, the time, the quorum or the limit is refused whole. The title and the place can be corrected until adjournment. "Open the doors?" states what it will fix.
+- Once the doors open, an edit that changes the day, the time, the quorum or the limit is refused whole. The title and the place can be corrected until adjournment. "Open the doors?" states what it will fix. A form that was open beforehand drops such a change once it's refused, so that saving again keeps just the title and the place.
 - A motion's frozen roll shows the date and the time at which it froze, in the reader's time zone, on screen and in print.
 - No grower can be given a name that reads like another's. Case, spacing, invisible marks and the style of a hyphen or an apostrophe make no difference, but an accent does.
 - A pasted list is refused if any line has something in a third column, which might be private.
@@ -67,4 +63,6 @@ The brief is silent on these. Each says what the app does until the owner decide
 - A grower who is added or restored during a meeting counts toward its quorum at once.
 - Ending a membership withdraws that grower's requests for coming meetings. Where others have named them, they're passed over as absent.
 - An entry is recorded by the name that its account's grower has on the register at that moment, even for a secretary or a former member. Any other account goes by its own name, and so does an entry that an earlier release wrote.
+- A secretary needn't be a grower, so that role outlasts a membership. Until an admin demotes them, they can even restore their own membership.
 - The journal mentions a request only when changing it moves a vote.
+- The screens are in English.
