@@ -1,5 +1,5 @@
 #!/usr/bin/env python3
-"""Takes the built server through a meeting of 1,000 growers, and checks the frozen roll."""
+"""Takes the built server through a meeting of 1,000 growers, and checks the roll and the result."""
 import datetime
 import json
 import os
@@ -77,7 +77,7 @@ def hold_meeting():
         call("hall/set_present", id=meeting, grower_id=grower, is_present=True)
     print(f"A check-in took {(time.monotonic() - started) / PRESENT * 1000:.1f} ms.")
 
-    wording = {"title": "Accounts", "text": "", "majority": "simple"}
+    wording = {"title": "Merger", "text": "", "majority": "two_thirds"}
     motion = call("motions/add", id=meeting, wording=wording)
     call("motions/open", id=meeting, seen=call("motions/list", id=meeting)[0])
     lines = call("motions/one", id=meeting, motion_id=motion)["roll"]["lines"]
@@ -85,6 +85,18 @@ def hold_meeting():
     expected = expected_carriers(queue, present)
     assert carriers == {grower: names[carrier] for grower, carrier in expected.items()}
     assert sum(line["votes"] for line in lines) == PRESENT + len(expected)
+
+    votes, counted = PRESENT + len(expected), None
+    needed = min(n for n in range(votes + 1) if 3 * n >= 2 * votes)
+    for in_favor in (needed - 1, needed):
+        tally = {"in_favor": in_favor, "against": 0, "abstaining": 0}
+        count = {"was": counted, "now": tally}
+        counted = call("motions/record_count", id=meeting, motion_id=motion, count=count)
+        opened = call("motions/list", id=meeting)[0]["opened"]
+        assert (opened["needed"], opened["is_adopted"]) == (needed, in_favor == needed)
+
+    entries = call("journal/page", id=meeting, before=None)["entries"]
+    assert [entry["recorded_by"] for entry in entries] == ["Admin"] * 50
 
 
 settings = {"ADMIN_EMAIL": "admin@example.com", "ADMIN_PASSWORD": "a-long-password"}
