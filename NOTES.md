@@ -8,8 +8,8 @@ None.
 ### Who may see and do what
 - **A visitor** can only sign in or create an account.
 - **A newcomer,** whose account isn't linked to a current grower, sees nothing of the cooperative. A former member who isn't a secretary is only told that their membership has ended.
-- **A grower** sees the register, the meetings, who carries which votes, the quorum, the motions and the journal. They file, change and withdraw their own request, and nobody else's. Only that grower and the secretaries see its choices.
-- **A secretary** also keeps the register, links accounts to growers, plans and runs meetings, checks people in and out, and opens motions. They see every request, and can file one for a grower who hands it in on paper.
+- **A grower** sees the register, the meetings, who carries which votes, the quorum, the motions and the journal. They file, change and withdraw their own request, and nobody else's. Only that grower and the secretaries see its choices. They also give their own instructions, and cast the votes that they hold.
+- **A secretary** also keeps the register, links accounts to growers, plans and runs meetings, checks people in and out, and opens motions. They see every request, and can file one for a grower who hands it in on paper. They see every instruction and vote, and can enter those for anyone.
 - **An admin** is a secretary who also gives out roles.
 
 ### Votes
@@ -26,6 +26,15 @@ None.
 - A motion opens only in session and with a quorum, and only one is open at a time. Once it's counted, it stays closed.
 - A count never has more votes than the motion's roll.
 - No two-thirds motion is adopted by less than two thirds of its frozen roll, unless it was opened under the old rule (below).
+
+### Motions by name
+- The count is just the sum of the motion's votes, with at most one for each member represented on its frozen roll. It's never typed.
+- A vote is cast only by its holder on that roll, by a secretary, or by its grower's instruction on that very wording.
+- A carried vote never goes against that instruction, and nobody can change or correct an instructed vote.
+- Only its grower or a secretary gives, changes or withdraws an instruction, and only until the motion opens. It never changes the queue, or who carries a vote.
+- Once the motion is closed, only a secretary changes a vote, and the journal records it.
+- Before the motion closes, a vote's direction is shown only to its grower, its holder and the secretaries. No grower is sent running totals for or against.
+- An instruction is shown only to its grower and the secretaries, unless it casts a vote. One that did nothing stays private for good, and is never printed.
 
 ### Records
 - A meeting is planned, then in session, then adjourned, and never goes back.
@@ -48,11 +57,19 @@ None.
 - Votes are worked out afresh after every change. So a vote moves up when a better choice arrives, and a grower who leaves has their request honored again, in its old place. That can take a carrier from a later request. A carrier can't decline a vote.
 - An earlier request is never moved to a lesser choice to make room for a later one.
 - Every member has one vote. The quorum counts members who are present or carried, and is rounded up.
-- The app doesn't take the votes. The hall votes as it always has, and the secretary records the count.
+- A motion is taken by show of hands or by name, and that's part of its wording. Show of hands is the default, and covers every motion that an earlier release saved. There the hall votes as it always has, and the secretary types the count.
+- On a motion by name, a vote's holder on the frozen roll is its grower if in person, or else its carrier. The holder or a secretary can cast, change or clear it until the motion closes, whoever has come or gone, and the latest choice stands. One choice for all of a holder's votes passes over the instructed ones.
+- A vote is marked as cast by its holder or as entered by a secretary, by who chose last. A secretary who casts a vote that they hold is its holder, but a correction is always a secretary's.
+- While a motion by name is open, a grower sees their own vote, those that they hold, and how many are cast in all. Once it's closed, every member sees how each vote went, who held it and how it was cast, on screen and in print.
+- The secretary is told how many votes aren't cast before closing, and those stay not cast. Votes that arrive meanwhile are counted. If clearing has left more uncast than the secretary was told, the closing is refused, and can be tried again. A vote that arrives after the closing is refused, even a secretary's.
+- An instruction is cast as the motion opens if its grower's vote is carried on the frozen roll. If they're in person or unrepresented, it does nothing.
+- Changing a motion's wording or removing it drops its instructions. The secretary is first told how many, and has to confirm again if that number changes. The journal records it, without names, even before the doors open. Canceling a meeting drops its instructions too, and its journal can no longer be read.
+- An instruction is refused unless the wording on its sender's screen is the motion's wording now.
+- The journal has a motion by name's opening, its count, and each correction, with whose vote it was, from what to what, and the new count. A correction can also be from or to "not cast". Casting a vote or giving an instruction adds nothing.
 - A simple majority is of the votes for and against, so 1 to 0 adopts on any roll. Abstentions count toward neither side, and a tie is rejected.
 - A two-thirds motion is adopted just when the votes for it are at least two thirds of all the votes on its frozen roll, in person and by proxy. Abstentions and votes not cast don't help it. From its opening, its page and its printed sheet say how many votes it needs.
 - A two-thirds motion that an earlier release opened goes by the old rule, also if its count is corrected: two thirds of the votes for and against. Its page says so.
-- Recording a motion's count closes it. The count may be short of the roll, and can be corrected until the meeting is adjourned. A meeting can't be adjourned while a motion is open.
+- Recording its count closes a motion by show of hands. The count may be short of the roll. That count, or the votes of a closed motion by name, can be corrected until the meeting is adjourned. A meeting can't be adjourned while a motion is open.
 - A result is final at adjournment. Until then a correction can reverse it, even after later motions, and the journal keeps both counts. A motion that was opened by mistake can't be voided, and a count of nothing shows it as rejected.
 - A meeting can't be put on a day that has passed in France. Its doors open at any hour of its day, and after that it can't be canceled. On another day the refusal names the meeting's. One whose day was missed can be moved or canceled, and one that's in session carries on past midnight.
 - Once the doors open, an edit that changes the day, the time, the quorum or the limit is refused whole. The title and the place can be corrected until adjournment. "Open the doors?" states what it will fix. A form that was open beforehand drops such a change once it's refused, so that saving again keeps just the title and the place.
@@ -61,7 +78,7 @@ None.
 - A pasted list is refused if any line has something in a third column, which might be private.
 - The page shows only secretaries who has an account, but that isn't secret: any grower's browser is sent it with the register.
 - A grower who is added or restored during a meeting counts toward its quorum at once.
-- Ending a membership withdraws that grower's requests for coming meetings. Where others have named them, they're passed over as absent.
+- Ending a membership withdraws that grower's requests and instructions for coming meetings. An adjourned meeting keeps its own, even on a motion that never opened. Where others have named them, they're passed over as absent.
 - An entry is recorded by the name that its account's grower has on the register at that moment, even for a secretary or a former member. Any other account goes by its own name, and so does an entry that an earlier release wrote.
 - A secretary needn't be a grower, so that role outlasts a membership. Until an admin demotes them, they can even restore their own membership.
 - The journal mentions a request only when changing it moves a vote.
