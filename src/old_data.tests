@@ -4,6 +4,9 @@
 //   an account named "Admin", and the two-thirds motion "Merger" was counted 4, 2, 4.
 // - "Distant meeting" is for a day in 2999, and is in session with six in the hall. Of its
 //   two-thirds motions, "Loan" is open and "Sale" is still to come.
+// old_data/january/ was saved by a build of commit ca31ca8, before motions were taken by name. Its
+// "January meeting" is in session, with seven growers and six votes on the roll. "Accounts" is
+// counted, "Loan" is open and "New press" is drafted.
 // A scene can't check a real password's hash, so it signs in as the admin that its start adds.
 import test_tabs { css }
 import server/scenarios
@@ -18,17 +21,20 @@ import ./state { MeetingDetails }
 
 with scenarios
 
-const first_log: [u8] = embed "old_data/state.0"
-const second_log: [u8] = embed "old_data/state.1"
-const log_end: [u8] = embed "old_data/state.end"
+const saved_files = embed "old_data/"
 
 const old_rule = "Its majority is of the votes for and against, as was the rule when it opened."
 
+fn saved_file(name: Str) -> List<u8> {
+  saved_files.first_where(file => file.0 == name)?.1 else panic("no such file")
+}
+
 fn play_at(title: Str, scene: fn(Cooperative)) {
+  folder = if title == "January meeting" { "january/" } else { "" }
   files: [(Str, [u8])] = [
-    ("data/state.0", first_log),
-    ("data/state.1", second_log),
-    ("data/state.end", log_end),
+    ("data/state.0", saved_file("{folder}state.0")),
+    ("data/state.1", saved_file("{folder}state.1")),
+    ("data/state.end", saved_file("{folder}state.end")),
   ]
 
   play_on(files, () => {
@@ -87,5 +93,16 @@ test "a motion that was open keeps the old rule, and one that was only drafted g
     coop.count(sale, 2, 1)
     expect coop.result_shown(tab, sale) == "Rejected" and not tab.is_visible(old_rule)
     expect tab.has_text(css(".motion"), "It needs 4 votes")
+  })
+}
+
+test "a counted motion keeps its result, and an open one takes a typed count" with test_tabs {
+  play_at("January meeting", coop => {
+    agenda = coop.secretary.send(Server.motions.list(coop.meeting))
+    (tab, accounts, loan) = (coop.secretary.open_tab("/"), agenda[0].id, agenda[1].id)
+    expect coop.result_shown(tab, accounts) == "Adopted"
+    expect tab.is_visible("3 for, 2 against, 1 abstaining")
+    coop.count(loan, 2, 4)
+    expect coop.result_shown(tab, loan) == "Rejected"
   })
 }

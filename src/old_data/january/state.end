@@ -1,0 +1,2 @@
+
+4203883328 12823 23 2 5881
