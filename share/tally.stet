@@ -8,6 +8,17 @@ pub fn Tally.total(self) -> Int { @in_favor + @against + @abstaining }
 
 expect Tally { in_favor: 1, against: 2, abstaining: 4 }.total() == 7
 
+pub table Direction | label: Str {
+  in_favor          | "For"
+  against           | "Against"
+  abstaining        | "Abstaining"
+}
+
+pub table Method | label: Str {
+  show_of_hands  | "By show of hands"
+  by_name        | "By name"
+}
+
 pub table Majority | label: Str {
   simple           | "Simple majority"
   two_thirds       | "Two-thirds majority"

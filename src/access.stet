@@ -3,10 +3,11 @@
 import calls
 import server/backend { Tx, User }
 import server/private_rows
+import ../share/tally { Direction }
 import ./growers
 import ./roles { Role }
 import ./roll { Roll }
-import ./state { Meeting, Request, State }
+import ./state { Meeting, Motion, Request, Source, State, Vote }
 
 // Someone who may see the cooperative's business. Only this module can make one. A secretary
 // needn't be a grower.
@@ -36,6 +37,16 @@ pub fn secretary(db: State, user: User) -> Viewer {
   found = viewer(db, user)
   if not found.is_secretary { fail calls.forbidden("Only the secretary can see that.") }
   found
+}
+
+// Passes a secretary, or this grower while they're a member. Call it first, since a refusal about
+// the meeting would tell a former member of it.
+pub fn check_acts_for(db: State, tx: Tx, grower_id: Str, refusal: Str) {
+  claim succeeds == (is_officer(tx.role) or is_account_of(db, tx.user_id, grower_id))
+
+  if tx.role >= Role.secretary.rank() { return }
+  if not db.speaks_for(tx.user_id, grower_id) { fail calls.forbidden(refusal) }
+  _ = growers.member(db, grower_id)
 }
 
 // ## Meetings
@@ -84,15 +95,7 @@ pub fn choices_to_change(db: State, tx: Tx, meeting_id: Str, grower_id: Str) -> 
   claim succeeds == may_change_request(db, tx, meeting_id, grower_id)
   claim if succeeds { result == db.named_by(meeting_id, grower_id) }
 
-  if tx.role < Role.secretary.rank() {
-    if not db.speaks_for(tx.user_id, grower_id) {
-      fail calls.forbidden("You can only name proxies for yourself.")
-    }
-
-    // This comes first, since a refusal about the meeting would tell a former member of it.
-    _ = growers.member(db, grower_id)
-  }
-
+  check_acts_for(db, tx, grower_id, "You can only name proxies for yourself.")
   _ = unfinished_meeting(db, meeting_id)
   request = db.requests.get((meeting_id, grower_id)) else return []
   on_their_behalf = Viewer { grower_id: Text(grower_id), is_secretary: false }
@@ -111,6 +114,28 @@ pub fn check_has_moves_left(db: State, tx: Tx, meeting_id: Str) {
       "You've moved your vote {max_own_moves} times at this meeting. Ask the secretary to enter this request."
     )
   }
+}
+
+// ## Votes by name
+
+pub fn Viewer.may_see_vote(self, motion: Motion, grower_id: Str) -> Bool {
+  @is_secretary
+    or motion.tally is not none
+    or @grower_id is some(own_id) and (own_id == grower_id or motion.holder_of(grower_id) == own_id)
+}
+
+// Returns none if the viewer may not see it.
+pub fn Viewer.direction_of(self, vote: Vote, motion: Motion) -> Direction? {
+  claim (result is not none) == @may_see_vote(motion, vote.direction.owner)
+
+  if not @may_see_vote(motion, vote.direction.owner) { return none }
+  vote.direction.read(private_rows.read_as(vote.direction.owner))
+}
+
+// Returns how the caller casts this holder's votes, if they may.
+pub fn casting_for(db: State, tx: Tx, holder_id: Str) -> Source {
+  check_acts_for(db, tx, holder_id, "You can only cast the votes that you hold.")
+  if db.speaks_for(tx.user_id, holder_id) { :holder } else { :secretary }
 }
 
 // ## The words that the claims use

@@ -2,6 +2,7 @@ import calls { Edit, Seen }
 import server/access_test { Customer }
 import server/scenarios { TestClient, anonymous }
 import server/two_worlds
+import ../share/terms { Terms }
 import ./account { joined, signed_in }
 import ./cooperative { Cooperative }
 import ./growers { enrolled }
@@ -13,6 +14,7 @@ import ./proxies
 import ./state { Wording }
 import ./motions
 import ./hall
+import ./votes
 
 // This fails if a user can see or change what's another's, or use what's only for staff. It finds
 // each export by itself.
@@ -25,6 +27,8 @@ test "each route keeps users apart" with scenarios {
     :shared("/_calls/meetings/list /_calls/meetings/one /_calls/hall/roll"),
     :shared("/_calls/motions/list /_calls/motions/one /_calls/journal/page"),
     :shared_input("/_calls/proxies/mine /_calls/proxies/file /_calls/proxies/withdraw", "id"),
+    :shared_input("/_calls/votes/poll /_calls/votes/cast", "id"),
+    :shared_input("/_calls/votes/poll /_calls/votes/cast", "motion_id"),
 
     // A grower may name anyone on the register.
     :shared_input("/_calls/proxies/file", "now"),
@@ -84,6 +88,8 @@ fn try_to_run_meeting(outsider: TestClient, coop: Cooperative) {
     outsider.post_call(Server.motions.open(id, motion)),
     outsider.post_call(Server.motions.remove(id, motion)),
     outsider.post_call(Server.motions.record_count(id, motion.value.id, Edit.of(none, none))),
+    outsider.post_call(Server.votes.close(id, motion.value.id, 6)),
+    outsider.post_call(coop.casting(motion.value.id, "Anne", ["Anne"], :against)),
     outsider.post_call(Server.hall.set_present(id, coop.id("Anne"), true)),
     outsider.post_call(coop.first_filing("Anne", ["Bruno"])),
   ]
@@ -100,7 +106,7 @@ const not_for_growers = """
   {not_for_newcomers} /_calls/growers/list /_calls/growers/own_id
   /_calls/meetings/list /_calls/meetings/one /_calls/motions/list /_calls/motions/one
   /_calls/hall/roll /_calls/proxies/mine /_calls/proxies/file /_calls/proxies/withdraw
-  /_calls/journal/page
+  /_calls/journal/page /_calls/votes/poll /_calls/votes/cast
   """
 
 const only_for_admins = """
@@ -129,6 +135,7 @@ fn set_up_users(name: Str) -> Customer {
   }
 
   grower.send(Server.proxies.withdraw(coming, grower_id, Seen.of(neighbors)))
+  vote_by_name(admin, grower, grower_id)
   Customer {
     people: [copy grower],
     staff: [copy admin, copy clerk],  // They may see every user's data.
@@ -138,6 +145,7 @@ fn set_up_users(name: Str) -> Customer {
       "/_calls/growers/* except /_calls/growers/list /_calls/growers/own_id",
       "/_calls/hall/set_present",
       "/_calls/proxies/queue",
+      "/_calls/votes/* except /_calls/votes/poll /_calls/votes/cast",
       "/_calls/motions/* except /_calls/motions/list /_calls/motions/one",
       "/_calls/meetings/* except /_calls/meetings/list /_calls/meetings/one",
     ],
@@ -150,4 +158,18 @@ fn set_up_users(name: Str) -> Customer {
     ],
     leavers: [(leaver, admin.new_call(Server.people.set_disabled(leaver_id, true)))],
   }
+}
+
+fn vote_by_name(admin: TestClient, grower: TestClient, grower_id: Text) {
+  meeting =
+    admin.send(Server.meetings.plan(details_for("2027-03-01", Terms { quorum: :second_call })))
+  coop = Cooperative {
+    secretary: admin,
+    meeting,
+    ids: Map.of([grower_id], id => (Text("own"), id)),
+  }
+
+  coop.open_doors()
+  coop.check_in(["own"])
+  grower.send(coop.casting(coop.opened_by_name("Loan"), "own", ["own"], :against))
 }

@@ -2,17 +2,19 @@
 import calls { Edit, ExportCall, Seen }
 import test_tabs { BrowserTab, css }
 import server/scenarios { TestClient }
-import ../share/tally { Majority, Tally, Votes }
+import ../share/tally { Direction, Majority, Tally, Votes }
 import ../share/terms { Terms }
 import ./account { signed_in }
 import ./growers
 import ./hall
+import ./journal
 import ./links { linked }
 import ./meetings { details_for, seen_meeting }
 import ./motions { Motion }
 import ./proxies
 import ./sheet { Sheet }
-import ./state { GrowerDetails, MeetingDetails, Title, UserName, Wording }
+import ./state { Event, GrowerDetails, MeetingDetails, Title, UserName, Wording }
+import ./votes { Poll }
 
 pub data Cooperative { secretary: TestClient, meeting: Text, ids: Map<Text, Text> }
 
@@ -52,6 +54,20 @@ pub fn with_quorum() -> Cooperative {
   coop = in_session()
   coop.file("Flore", ["Denis"])
   coop.check_in(["Anne", "Denis"])
+  coop
+}
+
+// Seven members, with Anne, Claire and Denis in the hall. Denis carries Flore and Bruno, Anne
+// carries Élise, and Gaston is unrepresented.
+pub fn with_six_votes() -> Cooperative {
+  details = details_for("2027-03-01", Terms { limit: 2, quorum: :half })
+  coop = founded("Anne\nBruno\nClaire\nDenis\nÉlise\nFlore\nGaston", details)
+  coop.file("Flore", ["Denis"])
+  coop.file("Bruno", ["Denis", "Anne"])
+  coop.file("Élise", ["Denis", "Anne"])
+  coop.file("Gaston", ["Flore"])
+  coop.open_doors()
+  coop.check_in(["Anne", "Claire", "Denis"])
   coop
 }
 
@@ -156,6 +172,57 @@ pub fn Cooperative.count(self, id: Str, in_favor: Votes, against: Votes, abstain
 
 pub fn Cooperative.roll_of(self, id: Str) -> Sheet {
   @secretary.send(Server.motions.one(@meeting, id)).roll else panic("it hasn't been opened")
+}
+
+pub fn Cooperative.proposed_by_name(self, title: Title, majority: Majority = :simple) -> Text {
+  wording = Wording { title, text: "It costs 80,000 euros.", majority, method: :by_name }
+  @secretary.send(Server.motions.add(@meeting, wording))
+}
+
+pub fn Cooperative.opened_by_name(self, title: Title) -> Text {
+  id = @proposed_by_name(title)
+  @open(id)
+  id
+}
+
+pub fn Cooperative.casting(
+  self,
+  id: Str,
+  holder: Str,
+  names: [Str],
+  direction: Direction?,
+) -> ExportCall<()> {
+  Server.votes.cast(@meeting, id, @id(holder), names.map(name => @id(name)), direction)
+}
+
+pub fn Cooperative.poll(self, id: Str, reader: TestClient) -> Poll {
+  reader.send(Server.votes.poll(@meeting, id)) else panic("it hasn't opened by name")
+}
+
+// The votes that this reader is sent, as in "Bruno against holder".
+pub fn Cooperative.votes_seen(self, id: Str, reader: TestClient) -> List<Text> {
+  @poll(id, reader).lines.map(line => match (line.direction, line.source) {
+    (some(direction), some(source)) => Text("{line.name} {direction.name} {source.name}")
+    (none, none) => line.name
+    else => panic("a vote has both or neither")
+  })
+}
+
+pub fn Cooperative.close(self, id: Str) {
+  shown = @poll(id, @secretary)
+  @secretary.send(Server.votes.close(@meeting, id, shown.votes - shown.cast))
+}
+
+// The count, and whether it adopts the motion.
+pub fn Cooperative.outcome(self, id: Str) -> (Int, Int, Int, Bool) {
+  motion = @seen_motion(id).value
+  count = motion.tally else panic("it hasn't been counted")
+  (count.in_favor, count.against, count.abstaining, motion.opened?.is_adopted == true)
+}
+
+// The journal's latest events, with the newest last.
+pub fn Cooperative.events(self) -> List<Event> {
+  @secretary.send(Server.journal.page(@meeting, none)).entries.reversed().map(entry => entry.event)
 }
 
 // The badge on a motion's page, which has to be the one in the list of motions too.

@@ -76,3 +76,11 @@ fn has_valid_rolls(before: State, after: State) -> Bool {
   after.motions.all_changes(before.motions, (_, _, now) => is_valid_roll(now?.opening?.roll))
     and after.meetings.all_changes(before.meetings, (_, _, now) => is_valid_roll(now?.last_roll))
 }
+
+// An opened motion never changes its roll or goes, so only the votes need looking at.
+fn has_valid_votes(before: State, after: State) -> Bool {
+  after.votes.all_changes(before.votes, (key, _, now) => {
+    vote = now else return true
+    vote.direction.owner == key.2 and after.holder_of(key) is not none
+  })
+}

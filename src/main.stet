@@ -17,8 +17,14 @@ import ./people
 import ./routes
 import ./state { database }
 
-// A grower's choices are only read for someone who may see them, or to work out a roll.
-claim never uses private_rows.read_as except [access.Viewer.choices_in, state.State.call_roll]
+// A grower's choices and votes are only read for someone who may see them, or to work out a roll or
+// a count.
+claim never uses private_rows.read_as except [
+  access.Viewer.choices_in,
+  access.Viewer.direction_of,
+  state.State.add_up,
+  state.State.call_roll,
+]
 
 fn main() {
   system.private_file_modes()  // so that this machine's other users can't read what it saves

@@ -1,4 +1,5 @@
-// A meeting's agenda. Opening a motion freezes its roll, and recording its count closes it.
+// A meeting's agenda. Opening a motion freezes its roll, and recording its count closes it. One
+// that's taken by name is closed in votes.stet instead.
 import calls { Edit, Seen }
 import server/backend { Staff, Tx, User }
 import ../share/tally { Tally }
@@ -103,6 +104,7 @@ export mutation record_count(
   // No more votes are counted than were on the frozen roll, and an abstention is one of them.
   claim if succeeds {
     db.motions.row((id, motion_id)) is some(counted)
+      and counted.wording.method is :show_of_hands
       and counted.tally is some(cast)
       and counted.opening is some(frozen)
       and cast.in_favor + cast.against + cast.abstaining <= frozen.roll.votes()
@@ -111,6 +113,10 @@ export mutation record_count(
   _ = access.meeting_in_session(db, id)
   motion = saved(db, id, motion_id)
   opening = motion.opening else fail calls.invalid("This motion hasn't been opened yet.")
+  if motion.wording.method is :by_name {
+    fail calls.invalid("This motion is taken by name, so its count is added up from the votes.")
+  }
+
   tally = count.over(motion.tally) else fail calls.invalid("Enter the count.")
   if tally.total() > opening.roll.votes() {
     fail calls.invalid(
@@ -134,7 +140,8 @@ pub fn check_none_is_open(db: State, meeting_id: Str) {
   }
 
   if db.motions.find(it => it.open, meeting_id) is some((_, motion)) {
-    fail calls.invalid("“{motion.wording.title}” is still open. Record its count first.")
+    remedy = if motion.wording.method is :by_name { "Close it" } else { "Record its count" }
+    fail calls.invalid("“{motion.wording.title}” is still open. {remedy} first.")
   }
 }
 
@@ -151,7 +158,7 @@ pub fn clear_agenda(edit db: State, meeting_id: Str) {
   }
 }
 
-fn saved(db: State, meeting_id: Str, motion_id: Str) -> state.Motion {
+pub fn saved(db: State, meeting_id: Str, motion_id: Str) -> state.Motion {
   db.motions.get((meeting_id, motion_id))
     else fail calls.not_found("That motion isn't on the agenda.")
 }

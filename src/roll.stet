@@ -62,6 +62,11 @@ pub fn Roll.counts_only_members(self) -> Bool {
 
 pub fn Roll.votes(self) -> Int { @present.size + @carriers.size }
 
+// Returns none for a grower who isn't represented.
+pub fn Roll.holder_of(self, grower_id: Str) -> Text? {
+  if @present.has(grower_id) { Text(grower_id) } else { @carriers.get(grower_id) }
+}
+
 pub fn Roll.needed(self) -> Int { @terms.quorum.needed(@names.size) }
 
 pub fn Roll.has_quorum(self) -> Bool { @votes() >= @needed() }

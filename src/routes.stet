@@ -13,6 +13,7 @@ import ./people
 import ./proxies
 import ./reset
 import ./state { database }
+import ./votes
 
 // To keep one user from filling the server, add `calls_per_tenant` (`stet doc OVERLOAD`).
 pub fn config() -> http.Config {
@@ -33,6 +34,7 @@ pub fn add(edit router: backend.Router) {
   people.add_routes(edit router)
   proxies.add_routes(edit router)
   reset.add_routes(edit router)
+  votes.add_routes(edit router)
   backend.add_sign_out(edit router, database)
   router.background(() => account_mail.send_codes(database))
   router.background(() => account_mail.send_links(database))

@@ -67,7 +67,12 @@ pub data Request {
 
 pub type MotionText = Text where it.char_count() <= 5_000, "Keep this to 5,000 characters."
 
-pub data Wording { title: Title, text: MotionText, majority: Majority = :simple }
+pub data Wording {
+  title: Title,
+  text: MotionText,
+  majority: Majority = :simple,
+  method: Method = :show_of_hands,
+}
 
 // What a two-thirds majority is taken of. Only old motions go by the votes for and against.
 pub type Base = for_and_against | whole_roll
@@ -83,6 +88,12 @@ fn fits_roll(count: Tally?, opening: Opening?) -> Bool {
   opening is some(opened) and counted.total() <= opened.roll.votes()
 }
 
+// Returns none unless the motion has opened by name, with this grower's vote on its roll.
+pub fn Motion.holder_of(self, grower_id: Str) -> Text? {
+  if @wording.method is not :by_name { return none }
+  (try @opening).roll.holder_of(grower_id)
+}
+
 // Both go by the meeting's id. A meeting has at most one motion that's still open.
 pub data MotionIndexes { ever_opened: store.Index<Text>, open: store.Index<Text> }
 
@@ -93,6 +104,14 @@ pub MotionIndexes is store.Indexes<(Text, Text), Motion> {
     if motion.tally is none { @open.add_unique(key.0) }
   }
 }
+
+// The ids of a meeting, its motion and a grower.
+pub type VoteKey = (Text, Text, Text)
+
+pub type Source = holder | secretary
+
+// The direction's owner is the grower whose vote it is.
+pub data Vote { direction: Private<Direction>, source: Source }
 
 // An event keeps names and titles as they were at the time.
 pub type Event =

@@ -136,6 +136,24 @@ pub State is saved_state.Stored {
       tx.keeps_rule("a motion's roll is the hall's as it opens", matches_hall(before, after))
     proved require kept_hall
 
+    kept_voters = tx.keeps_rule(
+      "a vote by name is cast in session, for someone on the frozen roll",
+      casts_on_frozen_roll(before, after),
+    )
+    proved require kept_voters
+
+    kept_holder = tx.keeps_rule(
+      "a vote is cast by its holder while the motion is open, or by a secretary",
+      casts_with_authority(before, after, tx.user_id, is_secretary),
+    )
+    proved require kept_holder
+
+    kept_sum = tx.keeps_rule(
+      "the count of a motion by name is the sum of its votes",
+      counts_its_votes(before, after),
+    )
+    proved require kept_sum
+
     // No mutation can make the rows invalid.
     if not tx.skips_proof {
       proved require if before.is_valid() { after.is_valid() }
@@ -163,6 +181,10 @@ pub State is saved_state.Stored {
     checks.guard_rule(
       "a saved roll is sound, and counts only members",
       has_valid_rolls(before, after),
+    )
+    checks.guard_rule(
+      "a vote is its grower's own, and is on its motion's roll",
+      has_valid_votes(before, after),
     )
 
     // Those checks let through only valid rows. The first two lines are steps toward the third.

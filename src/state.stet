@@ -4,6 +4,7 @@ part invariants
 part roll_call
 part rows
 part rules
+part vote_rules
 
 import time
 import unicode
@@ -11,7 +12,7 @@ import server/members
 import server/private_rows { Private }
 import server/saved_state
 import server/store
-import ../share/tally { Majority, Tally }
+import ../share/tally { Direction, Majority, Method, Tally, Votes }
 import ../share/terms { Terms }
 import ./allocation
 import ./france
@@ -31,6 +32,8 @@ pub type State {
 
   // By meeting and id, which puts each agenda in the order that it was written.
   pub motions: store.Table<(Text, Text), Motion, store.InMemory, MotionIndexes> = store.Table(),
+
+  pub votes: store.Table<VoteKey, Vote> = store.Table(),  // A vote that isn't cast has no row.
 
   // By meeting and id.
   pub journal: store.Table<(Text, Text), JournalEntry, store.InMemory, JournalIndexes> =
@@ -52,6 +55,18 @@ pub fn State.has_meeting_in_session(self) -> Bool {
 // How often this account has moved votes at a meeting by changing a request.
 pub fn State.moves_made(self, meeting_id: Str, account_id: Str) -> Int {
   @journal.count_by(it => it.request_changes, (meeting_id, account_id))
+}
+
+// The count of a motion by name. While that's open, no grower may be sent it.
+pub fn State.add_up(self, meeting_id: Str, motion_id: Str) -> Tally {
+  cast = @votes.all().under((meeting_id, motion_id)).values()
+  directions =
+    cast.filter_map(vote => vote.direction.read(private_rows.read_as(vote.direction.owner)))
+  Tally {
+    in_favor: directions.count(it => it is :in_favor),
+    against: directions.count(it => it is :against),
+    abstaining: directions.count(it => it is :abstaining),
+  }
 }
 
 pub const database = saved_state.Database<State>.new()

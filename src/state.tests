@@ -330,7 +330,97 @@ test "a motion's row can't hold a count that's larger than its roll, or that has
   expect not fits_roll(Tally { in_favor: 0, against: 0, abstaining: 0 }, none)
 }
 
+// ## Motions by name
+
+const by_name = Wording { title: "New press", text: "", method: :by_name }
+
+// Ann and Bo are in the hall, Bo carries Cy's vote, and Di is unrepresented.
+fn state_with_proxy() -> State {
+  var db = quorate_state()
+  db.growers.put("di", Grower { ..grower("di"), account_id: "di" })
+  choices: List<Text> = ["bo"]
+  db.requests.put(("agm", "cy"), Request {
+    number: 0,
+    filed_at: Moment.epoch(),
+    is_on_paper: false,
+    choices: Private("cy", choices),
+  })
+
+  db.motions.put(("agm", "1"), Motion { wording: by_name })
+  db
+}
+
+fn open_by_name(edit db: State) {
+  opening = Opening { at: Moment.epoch(), roll: db.call_roll("agm") }
+  db.motions.put(("agm", "1"), Motion { wording: by_name, opening })
+}
+
+fn voting_state() -> State {
+  var db = state_with_proxy()
+  open_by_name(edit db)
+  db
+}
+
+fn cast(edit db: State, grower_id: Str, source: Source, direction: Direction = :against) {
+  db.votes.put(("agm", "1", grower_id), Vote { direction: Private(grower_id, direction), source })
+}
+
+test "a vote by name is cast in session, for someone on the frozen roll" {
+  var voting = voting_state(), by_hands = state_with_proxy()
+  rule = "a vote by name is cast in session, for someone on the frozen roll"
+  open_motion(edit by_hands, by_hands.call_roll("agm"))
+  expect broken_rule(voting, secretary, db => cast(edit db, "cy", :secretary)) is none
+  expect broken_rule(voting, secretary, db => cast(edit db, "di", :secretary)) == rule
+
+  voting.meetings.put("agm", meeting_at(:adjourned))
+  expect broken_rule(
+    each(voting, by_hands, state_with_proxy()),
+    secretary,
+    db => cast(edit db, "cy", :secretary),
+  ) == rule
+}
+
+test "a vote is cast by its holder while the motion is open, or by a secretary" {
+  var voting = voting_state()
+  rule = "a vote is cast by its holder while the motion is open, or by a secretary"
+  expect broken_rule(voting, "bo", db => cast(edit db, "cy", :holder)) is none
+  expect broken_rule(voting, each("ann", "cy", secretary), db => cast(edit db, "cy", :holder))
+    == rule
+  expect broken_rule(voting, "bo", db => cast(edit db, "cy", :secretary)) == rule
+
+  cast(edit voting, "cy", :secretary)
+  expect broken_rule(voting, "cy", db => db.votes.remove(("agm", "1", "cy"))) == rule
+  set_count(edit voting, Tally { in_favor: 0, against: 1, abstaining: 0 })
+  expect broken_rule(voting, "bo", db => cast(edit db, "cy", :holder)) == rule
+}
+
+test "the count of a motion by name is the sum of its votes" {
+  var voting = voting_state()
+  cast(edit voting, "cy", :holder)
+  (sum, rule) = (
+    Tally { in_favor: 0, against: 1, abstaining: 0 },
+    "the count of a motion by name is the sum of its votes",
+  )
+  expect broken_rule(voting, secretary, db => set_count(edit db, sum)) is none
+  expect broken_rule(voting, secretary, db => set_count(edit db, Tally { ..sum, in_favor: 1 }))
+    == rule
+
+  set_count(edit voting, sum)
+  expect broken_rule(voting, secretary, db => cast(edit db, "ann", :secretary)) == rule
+  expect broken_rule(voting, secretary, db => db.votes.remove(("agm", "1", "cy"))) == rule
+}
+
 // ## Invariants
+
+test "a vote is its grower's own, and a start refuses one that's off the roll" {
+  var voting = voting_state()
+  borrowed = Vote { direction: Private("ann", Direction.against), source: :secretary }
+  expect broken_rule(voting, secretary, db => db.votes.put(("agm", "1", "cy"), borrowed))
+    == "a vote is its grower's own, and is on its motion's roll"
+
+  cast(edit voting, "di", :secretary)
+  expect not has_valid_votes(State {}, voting)
+}
 
 test "a request is its grower's own, and its meeting exists" {
   (planned, rule) =

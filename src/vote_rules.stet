@@ -1,0 +1,47 @@
+// The parts of `State.rules` that are about motions by name.
+part of state
+
+fn casts_on_frozen_roll(before: State, after: State) -> Bool {
+  after.votes.all_changes(before.votes, (key, _, _) => {
+    before.meetings.get(key.0)?.stage == :in_session and after.holder_of(key) is not none
+  })
+}
+
+// A vote also has to say truly which of them it came from.
+fn casts_with_authority(before: State, after: State, account_id: Str, is_secretary: Bool) -> Bool {
+  after.votes.all_changes(before.votes, (key, _, now) => {
+    as_holder = before.is_open(key)
+      and before.holder_of(key) is some(holder_id)
+      and before.speaks_for(account_id, holder_id)
+
+    match now?.source {
+      none => as_holder or is_secretary
+      some(:holder) => as_holder
+      some(:secretary) => is_secretary
+    }
+  })
+}
+
+// Either side of the sum can change.
+fn counts_its_votes(before: State, after: State) -> Bool {
+  after.motions.all_changes(before.motions, (key, _, _) => after.has_true_count(key.0, key.1))
+    and after.votes.all_changes(before.votes, (key, _, _) => after.has_true_count(key.0, key.1))
+}
+
+fn State.has_true_count(self, meeting_id: Str, motion_id: Str) -> Bool {
+  @motions.read((meeting_id, motion_id), motion => {
+    motion.wording.method is not :by_name
+      or motion.tally is none
+      or motion.tally == @add_up(meeting_id, motion_id)
+  }) != false
+}
+
+// These use `read`, since `get` would copy the motion's roll for each vote.
+fn State.holder_of(self, key: VoteKey) -> Text? {
+  try @motions.read((key.0, key.1), motion => motion.holder_of(key.2))
+}
+
+fn State.is_open(self, key: VoteKey) -> Bool {
+  @motions.read((key.0, key.1), motion => motion.opening is not none and motion.tally is none)
+    == true
+}
