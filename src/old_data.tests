@@ -18,6 +18,7 @@ import ./main { play_on }
 import ./meetings
 import ./motions
 import ./state { MeetingDetails }
+import ./votes { take_on_screens }
 
 with scenarios
 
@@ -96,13 +97,19 @@ test "a motion that was open keeps the old rule, and one that was only drafted g
   })
 }
 
-test "a counted motion keeps its result, and an open one takes a typed count" with test_tabs {
+test "saved motions are by show of hands, and a drafted one can be changed to by name"
+    with test_tabs {
+  set_time_limit(2m)
   play_at("January meeting", coop => {
     agenda = coop.secretary.send(Server.motions.list(coop.meeting))
     (tab, accounts, loan) = (coop.secretary.open_tab("/"), agenda[0].id, agenda[1].id)
     expect coop.result_shown(tab, accounts) == "Adopted"
     expect tab.is_visible("3 for, 2 against, 1 abstaining")
+    expect agenda.all(motion => motion.wording.method is :show_of_hands)
+    expect coop.secretary.send(coop.casting(loan, "Anne", ["Anne"], :against)) fails e
+      and e.message == "This motion is taken by show of hands."
     coop.count(loan, 2, 4)
     expect coop.result_shown(tab, loan) == "Rejected"
+    take_on_screens(coop, agenda[2].id)
   })
 }

@@ -11,7 +11,7 @@ import ../../src/motions { Motion }
 import ./layout { MoreMenu }
 import ./meeting_layout { MeetingLayout }
 import ./motion_forms { NewMotionDialog, RewordDialog }
-import ./motion_screen { MotionBadge, describe_count }
+import ./motion_screen { MotionBadge, describe_count, describe_majority }
 import ./quorum { QuorumBar }
 
 view AgendaScreen(id: Text) at "/meetings/{id}/motions" in MeetingLayout {
@@ -48,7 +48,7 @@ view AgendaScreen(id: Text) at "/meetings/{id}/motions" in MeetingLayout {
 }
 
 fn summary(motion: Motion) -> Text {
-  majority = motion.wording.majority.label
+  majority = describe_majority(motion.wording)
   opened = motion.opened else return majority
   if motion.tally is some(tally) { return "{majority} · {describe_count(tally, opened.votes)}" }
   "{majority} · {opened.votes.with_noun("vote", "votes")} on the roll at {locale.moment_time(opened.at)}"

@@ -1,7 +1,7 @@
 // The dialogs in which the secretary writes a motion and records its count.
 import editing { Draft }
 import widgets/dialog { AlertDialog }
-import ../../share/tally { Majority }
+import ../../share/tally { Majority, Method }
 import ../../src/motions { Motion }
 import ../../src/state { Wording }
 import ./layout { Field, FormButtons }
@@ -51,6 +51,12 @@ view WordingFields(edit wording: Draft<Wording>) {
     "Adopted by"
     <select value={edit @wording.majority}>
       for majority in Majority.all { <option value={majority.name}>{majority.label}</option> }
+    </select>
+  </label>
+  <label>
+    "Taken"
+    <select value={edit @wording.method}>
+      for method in Method.all { <option value={method.name}>{method.label}</option> }
     </select>
   </label>
 }

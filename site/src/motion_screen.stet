@@ -3,13 +3,18 @@ import icons { Icon }
 import locale
 import ../../share/tally { Tally }
 import ../../src/account
+import ../../src/growers
 import ../../src/meetings
 import ../../src/motions { Motion }
+import ../../src/state { Wording }
+import ../../src/votes { Poll }
+import ./ballots { CloseButton, HolderList, OwnBallot }
 import ./meeting_layout { MeetingLayout }
 import ./motion_forms { CountDialog }
 import ./quorum { QuorumCard }
 import ./roll_screen { describe_holding }
 import ./roll_table { RollTable }
+import ./vote_table { VoteTable }
 
 view MotionScreen(
   id: Text,
@@ -17,11 +22,29 @@ view MotionScreen(
 ) at "/meetings/{id}/motions/{motion_id}" in MeetingLayout {
   live meeting = await Server.meetings.one(id)
   live record = await Server.motions.one(id, motion_id)
+  live poll = await Server.votes.poll(id, motion_id)
+  live own_id = await Server.growers.own_id()
   live is_secretary = await Server.account.is_secretary()
   live may_count = @is_secretary and @meeting.stage is :in_session
 
   <title>{@record.motion.wording.title}</title>
-  <MotionCard meeting_id={id} motion={@record.motion} may_count={@may_count}/>
+  if @poll is some(poll) and not poll.is_closed and @own_id is some(own_id) {
+    <OwnBallot
+      meeting_id={id}
+      motion_id={motion_id}
+      title={@record.motion.wording.title}
+      poll={poll}
+      own_id={own_id}
+    />
+  }
+  <MotionCard meeting_id={id} motion={@record.motion} poll={@poll} may_count={@may_count}/>
+  if @poll is some(poll) {
+    if poll.is_closed {
+      <VoteTable lines={poll.lines}/>
+    } else if @is_secretary {
+      <HolderList meeting_id={id} motion_id={motion_id} poll={poll}/>
+    }
+  }
   if @record.motion.opened is some(opened) and @record.roll is some(frozen) {
     <div class="row spread">
       <hgroup>
@@ -46,12 +69,12 @@ view MotionScreen(
   }
 }
 
-view MotionCard(meeting_id: Text, motion: Motion, may_count: Bool) {
+view MotionCard(meeting_id: Text, motion: Motion, poll: Poll?, may_count: Bool) {
   var is_counting = false
 
   <div class="card stack motion">
     <div class="row spread">
-      <hgroup><h2>{motion.wording.title}</h2><p>{motion.wording.majority.label}</p></hgroup>
+      <hgroup><h2>{motion.wording.title}</h2><p>{describe_majority(motion.wording)}</p></hgroup>
       <MotionBadge motion={motion}/>
     </div>
     if not motion.wording.text.is_blank() { <p class="wording">{motion.wording.text}</p> }
@@ -64,7 +87,20 @@ view MotionCard(meeting_id: Text, motion: Motion, may_count: Bool) {
         <p>"Its majority is of the votes for and against, as was the rule when it opened."</p>
       }
       if motion.tally is some(count) { <p class="count">{describe_count(count, opened.votes)}</p> }
-      if may_count {
+      if poll is some(running) and not running.is_closed {
+        <p class="count">"{running.cast} of {running.votes.with_noun("vote", "votes")} cast"</p>
+        if may_count {
+          <div class="screen-only">
+            <CloseButton
+              meeting_id={meeting_id}
+              motion_id={motion.id}
+              title={motion.wording.title}
+              poll={running}
+            />
+          </div>
+        }
+      }
+      if may_count and motion.wording.method is :show_of_hands {
         <div class="screen-only">
           <button class.primary={motion.tally is none} on.click={@is_counting = true}>
             if motion.tally is none { "Record the count" } else { "Correct the count" }
@@ -92,6 +128,14 @@ pub view MotionBadge(motion: Motion) {
     <span class="badge warning">"Voting now"</span>
   } else {
     <span class="badge">"Not opened"</span>
+  }
+}
+
+pub fn describe_majority(wording: Wording) -> Text {
+  if wording.method is :by_name {
+    "{wording.majority.label}, by name"
+  } else {
+    wording.majority.label
   }
 }
 

@@ -1,0 +1,2 @@
+.directions { flex-wrap: nowrap }
+.directions [aria-pressed=true] { background: var(--primary); color: var(--primary-foreground) }
