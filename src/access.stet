@@ -132,6 +132,14 @@ pub fn Viewer.direction_of(self, vote: Vote, motion: Motion) -> Direction? {
   vote.direction.read(private_rows.read_as(vote.direction.owner))
 }
 
+// Any member may see a vote on a closed motion.
+pub fn published_direction(vote: Vote, motion: Motion) -> Direction {
+  require motion.tally is not none
+
+  anyone = Viewer { grower_id: none, is_secretary: false }
+  anyone.direction_of(vote, motion) else panic("the motion is closed")
+}
+
 // Returns how the caller casts this holder's votes, if they may.
 pub fn casting_for(db: State, tx: Tx, holder_id: Str) -> Source {
   check_acts_for(db, tx, holder_id, "You can only cast the votes that you hold.")

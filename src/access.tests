@@ -27,8 +27,11 @@ test "each route keeps users apart" with scenarios {
     :shared("/_calls/meetings/list /_calls/meetings/one /_calls/hall/roll"),
     :shared("/_calls/motions/list /_calls/motions/one /_calls/journal/page"),
     :shared_input("/_calls/proxies/mine /_calls/proxies/file /_calls/proxies/withdraw", "id"),
-    :shared_input("/_calls/votes/poll /_calls/votes/cast", "id"),
-    :shared_input("/_calls/votes/poll /_calls/votes/cast", "motion_id"),
+    :shared_input("/_calls/votes/cast", "id"),
+    :shared_input("/_calls/votes/cast", "motion_id"),
+
+    // Every member sees a closed motion's votes. Tests below see that an open one's stay secret.
+    :shared("/_calls/votes/poll"),
 
     // A grower may name anyone on the register.
     :shared_input("/_calls/proxies/file", "now"),
@@ -75,10 +78,41 @@ test "a neighbor can't tell whom a grower has named, beyond who carries the vote
   })
 }
 
+test "while a motion is open, nobody else can tell which way a holder cast a vote" with scenarios {
+  set_time_limit(5m)
+  two_worlds.run(play, worlds => {
+    coop = cooperative.with_six_votes()
+    (denis, outsiders) =
+      (coop.grower("Denis"), [coop.grower("Anne"), coop.grower("Bruno"), anonymous()])
+    _ = invited("gilles")
+    id = coop.opened_by_name("New press")
+    _ = worlds.secretly_either(
+      owner: denis,
+      outsiders: outsiders,
+      () => denis.post_call(coop.casting(id, "Denis", ["Denis", "Flore"], :in_favor)),
+      () => denis.post_call(coop.casting(id, "Denis", ["Denis", "Flore"], :against)),
+    )
+
+    for outsider in outsiders { try_to_learn_votes(outsider, coop, id) }
+  })
+}
+
+fn try_to_learn_votes(outsider: TestClient, coop: Cooperative, id: Str) {
+  _ = outsider.post_call(Server.votes.poll(coop.meeting, id))
+  _ = outsider.post_call(Server.motions.one(coop.meeting, id))
+  for holder in ["Anne", "Bruno", "Denis"] {
+    expect outsider.send(coop.casting(id, holder, ["Flore"], :against)) fails _
+  }
+
+  try_to_run_meeting(outsider, coop, name: "Flore")
+}
+
 // two_worlds can't make up arguments for these calls.
-fn try_to_run_meeting(outsider: TestClient, coop: Cooperative) {
+fn try_to_run_meeting(outsider: TestClient, coop: Cooperative, name: Str = "Anne") {
   (id, meeting) = (coop.meeting, seen_meeting(coop.secretary, coop.meeting))
   (details, motion) = (meeting.value.details, coop.seen_motion(coop.proposed("Accounts")))
+  _ = outsider.post_call(Server.motions.one(id, motion.value.id))
+  _ = outsider.post_call(Server.votes.poll(id, motion.value.id))
   replies = [
     outsider.post_call(Server.meetings.plan(details)),
     outsider.post_call(Server.meetings.update(id, Edit.of(details, details))),
@@ -89,9 +123,12 @@ fn try_to_run_meeting(outsider: TestClient, coop: Cooperative) {
     outsider.post_call(Server.motions.remove(id, motion)),
     outsider.post_call(Server.motions.record_count(id, motion.value.id, Edit.of(none, none))),
     outsider.post_call(Server.votes.close(id, motion.value.id, 6)),
-    outsider.post_call(coop.casting(motion.value.id, "Anne", ["Anne"], :against)),
-    outsider.post_call(Server.hall.set_present(id, coop.id("Anne"), true)),
-    outsider.post_call(coop.first_filing("Anne", ["Bruno"])),
+    outsider.post_call(
+      Server.votes.correct(id, motion.value.id, coop.id(name), Edit.of(none, none))
+    ),
+    outsider.post_call(coop.casting(motion.value.id, name, [name], :against)),
+    outsider.post_call(Server.hall.set_present(id, coop.id(name), true)),
+    outsider.post_call(coop.first_filing(name, ["Bruno"])),
   ]
 
   expect replies.all(reply => reply.status() is 401 | 403)
@@ -171,5 +208,8 @@ fn vote_by_name(admin: TestClient, grower: TestClient, grower_id: Text) {
 
   coop.open_doors()
   coop.check_in(["own"])
+  closed = coop.opened_by_name("Sale")
+  coop.close(closed)
+  coop.correct(closed, "own", :in_favor)
   grower.send(coop.casting(coop.opened_by_name("Loan"), "own", ["own"], :against))
 }

@@ -213,6 +213,11 @@ pub fn Cooperative.close(self, id: Str) {
   @secretary.send(Server.votes.close(@meeting, id, shown.votes - shown.cast))
 }
 
+pub fn Cooperative.correct(self, id: Str, name: Str, direction: Direction?) {
+  was = @poll(id, @secretary).lines.first_where(line => line.id == @id(name))?.direction
+  _ = @secretary.send(Server.votes.correct(@meeting, id, @id(name), Edit.of(was, direction)))
+}
+
 // The count, and whether it adopts the motion.
 pub fn Cooperative.outcome(self, id: Str) -> (Int, Int, Int, Bool) {
   motion = @seen_motion(id).value

@@ -113,6 +113,9 @@ pub type Source = holder | secretary
 // The direction's owner is the grower whose vote it is.
 pub data Vote { direction: Private<Direction>, source: Source }
 
+// A vote that isn't cast has no direction. `tally` is the new count.
+pub data Correction { title: Text, name: Text, from: Direction?, to: Direction?, tally: Tally }
+
 // An event keeps names and titles as they were at the time.
 pub type Event =
   | doors_opened
@@ -123,6 +126,7 @@ pub type Event =
   | motion_opened(title: Text)
   | counted(title: Text, tally: Tally)
   | adjourned
+  | vote_corrected(Correction)
 
 pub data JournalEntry {
   at: Moment,

@@ -1,5 +1,6 @@
-// The votes on a motion that's taken by name: casting them, and adding them up as it closes.
-import calls
+// The votes on a motion that's taken by name: casting them, adding them up as it closes, and
+// correcting them.
+import calls { Edit }
 import fields
 import extra/text_order
 import server/backend { Staff, Tx, User }
@@ -9,7 +10,7 @@ import ./access { Viewer }
 import ./journal
 import ./motions
 import ./roll { Roll }
-import ./state { Motion, Source, State, Vote, VoteKey }
+import ./state { Correction, Motion, Source, State, Vote, VoteKey }
 
 // One grower's vote. It has no direction and no source unless it's cast.
 pub data Line {
@@ -82,6 +83,35 @@ export mutation close(
 
   db.motions.put((id, motion_id), Motion { ..motion, tally })
   journal.record(edit db, edit tx, id, :counted(motion.wording.title, tally))
+}
+
+// This is apart from `cast`, so that a vote which arrives late isn't taken for a correction.
+export mutation correct(
+  _: Staff,
+  edit db: State,
+  edit tx: Tx,
+  id: Text,
+  motion_id: Text,
+  grower_id: Text,
+  direction: Edit<Direction?>,
+) -> Direction? {
+  motion = opened_by_name(db, id, motion_id)
+  if motion.tally is none { fail calls.invalid("This motion is still open.") }
+  if motion.holder_of(grower_id) is none {
+    fail calls.invalid("That vote isn't on this motion's roll.")
+  }
+
+  key: VoteKey = (id, motion_id, grower_id)
+  from = db.votes.get(key).map(vote => access.published_direction(vote, motion))
+  to = direction.over(from)
+  if to == from { return to }
+
+  set_vote(edit db, key, to, :secretary)
+  (title, name, tally) =
+    (motion.wording.title, frozen_roll(motion).name_of(grower_id), db.add_up(id, motion_id))
+  db.motions.put((id, motion_id), Motion { ..motion, tally })
+  journal.record(edit db, edit tx, id, :vote_corrected(Correction { title, name, from, to, tally }))
+  to
 }
 
 fn set_vote(edit db: State, key: VoteKey, direction: Direction?, source: Source) {

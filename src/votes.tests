@@ -134,6 +134,39 @@ test "a secretary who is a grower casts their own vote as its holder" {
   })
 }
 
+test "only a secretary corrects a vote, once the motion is closed and from what it now is" {
+  play(() => {
+    coop = cooperative.with_six_votes()
+    (claire, id) = (coop.grower("Claire"), coop.opened_by_name("New press"))
+    claire.send(coop.casting(id, "Claire", ["Claire"], :in_favor))
+    expect coop.correct(id, "Claire", :against) fails e
+      and e.message == "This motion is still open."
+    coop.close(id)
+    earlier = coop.events()
+
+    coop.correct(id, "Claire", :in_favor)
+    expect coop.events() == earlier and coop.votes_seen(id, claire)[2] == "Claire in_favor holder"
+    expect coop.correct(id, "Gaston", :against) fails e
+      and e.message == "That vote isn't on this motion's roll."
+    correcting = Server.votes.correct(
+      coop.meeting,
+      id,
+      coop.id("Claire"),
+      Edit.of(some(Direction.in_favor), some(Direction.against)),
+    )
+    expect claire.send(correcting) fails e and e.kind is :forbidden
+
+    // A later motion is open, and the corrected one stays closed.
+    _ = coop.opened_by_name("Loan")
+    coop.correct(id, "Claire", none)
+    expect coop.secretary.send(correcting) fails e and e.code == "changed_elsewhere"
+    expect coop.outcome(id) == (0, 0, 0, false) and coop.poll(id, claire).is_closed
+    tally = Tally { in_favor: 0, against: 0, abstaining: 0 }
+    correction = Correction { title: "New press", name: "Claire", from: :in_favor, to: none, tally }
+    expect coop.events() == earlier + [Event.motion_opened("Loan"), :vote_corrected(correction)]
+  })
+}
+
 // ## Through the page
 
 // The rows of the table inside `area`, with a bar between the cells.
@@ -212,5 +245,42 @@ test "holders vote on their phones, and the secretary enters the rest and closes
   play(() => {
     coop = cooperative.with_six_votes()
     take_on_screens(coop, coop.proposed("New press"))
+  })
+}
+
+test "the secretary corrects votes until adjournment, and the result and the journal follow"
+    with test_tabs {
+  play(() => {
+    coop = cooperative.with_six_votes()
+    id = coop.opened_by_name("New press")
+    coop.secretary.send(coop.casting(id, "Claire", ["Claire"], :in_favor))
+    coop.close(id)
+    address = "/meetings/{coop.meeting}/motions/{id}"
+    desk = coop.secretary.open_tab(address)
+    expect desk.is_visible("Adopted") and not desk.is_visible("Correct the count")
+    expect not coop.grower("Claire").open_tab(address).is_visible("Correct Claire's vote")
+    for (name, direction) in [("Anne", "against"), ("Claire", "")] {
+      desk.click("Correct {name}'s vote")
+      desk.type("It should be", direction)
+      desk.click("Save the correction")
+      expect desk.is_visible("Rejected")
+    }
+
+    expect rows_in(desk, ".vote-table", 4)[..3] == [
+      "Anne|Against|Anne|Entered by a secretary",
+      "Bruno|Not cast|Denis|",
+      "Claire|Not cast|Claire|",
+    ]
+    desk.click("Journal")
+    expect desk.texts(css(".journal strong"))[..2] == [
+      "Claire's vote on “New press” was corrected from “for” to “not cast”. The count is now 0 for, 1 against, 0 abstaining",
+      "Anne's vote on “New press” was corrected from “not cast” to “against”. The count is now 1 for, 1 against, 0 abstaining",
+    ]
+
+    coop.adjourn()
+    desk.visit(address)
+    expect not desk.is_visible("Correct Anne's vote")
+    expect coop.correct(id, "Anne", :in_favor) fails e
+      and e.message == "This meeting has been adjourned."
   })
 }

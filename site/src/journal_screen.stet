@@ -3,9 +3,10 @@ import icons { Icon }
 import locale
 import ../../src/journal { Entry }
 import ../../src/roll { Move }
-import ../../src/state { Event }
+import ../../src/state { Correction, Event }
 import ./meeting_layout { MeetingLayout }
 import ./motion_screen { describe_count }
+import ./vote_table { describe_direction }
 
 view JournalScreen(id: Text, before: Text? = none) at "/meetings/{id}/journal" in MeetingLayout {
   live found = await Server.journal.page(id, before)
@@ -46,7 +47,15 @@ fn describe_event(happened: Event) -> Text {
     :motion_opened(title) => "“{title}” opened, and its roll froze"
     :counted(title, count) => "“{title}” was counted: {describe_count(count, count.total())}"
     :adjourned => "The meeting was adjourned"
+    :vote_corrected(correction) => describe_correction(correction)
   }
+}
+
+fn describe_correction(made: Correction) -> Text {
+  (from, to) =
+    (describe_direction(made.from).lower_ascii(), describe_direction(made.to).lower_ascii())
+  "{made.name}'s vote on “{made.title}” was corrected from “{from}” to “{to}”. "
+    + "The count is now {describe_count(made.tally, made.tally.total())}"
 }
 
 pub fn describe_move(move: Move) -> Text {
@@ -65,7 +74,7 @@ fn icon_for(happened: Event) -> icons.Drawing {
     :left(_) => icons.log_out
     :request_changed(_) => icons.handshake
     :terms_changed(_) => icons.scale
-    :motion_opened(_) | :counted(_, _) => icons.gavel
+    :motion_opened(_) | :counted(_, _) | :vote_corrected(_) => icons.gavel
     :adjourned => icons.door_closed
   }
 }

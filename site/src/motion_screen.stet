@@ -40,7 +40,7 @@ view MotionScreen(
   <MotionCard meeting_id={id} motion={@record.motion} poll={@poll} may_count={@may_count}/>
   if @poll is some(poll) {
     if poll.is_closed {
-      <VoteTable lines={poll.lines}/>
+      <VoteTable meeting_id={id} motion_id={motion_id} lines={poll.lines} may_correct={@may_count}/>
     } else if @is_secretary {
       <HolderList meeting_id={id} motion_id={motion_id} poll={poll}/>
     }
