@@ -2,7 +2,7 @@
 // asks here, and doesn't test the user itself.
 import calls
 import server/backend { Tx, User }
-import server/private_rows
+import server/private_rows { Private }
 import ../share/tally { Direction }
 import ./growers
 import ./roles { Role }
@@ -117,6 +117,14 @@ pub fn check_has_moves_left(db: State, tx: Tx, meeting_id: Str) {
 }
 
 // ## Votes by name
+
+// Returns none if the viewer may not see it.
+pub fn Viewer.instruction_in(self, saved: Private<Direction>) -> Direction? {
+  claim (result is not none) == (@is_secretary or @grower_id == saved.owner)
+
+  if not @is_secretary and @grower_id != saved.owner { return none }
+  saved.read(private_rows.read_as(saved.owner))
+}
 
 pub fn Viewer.may_see_vote(self, motion: Motion, grower_id: Str) -> Bool {
   @is_secretary

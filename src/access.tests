@@ -2,6 +2,7 @@ import calls { Edit, Seen }
 import server/access_test { Customer }
 import server/scenarios { TestClient, anonymous }
 import server/two_worlds
+import ../share/tally { Direction }
 import ../share/terms { Terms }
 import ./account { joined, signed_in }
 import ./cooperative { Cooperative }
@@ -14,6 +15,7 @@ import ./proxies
 import ./state { Wording }
 import ./motions
 import ./hall
+import ./instructions
 import ./votes
 
 // This fails if a user can see or change what's another's, or use what's only for staff. It finds
@@ -27,8 +29,8 @@ test "each route keeps users apart" with scenarios {
     :shared("/_calls/meetings/list /_calls/meetings/one /_calls/hall/roll"),
     :shared("/_calls/motions/list /_calls/motions/one /_calls/journal/page"),
     :shared_input("/_calls/proxies/mine /_calls/proxies/file /_calls/proxies/withdraw", "id"),
-    :shared_input("/_calls/votes/cast", "id"),
-    :shared_input("/_calls/votes/cast", "motion_id"),
+    :shared_input("/_calls/votes/cast /_calls/instructions/*", "id"),
+    :shared_input("/_calls/votes/cast /_calls/instructions/*", "motion_id"),
 
     // Every member sees a closed motion's votes. Tests below see that an open one's stay secret.
     :shared("/_calls/votes/poll"),
@@ -97,7 +99,62 @@ test "while a motion is open, nobody else can tell which way a holder cast a vot
   })
 }
 
+test "until a motion opens, nobody else can tell that a grower has given an instruction"
+    with scenarios {
+  set_time_limit(5m)
+  two_worlds.run(play, worlds => {
+    coop = cooperative.with_six_votes()
+    (flore, denis, id) =
+      (coop.grower("Flore"), coop.grower("Denis"), coop.proposed_by_name("Merger"))
+    _ = invited("gilles")
+    instructing = coop.instructing(id, "Flore", :against)
+    _ = worlds.secretly(owner: flore, outsiders: [denis], () => flore.post_call(instructing))
+    try_to_learn_votes(denis, coop, id)
+  })
+}
+
+test "while a motion is open, only its holder can tell that a vote was instructed" with scenarios {
+  set_time_limit(5m)
+  two_worlds.run(play, worlds => {
+    coop = cooperative.with_six_votes()
+    (flore, bruno, id) =
+      (coop.grower("Flore"), coop.grower("Bruno"), coop.proposed_by_name("Merger"))
+    _ = invited("gilles")
+    (instructing, other) =
+      (coop.instructing(id, "Flore", :against), coop.instructing(id, "Élise", :in_favor))
+    _ = worlds.secretly_either(
+      owner: flore,
+      outsiders: [bruno],
+      () => flore.post_call(instructing),
+      () => coop.secretary.post_call(other),
+    )
+    coop.open(id)
+    try_to_learn_votes(bruno, coop, id)
+  })
+}
+
+test "an instruction that did nothing stays private once the motion has closed" with scenarios {
+  set_time_limit(5m)
+  two_worlds.run(play, worlds => {
+    coop = cooperative.with_six_votes()
+    (claire, denis, id) =
+      (coop.grower("Claire"), coop.grower("Denis"), coop.proposed_by_name("Merger"))
+    _ = invited("gilles")
+    (in_person, unrepresented) =
+      (coop.instructing(id, "Claire", :against), coop.instructing(id, "Gaston", :against))
+    _ = worlds.secretly(owner: claire, outsiders: [denis], () => {
+      coop.secretary.send(unrepresented)
+      claire.post_call(in_person)
+    })
+
+    coop.open(id)
+    coop.close(id)
+    try_to_learn_votes(denis, coop, id)
+  })
+}
+
 fn try_to_learn_votes(outsider: TestClient, coop: Cooperative, id: Str) {
+  _ = outsider.post_call(Server.instructions.list(coop.meeting, id))
   _ = outsider.post_call(Server.votes.poll(coop.meeting, id))
   _ = outsider.post_call(Server.motions.one(coop.meeting, id))
   for holder in ["Anne", "Bruno", "Denis"] {
@@ -113,6 +170,7 @@ fn try_to_run_meeting(outsider: TestClient, coop: Cooperative, name: Str = "Anne
   (details, motion) = (meeting.value.details, coop.seen_motion(coop.proposed("Accounts")))
   _ = outsider.post_call(Server.motions.one(id, motion.value.id))
   _ = outsider.post_call(Server.votes.poll(id, motion.value.id))
+  _ = outsider.post_call(Server.instructions.list(id, motion.value.id))
   replies = [
     outsider.post_call(Server.meetings.plan(details)),
     outsider.post_call(Server.meetings.update(id, Edit.of(details, details))),
@@ -126,6 +184,7 @@ fn try_to_run_meeting(outsider: TestClient, coop: Cooperative, name: Str = "Anne
     outsider.post_call(
       Server.votes.correct(id, motion.value.id, coop.id(name), Edit.of(none, none))
     ),
+    outsider.post_call(coop.instructing(motion.value.id, name, :against)),
     outsider.post_call(coop.casting(motion.value.id, name, [name], :against)),
     outsider.post_call(Server.hall.set_present(id, coop.id(name), true)),
     outsider.post_call(coop.first_filing(name, ["Bruno"])),
@@ -144,6 +203,7 @@ const not_for_growers = """
   /_calls/meetings/list /_calls/meetings/one /_calls/motions/list /_calls/motions/one
   /_calls/hall/roll /_calls/proxies/mine /_calls/proxies/file /_calls/proxies/withdraw
   /_calls/journal/page /_calls/votes/poll /_calls/votes/cast
+  /_calls/instructions/list /_calls/instructions/give
   """
 
 const only_for_admins = """
@@ -208,6 +268,8 @@ fn vote_by_name(admin: TestClient, grower: TestClient, grower_id: Text) {
 
   coop.open_doors()
   coop.check_in(["own"])
+  drafted = coop.proposed_by_name("Merger")
+  for direction in Direction.all { grower.send(coop.instructing(drafted, "own", direction)) }
   closed = coop.opened_by_name("Sale")
   coop.close(closed)
   coop.correct(closed, "own", :in_favor)

@@ -7,6 +7,7 @@ import ../share/terms { Terms }
 import ./account { signed_in }
 import ./growers
 import ./hall
+import ./instructions
 import ./journal
 import ./links { linked }
 import ./meetings { details_for, seen_meeting }
@@ -193,6 +194,19 @@ pub fn Cooperative.casting(
   direction: Direction?,
 ) -> ExportCall<()> {
   Server.votes.cast(@meeting, id, @id(holder), names.map(name => @id(name)), direction)
+}
+
+pub fn Cooperative.instructing(self, id: Str, name: Str, direction: Direction?) -> ExportCall<()> {
+  wording = Seen.of(@seen_motion(id).value.wording)
+  Server.instructions.give(@meeting, id, @id(name), wording, direction)
+}
+
+// The instructions that this reader is sent, as in "Flore against".
+pub fn Cooperative.instructions_seen(self, id: Str, reader: TestClient) -> List<Text> {
+  given = reader.send(Server.instructions.list(@meeting, id))
+  @ids.keys().filter_map(name => {
+    given.first_where(it => it.grower_id == @id(name)).map(it => Text("{name} {it.direction.name}"))
+  })
 }
 
 pub fn Cooperative.poll(self, id: Str, reader: TestClient) -> Poll {

@@ -5,6 +5,7 @@ import unicode
 import extra/text_order
 import server/backend { Staff, Tx, User }
 import ./access
+import ./instructions
 import ./state { GrowerDetails, State }
 
 pub data Grower { key id: Text, details: GrowerDetails, has_account: Bool, is_member: Bool }
@@ -67,6 +68,7 @@ export mutation end_membership(_: Staff, edit db: State, id: Text) {
     if db.meetings.get(meeting_id)?.stage == :planned { db.requests.remove((meeting_id, id)) }
   }
 
+  instructions.withdraw_all(edit db, id)
   db.growers.put(id, state.Grower { ..grower, is_member: false })
 }
 

@@ -84,3 +84,19 @@ fn has_valid_votes(before: State, after: State) -> Bool {
     vote.direction.owner == key.2 and after.holder_of(key) is not none
   })
 }
+
+// `State.rules` has a motion's instructions go when it's reworded or removed.
+fn has_valid_instructions(before: State, after: State) -> Bool {
+  are_valid = after.instructions.all_changes(before.instructions, (key, _, now) => {
+    instruction = now else return true
+    instruction.owner == key.2
+      and after.motions.read((key.0, key.1), motion => motion.wording.method) == :by_name
+      and (after.is_adjourned(key.0) or after.is_member(key.2))
+  })
+
+  are_valid and after.growers.all_changes(before.growers, (grower_id, _, _) => {
+    after.is_member(grower_id) or after.motions.all().keys().all(key => {
+      after.is_adjourned(key.0) or not after.instructions.has((key.0, key.1, grower_id))
+    })
+  })
+}

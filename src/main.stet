@@ -17,11 +17,12 @@ import ./people
 import ./routes
 import ./state { database }
 
-// A grower's choices and votes are only read for someone who may see them, or to work out a roll or
-// a count.
+// A grower's choices, instructions and votes are only read for someone who may see them, or to work
+// out a roll or a count.
 claim never uses private_rows.read_as except [
   access.Viewer.choices_in,
   access.Viewer.direction_of,
+  access.Viewer.instruction_in,
   state.State.add_up,
   state.State.call_roll,
 ]

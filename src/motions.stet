@@ -4,6 +4,7 @@ import calls { Edit, Seen }
 import server/backend { Staff, Tx, User }
 import ../share/tally { Tally }
 import ./access
+import ./instructions
 import ./journal
 import ./sheet { Sheet }
 import ./state { State, Wording }
@@ -61,7 +62,9 @@ export mutation reword(
   motion_id: Text,
   wording: Edit<Wording>,
 ) -> Wording {
-  edited = wording.over(unopened(db, id, motion_id).wording)
+  current = unopened(db, id, motion_id).wording
+  edited = wording.over(current)
+  if edited != current { instructions.drop_all(edit db, id, motion_id) }
   db.motions.put((id, motion_id), state.Motion { wording: edited })
   edited
 }
@@ -69,6 +72,7 @@ export mutation reword(
 export mutation remove(_: Staff, edit db: State, id: Text, seen: Seen<Motion>) {
   motion_id = seen.value.id
   seen.check_unchanged(shown(motion_id, unopened(db, id, motion_id)))
+  instructions.drop_all(edit db, id, motion_id)
   db.motions.remove((id, motion_id))
 }
 
@@ -89,6 +93,7 @@ export mutation open(_: Staff, edit db: State, edit tx: Tx, id: Text, seen: Seen
 
   opening = state.Opening { at: tx.now, roll, two_thirds_of: :whole_roll }
   db.motions.put((id, motion_id), state.Motion { wording: motion.wording, opening })
+  if motion.wording.method is :by_name { instructions.carry_out(edit db, id, motion_id, roll) }
   journal.record(edit db, edit tx, id, :motion_opened(motion.wording.title))
 }
 
@@ -151,10 +156,12 @@ pub fn has_any_opened(db: State, meeting_id: Str) -> Bool {
   db.motions.count_by(it => it.ever_opened, meeting_id) > 0
 }
 
-// Removes the motions that haven't been opened.
+// Removes the motions that haven't been opened, with their instructions.
 pub fn clear_agenda(edit db: State, meeting_id: Str) {
   for key in db.motions.all().under(meeting_id).keys() {
-    if db.motions.get(key)?.opening is none { db.motions.remove(key) }
+    if db.motions.get(key)?.opening is not none { continue }
+    instructions.drop_all(edit db, key.0, key.1)
+    db.motions.remove(key)
   }
 }
 
@@ -163,7 +170,7 @@ pub fn saved(db: State, meeting_id: Str, motion_id: Str) -> state.Motion {
     else fail calls.not_found("That motion isn't on the agenda.")
 }
 
-fn unopened(db: State, meeting_id: Str, motion_id: Str) -> state.Motion {
+pub fn unopened(db: State, meeting_id: Str, motion_id: Str) -> state.Motion {
   _ = access.unfinished_meeting(db, meeting_id)
   motion = saved(db, meeting_id, motion_id)
   if motion.opening is not none { fail calls.invalid("This motion has already been opened.") }

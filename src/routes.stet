@@ -5,6 +5,7 @@ import ./account
 import ./account_mail
 import ./growers
 import ./hall
+import ./instructions
 import ./journal
 import ./links
 import ./meetings
@@ -27,6 +28,7 @@ pub fn add(edit router: backend.Router) {
   account.add_routes(edit router)
   growers.add_routes(edit router)
   hall.add_routes(edit router)
+  instructions.add_routes(edit router)
   journal.add_routes(edit router)
   links.add_routes(edit router)
   meetings.add_routes(edit router)

@@ -108,7 +108,7 @@ pub MotionIndexes is store.Indexes<(Text, Text), Motion> {
 // The ids of a meeting, its motion and a grower.
 pub type VoteKey = (Text, Text, Text)
 
-pub type Source = holder | secretary
+pub type Source = holder | secretary | instruction
 
 // The direction's owner is the grower whose vote it is.
 pub data Vote { direction: Private<Direction>, source: Source }

@@ -154,6 +154,30 @@ pub State is saved_state.Stored {
     )
     proved require kept_sum
 
+    kept_own_instruction = tx.keeps_rule(
+      "only a member or a secretary changes that member's instruction",
+      gives_own_instructions(before, after, tx.user_id, is_secretary),
+    )
+    proved require kept_own_instruction
+
+    kept_deadline = tx.keeps_rule(
+      "an instruction changes only until its motion opens, or its meeting adjourns",
+      instructs_beforehand(before, after),
+    )
+    proved require kept_deadline
+
+    kept_wording = tx.keeps_rule(
+      "an instruction doesn't outlast the wording that it was given on",
+      drops_stale_instructions(before, after),
+    )
+    proved require kept_wording
+
+    kept_instructions = tx.keeps_rule(
+      "a carried vote goes as its grower instructed",
+      follows_instructions(before, after),
+    )
+    proved require kept_instructions
+
     // No mutation can make the rows invalid.
     if not tx.skips_proof {
       proved require if before.is_valid() { after.is_valid() }
@@ -185,6 +209,10 @@ pub State is saved_state.Stored {
     checks.guard_rule(
       "a vote is its grower's own, and is on its motion's roll",
       has_valid_votes(before, after),
+    )
+    checks.guard_rule(
+      "an instruction is a member's own, on a motion by name",
+      has_valid_instructions(before, after),
     )
 
     // Those checks let through only valid rows. The first two lines are steps toward the third.

@@ -33,6 +33,9 @@ pub type State {
   // By meeting and id, which puts each agenda in the order that it was written.
   pub motions: store.Table<(Text, Text), Motion, store.InMemory, MotionIndexes> = store.Table(),
 
+  // Their owner is the grower. They're kept once the motion opens, whether or not they cast a vote.
+  pub instructions: store.Table<VoteKey, Private<Direction>> = store.Table(),
+
   pub votes: store.Table<VoteKey, Vote> = store.Table(),  // A vote that isn't cast has no row.
 
   // By meeting and id.

@@ -410,7 +410,71 @@ test "the count of a motion by name is the sum of its votes" {
   expect broken_rule(voting, secretary, db => db.votes.remove(("agm", "1", "cy"))) == rule
 }
 
+fn instruct(edit db: State, grower_id: Str, direction: Direction = :against) {
+  db.instructions.put(("agm", "1", grower_id), Private(grower_id, direction))
+}
+
+test "only a member or a secretary changes that member's instruction" {
+  var drafted = state_with_proxy()
+  rule = "only a member or a secretary changes that member's instruction"
+  expect broken_rule(drafted, each("ann", secretary), db => instruct(edit db, "ann")) is none
+  expect broken_rule(drafted, "bo", db => instruct(edit db, "ann")) == rule
+  strike_off_ann(edit drafted)
+  expect broken_rule(drafted, secretary, db => instruct(edit db, "ann")) == rule
+}
+
+test "an instruction changes only until its motion opens, or its meeting adjourns" {
+  var shelved = state_with_proxy()
+  shelved.meetings.put("agm", meeting_at(:adjourned))
+  expect broken_rule(each(shelved, voting_state()), "ann", db => instruct(edit db, "ann"))
+    == "an instruction changes only until its motion opens, or its meeting adjourns"
+}
+
+test "an instruction doesn't outlast the wording that it was given on" {
+  var drafted = state_with_proxy()
+  instruct(edit drafted, "cy")
+  rule = "an instruction doesn't outlast the wording that it was given on"
+  reworded = Motion { wording: Wording { ..by_name, text: "It costs more." } }
+  expect broken_rule(drafted, secretary, db => db.motions.put(("agm", "1"), reworded)) == rule
+  expect broken_rule(drafted, secretary, db => db.motions.remove(("agm", "1"))) == rule
+}
+
+fn open_with_vote(edit db: State, grower_id: Str, direction: Direction) {
+  open_by_name(edit db)
+  cast(edit db, grower_id, :instruction, direction: direction)
+}
+
+test "a carried vote goes as its grower instructed, and no other is marked as instructed" {
+  var voting = state_with_proxy()
+  for id in ["ann", "cy"] { instruct(edit voting, id) }
+  rule = "a carried vote goes as its grower instructed"
+  expect broken_rule(voting, secretary, db => open_with_vote(edit db, "cy", :against)) is none
+  expect broken_rule(voting, secretary, db => open_with_vote(edit db, "cy", :in_favor)) == rule
+  expect broken_rule(voting, secretary, open_by_name) == rule
+
+  open_with_vote(edit voting, "cy", :against)
+  expect broken_rule(voting, "bo", db => cast(edit db, "cy", :holder)) == rule
+  expect broken_rule(voting, secretary, db => db.votes.remove(("agm", "1", "cy"))) == rule
+  expect broken_rule(voting, secretary, db => cast(edit db, each("ann", "bo"), :instruction))
+    == rule
+}
+
 // ## Invariants
+
+test "an instruction is a member's own, on a motion by name" {
+  var planned = sample_state(:planned)
+  rule = "an instruction is a member's own, on a motion by name"
+  expect broken_rule(planned, "ann", db => instruct(edit db, "ann")) == rule
+  planned.motions.put(("agm", "1"), Motion { wording: Wording { title: "Loan", text: "" } })
+  expect broken_rule(planned, "ann", db => instruct(edit db, "ann")) == rule
+
+  planned.motions.put(("agm", "1"), Motion { wording: by_name })
+  borrowed = Private("bo", Direction.against)
+  expect broken_rule(planned, "ann", db => db.instructions.put(("agm", "1", "ann"), borrowed))
+    == rule
+  instruct(edit planned, "ann")
+  expect broken_rule(planned, secretary, strike_off_ann) == rule
+}
 
 test "a vote is its grower's own, and a start refuses one that's off the roll" {
   var voting = voting_state()

@@ -62,6 +62,8 @@ export mutation cast(
       fail calls.forbidden("A vote can only be cast by its holder on this motion's roll.")
     }
 
+    // This comes second, so that only the holder and the secretaries learn of an instruction.
+    check_not_instructed(db, motion, (id, motion_id, grower_id))
     set_vote(edit db, (id, motion_id, grower_id), direction, source)
   }
 }
@@ -102,6 +104,7 @@ export mutation correct(
   }
 
   key: VoteKey = (id, motion_id, grower_id)
+  check_not_instructed(db, motion, key)
   from = db.votes.get(key).map(vote => access.published_direction(vote, motion))
   to = direction.over(from)
   if to == from { return to }
@@ -112,6 +115,13 @@ export mutation correct(
   db.motions.put((id, motion_id), Motion { ..motion, tally })
   journal.record(edit db, edit tx, id, :vote_corrected(Correction { title, name, from, to, tally }))
   to
+}
+
+fn check_not_instructed(db: State, motion: Motion, key: VoteKey) {
+  if frozen_roll(motion).carriers.has(key.2) and db.instructions.has(key) {
+    name = frozen_roll(motion).name_of(key.2)
+    fail calls.invalid("{name}'s vote was cast as instructed, and can't be changed.")
+  }
 }
 
 fn set_vote(edit db: State, key: VoteKey, direction: Direction?, source: Source) {

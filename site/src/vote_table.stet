@@ -101,6 +101,7 @@ fn describe_source(line: Line) -> Text {
   match line.source {
     some(:holder) => "Cast by {line.holder}"
     some(:secretary) => "Entered by a secretary"
+    some(:instruction) => "Instructed"
     none => ""
   }
 }

@@ -1,0 +1,70 @@
+// How growers want their votes to go on a motion by name, if someone else comes to carry them.
+import calls { Seen }
+import server/backend { Tx, User }
+import server/private_rows { Private }
+import ../share/tally { Direction }
+import ./access
+import ./growers
+import ./motions
+import ./roll { Roll }
+import ./state { State, Vote, Wording }
+
+pub data Instruction { key grower_id: Text, direction: Direction }
+
+// A secretary is sent them all, and a grower just their own.
+export query list(user: User, db: State, id: Text, motion_id: Text) -> List<Instruction> {
+  viewer = access.viewer(db, user)
+  db.instructions.all().under((id, motion_id)).to_list().filter_map(((key, saved)) => {
+    viewer.instruction_in(saved).map(direction => Instruction { grower_id: key.2, direction })
+  })
+}
+
+// With no direction, this withdraws it.
+export mutation give(
+  _: User,
+  edit db: State,
+  edit tx: Tx,
+  id: Text,
+  motion_id: Text,
+  grower_id: Text,
+  wording: Seen<Wording>,
+  direction: Direction?,
+) {
+  access.check_acts_for(db, tx, grower_id, "You can only give an instruction for your own vote.")
+  _ = growers.member(db, grower_id)
+  current = motions.unopened(db, id, motion_id).wording
+  wording.check_unchanged(
+    current,
+    message: "This motion has been reworded. Read it, and choose again.",
+  )
+  if current.method is not :by_name { fail calls.invalid("This motion is taken by show of hands.") }
+
+  if direction is some(chosen) {
+    db.instructions.put((id, motion_id, grower_id), Private(grower_id, chosen))
+  } else {
+    db.instructions.remove((id, motion_id, grower_id))
+  }
+}
+
+// Casts the instructed votes that are carried on the roll of a motion that's opening.
+pub fn carry_out(edit db: State, meeting_id: Str, motion_id: Str, roll: Roll) {
+  for grower_id in roll.carriers.keys() {
+    direction = db.instructions.get((meeting_id, motion_id, grower_id)) else continue
+    db.votes.put((meeting_id, motion_id, grower_id), Vote { direction, source: :instruction })
+  }
+}
+
+pub fn drop_all(edit db: State, meeting_id: Str, motion_id: Str) {
+  for key in db.instructions.all().under((meeting_id, motion_id)).keys() {
+    db.instructions.remove(key)
+  }
+}
+
+// Nothing about an adjourned meeting changes, so one on a motion that it never opened stays.
+pub fn withdraw_all(edit db: State, grower_id: Str) {
+  for key in db.motions.all().keys() {
+    if db.meetings.get(key.0)?.stage == :planned and db.motions.get(key)?.opening is none {
+      db.instructions.remove((key.0, key.1, grower_id))
+    }
+  }
+}

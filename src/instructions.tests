@@ -1,0 +1,161 @@
+import server/scenarios { TestClient }
+import ../share/tally { Tally }
+import ./cooperative { Cooperative }
+import ./main { play }
+import ./meetings { seen_meeting }
+import ./proxies
+import ./state { Correction, Event }
+
+with scenarios
+
+// A two-thirds motion by name, on which Flore, Claire and Gaston have instructed against, and
+// Élise for, on paper.
+data Merger { coop: Cooperative, id: Text, phones: Map<Text, TestClient> }
+
+fn instructed_merger() -> Merger {
+  coop = cooperative.with_six_votes()
+  names: List<Text> = ["Anne", "Bruno", "Claire", "Denis", "Flore", "Gaston"]
+  phones = Map.of(names, name => (copy name, coop.grower(name)))
+  merger = Merger { coop, id: coop.proposed_by_name("Merger", majority: :two_thirds), phones }
+  hall = merger.hall()
+  for name in ["Flore", "Claire", "Gaston"] {
+    merger.phone(name).send(coop.instructing(merger.id, name, :against))
+  }
+
+  coop.secretary.send(coop.instructing(merger.id, "Élise", :in_favor))
+  expect merger.hall() == hall
+  merger
+}
+
+fn Merger.phone(self, name: Str) -> TestClient {
+  @phones.get(name) else panic("they have no account")
+}
+
+// The queue, the carriers and the journal.
+fn Merger.hall(self) -> (List<proxies.Request>, List<Text>, List<Event>) {
+  (@coop.secretary.send(Server.proxies.queue(@coop.meeting)), @coop.carried(), @coop.events())
+}
+
+const all_four: List<Text> = ["Claire against", "Élise in_favor", "Flore against", "Gaston against"]
+
+test "a carried vote is cast as instructed, and nobody can change or correct it" {
+  play(() => {
+    merger = instructed_merger()
+    (coop, id, denis) = (merger.coop, merger.id, merger.phone("Denis"))
+    coop.open(id)
+    expect coop.seen_motion(id).value.opened?.needed == 4 and coop.poll(id, denis).cast == 2
+    denis.send(coop.casting(id, "Denis", ["Denis", "Bruno"], :in_favor))
+
+    fixed = "Flore's vote was cast as instructed, and can't be changed."
+    for change in [some(Direction.in_favor), none] {
+      changing = coop.casting(id, "Denis", ["Flore"], change)
+      expect denis.send(changing) fails e and e.message == fixed
+      expect coop.secretary.send(changing) fails e and e.message == fixed
+      expect merger.phone("Flore").send(coop.casting(id, "Flore", ["Flore"], change)) fails e
+        and e.kind is :forbidden
+      expect merger.phone("Flore").send(coop.instructing(id, "Flore", change)) fails e
+        and e.message == "This motion has already been opened."
+    }
+
+    merger.phone("Claire").send(coop.casting(id, "Claire", ["Claire"], :in_favor))
+    coop.close(id)
+    expect coop.outcome(id) == (4, 1, 0, true)
+
+    expect denis.send(coop.casting(id, "Denis", ["Denis"], :against)) fails e
+      and e.message == "This motion has been closed."
+    coop.correct(id, "Claire", :against)
+    tally = Tally { in_favor: 3, against: 2, abstaining: 0 }
+    expect coop.outcome(id) == (3, 2, 0, false)
+    expect coop.events().last() == Event.vote_corrected(Correction {
+      title: "Merger",
+      name: "Claire",
+      from: :in_favor,
+      to: :against,
+      tally,
+    })
+
+    coop.correct(id, "Anne", :in_favor)
+    expect coop.outcome(id) == (4, 2, 0, true)
+    expect coop.correct(id, "Flore", :in_favor) fails e and e.message == fixed
+
+    coop.adjourn()
+    for name in coop.ids.keys() {
+      expect coop.correct(id, name, :abstaining) fails e
+        and e.message == "This meeting has been adjourned."
+    }
+  })
+}
+
+test "an instruction reaches other growers only as the vote that it casts" {
+  play(() => {
+    merger = instructed_merger()
+    (coop, id) = (merger.coop, merger.id)
+    coop.open(id)
+    expect merger.phones.map((_, phone) => coop.votes_seen(id, phone).join(", ")) == [
+      "Anne, Élise in_favor instruction",
+      "Bruno",
+      "Claire",
+      "Bruno, Denis, Flore against instruction",
+      "Flore against instruction",
+      "",
+    ]
+
+    coop.close(id)
+    expect coop.votes_seen(id, merger.phone("Gaston")) == [
+      "Anne",
+      "Bruno",
+      "Claire",
+      "Denis",
+      "Élise in_favor instruction",
+      "Flore against instruction",
+    ]
+    expect coop.instructions_seen(id, coop.secretary) == all_four
+    expect merger.phones.map((_, phone) => coop.instructions_seen(id, phone).join(", "))
+      == ["", "", "Claire against", "", "Flore against", "Gaston against"]
+  })
+}
+
+test "a member changes or withdraws their own instruction, and only on a motion by name" {
+  play(() => {
+    merger = instructed_merger()
+    (coop, id, flore) = (merger.coop, merger.id, merger.phone("Flore"))
+    flore.send(coop.instructing(id, "Flore", :abstaining))
+    merger.phone("Claire").send(coop.instructing(id, "Claire", none))
+    expect flore.send(coop.instructing(id, "Gaston", none)) fails e and e.kind is :forbidden
+    expect coop.instructions_seen(id, coop.secretary)
+      == ["Élise in_favor", "Flore abstaining", "Gaston against"]
+    expect flore.send(coop.instructing(coop.proposed("Accounts"), "Flore", :against)) fails e
+      and e.message == "This motion is taken by show of hands."
+  })
+}
+
+test "an instruction goes with its grower's membership, unless its meeting has adjourned" {
+  play(() => {
+    past = cooperative.with_six_votes()
+    meeting = past.secretary.send(Server.meetings.plan(past.details()))
+    coming = Cooperative { ..past, meeting }
+    (shelved, id, flore) =
+      (past.proposed_by_name("Sale"), coming.proposed_by_name("Merger"), past.grower("Flore"))
+    flore.send(past.instructing(shelved, "Flore", :against))
+    for name in ["Flore", "Gaston"] {
+      coming.secretary.send(coming.instructing(id, name, :against))
+    }
+
+    past.adjourn()
+    expect flore.send(past.instructing(shelved, "Flore", none)) fails e
+      and e.message == "This meeting has been adjourned."
+
+    past.secretary.send(Server.growers.end_membership(past.id("Flore")))
+    for client in [copy flore, copy past.secretary] {
+      expect client.send(coming.instructing(id, "Flore", :against)) fails e
+        and e.message == "Flore is no longer a member."
+    }
+
+    past.secretary.send(Server.growers.restore_membership(past.id("Flore")))
+    expect coming.instructions_seen(id, coming.secretary) == ["Gaston against"]
+    expect past.instructions_seen(shelved, flore) == ["Flore against"]
+
+    coming.secretary.send(Server.meetings.cancel(seen_meeting(coming.secretary, meeting)))
+    expect coming.instructions_seen(id, coming.secretary) == []
+  })
+}
