@@ -178,7 +178,7 @@ fn try_to_run_meeting(outsider: TestClient, coop: Cooperative, name: Str = "Anne
     outsider.post_call(Server.meetings.adjourn(meeting)),
     outsider.post_call(Server.meetings.cancel(meeting)),
     outsider.post_call(Server.motions.open(id, motion)),
-    outsider.post_call(Server.motions.remove(id, motion)),
+    outsider.post_call(Server.motions.remove(id, motion, 0)),
     outsider.post_call(Server.motions.record_count(id, motion.value.id, Edit.of(none, none))),
     outsider.post_call(Server.votes.close(id, motion.value.id, 6)),
     outsider.post_call(

@@ -5,6 +5,7 @@ import server/private_rows { Private }
 import ../share/tally { Direction }
 import ./access
 import ./growers
+import ./journal
 import ./motions
 import ./roll { Roll }
 import ./state { State, Vote, Wording }
@@ -52,6 +53,27 @@ pub fn carry_out(edit db: State, meeting_id: Str, motion_id: Str, roll: Roll) {
     direction = db.instructions.get((meeting_id, motion_id, grower_id)) else continue
     db.votes.put((meeting_id, motion_id, grower_id), Vote { direction, source: :instruction })
   }
+}
+
+// `told` is how many the secretary agreed to drop.
+pub fn drop_as_told(
+  edit db: State,
+  edit tx: Tx,
+  meeting_id: Str,
+  motion_id: Str,
+  title: Str,
+  told: Int,
+) {
+  count = db.instructions.count_under((meeting_id, motion_id))
+  if count == 0 { return }
+  if count != told {
+    fail calls.invalid(
+      "This would now drop {count.with_noun("instruction", "instructions")}. Try again to go on."
+    )
+  }
+
+  drop_all(edit db, meeting_id, motion_id)
+  journal.record(edit db, edit tx, meeting_id, :instructions_dropped(title, count))
 }
 
 pub fn drop_all(edit db: State, meeting_id: Str, motion_id: Str) {

@@ -1,6 +1,9 @@
-import server/scenarios { TestClient }
+import calls { Edit }
+import test_tabs { css }
+import server/scenarios { TestClient, wait }
 import ../share/tally { Tally }
 import ./cooperative { Cooperative }
+import ./journal
 import ./main { play }
 import ./meetings { seen_meeting }
 import ./proxies
@@ -157,5 +160,83 @@ test "an instruction goes with its grower's membership, unless its meeting has a
 
     coming.secretary.send(Server.meetings.cancel(seen_meeting(coming.secretary, meeting)))
     expect coming.instructions_seen(id, coming.secretary) == []
+  })
+}
+
+test "any change to the wording drops the instructions, if that's as many as the secretary was told" {
+  play(() => {
+    coop = cooperative.planned()
+    (id, other) = (coop.proposed_by_name("Merger"), coop.proposed_by_name("Sale"))
+    for motion_id in [id, other] {
+      coop.secretary.send(coop.instructing(motion_id, "Flore", :against))
+    }
+
+    was = coop.seen_motion(id).value.wording
+    change = Edit.of(
+      was,
+      each(
+        Wording { ..was, title: "Merger, amended" },
+        Wording { ..was, majority: :two_thirds },
+        Wording { ..was, method: :show_of_hands },
+      ),
+    )
+
+    refusal = "This would now drop 1 instruction. Try again to go on."
+    expect coop.secretary.send(Server.motions.reword(coop.meeting, id, 0, change)) fails e
+      and e.message == refusal
+    expect coop.secretary.send(Server.motions.remove(coop.meeting, coop.seen_motion(id), 2)) fails e
+      and e.message == refusal
+    _ = coop.secretary.send(Server.motions.reword(coop.meeting, id, 1, change))
+    expect coop.instructions_seen(id, coop.secretary) == []
+    expect coop.instructions_seen(other, coop.secretary) == ["Flore against"]
+
+    // With none left to drop, the journal has nothing to add.
+    coop.secretary.send(Server.motions.remove(coop.meeting, coop.seen_motion(id), 0))
+    expect coop.events() == [Event.instructions_dropped("Merger", 1)]
+    coop.secretary.send(Server.meetings.cancel(seen_meeting(coop.secretary, coop.meeting)))
+  })
+}
+
+// ## Through the page
+
+test "the secretary is told how many instructions a rewording or a removal drops" with test_tabs {
+  play(() => {
+    merger = instructed_merger()
+    (coop, id, flore) = (merger.coop, merger.id, merger.phone("Flore"))
+    on_old_text = coop.instructing(id, "Flore", :against)
+    desk = coop.secretary.open_tab("/meetings/{coop.meeting}/motions")
+    desk.click("More for Merger")
+    desk.click("Reword")
+    desk.click("Save")
+    expect not desk.is_visible("Save") and coop.instructions_seen(id, coop.secretary) == all_four
+
+    desk.click("More for Merger")
+    desk.click("Reword")
+    desk.type("Full text", "It costs 90,000 euros.")
+    desk.click("Save")
+    expect desk.is_visible("4 instructions will be dropped.")
+    desk.click(css("dialog.confirm button", text: "Cancel"))
+    expect coop.instructions_seen(id, coop.secretary) == all_four
+    wait(1s)
+    desk.click("Save")
+    desk.click("Change it")
+    expect coop.seen_motion(id).value.wording.text == "It costs 90,000 euros."
+    expect coop.instructions_seen(id, coop.secretary) == []
+    expect flore.send(on_old_text) fails e and e.code == "changed_elsewhere"
+    flore.send(coop.instructing(id, "Flore", :against))
+
+    wait(1s)
+    desk.click("More for Merger")
+    desk.click("Remove")
+    expect desk.is_visible("1 instruction will be dropped.")
+    desk.click("Remove it")
+    expect coop.instructions_seen(id, coop.secretary) == []
+    desk.click("Journal")
+    expect desk.texts(css(".journal strong"))[..2] == [
+      "“Merger” was reworded or removed, which dropped 1 instruction",
+      "“Merger” was reworded or removed, which dropped 4 instructions",
+    ]
+    expect coop.secretary.send(Server.journal.page(coop.meeting, none)).entries[..2]
+      .all(entry => { entry.moves.is_empty() and entry.recorded_by == "Admin" })
   })
 }

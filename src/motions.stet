@@ -55,24 +55,38 @@ export mutation add(_: Staff, edit db: State, edit tx: Tx, id: Text, wording: Wo
   motion_id
 }
 
+// `dropping` is how many instructions the secretary was told that a change would drop.
 export mutation reword(
   _: Staff,
   edit db: State,
+  edit tx: Tx,
   id: Text,
   motion_id: Text,
+  dropping: Int,
   wording: Edit<Wording>,
 ) -> Wording {
   current = unopened(db, id, motion_id).wording
   edited = wording.over(current)
-  if edited != current { instructions.drop_all(edit db, id, motion_id) }
+  if edited != current {
+    instructions.drop_as_told(edit db, edit tx, id, motion_id, current.title, dropping)
+  }
+
   db.motions.put((id, motion_id), state.Motion { wording: edited })
   edited
 }
 
-export mutation remove(_: Staff, edit db: State, id: Text, seen: Seen<Motion>) {
+export mutation remove(
+  _: Staff,
+  edit db: State,
+  edit tx: Tx,
+  id: Text,
+  seen: Seen<Motion>,
+  dropping: Int,
+) {
   motion_id = seen.value.id
-  seen.check_unchanged(shown(motion_id, unopened(db, id, motion_id)))
-  instructions.drop_all(edit db, id, motion_id)
+  motion = unopened(db, id, motion_id)
+  seen.check_unchanged(shown(motion_id, motion))
+  instructions.drop_as_told(edit db, edit tx, id, motion_id, motion.wording.title, dropping)
   db.motions.remove((id, motion_id))
 }
 

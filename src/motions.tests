@@ -55,14 +55,14 @@ test "a motion isn't opened in words that the secretary hasn't seen, or reworded
     id = coop.proposed("Borrow 80")
     (seen, reworded) = (coop.seen_motion(id), Wording { title: "Borrow 8,000", text: "" })
     _ = coop.secretary.send(
-      Server.motions.reword(coop.meeting, id, Edit.of(seen.value.wording, reworded))
+      Server.motions.reword(coop.meeting, id, 0, Edit.of(seen.value.wording, reworded))
     )
     expect coop.secretary.send(Server.motions.open(coop.meeting, seen)) fails e
       and e.code == "changed_elsewhere"
 
     coop.open(id)
-    rewording = Server.motions.reword(coop.meeting, id, Edit.of(reworded, seen.value.wording))
-    removing = Server.motions.remove(coop.meeting, coop.seen_motion(id))
+    rewording = Server.motions.reword(coop.meeting, id, 0, Edit.of(reworded, seen.value.wording))
+    removing = Server.motions.remove(coop.meeting, coop.seen_motion(id), 0)
     expect coop.secretary.send(rewording) fails e and e.message.contains("already been opened")
     expect coop.secretary.send(removing) fails e and e.message.contains("already been opened")
   })

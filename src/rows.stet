@@ -127,6 +127,7 @@ pub type Event =
   | counted(title: Text, tally: Tally)
   | adjourned
   | vote_corrected(Correction)
+  | instructions_dropped(title: Text, count: Int)
 
 pub data JournalEntry {
   at: Moment,

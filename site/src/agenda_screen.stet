@@ -10,7 +10,7 @@ import ../../src/meetings { Meeting }
 import ../../src/motions { Motion }
 import ./layout { MoreMenu }
 import ./meeting_layout { MeetingLayout }
-import ./motion_forms { NewMotionDialog, RewordDialog }
+import ./motion_forms { NewMotionDialog, RewordDialog, count_instructions, describe_dropping }
 import ./motion_screen { MotionBadge, describe_count, describe_majority }
 import ./quorum { QuorumBar }
 
@@ -76,8 +76,15 @@ view MotionControls(meeting: Meeting, motion: Motion) {
   action remove() {
     skip if running
 
-    if await dialog.confirm("Remove “{@title}”?", accept: "Remove it", is_destructive: true) {
-      await Server.motions.remove(meeting.id, @decision.seen)
+    dropping = await count_instructions(meeting.id, motion)
+    is_sure = await dialog.confirm(
+      "Remove “{@title}”?",
+      detail: describe_dropping(dropping),
+      accept: "Remove it",
+      is_destructive: true,
+    )
+    if is_sure {
+      await Server.motions.remove(meeting.id, @decision.seen, dropping)
     }
   }
 

@@ -47,6 +47,7 @@ fn describe_event(happened: Event) -> Text {
     :motion_opened(title) => "“{title}” opened, and its roll froze"
     :counted(title, count) => "“{title}” was counted: {describe_count(count, count.total())}"
     :adjourned => "The meeting was adjourned"
+    :instructions_dropped(title, count) => "“{title}” was reworded or removed, which dropped {count.with_noun("instruction", "instructions")}"
     :vote_corrected(correction) => describe_correction(correction)
   }
 }
@@ -75,6 +76,7 @@ fn icon_for(happened: Event) -> icons.Drawing {
     :request_changed(_) => icons.handshake
     :terms_changed(_) => icons.scale
     :motion_opened(_) | :counted(_, _) | :vote_corrected(_) => icons.gavel
+    :instructions_dropped(_, _) => icons.eraser
     :adjourned => icons.door_closed
   }
 }

@@ -46,7 +46,7 @@ pub view MeetingControls(meeting: Meeting) {
 
     is_sure = await dialog.confirm(
       "Cancel this meeting?",
-      detail: "Any requests for proxies go with it.",
+      detail: "Any requests for proxies go with it, and so do any instructions on its motions.",
       accept: "Cancel it",
       decline: "Keep it",
       is_destructive: true,

@@ -1,7 +1,9 @@
 // The dialogs in which the secretary writes a motion and records its count.
 import editing { Draft }
+import widgets/dialog
 import widgets/dialog { AlertDialog }
 import ../../share/tally { Majority, Method }
+import ../../src/instructions
 import ../../src/motions { Motion }
 import ../../src/state { Wording }
 import ./layout { Field, FormButtons }
@@ -34,7 +36,19 @@ pub view RewordDialog(meeting_id: Text, motion: Motion, on.close) {
       edits={edit @draft}
       key={motion.id}
       on.submit={
-        await Server.motions.reword(meeting_id, motion.id, form)
+        is_changed = @draft.value() is some(wording) and wording != motion.wording
+        dropping = if is_changed { await count_instructions(meeting_id, motion) } else { 0 }
+        if dropping > 0 {
+          is_sure = await dialog.confirm(
+            "Change the wording?",
+            detail: describe_dropping(dropping),
+            accept: "Change it",
+            is_destructive: true,
+          )
+          if not is_sure { return }
+        }
+
+        await Server.motions.reword(meeting_id, motion.id, dropping, form)
         on.close()
       }
     >
@@ -42,6 +56,19 @@ pub view RewordDialog(meeting_id: Text, motion: Motion, on.close) {
       <FormButtons accept="Save" on.cancel={on.close()}/>
     </form>
   </AlertDialog>
+}
+
+pub fn count_instructions(meeting_id: Text, motion: Motion) -> Int {
+  if motion.wording.method is not :by_name { return 0 }
+  (await Server.instructions.list(meeting_id, motion.id)).size
+}
+
+pub fn describe_dropping(count: Int) -> Text {
+  if count == 0 {
+    ""
+  } else {
+    "{count.with_noun("instruction", "instructions")} will be dropped."
+  }
 }
 
 view WordingFields(edit wording: Draft<Wording>) {
