@@ -1,6 +1,6 @@
 import calls { Edit }
 import test_tabs { css }
-import server/scenarios { TestClient, wait }
+import server/scenarios { TestClient, becomes_true, wait }
 import ../share/tally { Tally }
 import ./cooperative { Cooperative }
 import ./journal
@@ -8,6 +8,7 @@ import ./main { play }
 import ./meetings { seen_meeting }
 import ./proxies
 import ./state { Correction, Event }
+import ./votes { rows_in }
 
 with scenarios
 
@@ -238,5 +239,79 @@ test "the secretary is told how many instructions a rewording or a removal drops
     ]
     expect coop.secretary.send(Server.journal.page(coop.meeting, none)).entries[..2]
       .all(entry => { entry.moves.is_empty() and entry.recorded_by == "Admin" })
+  })
+}
+
+test "growers instruct from their phones and the secretary from paper, and the sheet marks those that count"
+    with test_tabs {
+  set_time_limit(2m)
+  play(() => {
+    coop = cooperative.with_six_votes()
+    id = coop.proposed_by_name("Merger", majority: :two_thirds)
+    address = "/meetings/{coop.meeting}/motions/{id}"
+    (flore, claire) =
+      (coop.grower("Flore").open_tab(address), coop.grower("Claire").open_tab(address))
+    flore.click("Your instruction: For")
+    flore.click("Your instruction: Withdraw")
+    expect coop.instructions_seen(id, coop.secretary) == []
+    for tab in [copy flore, copy claire] { tab.click("Your instruction: Against") }
+    expect flore.texts(css("[aria-pressed=true]")) == ["Against"]
+    expect not flore.is_visible("Find an instruction")
+
+    desk = coop.secretary.open_tab(address)
+    desk.click("Élise's instruction: For")
+    desk.click("Gaston's instruction: Against")
+    expect desk.is_visible("4 instructions")
+      and coop.instructions_seen(id, coop.secretary) == all_four
+
+    coop.open(id)
+    denis = coop.grower("Denis").open_tab(address)
+    expect denis.is_visible("2 of 6 votes cast")
+      and denis.has_text(css(".motion"), "It needs 4 votes")
+    expect denis.is_visible("Against, as instructed") and not denis.is_visible("Flore's vote: For")
+    denis.click("All of Denis's votes: For")
+    wait(5s)
+    claire.click("Claire's vote: For")
+    expect claire.is_visible(
+      "Your instruction was “against”. It did nothing, and only you and the secretaries see it."
+    )
+    expect flore.is_visible("Denis holds your vote, and it's cast: against.")
+    expect flore.is_visible("Your instruction was “against”. Your vote was cast that way.")
+
+    coop.close(id)
+    expect becomes_true(5s, () => desk.is_visible("4 for, 1 against, 0 abstaining, 1 not cast"))
+    expect rows_in(desk, ".instruction-list", 2)
+      == ["Claire|Against", "Élise|For", "Flore|Against", "Gaston|Against"]
+    expect desk.is_visible("Correct Bruno's vote") and not desk.is_visible("Correct Flore's vote")
+    for tab in [coop.grower("Gaston").open_tab(address), copy desk] {
+      tab.set_printing(true)
+      expect tab.is_visible("Adopted") and not tab.screen().contains("instruction")
+      expect rows_in(tab, ".vote-table", 4) == [
+        "Anne|Not cast|Anne|",
+        "Bruno|For|Denis|Cast by Denis",
+        "Claire|For|Claire|Cast by Claire",
+        "Denis|For|Denis|Cast by Denis",
+        "Élise|For|Anne|Instructed",
+        "Flore|Against|Denis|Instructed",
+      ]
+    }
+  })
+}
+
+test "a grower whose screen was reworded under them is stopped once" with test_tabs {
+  play(() => {
+    coop = cooperative.with_six_votes()
+    id = coop.proposed_by_name("Merger")
+    flore = coop.grower("Flore").open_tab("/meetings/{coop.meeting}/motions/{id}")
+    was = coop.seen_motion(id).value.wording
+    change = Edit.of(was, Wording { ..was, text: "It costs 90,000 euros." })
+    _ = coop.secretary.send(Server.motions.reword(coop.meeting, id, 0, change))
+    wait(5s)
+    flore.click("Your instruction: Against")
+    expect coop.instructions_seen(id, coop.secretary) == []
+      and flore.is_visible("It costs 90,000 euros.")
+    wait(1s)
+    flore.click("Your instruction: Against")
+    expect coop.instructions_seen(id, coop.secretary) == ["Flore against"]
   })
 }

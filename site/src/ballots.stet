@@ -5,6 +5,7 @@ import widgets/dialog
 import ../../share/tally { Direction }
 import ../../src/votes { Line, Poll }
 import ./direction_buttons { DirectionButtons }
+import ./vote_table { describe_direction }
 
 // This draws nothing for someone who has no vote on the roll.
 pub view OwnBallot(meeting_id: Text, motion_id: Text, title: Str, poll: Poll, own_id: Text) {
@@ -92,31 +93,41 @@ fn by_holder(lines: [Line]) -> List<Holder> {
 }
 
 view Ballot(meeting_id: Text, motion_id: Text, holder: Holder) {
+  live free = holder.lines.filter(line => line.source != :instruction)
+
   fn cast(lines: List<Line>, direction: Direction?) {
     await Server.votes.cast(meeting_id, motion_id, holder.id, lines.map(line => line.id), direction)
   }
 
   <ul class="ballot">
-    if holder.lines.size > 1 {
+    if @free.size > 1 {
       <li class="all">
-        <strong>"All {holder.lines.size} votes"</strong>
+        <strong>
+          "All {@free.size}{if @free.size < holder.lines.size { " uninstructed" } else { "" }} votes"
+        </strong>
         <DirectionButtons
           subject="All of {holder.name}'s votes"
-          chosen={shared_direction(holder.lines)}
-          may_undo={holder.lines.any(line => line.direction is not none)}
-          on.choose={await cast(holder.lines, value)}
+          chosen={shared_direction(@free)}
+          may_undo={@free.any(line => line.direction is not none)}
+          on.choose={await cast(@free, value)}
         />
       </li>
     }
     for line in holder.lines {
       <li>
         <span>{line.name}</span>
-        <DirectionButtons
-          subject="{line.name}'s vote"
-          chosen={line.direction}
-          may_undo={line.direction is not none}
-          on.choose={await cast([line], value)}
-        />
+        if line.source == :instruction {
+          <span class="badge instructed">
+            "{describe_direction(line.direction)}, as instructed"
+          </span>
+        } else {
+          <DirectionButtons
+            subject="{line.name}'s vote"
+            chosen={line.direction}
+            may_undo={line.direction is not none}
+            on.choose={await cast([line], value)}
+          />
+        }
       </li>
     }
   </ul>

@@ -1,2 +1,1 @@
-.directions { flex-wrap: nowrap }
 .directions [aria-pressed=true] { background: var(--primary); color: var(--primary-foreground) }

@@ -4,11 +4,13 @@ import locale
 import ../../share/tally { Tally }
 import ../../src/account
 import ../../src/growers
+import ../../src/instructions
 import ../../src/meetings
 import ../../src/motions { Motion }
 import ../../src/state { Wording }
 import ../../src/votes { Poll }
 import ./ballots { CloseButton, HolderList, OwnBallot }
+import ./instruction_forms { InstructionList, OwnInstruction }
 import ./meeting_layout { MeetingLayout }
 import ./motion_forms { CountDialog }
 import ./quorum { QuorumCard }
@@ -23,9 +25,13 @@ view MotionScreen(
   live meeting = await Server.meetings.one(id)
   live record = await Server.motions.one(id, motion_id)
   live poll = await Server.votes.poll(id, motion_id)
+  live given = await Server.instructions.list(id, motion_id)
   live own_id = await Server.growers.own_id()
   live is_secretary = await Server.account.is_secretary()
   live may_count = @is_secretary and @meeting.stage is :in_session
+  live may_instruct = @record.motion.wording.method is :by_name
+    and @record.motion.opened is none
+    and @meeting.stage is not :adjourned
 
   <title>{@record.motion.wording.title}</title>
   if @poll is some(poll) and not poll.is_closed and @own_id is some(own_id) {
@@ -38,12 +44,33 @@ view MotionScreen(
     />
   }
   <MotionCard meeting_id={id} motion={@record.motion} poll={@poll} may_count={@may_count}/>
+  if @own_id is some(own_id) {
+    <OwnInstruction
+      meeting_id={id}
+      motion={@record.motion}
+      own_id={own_id}
+      given={@given}
+      may_change={@may_instruct}
+      was_cast={
+        @record.roll is some(frozen)
+          and frozen.lines.any(line => line.is_yours and line.standing is :by_proxy)
+      }
+    />
+  }
   if @poll is some(poll) {
     if poll.is_closed {
       <VoteTable meeting_id={id} motion_id={motion_id} lines={poll.lines} may_correct={@may_count}/>
     } else if @is_secretary {
       <HolderList meeting_id={id} motion_id={motion_id} poll={poll}/>
     }
+  }
+  if @is_secretary and (@may_instruct or not @given.is_empty()) {
+    <InstructionList
+      meeting_id={id}
+      motion={@record.motion}
+      given={@given}
+      may_change={@may_instruct}
+    />
   }
   if @record.motion.opened is some(opened) and @record.roll is some(frozen) {
     <div class="row spread">

@@ -28,13 +28,15 @@ pub view VoteTable(meeting_id: Text, motion_id: Text, lines: List<Line>, may_cor
           "direction" => "{describe_direction(line.direction)}"
           "holder" => "{line.holder}"
           "source" => "{describe_source(line)}"
-          "actions" => <button
-            class="ghost small screen-only"
-            aria-label="Correct {line.name}'s vote"
-            on.click={@correcting = line.id}
-          >
-            "Correct"
-          </button>
+          "actions" => if line.source != :instruction {
+            <button
+              class="ghost small screen-only"
+              aria-label="Correct {line.name}'s vote"
+              on.click={@correcting = line.id}
+            >
+              "Correct"
+            </button>
+          }
           else => "{line.name}"
         }
       }
