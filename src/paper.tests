@@ -1,19 +1,23 @@
 // Random meetings, run both by the server and by a secretary who works everything out on paper. The
 // paper follows NOTES.md, and uses none of the server's logic.
+import calls { Edit }
 import time
-import server/scenarios
-import ../share/tally { Tally }
+import server/scenarios { TestClient }
+import ../share/tally { Direction, Tally }
 import ../share/terms { Quorum, Terms }
 import ./cooperative { Cooperative }
 import ./growers
 import ./hall
 import ./journal
+import ./links { linked }
 import ./main { play }
 import ./meetings { details_for }
+import ./motions
 import ./proxies { Outcome }
 import ./roll { Headcount, Move }
 import ./sheet { Line, Sheet }
-import ./state { Event, MeetingDetails }
+import ./state { Correction, Event, MeetingDetails, Source, Wording }
+import ./votes
 
 with scenarios
 
@@ -293,5 +297,216 @@ test "any meeting's rolls, queue, refusals and journal match the paper's" (
     for step in afterward { _ = evening.send(step) }
     evening.compare_hall()
     evening.compare_minutes()
+  })
+}
+
+// ## A motion by name
+
+// Whoever should be able to make the call, the secretary, or a grower picked at random.
+type Sender = rightful | secretary | grower(Who)
+
+type Act =
+  | instruct(Sender, Who, Direction?)
+  | reword(is_changed: Bool)
+  | cast(Sender, Who, Direction?)
+  | correct(Who, Direction?)
+  | arrive(Who)
+  | leave(Who)
+
+type Phase = drafted | open | closed
+
+// `holders` is the frozen roll.
+type Ballot {
+  phase: Phase = :drafted,
+  instructions: Map<Who, Direction> = Map(),
+  holders: Map<Who, Who> = Map(),
+  votes: Map<Who, (Direction, Source)> = Map(),
+}
+
+fn Ballot.open(edit self, paper: Paper) {
+  @phase = :open
+  for who in paper.in_hall { @holders[who] = who }
+  for who, carrier in paper.carriers() {
+    @holders[who] = carrier
+    if @instructions.get(who) is some(direction) { @votes[who] = (direction, :instruction) }
+  }
+}
+
+fn Ballot.is_free(self, who: Who) -> Bool {
+  @holders.has(who) and @votes.get(who)?.1 != :instruction
+}
+
+fn Ballot.mark(edit self, who: Who, direction: Direction?, source: Source) {
+  if direction is some(chosen) {
+    @votes[who] = (chosen, source)
+  } else {
+    _ = @votes.swap_remove(who)
+  }
+}
+
+fn Ballot.tally(self) -> Tally {
+  var count = Tally { in_favor: 0, against: 0, abstaining: 0 }
+  for _, vote in @votes {
+    match vote.0 {
+      :in_favor => count.in_favor += 1
+      :against => count.against += 1
+      :abstaining => count.abstaining += 1
+    }
+  }
+
+  count
+}
+
+// A reader or a caller who is none is the secretary.
+fn Ballot.votes_for(self, reader: Who?) -> List<Text> {
+  Who.all.filter_map(who => {
+    holder = try @holders.get(who)
+    if @phase is :open and reader is some(grower) and grower != who and grower != holder {
+      return none
+    }
+
+    (direction, source) = @votes.get(who) else return Text(who.full_name)
+    Text("{who.full_name} {direction.name} {source.name}")
+  })
+}
+
+fn Ballot.instructions_for(self, reader: Who?) -> List<Text> {
+  Who.all.filter(who => reader is none or reader == who).filter_map(who => {
+    @instructions.get(who).map(direction => Text("{who.full_name} {direction.name}"))
+  })
+}
+
+fn Sender.caller(self, rightful: Who) -> Who? {
+  match self {
+    :rightful => rightful
+    :secretary => none
+    :grower(who) => who
+  }
+}
+
+type Sitting { evening: Evening, id: Text, phones: List<TestClient>, ballot: Ballot = Ballot {} }
+
+fn Sitting.client(self, caller: Who?) -> TestClient {
+  if caller is some(who) { @phones[Int(who)] } else { @evening.coop.secretary }
+}
+
+fn goes_through(call: fn() fails calls.CallError) -> Bool {
+  call() catch refusal {
+    expect refusal.kind is :invalid | :forbidden
+    return false
+  }
+
+  true
+}
+
+fn Sitting.perform(edit self, act: Act) {
+  coop = copy @evening.coop
+  match act {
+    :instruct(sender, who, direction) => {
+      caller = sender.caller(who)
+      is_allowed = @ballot.phase is :drafted and (caller is none or caller == who)
+      expect goes_through(
+        () => @client(caller).send(coop.instructing(@id, who.full_name, direction))
+      ) == is_allowed
+      if not is_allowed { return }
+      if direction is some(chosen) {
+        @ballot.instructions[who] = chosen
+      } else {
+        _ = @ballot.instructions.swap_remove(who)
+      }
+    }
+    :reword(is_changed) => {
+      (was, given) = (coop.seen_motion(@id).value.wording, @ballot.instructions.size)
+      change = Edit.of(was, if is_changed { Wording { ..was, text: "{was.text}!" } } else { was })
+      is_allowed = @ballot.phase is :drafted
+      expect goes_through(() => {
+        _ = coop.secretary.send(Server.motions.reword(coop.meeting, @id, given, change))
+      }) == is_allowed
+
+      if is_allowed and is_changed and given > 0 {
+        @ballot.instructions = Map()
+        @evening.paper.journal.push((:instructions_dropped("A motion", given), []))
+      }
+    }
+    :cast(sender, who, direction) => {
+      holder = @ballot.holders.get(who) else who
+      caller = sender.caller(holder)
+      is_allowed =
+        @ballot.phase is :open and @ballot.is_free(who) and (caller is none or caller == holder)
+      casting = coop.casting(@id, (caller else holder).full_name, [who.full_name], direction)
+      expect goes_through(() => @client(caller).send(casting)) == is_allowed
+      if is_allowed {
+        @ballot.mark(who, direction, if caller is none { :secretary } else { :holder })
+      }
+    }
+    :correct(who, to) => {
+      from = @ballot.votes.get(who)?.0
+      correcting =
+        Server.votes.correct(coop.meeting, @id, coop.id(who.full_name), Edit.of(from, to))
+      is_allowed = @ballot.phase is :closed and @ballot.is_free(who)
+      expect goes_through(() => { _ = coop.secretary.send(correcting) }) == is_allowed
+      if not is_allowed or from == to { return }
+      @ballot.mark(who, to, :secretary)
+      made = Correction { title: "A motion", name: who.full_name, from, to, tally: @ballot.tally() }
+      @evening.paper.journal.push((:vote_corrected(made), []))
+    }
+    :arrive(who) => @evening.take_step(:arrive(who))
+    :leave(who) => @evening.take_step(:leave(who))
+  }
+}
+
+fn Sitting.compare(self) {
+  coop = @evening.coop
+  for reader in Who.all.map(who => some(who)) + [none] {
+    expect coop.instructions_seen(@id, @client(reader)) == @ballot.instructions_for(reader)
+    if @ballot.phase is :drafted { continue }
+    expect coop.votes_seen(@id, @client(reader)) == @ballot.votes_for(reader)
+    expect coop.poll(@id, @client(reader)).cast == @ballot.votes.size
+  }
+
+  expect coop.seen_motion(@id).value.tally
+    == if @ballot.phase is :closed { some(@ballot.tally()) } else { none }
+  @evening.compare_hall()
+}
+
+test "any motion by name's refusals, count, journal and what each person sees match the paper's" (
+  limit: Limit,
+  requests: [[Who; 4]; 6],
+  early: [Who; 2],
+  told: [Direction?; 6],
+  drafted: [Act; 5],
+  marked: [Direction; 6],
+  voting: [Act; 12],
+  closed: [Act; 10],
+) {
+  set_time_limit(5m)
+  play(() => {
+    var evening = Evening { coop: cooperative.planned() }
+    phones =
+      Who.all.map(who => linked(evening.coop.secretary, who.name, evening.coop.id(who.full_name)))
+    for step in [Step.set_limit(limit), :set_quorum(:second_call)] { evening.take_step(step) }
+    for who in Who.all { evening.take_step(:ask(who, requests[Int(who)][..])) }
+    evening.take_step(:open_doors)
+
+    id = evening.coop.proposed_by_name("A motion")
+    var sitting = Sitting { evening, id, phones }
+    for who in Who.all { sitting.perform(:instruct(:rightful, who, told[Int(who)])) }
+    for act in drafted { sitting.perform(act) }
+    for who in early { sitting.perform(:arrive(who)) }
+    sitting.compare()
+
+    sitting.evening.coop.open(id)
+    sitting.ballot.open(sitting.evening.paper)
+    sitting.evening.paper.journal.push((:motion_opened("A motion"), []))
+    for who in Who.all { sitting.perform(:cast(:rightful, who, marked[Int(who)])) }
+    for act in voting { sitting.perform(act) }
+    sitting.compare()
+
+    sitting.evening.coop.close(id)
+    sitting.ballot.phase = :closed
+    sitting.evening.paper.journal.push((:counted("A motion", sitting.ballot.tally()), []))
+    for act in closed { sitting.perform(act) }
+    sitting.compare()
+    sitting.evening.compare_minutes()
   })
 }
