@@ -3,6 +3,8 @@ import calls { Edit, ExportCall }
 import tasks
 import test_tabs { css }
 import server/scenarios { kill, start, wait }
+import ../share/tally { Direction }
+import ../share/terms { Terms }
 import ./cooperative { Cooperative, carried_on, column }
 import ./hall
 import ./journal
@@ -11,6 +13,8 @@ import ./meetings { seen_meeting }
 import ./motions
 import ./people { invited }
 import ./proxies
+import ./state { Wording }
+import ./votes
 
 with scenarios
 
@@ -139,5 +143,108 @@ test "a motion opens once, with its entry in the journal, even if the server or 
     _ = simulate(() => same_call.post_call(opening))
     same_call.send(opening)
     expect carried_on(coop.roll_of(id)) == ["Flore by Denis"] and journal_size(coop) == entries + 1
+  })
+}
+
+// ## Motions by name
+
+test "holders vote as the secretary closes, and just the accepted votes count, even after a restart" {
+  set_time_limit(2m)
+  play(() => {
+    coop = cooperative.numbered(6, Terms {})
+    holders: List<Text> = ["1", "2", "3"]
+    for number in 1..=3 { coop.file("{number + 3}", ["{number}"]) }
+    coop.open_doors()
+    coop.check_in_numbers(1, 3)
+    (phones, id) = (holders.map(name => coop.grower(name)), coop.opened_by_name("Merger"))
+    simulate(only: [], () => {
+      // The first holder sends twice.
+      senders = [0, 1, -1, 2, 0]
+      replies = tasks.map_index(senders.size, at => {
+        i = senders[at]
+        if i < 0 {
+          return coop.secretary.post_call(Server.votes.close(coop.meeting, id, 6))
+        }
+
+        phones[i].post_call(coop.casting(id, holders[i], [holders[i][..], "{i + 4}"], :in_favor))
+      })
+
+      expect replies[2].status() == 200
+      expect replies.all(reply => reply.status() == 200 or reply.contains("has been closed"))
+      counted = [0, 1, 2].map(i => any at in 0..senders.size {
+        senders[at] == i and replies[at].status() == 200
+      })
+
+      kill()
+      start([])
+      expect coop.outcome(id).0 == 2 * counted.count(it => it)
+      expect coop.poll(id, coop.secretary).lines.map(line => line.direction is not none)
+        == counted + counted
+    })
+  })
+}
+
+test "an instruction that races the opening is either cast or refused" {
+  set_time_limit(2m)
+  play(() => {
+    coop = cooperative.with_quorum()
+    (flore, id) = (coop.grower("Flore"), coop.proposed_by_name("Merger"))
+    (instructing, opening) = (
+      coop.instructing(id, "Flore", :against),
+      Server.motions.open(coop.meeting, coop.seen_motion(id)),
+    )
+    simulate(only: [], () => {
+      replies = tasks.map_index(2, i => if i == 0 {
+        flore.post_call(instructing)
+      } else {
+        coop.secretary.post_call(opening)
+      })
+
+      expected = if replies[0].status() == 200 { "Flore against instruction" } else { "Flore" }
+      expect coop.votes_seen(id, flore) == [expected]
+    })
+  })
+}
+
+test "an instruction races a rewording, and just one of them succeeds" {
+  set_time_limit(2m)
+  play(() => {
+    coop = cooperative.planned()
+    (flore, id) = (coop.grower("Flore"), coop.proposed_by_name("Merger"))
+    (instructing, was) =
+      (coop.instructing(id, "Flore", :against), coop.seen_motion(id).value.wording)
+    rewording =
+      Server.motions.reword(coop.meeting, id, 0, Edit.of(was, Wording { ..was, text: "" }))
+    simulate(only: [], () => {
+      replies = tasks.map_index(2, i => if i == 0 {
+        flore.post_call(instructing)
+      } else {
+        coop.secretary.post_call(rewording)
+      })
+
+      expect replies.count(reply => reply.status() == 200) == 1
+      expect coop.instructions_seen(id, flore).size
+        == Int(coop.seen_motion(id).value.wording == was)
+    })
+  })
+}
+
+test "a correction is saved once, with its count and its entry, even if the server or its disk fails" {
+  set_time_limit(2m)
+  play(() => {
+    coop = cooperative.with_quorum()
+    id = coop.opened_by_name("Merger")
+    coop.close(id)
+    entries = journal_size(coop)
+    correcting = Server.votes.correct(
+      coop.meeting,
+      id,
+      coop.id("Flore"),
+      Edit.of(none, some(Direction.in_favor)),
+    )
+    same_call = coop.secretary.with_header("idempotency-key", "correcting")
+    _ = simulate(() => same_call.post_call(correcting))
+    _ = same_call.send(correcting)
+    expect coop.outcome(id) == (1, 0, 0, true) and journal_size(coop) == entries + 1
   })
 }
