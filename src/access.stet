@@ -121,6 +121,7 @@ pub fn check_has_moves_left(db: State, tx: Tx, meeting_id: Str) {
 // Returns none if the viewer may not see it.
 pub fn Viewer.instruction_in(self, saved: Private<Direction>) -> Direction? {
   claim (result is not none) == (@is_secretary or @grower_id == saved.owner)
+  claim result is none or result == state.revealed(saved)
 
   if not @is_secretary and @grower_id != saved.owner { return none }
   saved.read(private_rows.read_as(saved.owner))
@@ -135,6 +136,7 @@ pub fn Viewer.may_see_vote(self, motion: Motion, grower_id: Str) -> Bool {
 // Returns none if the viewer may not see it.
 pub fn Viewer.direction_of(self, vote: Vote, motion: Motion) -> Direction? {
   claim (result is not none) == @may_see_vote(motion, vote.direction.owner)
+  claim result is none or result == state.revealed(vote.direction)
 
   if not @may_see_vote(motion, vote.direction.owner) { return none }
   vote.direction.read(private_rows.read_as(vote.direction.owner))
@@ -172,4 +174,13 @@ pub spec fn may_change_request(db: State, tx: Tx, meeting_id: Str, grower_id: St
 
 pub spec fn has_moves_left(db: State, tx: Tx, meeting_id: Str) -> Bool {
   is_officer(tx.role) or db.moves_made(meeting_id, tx.user_id) < 20
+}
+
+// The grower is there in person, or else this is who carries their vote.
+pub spec fn holds_vote(frozen: Roll, holder_id: Str, grower_id: Str) -> Bool {
+  if frozen.present.has(grower_id) {
+    holder_id == grower_id
+  } else {
+    frozen.carriers.get(grower_id) == holder_id
+  }
 }

@@ -8,16 +8,28 @@ import ./growers
 import ./journal
 import ./motions
 import ./roll { Roll }
-import ./state { State, Vote, Wording }
+import ./state { State, Vote, VoteKey, Wording }
 
 pub data Instruction { key grower_id: Text, direction: Direction }
 
 // A secretary is sent them all, and a grower just their own.
 export query list(user: User, db: State, id: Text, motion_id: Text) -> List<Instruction> {
+  claim if succeeds {
+    every sent in result {
+      db.instructions.row((id, motion_id, sent.grower_id)) is some(saved)
+        and state.revealed(saved) == sent.direction
+        and (access.is_officer(user.role) or access.is_account_of(db, user.id, saved.owner))
+    }
+  }
+
   viewer = access.viewer(db, user)
-  db.instructions.all().under((id, motion_id)).to_list().filter_map(((key, saved)) => {
-    viewer.instruction_in(saved).map(direction => Instruction { grower_id: key.2, direction })
-  })
+  var readable = List<Instruction>()
+  for (key, saved) in db.instructions.all().under((id, motion_id)).to_list() {
+    direction = viewer.instruction_in(saved) else continue
+    readable.push(Instruction { grower_id: key.2, direction })
+  }
+
+  readable
 }
 
 // With no direction, this withdraws it.
@@ -31,6 +43,20 @@ export mutation give(
   wording: Seen<Wording>,
   direction: Direction?,
 ) {
+  // It's saved as it was given, and only on the wording that its sender saw.
+  claim if succeeds {
+    db.motions.row((id, motion_id))?.wording == wording.value
+      and if db.instructions.row((id, motion_id, grower_id)) is some(saved) {
+        state.revealed(saved) == direction
+      } else {
+        direction is none
+      }
+  }
+
+  // Nothing else changes, so nor does the queue or who carries a vote.
+  claim db.instructions.differs_only_at((old db).instructions, (id, motion_id, grower_id))
+  claim identical(db, State { ..old db, instructions: db.instructions })
+
   access.check_acts_for(db, tx, grower_id, "You can only give an instruction for your own vote.")
   _ = growers.member(db, grower_id)
   current = motions.unopened(db, id, motion_id).wording
@@ -49,6 +75,18 @@ export mutation give(
 
 // Casts the instructed votes that are carried on the roll of a motion that's opening.
 pub fn carry_out(edit db: State, meeting_id: Str, motion_id: Str, roll: Roll) {
+  claim identical(db, State { ..old db, votes: db.votes })
+  claim every key: VoteKey {
+    if key.0 == meeting_id
+        and key.1 == motion_id
+        and roll.carriers.has(key.2)
+        and db.instructions.row(key) is some(told) {
+      identical(db.votes.row(key), some(Vote { direction: told, source: :instruction }))
+    } else {
+      identical(db.votes.row(key), (old db).votes.row(key))
+    }
+  }
+
   for grower_id in roll.carriers.keys() {
     direction = db.instructions.get((meeting_id, motion_id, grower_id)) else continue
     db.votes.put((meeting_id, motion_id, grower_id), Vote { direction, source: :instruction })
@@ -72,14 +110,8 @@ pub fn drop_as_told(
     )
   }
 
-  drop_all(edit db, meeting_id, motion_id)
+  _ = db.instructions.remove_range(:under((meeting_id, motion_id)))
   journal.record(edit db, edit tx, meeting_id, :instructions_dropped(title, count))
-}
-
-pub fn drop_all(edit db: State, meeting_id: Str, motion_id: Str) {
-  for key in db.instructions.all().under((meeting_id, motion_id)).keys() {
-    db.instructions.remove(key)
-  }
 }
 
 // Nothing about an adjourned meeting changes, so one on a motion that it never opened stays.

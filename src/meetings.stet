@@ -79,6 +79,7 @@ export mutation cancel(_: Staff, edit db: State, seen: Seen<Meeting>) {
 
   seen.check_unchanged(shown(id, meeting))
   for key in db.requests.all().under(id).keys() { db.requests.remove(key) }
+  _ = db.instructions.remove_range(:under(id))
   motions.clear_agenda(edit db, id)
   db.meetings.remove(id)
 }

@@ -170,12 +170,18 @@ pub fn has_any_opened(db: State, meeting_id: Str) -> Bool {
   db.motions.count_by(it => it.ever_opened, meeting_id) > 0
 }
 
-// Removes the motions that haven't been opened, with their instructions.
+// Removes the motions that haven't been opened.
 pub fn clear_agenda(edit db: State, meeting_id: Str) {
+  claim identical(db, State { ..old db, motions: db.motions })
+  claim every key: (Text, Text) {
+    identical(db.motions.row(key), (old db).motions.row(key))
+      or (key.0 == meeting_id
+        and db.motions.row(key) is none
+        and (old db).motions.row(key)?.opening is none)
+  }
+
   for key in db.motions.all().under(meeting_id).keys() {
-    if db.motions.get(key)?.opening is not none { continue }
-    instructions.drop_all(edit db, key.0, key.1)
-    db.motions.remove(key)
+    if db.motions.get(key)?.opening is none { db.motions.remove(key) }
   }
 }
 

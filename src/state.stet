@@ -62,6 +62,10 @@ pub fn State.moves_made(self, meeting_id: Str, account_id: Str) -> Int {
 
 // The count of a motion by name. While that's open, no grower may be sent it.
 pub fn State.add_up(self, meeting_id: Str, motion_id: Str) -> Tally {
+  claim result.in_favor == @votes_going(meeting_id, motion_id, :in_favor)
+  claim result.against == @votes_going(meeting_id, motion_id, :against)
+  claim result.abstaining == @votes_going(meeting_id, motion_id, :abstaining)
+
   cast = @votes.all().under((meeting_id, motion_id)).values()
   directions =
     cast.filter_map(vote => vote.direction.read(private_rows.read_as(vote.direction.owner)))

@@ -96,3 +96,16 @@ fn State.is_open(self, key: VoteKey) -> Bool {
   @motions.read((key.0, key.1), motion => motion.opening is not none and motion.tally is none)
     == true
 }
+
+// ## The words that the claims use
+
+pub spec fn revealed(saved: Private<Direction>) -> Direction? {
+  saved.read(private_rows.read_as(saved.owner))
+}
+
+spec fn State.votes_going(self, meeting_id: Str, motion_id: Str, direction: Direction) -> Int {
+  @votes.all()
+    .under((meeting_id, motion_id))
+    .values()
+    .count(vote => revealed(vote.direction) == direction)
+}

@@ -29,6 +29,19 @@ pub data Poll { votes: Int, cast: Int, is_closed: Bool, lines: List<Line> }
 
 // Returns none unless the motion has opened by name.
 export query poll(user: User, db: State, id: Text, motion_id: Text) -> Poll? {
+  claim if succeeds and result is some(sent) {
+    db.motions.row((id, motion_id)) is some(row)
+      and every line in sent.lines { line.is_true_to(row, db.votes.row((id, motion_id, line.id))) }
+  }
+
+  // Until it closes, a grower is sent no vote but their own and those that they hold.
+  claim if succeeds and result is some(sent) and not access.is_officer(user.role) {
+    db.motions.row((id, motion_id))?.tally is not none or every line in sent.lines {
+      access.is_account_of(db, user.id, line.id)
+        or access.is_account_of(db, user.id, line.holder_id)
+    }
+  }
+
   viewer = access.viewer(db, user)
   motion = motions.saved(db, id, motion_id)
   if motion.wording.method is not :by_name { return none }
@@ -55,6 +68,21 @@ export mutation cast(
   grower_ids: List<Text>,
   direction: Direction?,
 ) {
+  // Each of those votes goes as it was sent, and no other changes.
+  claim if succeeds {
+    every grower_id in grower_ids {
+      direction_in(db.votes.row((id, motion_id, grower_id))) == direction
+    }
+  }
+
+  claim every key: VoteKey {
+    (key.0 == id and key.1 == motion_id and grower_ids.has(key.2))
+      or identical(db.votes.row(key), (old db).votes.row(key))
+  }
+
+  // A vote that arrives after the closing is refused, even a secretary's.
+  claim if succeeds { (old db).motions.row((id, motion_id))?.tally is none }
+
   source = access.casting_for(db, tx, holder_id)
   motion = still_open(db, id, motion_id)
   for grower_id in grower_ids {
@@ -166,4 +194,17 @@ fn line_for(db: State, viewer: Viewer, motion: Motion, key: VoteKey) -> Line? {
     direction: if vote is some(cast) { viewer.direction_of(cast, motion) } else { none },
     source: vote?.source,
   }
+}
+
+// ## The words that the claims use
+
+spec fn direction_in(saved: Vote?) -> Direction? { state.revealed((try saved).direction) }
+
+spec fn Line.is_true_to(self, motion: Motion, saved: Vote?) -> Bool {
+  motion.opening is some(opening)
+    and access.holds_vote(opening.roll, @holder_id, @id)
+    and opening.roll.names.get(@id) == @name
+    and opening.roll.names.get(@holder_id) == @holder
+    and @source == saved?.source
+    and (if saved is none or saved?.direction.owner == @id { @direction == direction_in(saved) })
 }
