@@ -1,6 +1,7 @@
 import test_tabs { BrowserTab, css }
 import server/scenarios { becomes_true, wait }
 import ../share/tally { Tally }
+import ../share/terms { Terms }
 import ./cooperative { Cooperative }
 import ./links
 import ./main { play }
@@ -192,7 +193,8 @@ pub fn take_on_screens(coop: Cooperative, id: Str) {
   desk.click("Freeze the roll")
   expect desk.is_visible("0 of 6 votes cast") and not desk.is_visible("Record the count")
 
-  denis = coop.grower("Denis").open_tab("{address}/{id}")
+  denis = coop.grower("Denis").open_tab("/meetings/{coop.meeting}")
+  denis.click("Go to the vote.")
   expect denis.texts(css("main h2"))[0] == "Your votes on “New press”"
   denis.click("All of Denis's votes: For")
   denis.click("Bruno's vote: Against")
@@ -282,5 +284,28 @@ test "the secretary corrects votes until adjournment, and the result and the jou
     expect not desk.is_visible("Correct Anne's vote")
     expect coop.correct(id, "Anne", :in_favor) fails e
       and e.message == "This meeting has been adjourned."
+  })
+}
+
+test "the search reaches every page of holders, and the printed sheet has every vote"
+    with test_tabs {
+  set_time_limit(2m)
+  play(() => {
+    coop = cooperative.numbered(150, Terms {})
+    coop.open_doors()
+    coop.check_in_numbers(1, 150)
+    id = coop.opened_by_name("Merger")
+    desk = coop.secretary.open_tab("/meetings/{coop.meeting}/motions/{id}")
+    desk.type("Find a holder", "149")
+    expect becomes_true(5s, () => rows_in(desk, ".holder-list", 1) == ["149"])
+    desk.click("149's vote: Against")
+    desk.click("Close the motion")
+    expect desk.is_visible("149 votes aren't cast, and will stay not cast.")
+    desk.click("Close it")
+
+    desk.set_printing(true)
+    printed = rows_in(desk, ".vote-table", 2)
+    expect printed.size == 150
+      and printed.filter(row => not row.ends_with("|Not cast")) == ["149|Against"]
   })
 }

@@ -65,7 +65,13 @@ pub view MeetingLayout(id: Text, children: view()) at "/meetings/{id}" in Shell 
     <p class="alert warning screen-only">
       <span>
         "“{motion.wording.title}” is being voted on. "
-        <a href="/meetings/{id}/motions/{motion.id}">"Go by its frozen roll."</a>
+        <a href="/meetings/{id}/motions/{motion.id}">
+          if motion.wording.method is :by_name {
+            "Go to the vote."
+          } else {
+            "Go by its frozen roll."
+          }
+        </a>
       </span>
     </p>
   }
