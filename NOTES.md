@@ -1,7 +1,7 @@
 # Notes
 
 ## Open questions
-None.
+- Should ending a membership also withdraw an instruction on a motion that an adjourned meeting never opened? For now it stays, since nothing about an adjourned meeting changes. It can never cast a vote, and it stays private.
 
 ## Rules that must always hold
 

@@ -62,7 +62,7 @@ def wait_for_server():
 
 def mailed_codes():
     with open("server.log") as log:
-        codes = re.findall(r"/reset#([\w.~-]+)", log.read())
+        codes = re.findall(r'/reset#([^"]+)"', log.read())
     return codes if len(codes) == HOLDERS else None
 
 
