@@ -1,14 +1,14 @@
 # Notes
 
 ## Open questions
-- Should ending a membership also withdraw an instruction on a motion that an adjourned meeting never opened? For now it stays, since nothing about an adjourned meeting changes. It can never cast a vote, and it stays private.
+- Should the hall screen show the votes for, against and abstaining while a motion by name is still open? Its ticket asks for the four figures as votes are entered. But every grower can open that screen, no grower may be sent running totals, and a figure that moved as someone voted would give their vote away. So until the closing it shows only how many votes are cast and not cast, even to a secretary. To show more, the rule under “Motions by name” would have to be given up.
 
 ## Rules that must always hold
 
 ### Who may see and do what
 - **A visitor** can only sign in or create an account.
 - **A newcomer,** whose account isn't linked to a current grower, sees nothing of the cooperative. A former member who isn't a secretary is only told that their membership has ended.
-- **A grower** sees the register, the meetings, who carries which votes, the quorum, the motions and the journal. They file, change and withdraw their own request, and nobody else's. Only that grower and the secretaries see its choices. They also give their own instructions, and cast the votes that they hold.
+- **A grower** sees the register, the meetings, who carries which votes, the quorum, the motions, the hall screen and the journal. They file, change and withdraw their own request, and nobody else's. Only that grower and the secretaries see its choices. They also give their own instructions, and cast the votes that they hold.
 - **A secretary** also keeps the register, links accounts to growers, plans and runs meetings, checks people in and out, and opens motions. They see every request, and can file one for a grower who hands it in on paper. They see every instruction and vote, and can enter those for anyone.
 - **An admin** is a secretary who also gives out roles.
 
@@ -35,6 +35,10 @@
 - Once the motion is closed, only a secretary changes a vote, and the journal records it.
 - Before the motion closes, a vote's direction is shown only to its grower, its holder and the secretaries. No grower is sent running totals for or against.
 - An instruction is shown only to its grower and the secretaries, unless it casts a vote. One that did nothing stays private for good, and is never printed.
+
+### The hall screen
+- It never disagrees with the meeting's roll, or with a motion's own page.
+- It's the same whoever opens it, and opening it changes nothing.
 
 ### Records
 - A meeting is planned, then in session, then adjourned, and never goes back.
@@ -74,6 +78,10 @@
 - A meeting can't be put on a day that has passed in France. Its doors open at any hour of its day, and after that it can't be canceled. On another day the refusal names the meeting's. One whose day was missed can be moved or canceled, and one that's in session carries on past midnight.
 - Once the doors open, an edit that changes the day, the time, the quorum or the limit is refused whole. The title and the place can be corrected until adjournment. "Open the doors?" states what it will fix. A form that was open beforehand drops such a change once it's refused, so that saving again keeps just the title and the place.
 - A motion's frozen roll shows the date and the time at which it froze, in the reader's time zone, on screen and in print.
+- The hall screen always has the meeting's title. Before the doors open it adds just the day and the time, and says that they aren't open. From then on it has the members represented, in person and by proxy, and the quorum. After adjournment it says so, and keeps the last figures.
+- Below that it has the motion that opened last, even if an earlier one is corrected or the server's clock is set back. It gives the title, the majority, the votes on the frozen roll, what two thirds needs, and whether the motion is being voted on, adopted or rejected. A two-thirds motion under the old rule needs no fixed number, so the screen gives that rule instead.
+- The four figures and their bar appear once a motion is counted or closed. Until then a show of hands has none, and a motion by name has two: cast and not cast.
+- The hall screen follows changes by itself, and has no control but a link back. At 1280 by 720 nothing scrolls or is cut off, and the figures are at least 72 pixels. A long title is set smaller. On a phone nothing scrolls sideways.
 - No grower can be given a name that reads like another's. Case, spacing, invisible marks and the style of a hyphen or an apostrophe make no difference, but an accent does.
 - A pasted list is refused if any line has something in a third column, which might be private.
 - The page shows only secretaries who has an account, but that isn't secret: any grower's browser is sent it with the register.
