@@ -28,6 +28,7 @@ test "each route keeps users apart" with scenarios {
     :shared("/_calls/growers/list"),
     :shared("/_calls/meetings/list /_calls/meetings/one /_calls/hall/roll"),
     :shared("/_calls/motions/list /_calls/motions/one /_calls/journal/page"),
+    :shared("/_calls/projector/screen"),
     :shared_input("/_calls/proxies/mine /_calls/proxies/file /_calls/proxies/withdraw", "id"),
     :shared_input("/_calls/votes/cast /_calls/instructions/*", "id"),
     :shared_input("/_calls/votes/cast /_calls/instructions/*", "motion_id"),
@@ -203,7 +204,7 @@ const not_for_growers = """
   /_calls/meetings/list /_calls/meetings/one /_calls/motions/list /_calls/motions/one
   /_calls/hall/roll /_calls/proxies/mine /_calls/proxies/file /_calls/proxies/withdraw
   /_calls/journal/page /_calls/votes/poll /_calls/votes/cast
-  /_calls/instructions/list /_calls/instructions/give
+  /_calls/instructions/list /_calls/instructions/give /_calls/projector/screen
   """
 
 const only_for_admins = """

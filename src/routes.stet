@@ -11,6 +11,7 @@ import ./links
 import ./meetings
 import ./motions
 import ./people
+import ./projector
 import ./proxies
 import ./reset
 import ./state { database }
@@ -34,6 +35,7 @@ pub fn add(edit router: backend.Router) {
   meetings.add_routes(edit router)
   motions.add_routes(edit router)
   people.add_routes(edit router)
+  projector.add_routes(edit router)
   proxies.add_routes(edit router)
   reset.add_routes(edit router)
   votes.add_routes(edit router)

@@ -9,6 +9,7 @@ import ./account_screen
 import ./agenda_screen
 import ./door_screen
 import ./growers_screen
+import ./hall_screen
 import ./journal_screen
 import ./meetings_screen
 import ./motion_screen
