@@ -11,6 +11,7 @@ import ./links { linked }
 import ./main { play }
 import ./meetings { details_for, seen_meeting }
 import ./people { id_of, invited }
+import ./projector
 import ./proxies
 import ./state { Wording }
 import ./motions
@@ -158,6 +159,7 @@ fn try_to_learn_votes(outsider: TestClient, coop: Cooperative, id: Str) {
   _ = outsider.post_call(Server.instructions.list(coop.meeting, id))
   _ = outsider.post_call(Server.votes.poll(coop.meeting, id))
   _ = outsider.post_call(Server.motions.one(coop.meeting, id))
+  _ = outsider.post_call(Server.projector.screen(coop.meeting))
   for holder in ["Anne", "Bruno", "Denis"] {
     expect outsider.send(coop.casting(id, holder, ["Flore"], :against)) fails _
   }

@@ -43,6 +43,15 @@ pub fn record(edit db: State, edit tx: Tx, meeting_id: Str, event: Event, moves:
   db.journal.insert((meeting_id, tx.new_id()), entry)
 }
 
+pub fn last_opening(db: State, meeting_id: Str) -> JournalEntry? {
+  for row in db.journal.all().under(meeting_id).reversed() {
+    entry = row.value()
+    if entry.event is :motion_opened(_) { return entry }
+  }
+
+  none
+}
+
 fn signature(db: State, account_id: Str) -> Text {
   (_, grower) =
     db.growers.find(it => it.account, account_id) else return account.name_of(db, account_id)

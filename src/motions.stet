@@ -151,6 +151,18 @@ export mutation record_count(
   tally
 }
 
+// The motion that's open, or else the one that opened last. That goes by the journal's order, since
+// an opening's time is the server's clock, which can be set back.
+pub fn latest(db: State, meeting_id: Str) -> Motion? {
+  if not has_any_opened(db, meeting_id) { return none }
+  last = journal.last_opening(db, meeting_id)
+  agenda = db.motions.all().under(meeting_id).map(row => shown(row.key().1, row.value()))
+  agenda.filter(motion => motion.opened is not none).max_by(motion => {
+    is_last = last?.at == motion.opened?.at and last?.event == :motion_opened(motion.wording.title)
+    (motion.tally is none, is_last, motion.id[..])
+  })
+}
+
 pub fn check_none_is_open(db: State, meeting_id: Str) {
   claim fails == any id: Text {
     db.motions.row((meeting_id, id)) is some(motion)

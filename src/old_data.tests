@@ -17,6 +17,7 @@ import ./growers
 import ./main { play_on }
 import ./meetings
 import ./motions
+import ./projector { expect_motion, four }
 import ./state { MeetingDetails }
 import ./votes { take_on_screens }
 
@@ -111,5 +112,15 @@ test "saved motions are by show of hands, and a drafted one can be changed to by
     coop.count(loan, 2, 4)
     expect coop.result_shown(tab, loan) == "Rejected"
     take_on_screens(coop, agenda[2].id)
+  })
+}
+
+test "the hall screen shows a motion that an earlier release opened, by the rule that it had"
+    with test_tabs {
+  play_at("Winter meeting", coop => {
+    wall = coop.secretary.open_tab("/meetings/{coop.meeting}/hall")
+    terms = "Two-thirds majority. It has 10 votes on its roll, and goes by those for and against."
+    expect_motion(wall, ["Merger", terms, "Adopted"], four(4, 2, 4, 0))
+    expect wall.is_visible("10 of 10 members represented")
   })
 }

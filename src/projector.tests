@@ -1,5 +1,5 @@
 import test_tabs { BrowserTab, css }
-import server/scenarios { anonymous, becomes_true }
+import server/scenarios { anonymous, becomes_true, move_clock, wait }
 import ../share/terms { Terms }
 import ./account { joined }
 import ./cooperative { Cooperative }
@@ -33,15 +33,34 @@ const six_of_seven: List<Text> = [
   "Quorum of 4 reached",
 ]
 
+// `figures` is empty if there should be none, and no bar.
+pub fn expect_motion(tab: BrowserTab, lines: List<Text>, figures: List<Text>) {
+  expect_texts(tab, ".latest :is(h2, p)", lines)
+  expect_texts(tab, "dl > div", figures)
+  expect tab.count(css(".bar")) == Int(not figures.is_empty())
+}
+
+pub fn four(in_favor: Int, against: Int, abstaining: Int, not_cast: Int) -> List<Text> {
+  ["For {in_favor}", "Against {against}", "Abstaining {abstaining}", "Not cast {not_cast}"]
+}
+
+const of_simple = "Simple majority. It has 6 votes on its roll."
+const of_two_thirds = "Two-thirds majority. It needs 4 of the 6 votes on its roll."
+const of_press = "Two-thirds majority, by name. It needs 4 of the 6 votes on its roll."
+const after_closing = "The count is shown once the vote closes."
+
 test "the hall screen follows a meeting from before its doors open until after it's adjourned"
     with test_tabs {
+  set_time_limit(2m)
   play(() => {
     coop = seven_members()
+    loan = coop.proposed("Loan", majority: :two_thirds)
+    accounts = coop.proposed("Accounts")
+    press = coop.proposed_by_name("New press", majority: :two_thirds)
     wall = coop.secretary.open_tab("/meetings/{coop.meeting}/journal")
     wall.click("Hall screen")
-    expect wall.address() == address(coop) and wall.texts(css("h1")) == ["Annual meeting"]
+    expect wall.address() == address(coop) and wall.texts(css("h1, h2")) == ["Annual meeting"]
     expect_texts(wall, "p", ["Monday, March 1, 2027 at 6:00 PM", "The doors aren't open yet."])
-    expect wall.texts(css("a, button, input, select, nav")) == ["Back to the meeting"]
 
     coop.open_doors()
     coop.check_in(["Anne"])
@@ -53,12 +72,126 @@ test "the hall screen follows a meeting from before its doors open until after i
     coop.check_in(["Claire", "Denis"])
     expect_texts(wall, "p", six_of_seven)
 
+    coop.open(accounts)
+    expect_motion(wall, ["Accounts", of_simple, "Being voted on"], [])
+    coop.count(accounts, 3, 2)
+    expect_motion(wall, ["Accounts", of_simple, "Adopted"], four(3, 2, 0, 1))
+
+    // This one is earlier on the agenda.
+    coop.open(loan)
+    coop.check_out("Denis")
+    expect_texts(wall, ".attendance p", [
+      "4 of 7 members represented",
+      "2 in person, 2 by proxy",
+      "Quorum of 4 reached",
+    ])
+    expect_motion(wall, ["Loan", of_two_thirds, "Being voted on"], [])
+    coop.count(loan, 3, 1, abstaining: 2)
+    coop.count(accounts, 2, 3)
+    wait(5s)
+    expect_motion(wall, ["Loan", of_two_thirds, "Rejected"], four(3, 1, 2, 0))
+
+    coop.check_in(["Denis"])
+    coop.open(press)
+    coop.secretary.send(coop.casting(press, "Anne", ["Anne", "Élise"], :in_favor))
+    coop.secretary.send(coop.casting(press, "Denis", ["Denis", "Bruno"], :in_favor))
+    coop.secretary.send(coop.casting(press, "Denis", ["Flore"], :against))
+    coop.close(press)
+    gaston = coop.grower("Gaston").open_tab(address(coop))
+    expect_motion(gaston, ["New press", of_press, "Adopted"], four(4, 1, 0, 1))
+    coop.correct(press, "Anne", :abstaining)
+    for tab in [copy gaston, copy wall] {
+      expect_motion(tab, ["New press", of_press, "Rejected"], four(3, 1, 1, 1))
+      expect tab.texts(css("a, button, input, select, nav")) == ["Back to the meeting"]
+    }
+
+    expect wall.screen() == gaston.screen()
+
     coop.adjourn()
+    journaled = coop.events()
     _ = enrolled(coop.secretary, "Hélène")
-    expect_texts(wall, "p", six_of_seven + ["The meeting is adjourned."])
-    expect wall.texts(css("h1")) == ["Annual meeting"]
+    gaston.reload()
+    for tab in [copy gaston, copy wall] {
+      expect_texts(tab, ".attendance p", six_of_seven + ["The meeting is adjourned."])
+      expect_motion(tab, ["New press", of_press, "Rejected"], four(3, 1, 1, 1))
+      expect tab.texts(css("h1")) == ["Annual meeting"]
+    }
+
+    expect coop.events() == journaled
     wall.click("Back to the meeting")
     expect wall.address() == "/meetings/{coop.meeting}"
+  })
+}
+
+test "while a motion is open by name, even a secretary's screen only tells how many votes are cast"
+    with test_tabs {
+  play(() => {
+    coop = cooperative.with_six_votes()
+    id = coop.proposed_by_name("New press", majority: :two_thirds)
+    for name in ["Flore", "Claire"] { coop.secretary.send(coop.instructing(id, name, :against)) }
+    coop.open(id)
+    (wall, gaston) =
+      (coop.secretary.open_tab(address(coop)), coop.grower("Gaston").open_tab(address(coop)))
+    voting: List<Text> = ["New press", of_press, "Being voted on", after_closing]
+    expect_motion(wall, voting, ["Cast 1", "Not cast 5"])
+
+    // Enough are in favor to adopt it, but it isn't decided until it closes.
+    coop.secretary.send(coop.casting(id, "Anne", ["Anne", "Élise"], :in_favor))
+    coop.secretary.send(coop.casting(id, "Denis", ["Denis", "Bruno"], :in_favor))
+    for tab in [copy wall, copy gaston] { expect_motion(tab, voting, ["Cast 5", "Not cast 1"]) }
+    expect wall.screen() == gaston.screen()
+    expect not gaston.received_text().contains(`"in_favor":4`)
+
+    coop.secretary.send(coop.casting(id, "Anne", ["Anne"], none))
+    expect_motion(wall, voting, ["Cast 4", "Not cast 2"])
+    coop.close(id)
+    expect_motion(gaston, ["New press", of_press, "Rejected"], four(3, 1, 0, 2))
+    expect gaston.received_text().contains(`"in_favor":3`)
+  })
+}
+
+// The store's time stands still through a small step back, and follows a large one.
+test "the motion that opened last is shown, even if the server's clock is set back" {
+  play(() => {
+    coop = cooperative.with_six_votes()
+    ids = ["Loan", "Accounts", "Sale"].map(title => coop.proposed(title))
+    step = each(0s, 30s, 1h)
+    for at in [1, 2, 0] {
+      coop.open(ids[at])
+      expect coop.secretary.send(Server.projector.screen(coop.meeting)).motion?.id == ids[at]
+      coop.count(ids[at], 1, 0)
+      expect coop.secretary.send(Server.projector.screen(coop.meeting)).motion?.id == ids[at]
+      move_clock(0s - step)
+    }
+  })
+}
+
+test "a motion that's put again under the same title takes the place of the first" {
+  play(() => {
+    coop = cooperative.with_six_votes()
+    ids = [coop.proposed("Loan"), coop.proposed("Loan")]
+    for id in each(copy ids, [ids[1], ids[0]]) {
+      coop.open(id)
+      coop.count(id, 1, 0)
+      expect coop.secretary.send(Server.projector.screen(coop.meeting)).motion?.id == id
+    }
+  })
+}
+
+test "each meeting's screen has only its own motions" {
+  play(() => {
+    coop = cooperative.with_six_votes()
+    other = Cooperative {
+      ..coop,
+      meeting: coop.secretary.send(Server.meetings.plan(coop.details())),
+    }
+
+    other.open_doors()
+    other.check_in(["Anne", "Bruno", "Claire", "Denis"])
+    id = coop.opened("Loan")
+    expect coop.secretary.send(Server.projector.screen(other.meeting)).motion is none
+    _ = other.opened("Sale")
+    expect coop.secretary.send(Server.projector.screen(coop.meeting)).motion?.id == id
   })
 }
 

@@ -13,3 +13,23 @@ h1 { margin: 0; color: var(--primary-text); font: 600 1.75em/1.15 var(--font-hea
 .attendance p:not([class]) { font-size: 1.15em }
 .represented { font-size: 1.65em; font-weight: 600 }
 .state { display: grid; align-content: space-between; justify-items: end }
+
+.latest { display: flex; flex: 1; flex-direction: column; gap: .4em; padding-top: .6em; border-top: 2px solid var(--border) }
+h2 { margin: 0; font: 600 2.25em/1.15 var(--font-heading); overflow-wrap: anywhere }
+.terms { display: flex; align-items: center; justify-content: space-between; gap: .25em 1em }
+.terms > p, .secret { font-size: 1.15em }
+.terms > div { flex: none }
+
+.in_favor { --part: var(--success) }
+.against { --part: var(--destructive) }
+.abstaining { --part: var(--warning-mark) }
+.cast { --part: var(--foreground) }
+.not_cast { --part: var(--input) }
+
+dl { display: grid; grid-auto-flow: column; grid-auto-columns: minmax(0, 1fr); gap: .5em; margin: auto 0; text-align: center }
+dt { color: inherit; font-size: 1.25em }
+dt::before { content: ""; display: inline-block; width: .7em; height: .7em; margin-inline-end: .35em; background: var(--part); print-color-adjust: exact }
+dd { margin: 0; font-size: 4em; font-weight: 700; line-height: 1 }
+
+.bar { display: flex; height: 1.5em; overflow: hidden; border-radius: var(--radius); print-color-adjust: exact }
+.bar > span { background: var(--part) }

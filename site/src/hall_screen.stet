@@ -1,9 +1,12 @@
 // The quorum and the latest motion, in large type for the hall's projector.
 import zone
+import ../../share/tally { Tally }
+import ../../src/motions { Motion, Opened }
 import ../../src/projector
 import ../../src/roll { Headcount }
 import ../../src/state { MeetingDetails }
 import ./layout { Layout }
+import ./motion_screen { describe_majority }
 import ./quorum { represented }
 
 view HallScreen(id: Text) at "/meetings/{id}/hall" in Layout {
@@ -25,6 +28,9 @@ view HallScreen(id: Text) at "/meetings/{id}/hall" in Layout {
         <p>"The doors aren't open yet."</p>
       </div>
     }
+    if @shown.motion is some(motion) and motion.opened is some(opened) {
+      <LatestMotion motion={motion} opened={opened} cast={@shown.cast}/>
+    }
   </main>
 }
 
@@ -42,6 +48,71 @@ view Attendance(count: Headcount, is_adjourned: Bool) {
       }
       if is_adjourned { <p>"The meeting is adjourned."</p> }
     </div>
+  </div>
+}
+
+view LatestMotion(motion: Motion, opened: Opened, cast: Int?) {
+  <section class="latest">
+    <h2>{motion.wording.title}</h2>
+    <div class="terms">
+      <p>"{describe_majority(motion.wording)}. {describe_roll(motion, opened)}"</p>
+      <div role="status">
+        if motion.tally is none {
+          <p class="badge warning">"Being voted on"</p>
+        } else if opened.is_adopted {
+          <p class="badge success">"Adopted"</p>
+        } else {
+          <p class="badge danger">"Rejected"</p>
+        }
+      </div>
+    </div>
+    if motion.tally is some(count) {
+      <Figures parts={divided(count, opened.votes)}/>
+    } else if cast is some(so_far) {
+      <p class="secret">"The count is shown once the vote closes."</p>
+      <Figures parts={[(Part.cast, so_far), (Part.not_cast, opened.votes - so_far)]}/>
+    }
+  </section>
+}
+
+fn describe_roll(motion: Motion, opened: Opened) -> Text {
+  on_roll = "{opened.votes.with_noun("vote", "votes")} on its roll"
+  if opened.needed is some(needed) {
+    "It needs {needed} of the {on_roll}."
+  } else if motion.wording.majority is :two_thirds {
+    "It has {on_roll}, and goes by those for and against."
+  } else {
+    "It has {on_roll}."
+  }
+}
+
+table Part | label: Str {
+  in_favor | "For"
+  against | "Against"
+  abstaining | "Abstaining"
+  cast | "Cast"
+  not_cast | "Not cast"
+}
+
+fn divided(count: Tally, votes_on_roll: Int) -> List<(Part, Int)> {
+  [
+    (:in_favor, count.in_favor),
+    (:against, count.against),
+    (:abstaining, count.abstaining),
+    (:not_cast, votes_on_roll - count.total()),
+  ]
+}
+
+view Figures(parts: List<(Part, Int)>) {
+  <dl>
+    for (part, votes) in parts key part.name {
+      <div class={part.name}><dt>{part.label}</dt><dd>"{votes}"</dd></div>
+    }
+  </dl>
+  <div class="bar" aria-hidden="true">
+    for (part, votes) in parts key part.name {
+      <span class={part.name} style.flex-grow="{votes}"></span>
+    }
   </div>
 }
 
