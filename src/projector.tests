@@ -6,6 +6,7 @@ import ./cooperative { Cooperative }
 import ./growers { enrolled }
 import ./main { play }
 import ./meetings { details_for }
+import ./state { MeetingDetails, Title }
 
 with scenarios
 
@@ -240,5 +241,76 @@ test "a screen that's left open goes when its member's membership ends" with tes
     wall = coop.grower("Gaston").open_tab(address(coop))
     coop.secretary.send(Server.growers.end_membership(coop.id("Gaston")))
     expect_texts(wall, "h1", ["Your membership has ended."])
+  })
+}
+
+// ## In a real browser
+
+fn expect_to_fit(tab: BrowserTab) {
+  tab.resize(390, 800)
+  expect not tab.overflows_horizontally(css("html, main, h1, h2, p, dt, dd"))
+
+  tab.resize(1280, 720)
+  expect not tab.overflows_horizontally(css("html, main, h1, h2, p, dt, dd"))
+  for box in tab.bounding_boxes(css("html, main, main *")) {
+    expect box.x >= 0.0 and box.x + box.width <= 1280.0
+    expect box.y >= 0.0 and box.y + box.height <= 720.0
+  }
+
+  // A figure has one line, which is as high as its type.
+  expect tab.bounding_boxes(css("dd")).all(box => box.height >= 72.0)
+}
+
+const long_title = "Assemblée générale extraordinaire de la cave coopérative des vignerons réunis de Saint-Maurice-sur-Eygues, Vinsobres et Mirabel-aux-Baronnies, seconde séance 27"
+
+expect long_title.char_count() == 160
+
+test "a meeting of 2,000 with the longest titles fits the projector and a phone" with test_tabs {
+  set_time_limit(5m)
+  play(() => {
+    coop = cooperative.numbered(2000, Terms { limit: 20, quorum: :half })
+    coop.set_details(MeetingDetails { ..coop.details(), title: long_title })
+    for number in 91..=1800 {
+      _ = coop.secretary.send(coop.first_filing("{number}", ["{number % 90 + 1}"]))
+    }
+
+    coop.open_doors()
+    coop.check_in_numbers(1, 90)
+    coop.count(coop.opened(long_title, majority: :two_thirds), 1200, 450, abstaining: 100)
+    coop.adjourn()
+    wall = coop.secretary.open_tab(address(coop))
+    expect_to_fit(wall)
+    expect wall.texts(css("h1")) == [long_title]
+      and wall.is_visible("1800 of 2000 members represented")
+    terms = "Two-thirds majority. It needs 1200 of the 1800 votes on its roll."
+    expect_motion(wall, [long_title, terms, "Adopted"], four(1200, 450, 100, 50))
+
+    whole = wall.bounding_box(css(".bar")).width
+    shares = wall.bounding_boxes(css(".bar > *")).map(part => (1800.0 * part.width / whole).round())
+    expect shares == [1200.0, 450.0, 100.0, 50.0]
+  })
+}
+
+test "titles in the widest letter fit too, at the most that each size of type takes"
+    with test_tabs {
+  set_time_limit(2m)
+  play(() => {
+    coop = cooperative.with_six_votes()
+    wall = coop.secretary.open_tab(address(coop))
+    for length in [40, 90, 160] {
+      title: Title = "W".repeat(length)
+      coop.set_details(MeetingDetails { ..coop.details(), title })
+      id = coop.proposed_by_name(title, majority: :two_thirds)
+      coop.open(id)
+      expect_motion(
+        wall,
+        [title, of_press, "Being voted on", after_closing],
+        ["Cast 0", "Not cast 6"],
+      )
+      expect_to_fit(wall)
+      coop.close(id)
+      expect_motion(wall, [title, of_press, "Rejected"], four(0, 0, 0, 6))
+      expect_to_fit(wall)
+    }
   })
 }

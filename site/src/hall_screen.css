@@ -3,9 +3,13 @@
 p { max-width: none; margin: 0 }
 .badge { padding: .15em .5em; font-size: 1.3em; font-weight: 600; line-height: 1.2 }
 
+.short { --scale: 1 }
+.medium { --scale: .64 }
+.long { --scale: .56 }
+
 header { display: flex; align-items: baseline; justify-content: space-between; gap: 1em }
 header a { flex: none; color: var(--muted-foreground); font-size: .55em }
-h1 { margin: 0; color: var(--primary-text); font: 600 1.75em/1.15 var(--font-heading); overflow-wrap: anywhere }
+h1 { margin: 0; color: var(--primary-text); font: 600 calc(1.75em * var(--scale))/1.15 var(--font-heading); overflow-wrap: anywhere }
 
 .waiting { display: grid; gap: .5em; margin-block: auto; font-size: 2.25em; text-align: center }
 
@@ -15,7 +19,7 @@ h1 { margin: 0; color: var(--primary-text); font: 600 1.75em/1.15 var(--font-hea
 .state { display: grid; align-content: space-between; justify-items: end }
 
 .latest { display: flex; flex: 1; flex-direction: column; gap: .4em; padding-top: .6em; border-top: 2px solid var(--border) }
-h2 { margin: 0; font: 600 2.25em/1.15 var(--font-heading); overflow-wrap: anywhere }
+h2 { margin: 0; font: 600 calc(2.2em * var(--scale))/1.15 var(--font-heading); overflow-wrap: anywhere }
 .terms { display: flex; align-items: center; justify-content: space-between; gap: .25em 1em }
 .terms > p, .secret { font-size: 1.15em }
 .terms > div { flex: none }
@@ -33,3 +37,15 @@ dd { margin: 0; font-size: 4em; font-weight: 700; line-height: 1 }
 
 .bar { display: flex; height: 1.5em; overflow: hidden; border-radius: var(--radius); print-color-adjust: exact }
 .bar > span { background: var(--part) }
+
+@media (max-width: 40rem) {
+  .hall { padding: 1em }
+  header, .terms { flex-direction: column; align-items: start }
+  header { gap: .25em }
+  header a { order: -1; font-size: .85em }
+  .medium, .long { --scale: .6 }
+  .waiting { font-size: 1.5em }
+  .state { justify-items: start }
+  dl { grid-auto-flow: row; grid-template-columns: repeat(2, minmax(0, 1fr)) }
+  dd { font-size: 3em }
+}

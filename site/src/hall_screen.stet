@@ -17,7 +17,7 @@ view HallScreen(id: Text) at "/meetings/{id}/hall" in Layout {
   <title>"{@shown.details.title} · Hall screen"</title>
   <main class="hall">
     <header>
-      <h1>{@shown.details.title}</h1>
+      <h1 class={length_of(@shown.details.title).name}>{@shown.details.title}</h1>
       <a href="/meetings/{id}">"Back to the meeting"</a>
     </header>
     if @shown.headcount is some(count) {
@@ -53,7 +53,7 @@ view Attendance(count: Headcount, is_adjourned: Bool) {
 
 view LatestMotion(motion: Motion, opened: Opened, cast: Int?) {
   <section class="latest">
-    <h2>{motion.wording.title}</h2>
+    <h2 class={length_of(motion.wording.title).name}>{motion.wording.title}</h2>
     <div class="terms">
       <p>"{describe_majority(motion.wording)}. {describe_roll(motion, opened)}"</p>
       <div role="status">
@@ -76,7 +76,7 @@ view LatestMotion(motion: Motion, opened: Opened, cast: Int?) {
 }
 
 fn describe_roll(motion: Motion, opened: Opened) -> Text {
-  on_roll = "{opened.votes.with_noun("vote", "votes")} on its roll"
+  on_roll = if opened.votes == 1 { "1 vote on its roll" } else { "{opened.votes} votes on its roll" }
   if opened.needed is some(needed) {
     "It needs {needed} of the {on_roll}."
   } else if motion.wording.majority is :two_thirds {
@@ -114,6 +114,17 @@ view Figures(parts: List<(Part, Int)>) {
       <span class={part.name} style.flex-grow="{votes}"></span>
     }
   </div>
+}
+
+// A longer title is set smaller, so that it fits whole.
+type Length = short | medium | long
+
+fn length_of(title: Str) -> Length {
+  match title.char_count() {
+    0..=40 => :short
+    41..=90 => :medium
+    else => :long
+  }
 }
 
 // `locale` would word this by the reader's browser, and the screen has to be the same for everyone.
