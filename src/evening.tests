@@ -2,7 +2,7 @@
 import calls { Edit, ExportCall }
 import tasks
 import test_tabs { css }
-import server/scenarios { kill, start, wait }
+import server/scenarios { becomes_true, kill, start, wait }
 import ../share/tally { Direction }
 import ../share/terms { Terms }
 import ./cooperative { Cooperative, carried_on, column }
@@ -12,6 +12,7 @@ import ./main { play }
 import ./meetings { seen_meeting }
 import ./motions
 import ./people { invited }
+import ./projector
 import ./proxies
 import ./state { Wording }
 import ./votes
@@ -246,5 +247,48 @@ test "a correction is saved once, with its count and its entry, even if the serv
     _ = simulate(() => same_call.post_call(correcting))
     _ = same_call.send(correcting)
     expect coop.outcome(id) == (1, 0, 0, true) and journal_size(coop) == entries + 1
+  })
+}
+
+// ## The hall screen
+
+test "a hall screen that's read as a vote races the closing has a turnout or the final count" {
+  set_time_limit(2m)
+  play(() => {
+    coop = cooperative.with_quorum()
+    (anne, flore, id) = (coop.grower("Anne"), coop.grower("Flore"), coop.opened_by_name("Merger"))
+    simulate(only: [], () => {
+      walls = tasks.map_index(3, i => {
+        if i == 0 {
+          _ = anne.post_call(coop.casting(id, "Anne", ["Anne"], :in_favor))
+        }
+
+        if i == 1 { coop.secretary.send(Server.votes.close(coop.meeting, id, 3)) }
+        flore.send(Server.projector.screen(coop.meeting))
+      })
+
+      closed = coop.seen_motion(id).value
+      for wall in walls {
+        if wall.cast is none {
+          expect wall.motion == closed
+        } else {
+          expect wall.motion?.tally is none
+        }
+      }
+    })
+  })
+}
+
+test "a hall screen catches up by itself after the server has been down" with test_tabs {
+  play(() => {
+    coop = cooperative.with_quorum()
+    wall = coop.grower("Flore").open_tab("/meetings/{coop.meeting}/hall")
+    kill()
+    wait(2m)
+    expect wall.screen().contains("up to date")
+    start([])
+    coop.check_in(["Bruno"])
+    expect becomes_true(1m, () => wall.is_visible("4 of 6 members represented"))
+    expect not wall.screen().contains("up to date")
   })
 }

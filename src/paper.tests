@@ -13,6 +13,7 @@ import ./links { linked }
 import ./main { play }
 import ./meetings { details_for }
 import ./motions
+import ./projector
 import ./proxies { Outcome }
 import ./roll { Headcount, Move }
 import ./sheet { Line, Sheet }
@@ -256,6 +257,17 @@ fn Evening.take_step(edit self, step: Step) {
   @compare_hall()
 }
 
+// The wall has the live headcount, and the latest motion with the votes on its frozen roll.
+fn Evening.compare_wall(self) {
+  wall = @coop.secretary.send(Server.projector.screen(@coop.meeting))
+  expect wall.headcount == if @paper.has_begun { some(@paper.headcount()) } else { none }
+  expect wall.motion?.id == @frozen.last()?.0 and wall.cast is none
+  (id, frozen) = @frozen.last() else return
+  expect wall.motion?.opened?.votes == frozen.lines.sum(line => line.votes)
+  expect wall.motion?.tally == if @paper.is_voting { none } else { some(one_in_favor) }
+  expect wall.motion == @coop.seen_motion(id).value
+}
+
 fn Evening.compare_hall(self) {
   expect @coop.secretary.send(Server.hall.roll(@coop.meeting)) == @paper.sheet(@coop)
   queue = @coop.secretary.send(Server.proxies.queue(@coop.meeting))
@@ -284,11 +296,16 @@ test "any meeting's rolls, queue, refusals and journal match the paper's" (
     evening.take_step(:set_limit(limit))
     for who in Who.all { evening.take_step(:ask(who, requests[Int(who)][..])) }
     for step in beforehand { evening.take_step(step) }
+    evening.compare_wall()
 
     evening.take_step(:move(:tonight))
     evening.take_step(:open_doors)
     for who in early { evening.take_step(:arrive(who)) }
-    for step in during { evening.take_step(step) }
+    for step in during {
+      evening.take_step(step)
+      evening.compare_wall()
+    }
+
     evening.take_step(:count)
     evening.coop.adjourn()
     evening.paper.journal.push((:adjourned, []))
@@ -296,6 +313,7 @@ test "any meeting's rolls, queue, refusals and journal match the paper's" (
     // Whatever is tried from here on, the paper stays as it is.
     for step in afterward { _ = evening.send(step) }
     evening.compare_hall()
+    evening.compare_wall()
     evening.compare_minutes()
   })
 }
@@ -457,7 +475,12 @@ fn Sitting.perform(edit self, act: Act) {
 
 fn Sitting.compare(self) {
   coop = @evening.coop
+  wall = coop.secretary.send(Server.projector.screen(coop.meeting))
+  expect wall.motion
+    == if @ballot.phase is :drafted { none } else { some(coop.seen_motion(@id).value) }
+  expect wall.cast == if @ballot.phase is :open { some(Int(@ballot.votes.size)) } else { none }
   for reader in Who.all.map(who => some(who)) + [none] {
+    expect @client(reader).send(Server.projector.screen(coop.meeting)) == wall
     expect coop.instructions_seen(@id, @client(reader)) == @ballot.instructions_for(reader)
     if @ballot.phase is :drafted { continue }
     expect coop.votes_seen(@id, @client(reader)) == @ballot.votes_for(reader)

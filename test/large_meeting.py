@@ -94,6 +94,9 @@ def hold_meeting():
         counted = call("motions/record_count", id=meeting, motion_id=motion, count=count)
         opened = call("motions/list", id=meeting)[0]["opened"]
         assert (opened["needed"], opened["is_adopted"]) == (needed, in_favor == needed)
+        wall = call("projector/screen", id=meeting)
+        assert wall["motion"] == call("motions/one", id=meeting, motion_id=motion)["motion"]
+        assert wall["headcount"] == call("hall/roll", id=meeting)["headcount"]
 
     entries = call("journal/page", id=meeting, before=None)["entries"]
     assert [entry["recorded_by"] for entry in entries] == ["Admin"] * 50

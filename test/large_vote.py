@@ -133,6 +133,7 @@ def check_count(motion, accepted, reader):
     lines = reader.call("votes/poll", **motion)["lines"]
     assert len(lines) == 2 * HOLDERS
     assert {line["id"] for line in lines if line.get("direction") == "in_favor"} == accepted
+    assert reader.call("projector/screen", id=motion["id"])["motion"] == shown(motion)
 
 
 def instruct_everyone(motion, ids):
@@ -159,6 +160,8 @@ def take_instructed_motion(meeting, ids):
     instruct_everyone(motion, ids)
     seen = shown(motion)
     timed("Opening", lambda: secretary.call("motions/open", id=meeting, seen=seen))
+    wall = timed("The hall screen", lambda: secretary.call("projector/screen", id=meeting))
+    assert wall["cast"] == HOLDERS and wall["motion"].get("tally") is None
     timed("Closing", lambda: secretary.call("votes/close", **motion, uncast=HOLDERS))
     change = {"was": None, "now": "in_favor"}
     timed("A correction", lambda: secretary.call("votes/correct", **motion, grower_id=ids[0], direction=change))
