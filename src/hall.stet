@@ -9,6 +9,7 @@ import ./state { State }
 
 export query roll(user: User, db: State, id: Text) -> Sheet {
   claim if succeeds { result.shows(db.roll_in_force(id)) }
+  claim if succeeds { result.headcount == db.roll_in_force(id).headcount() }
   claim if succeeds and db.is_valid() { result.adds_up_to(db.roll_in_force(id).votes()) }
 
   viewer = access.viewer(db, user)

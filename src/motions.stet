@@ -154,13 +154,22 @@ export mutation record_count(
 // The motion that's open, or else the one that opened last. That goes by the journal's order, since
 // an opening's time is the server's clock, which can be set back.
 pub fn latest(db: State, meeting_id: Str) -> Motion? {
+  claim may_be_latest(result, db, meeting_id)
+
   if not has_any_opened(db, meeting_id) { return none }
-  last = journal.last_opening(db, meeting_id)
-  agenda = db.motions.all().under(meeting_id).map(row => shown(row.key().1, row.value()))
-  agenda.filter(motion => motion.opened is not none).max_by(motion => {
-    is_last = last?.at == motion.opened?.at and last?.event == :motion_opened(motion.wording.title)
-    (motion.tally is none, is_last, motion.id[..])
-  })
+  if db.motions.find(it => it.open, meeting_id) is some((key, voting)) {
+    return shown(key.1, voting)
+  }
+
+  last = journal.last_opening(db, meeting_id) else panic("each opening is journaled")
+  for row in db.motions.all().under(meeting_id).reversed() {
+    motion = row.value()
+    if motion.opening?.at == last.at and last.event == :motion_opened(motion.wording.title) {
+      return shown(row.key().1, motion)
+    }
+  }
+
+  panic("an opened motion keeps its time and its title")
 }
 
 pub fn check_none_is_open(db: State, meeting_id: Str) {
@@ -211,6 +220,8 @@ pub fn unopened(db: State, meeting_id: Str, motion_id: Str) -> state.Motion {
 
 fn shown(id: Str, motion: state.Motion) -> Motion {
   claim result.id == id and result.has_result_of(motion)
+  claim result.wording == motion.wording
+  claim if motion.opening is some(opening) { result.opened?.votes == opening.roll.votes() }
 
   // Nothing is adopted before it's counted, on a tie, or with no vote in favor.
   claim if result.opened?.is_adopted == true {
@@ -256,4 +267,19 @@ spec fn is_won(motion: state.Motion) -> Bool {
 
 spec fn reaches_two_thirds(in_favor: Int, motion: state.Motion) -> Bool {
   motion.opening is some(opening) and in_favor > 0 and 3 * in_favor >= 2 * opening.roll.votes()
+}
+
+// It's an opened motion with its own wording, roll and result, unless none has opened. An earlier
+// result never stands in for a motion that's being voted on.
+pub spec fn may_be_latest(found: Motion?, db: State, meeting_id: Str) -> Bool {
+  motion = found else return every id: Text { db.motions.row((meeting_id, id))?.opening is none }
+  db.motions.row((meeting_id, motion.id)) is some(row)
+    and row.opening is some(opening)
+    and motion.wording == row.wording
+    and motion.opened?.votes == opening.roll.votes()
+    and motion.has_result_of(row)
+    and (row.tally is none or every id: Text {
+      other = db.motions.row((meeting_id, id))
+      other?.opening is none or other?.tally is not none
+    })
 }

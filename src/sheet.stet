@@ -24,7 +24,7 @@ pub Line is fields.Fields
 pub data Sheet { headcount: Headcount, terms: Terms, lines: List<Line> }
 
 pub fn Sheet.new(called: Roll, viewer: Viewer) -> Sheet {
-  claim result.shows(called)
+  claim result.shows(called) and result.headcount == called.headcount()
   claim if called.is_valid() { result.adds_up_to(called.votes()) }
   claim every line in result.lines { line.is_yours == (viewer.grower_id == line.id) }
 

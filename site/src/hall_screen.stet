@@ -76,7 +76,12 @@ view LatestMotion(motion: Motion, opened: Opened, cast: Int?) {
 }
 
 fn describe_roll(motion: Motion, opened: Opened) -> Text {
-  on_roll = if opened.votes == 1 { "1 vote on its roll" } else { "{opened.votes} votes on its roll" }
+  on_roll = if opened.votes == 1 {
+    "1 vote on its roll"
+  } else {
+    "{opened.votes} votes on its roll"
+  }
+
   if opened.needed is some(needed) {
     "It needs {needed} of the {on_roll}."
   } else if motion.wording.majority is :two_thirds {
@@ -86,12 +91,12 @@ fn describe_roll(motion: Motion, opened: Opened) -> Text {
   }
 }
 
-table Part | label: Str {
-  in_favor | "For"
-  against | "Against"
+table Part   | label: Str {
+  in_favor   | "For"
+  against    | "Against"
   abstaining | "Abstaining"
-  cast | "Cast"
-  not_cast | "Not cast"
+  cast       | "Cast"
+  not_cast   | "Not cast"
 }
 
 fn divided(count: Tally, votes_on_roll: Int) -> List<(Part, Int)> {

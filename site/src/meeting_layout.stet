@@ -58,7 +58,12 @@ pub view MeetingLayout(id: Text, children: view()) at "/meetings/{id}" in Shell 
       icon={icons.scroll_text}
       label="Journal"
     />
-    <SectionLink href="/meetings/{id}/hall" section="hall" icon={icons.projector} label="Hall screen"/>
+    <SectionLink
+      href="/meetings/{id}/hall"
+      section="hall"
+      icon={icons.projector}
+      label="Hall screen"
+    />
   </nav>
 
   // Nobody should vote by the live roll, or by an earlier motion's, since the hall keeps changing.
