@@ -38,3 +38,30 @@ I saw each of these. They're deliberate or could be, but can hurt someone.
 - **A former member who is still a secretary can restore their own membership.**
 - **The hall screen shows only cast and not cast while a motion is open by name,** where its ticket asks for four figures. That's the open question in NOTES.md.
 - **In an outage, the hall screen's warning is too small to read from the back.** It also covers part of the bar, and makes the page scroll at 1280 by 720. When the server hung, it took 37 seconds to appear.
+
+## 2027-01-08, at 448adf4
+This second review looked where the one above didn't. The code is the same, so that one's three bugs are still open. I drove the built server by its calls and in Chromium, and tried:
+- 700 simulated phones at one address, with 2,000 growers, signing in at once, following the door and voting over 20 seconds. Every vote was answered within about 0.3 seconds, the count was exact, and the closing reached every phone within 3 seconds;
+- printing an open motion, and closed ones with rolls of 115 and 1,991 votes;
+- two secretaries correcting one count or changing one request, and dragging, withdrawing and going Back in the request form;
+- a vote or an instruction that arrives too late, a minute's outage at the door, and a session that ends during a vote;
+- invitations that meet a sign-up or each other, and demoting or disabling someone whose page is open;
+- saved data that's cut short, damaged, missing, reached through a link, or in use by another server;
+- changing the register after an adjournment.
+
+I found one small bug, and no wrong roll or count. I didn't try a backup and its restore, a real mail relay, or any browser but Chromium.
+
+### Bug
+**Renaming a grower changes who an adjourned meeting says carried a vote.**
+- Input: Flore names Denis, who attends and carries her vote. Élise leaves an instruction on a motion by name, which is opened and closed. The meeting is adjourned. Under Growers, the secretary then changes Denis to Paul and Élise to Hugo, as when an estate passes to a son.
+- Right: every page of that meeting still has Denis and Élise. NOTES.md says of an adjourned meeting that "nothing about that meeting changes".
+- Seen: its roll still has Denis voting for Flore. But its Requests page has "1. Paul ✓", and Flore's request has "1. Paul", with "Carries the vote". So the record names two carriers for one vote, and one of them was never there. The motion's list of instructions has "Hugo", "Against", though its frozen roll has no Hugo.
+
+### For the owner to decide
+I saw each of these. They're deliberate or could be, but can hurt someone.
+- **A secretary can vote and sign the journal as any grower, and leave no sign of it.** Sophie, who isn't a grower, unlinked Anne's account and linked her own in its place. She changed Anne's vote from Against to For, closed the motion, corrected Denis's vote, and put the link back. The sheet says "Cast by Anne", and the journal has the count and the correction as "recorded by Anne". Links can change during a vote, and aren't journaled. README.md calls it proved that the mark "cast by its holder" is true, but that only means the account that was linked at that moment.
+- **A grower isn't told that their only proxy has left the cooperative.** Flore named Gaston, whose membership then ended. Before the meeting, her request still reads "1. Gaston", with no warning, though nobody can carry her vote. She's told only if she tries to file it again.
+- **An invitation that never arrives looks like an account.** With the mail relay down, the secretary is told "The invitation is on its way." Growers shows "Has an account" as soon as someone is invited, and no longer offers "Invite by email". Yet a grower who has lost the link, and tries to create an account, is told to "ask to be invited again".
+- **The Roll page prints only what its search matches, and doesn't say so.** With "Claire" left in "Find a vote", it printed her alone under "In the hall", where three were present. A motion's tables do say how many lines they show.
+- **The journal gives times but no dates.** An instruction that was dropped on March 1 reads "9:00 AM", under the heading of a meeting on March 20.
+- **A long link in a motion's text doesn't wrap.** One of 140 characters made the voting page 801 pixels wide on a phone of 390.
