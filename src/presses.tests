@@ -1,8 +1,12 @@
 // The last choice that someone presses is saved, or they're told that it wasn't.
+import test_server { NetworkMode }
 import test_tabs { BrowserTab, css }
 import server/scenarios { wait }
+import ../share/tally { Direction }
 import ./cooperative { Cooperative }
+import ./hall
 import ./main { play }
+import ./instructions
 
 with scenarios, test_tabs
 
@@ -87,6 +91,158 @@ test "a holder's last offline press stands, and she's told of one that comes aft
     wait(15s)
     expect anne.is_visible("2 for, 0 against, 0 abstaining, 4 not cast")
     expect anne.texts(css("#notices [role=alert]"))
-      == ["The choice for Anne's vote wasn't saved. This motion has been closed."]
+      == ["The choice for Anne's vote wasn't saved. This motion has been closed. Dismiss"]
+  })
+}
+
+// ## Every kind of button that saves a choice
+
+table Panel        | undo: Str {
+  own_ballot       | "Clear"
+  holder_list      | "Clear"
+  own_instruction  | "Withdraw"
+  instruction_list | "Withdraw"
+  door             | ""
+}
+
+// Only a ballot has buttons for both, and a grower's own instruction is only Anne's.
+type Whose = anne | elise | both
+
+// At the door, any direction means In.
+type Choice { whose: Whose, direction: Direction? }
+
+type Desk { coop: Cooperative, id: Text, panel: Panel, tab: BrowserTab }
+
+// Nothing is chosen for Anne or Élise to begin with.
+fn Desk.new(panel: Panel) -> Desk {
+  coop = cooperative.with_six_votes()
+  id = coop.proposed_by_name("New press")
+  if panel is :own_ballot | :holder_list { coop.open(id) }
+  if panel is :door { coop.check_out("Anne") }
+  user = if panel is :own_ballot | :own_instruction { coop.grower("Anne") } else { coop.secretary }
+  screen: Text = if panel is :door { "door" } else { "motions/{id}" }
+  Desk { tab: user.open_tab("/meetings/{coop.meeting}/{screen}"), coop, id, panel }
+}
+
+fn Desk.names(self, whose: Whose) -> List<Text> {
+  if whose is :anne or @panel is :own_instruction { return ["Anne"] }
+  if whose is :both and @panel is :own_ballot | :holder_list {
+    ["Anne", "Élise"]
+  } else {
+    ["Élise"]
+  }
+}
+
+fn Desk.button(self, choice: Choice) -> Text {
+  (names, label) = (@names(choice.whose), choice.direction?.label else @panel.undo)
+  match @panel {
+    :own_ballot | :holder_list if names.size > 1 => "All of Anne's votes: {label}"
+    :own_ballot | :holder_list => "{names[0]}'s vote: {label}"
+    :own_instruction => "Your instruction: {label}"
+    :instruction_list => "{names[0]}'s instruction: {label}"
+    :door => "Check {if choice.direction is none { "out" } else { "in" }} {names[0]}"
+  }
+}
+
+// What the server has for this grower, in the form that `Desk.meaning` gives.
+fn Desk.saved(self, name: Str) -> Direction? {
+  (secretary, grower_id) = (@coop.secretary, @coop.id(name))
+  match @panel {
+    :own_ballot | :holder_list =>
+      @coop.poll(@id, secretary).lines.first_where(it => it.id == grower_id)?.direction
+    :own_instruction | :instruction_list => secretary.send(
+      Server.instructions.list(@coop.meeting, @id)
+    ).first_where(it => it.grower_id == grower_id)?.direction
+    :door => {
+      lines = secretary.send(Server.hall.roll(@coop.meeting)).lines
+      if lines.any(it => it.id == grower_id and it.standing is :in_person) {
+        :in_favor
+      } else {
+        none
+      }
+    }
+  }
+}
+
+fn Desk.meaning(self, choice: Choice) -> Direction? {
+  if @panel is :door and choice.direction is not none { :in_favor } else { choice.direction }
+}
+
+type Connection = good | offline | request_lost | reply_lost | slow | repeating
+
+table Connection.mode(self) -> NetworkMode {
+  :good         => :ok
+  :offline      => :offline
+  :request_lost => :lost_request(1)
+  :reply_lost   => :lost_reply(1)
+  :slow         => :late_request(1500ms)
+  :repeating    => :repeat(5s)
+}
+
+table Pause | length: Duration {
+  hurried   | 100ms
+  short     | 600ms
+  long      | 2s
+}
+
+type Turns = Int where 2 <= it <= 4
+
+// Someone goes back and forth between two buttons, so that each is pressed while a call is waiting.
+type Wavering { between: [Choice; 2], turns: Turns, pause: Pause }
+
+// No outage here is long enough for the page to give up.
+test "whatever is pressed on whatever connection, the last press for each grower is saved" (
+  waverings: [Wavering; 12],
+) {
+  set_time_limit(5m)
+  panel = each(Panel.all)
+  play(() => {
+    desk = Desk(panel)
+    var wanted = Map<Text, Direction?>()
+    for at, wavering in waverings {
+      connection = Connection.all[at % Connection.all.size]
+      for turn in 0..wavering.turns {
+        choice = wavering.between[turn % 2]
+        names = desk.names(choice.whose)
+        has_choice = names.any(name => wanted.get(name) is some(some(_)))
+        if choice.direction is none and not has_choice and panel is not :door { continue }
+
+        expect desk.tab.is_enabled(desk.button(choice))
+        desk.tab.set_network(connection.mode(), optional: true)
+        desk.tab.click(desk.button(choice))
+        wait(wavering.pause.length)
+        for name in names { wanted[name] = desk.meaning(choice) }
+      }
+
+      desk.tab.set_network(:ok)
+      wait(15s)
+      for name, direction in wanted { expect desk.saved(name) == direction }
+      expect desk.tab.texts(css("#notices [role=alert]")) == []
+    }
+  })
+}
+
+type Mishap = long_outage | too_late
+
+test "a press that can't be saved is said not to be, and isn't left looking chosen" {
+  set_time_limit(5m)
+  (panel, mishap) = (each(Panel.all), each(Mishap.all))
+  play(() => {
+    desk = Desk(panel)
+    button = desk.button(Choice { whose: :anne, direction: :against })
+    desk.tab.set_network(:offline)
+    desk.tab.click(button)
+    match (mishap, panel) {
+      (:long_outage, _) => wait(45s)
+      (:too_late, :own_ballot | :holder_list) => desk.coop.close(desk.id)
+      (:too_late, :own_instruction | :instruction_list) => desk.coop.open(desk.id)
+      (:too_late, :door) => desk.coop.adjourn()
+    }
+
+    desk.tab.set_network(:ok)
+    wait(1m)
+    expect desk.saved("Anne") is none
+    expect desk.tab.texts(css("#notices [role=alert]")) is [told] and told.contains("wasn't saved")
+    expect not desk.tab.is_visible(button) or desk.tab.attribute(button, "aria-pressed") == "false"
   })
 }
