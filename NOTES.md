@@ -1,7 +1,7 @@
 # Notes
 
 ## Open questions
-- Should the hall screen show the votes for, against and abstaining while a motion by name is still open? Its ticket asks for the four figures as votes are entered. But every grower can open that screen, no grower may be sent running totals, and a figure that moved as someone voted would give their vote away. So until the closing it shows only how many votes are cast and not cast, even to a secretary. To show more, the rule under “Motions by name” would have to be given up.
+None.
 
 ## Rules that must always hold
 
@@ -80,7 +80,7 @@
 - A motion's frozen roll shows the date and the time at which it froze, in the reader's time zone, on screen and in print.
 - The hall screen always has the meeting's title. Before the doors open it adds just the day and the time, and says that they aren't open. From then on it has the members represented, in person and by proxy, and the quorum. After adjournment it says so, and keeps the last figures.
 - Below that it has the motion that opened last, even if an earlier one is corrected or the server's clock is set back. It gives the title, the majority, the votes on the frozen roll, what two thirds needs, and whether the motion is being voted on, adopted or rejected. A two-thirds motion under the old rule needs no fixed number, so the screen gives that rule instead.
-- The four figures and their bar appear once a motion is counted or closed. Until then a show of hands has none, and a motion by name has two: cast and not cast.
+- The four figures and their bar appear once a motion is counted or closed. Until then a show of hands has none, and a motion by name has two, cast and not cast, even for a secretary.
 - The hall screen follows changes by itself, and has no control but a link back. At 1280 by 720 nothing scrolls or is cut off, and the figures are at least 72 pixels. A long title is set smaller. On a phone nothing scrolls sideways.
 - No grower can be given a name that reads like another's. Case, spacing, invisible marks and the style of a hyphen or an apostrophe make no difference, but an accent does.
 - A pasted list is refused if any line has something in a third column, which might be private.
