@@ -22,6 +22,9 @@ p.own-vote, .own-vote p { font: 1.2rem/1.35 var(--font-heading) }
 
 .door .entry[aria-pressed=true] { background: var(--primary); color: var(--primary-foreground) }
 
+/* A choice that the server hasn't answered yet. */
+.saving [aria-pressed=true] { opacity: .55 }
+
 p.alert, p.own-vote { max-width: none }
 
 /* On the right, a toast would cover the door's buttons. */

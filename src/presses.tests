@@ -246,3 +246,14 @@ test "a press that can't be saved is said not to be, and isn't left looking chos
     expect not desk.tab.is_visible(button) or desk.tab.attribute(button, "aria-pressed") == "false"
   })
 }
+
+test "if no reply ever comes, the page doesn't say that a saved choice wasn't" {
+  play(() => {
+    desk = Desk(:own_instruction)
+    desk.tab.set_network(:lost_reply(test_server.every_time))
+    desk.tab.click("Your instruction: For")
+    wait(1m)
+    expect desk.saved("Anne") == :in_favor
+    expect desk.tab.has_text(css("#notices"), "your instruction may or may not have been saved")
+  })
+}

@@ -1,10 +1,12 @@
 // Casting the votes of an open motion by name: a holder's own, and the secretary's list of holders.
 import fields
+import locale
 import extra/data_table
 import widgets/dialog
 import ../../share/tally { Direction }
 import ../../src/votes { Line, Poll }
 import ./direction_buttons { DirectionButtons }
+import ./presses
 import ./vote_table { describe_direction }
 
 // This draws nothing for someone who has no vote on the roll.
@@ -95,21 +97,17 @@ fn by_holder(lines: [Line]) -> List<Holder> {
 view Ballot(meeting_id: Text, motion_id: Text, holder: Holder) {
   live free = holder.lines.filter(line => line.source != :instruction)
 
-  fn cast(lines: List<Line>, direction: Direction?) {
-    await Server.votes.cast(meeting_id, motion_id, holder.id, lines.map(line => line.id), direction)
-  }
-
   <ul class="ballot">
     if @free.size > 1 {
       <li class="all">
         <strong>
           "All {@free.size}{if @free.size < holder.lines.size { " uninstructed" } else { "" }} votes"
         </strong>
-        <DirectionButtons
+        <VoteButtons
+          meeting_id={meeting_id}
+          motion_id={motion_id}
           subject="All of {holder.name}'s votes"
-          chosen={shared_direction(@free)}
-          may_undo={@free.any(line => line.direction is not none)}
-          on.choose={await cast(@free, value)}
+          lines={@free}
         />
       </li>
     }
@@ -121,11 +119,11 @@ view Ballot(meeting_id: Text, motion_id: Text, holder: Holder) {
             "{describe_direction(line.direction)}, as instructed"
           </span>
         } else {
-          <DirectionButtons
+          <VoteButtons
+            meeting_id={meeting_id}
+            motion_id={motion_id}
             subject="{line.name}'s vote"
-            chosen={line.direction}
-            may_undo={line.direction is not none}
-            on.choose={await cast([line], value)}
+            lines={[line]}
           />
         }
       </li>
@@ -133,7 +131,37 @@ view Ballot(meeting_id: Text, motion_id: Text, holder: Holder) {
   </ul>
 }
 
-fn shared_direction(lines: [Line]) -> Direction? {
-  first = try lines.first()
-  if lines.all(line => line.direction == first.direction) { first.direction } else { none }
+// Casts one or more of a holder's votes the same way.
+view VoteButtons(meeting_id: Text, motion_id: Text, subject: Text, lines: List<Line>) {
+  live waiting = Server.votes.cast.pending.filter(call => {
+    call.args.motion_id == motion_id and lines.any(line => call.args.grower_ids.has(line.id))
+  })
+
+  live directions = lines.map(line => {
+    at = @waiting.find_last_where(call => call.args.grower_ids.has(line.id))
+      else return line.direction
+    @waiting[at].args.direction
+  })
+
+  <DirectionButtons
+    subject={subject}
+    chosen={shared_direction(@directions)}
+    may_undo={@directions.any(direction => direction is not none)}
+    is_saving={not @waiting.is_empty()}
+    on.choose={cast(meeting_id, motion_id, lines, value)}
+  />
+}
+
+action cast(meeting_id: Text, motion_id: Text, lines: List<Line>, direction: Direction?) {
+  overlap if running
+
+  ids = lines.map(line => line.id)
+  await Server.votes.cast(meeting_id, motion_id, lines[0].holder_id, ids, direction) catch error {
+    fail presses.unsaved(locale.list(lines.map(line => Text("{line.name}'s vote"))), error)
+  }
+}
+
+fn shared_direction(directions: [Direction?]) -> Direction? {
+  first = try directions.first()
+  if directions.all(direction => direction == first) { first } else { none }
 }

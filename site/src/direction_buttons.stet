@@ -6,16 +6,17 @@ pub view DirectionButtons(
   subject: Str,
   chosen: Direction?,
   may_undo: Bool,
+  is_saving: Bool,
   undo: Str = "Clear",
   on.choose: Direction?,
 ) {
-  <div class="row tight directions">
+  <div class="row tight directions" class.saving={is_saving}>
     <div class="segmented" role="group" aria-label={subject}>
       for direction in Direction.all {
         <button
           aria-label="{subject}: {direction.label}"
           aria-pressed={chosen == direction}
-          on.click={await on.choose(direction)}
+          on.click={on.choose(direction)}
         >
           {direction.label}
         </button>
@@ -25,7 +26,7 @@ pub view DirectionButtons(
       class="ghost"
       aria-label="{subject}: {undo}"
       disabled={not may_undo}
-      on.click={await on.choose(none)}
+      on.click={on.choose(none)}
     >
       {undo}
     </button>

@@ -3,17 +3,27 @@ import widgets/toasts
 import ../../src/hall
 import ../../src/sheet { Line }
 import ./journal_screen { describe_move }
+import ./presses
 
 // Each button keeps its place, so a double click can't check someone in and straight out again.
 pub view DoorButtons(meeting_id: Text, line: Line) {
-  live is_in = line.standing is :in_person
+  live pressed = Server.hall.set_present.pending.last_where(call => {
+    call.args.id == meeting_id and call.args.grower_id == line.id
+  })
 
-  <div class="segmented door" role="group" aria-label={line.name}>
+  live is_in = @pressed?.args.is_present else (line.standing is :in_person)
+
+  <div
+    class="segmented door"
+    class.saving={@pressed is not none}
+    role="group"
+    aria-label={line.name}
+  >
     <button
       class="small"
       aria-label="Check out {line.name}"
       aria-pressed={not @is_in}
-      on.click={await set_present(meeting_id, line.id, false)}
+      on.click={set_present(meeting_id, line, false)}
     >
       "Out"
     </button>
@@ -21,7 +31,7 @@ pub view DoorButtons(meeting_id: Text, line: Line) {
       class="small entry"
       aria-label="Check in {line.name}"
       aria-pressed={@is_in}
-      on.click={await set_present(meeting_id, line.id, true)}
+      on.click={set_present(meeting_id, line, true)}
     >
       "In"
     </button>
@@ -29,8 +39,13 @@ pub view DoorButtons(meeting_id: Text, line: Line) {
 }
 
 // The secretary is told which votes have moved, so that they can tell the people concerned.
-fn set_present(meeting_id: Text, grower_id: Text, is_present: Bool) {
-  moves = await Server.hall.set_present(meeting_id, grower_id, is_present)
+action set_present(meeting_id: Text, line: Line, is_present: Bool) {
+  overlap if running
+
+  moves = await Server.hall.set_present(meeting_id, line.id, is_present) catch error {
+    fail presses.unsaved(line.name, error)
+  }
+
   if not moves.is_empty() {
     toasts.show(moves.map(describe_move).join(" "), duration: 10s)
   }

@@ -1,13 +1,15 @@
 // The instructions on a motion by name: a grower's own, and the secretary's list. They're private,
 // so none of this is printed.
-import calls
+import calls { Seen }
 import fields
 import extra/data_table
 import ../../share/tally { Direction }
 import ../../src/growers
 import ../../src/instructions { Instruction }
 import ../../src/motions { Motion }
+import ../../src/state { Wording }
 import ./direction_buttons { DirectionButtons }
+import ./presses
 
 pub view OwnInstruction(
   meeting_id: Text,
@@ -28,14 +30,12 @@ pub view OwnInstruction(
           "If someone carries your vote when this motion opens, it's cast this way. They see that then, and every member does once it closes. If you're there in person, or nobody carries it, this does nothing and stays private. It's dropped if the motion is reworded."
         </p>
       </hgroup>
-      <DirectionButtons
+      <InstructionButtons
         subject="Your instruction"
-        chosen={@direction}
-        may_undo={@direction is not none}
-        undo="Withdraw"
-        on.choose={
-          await Server.instructions.give(meeting_id, motion.id, own_id, @decision.seen, value)
-        }
+        motion_id={motion.id}
+        grower_id={own_id}
+        saved={@direction}
+        on.choose={give(meeting_id, motion.id, own_id, "your instruction", @decision.seen, value)}
       />
     </div>
   } else if @direction is some(chosen) {
@@ -88,14 +88,19 @@ pub view InstructionList(
       view cell(row, field) {
         match field {
           "direction" => if may_change {
-            <DirectionButtons
+            <InstructionButtons
               subject="{row.name}'s instruction"
-              chosen={row.direction}
-              may_undo={row.direction is not none}
-              undo="Withdraw"
-              on.choose={
-                await Server.instructions.give(meeting_id, motion.id, row.id, @decision.seen, value)
-              }
+              motion_id={motion.id}
+              grower_id={row.id}
+              saved={row.direction}
+              on.choose={give(
+                meeting_id,
+                motion.id,
+                row.id,
+                "{row.name}'s instruction",
+                @decision.seen,
+                value,
+              )}
             />
           } else {
             "{row.direction?.label else ""}"
@@ -106,4 +111,42 @@ pub view InstructionList(
     </data_table.Table>
     <data_table.Footer table={@table}/>
   </section>
+}
+
+view InstructionButtons(
+  subject: Str,
+  motion_id: Text,
+  grower_id: Text,
+  saved: Direction?,
+  on.choose: Direction?,
+) {
+  live pressed = Server.instructions.give.pending.last_where(call => {
+    call.args.motion_id == motion_id and call.args.grower_id == grower_id
+  })
+
+  live chosen = if @pressed is some(call) { call.args.direction } else { saved }
+
+  <DirectionButtons
+    subject={subject}
+    chosen={@chosen}
+    may_undo={@chosen is not none}
+    is_saving={@pressed is not none}
+    undo="Withdraw"
+    on.choose={on.choose(value)}
+  />
+}
+
+action give(
+  meeting_id: Text,
+  motion_id: Text,
+  grower_id: Text,
+  subject: Text,
+  wording: Seen<Wording>,
+  direction: Direction?,
+) {
+  overlap if running
+
+  await Server.instructions.give(meeting_id, motion_id, grower_id, wording, direction) catch error {
+    fail presses.unsaved(subject, error)
+  }
 }
