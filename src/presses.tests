@@ -257,3 +257,21 @@ test "if no reply ever comes, the page doesn't say that a saved choice wasn't" {
     expect desk.tab.has_text(css("#notices"), "your instruction may or may not have been saved")
   })
 }
+
+// A form takes no presses while it's being sent, so it mustn't offer any that would change it.
+test "a request that's on its way can't be pressed to withdraw it or to remove a neighbor" {
+  play(() => {
+    coop = cooperative.with_six_votes()
+    flore = coop.grower("Flore").open_tab("/meetings/{coop.meeting}/proxies")
+    flore.type("Add a neighbor", "Anne")
+    flore.press("enter")
+    flore.set_network(:offline)
+    flore.click("File the request")
+    expect flore.is_disabled("Withdraw") and flore.is_disabled("Remove Denis")
+
+    flore.set_network(:ok)
+    wait(15s)
+    expect coop.choices_of("Flore") == [coop.id("Denis"), coop.id("Anne")]
+    expect flore.is_enabled("Withdraw") and flore.is_enabled("Remove Denis")
+  })
+}
