@@ -13,6 +13,9 @@ import ../../share/choices { max_choices }
 import ../../src/growers { Grower }
 import ../../src/proxies
 
+// The form drops its presses until it's answered, so its other buttons are disabled meanwhile.
+live is_filing = not Server.proxies.file.pending.is_empty()
+
 pub view RequestEditor(
   meeting_id: Text,
   grower_id: Text,
@@ -88,6 +91,7 @@ view Ranking(ids: List<Text>, register: List<Grower>, on.rank: List<Text>) {
         type="button"
         class="ghost icon small"
         aria-label="Remove {grower.details.name}"
+        disabled={@is_filing}
         on.click={on.rank(ids.filter(id => id != grower.id))}
       >
         <Icon name={icons.x}/>
@@ -131,6 +135,7 @@ view WithdrawButton(meeting_id: Text, grower_id: Text, saved: List<Text>) {
   <button
     type="button"
     class="ghost"
+    disabled={@is_filing}
     on.click={
       is_sure = await dialog.confirm(
         "Withdraw this request?",
