@@ -1,10 +1,12 @@
 import test_tabs { css }
 import server/scenarios { TestClient, anonymous, becomes_true, checkpoint }
 import ./account { joined, mailed_code, signed_in }
+import ./cooperative { Cooperative }
 import ./growers { enrolled }
 import ./main { play }
-import ./people { id_of }
+import ./people { id_of, invited }
 import ./reset
+import ./meetings
 
 with scenarios
 
@@ -73,5 +75,52 @@ test "an account speaks for one grower, who has one account, and only a secretar
 
     secretary.send(Server.links.unlink(id_of(secretary, "anne"), luc_id))
     expect anne.send(Server.growers.list()).size == 2
+  })
+}
+
+// ## During a meeting
+
+const not_your_own = "Nobody can link or unlink their own account while a meeting is in session."
+
+test "a secretary can't take a grower's place in a meeting, and the journal has each link"
+    with test_tabs {
+  play(() => {
+    coop = cooperative.with_six_votes()
+    (anne, (sophie, sophies)) = (coop.grower("Anne"), invited("sophie", :secretary))
+    (annes, id) = (id_of(sophie, "anne"), coop.opened_by_name("New press"))
+    anne.send(coop.casting(id, "Anne", ["Anne"], :against))
+    entries = coop.events().size
+
+    sophie.send(Server.links.unlink(annes, coop.id("Anne")))
+    expect sophie.send(Server.links.link(sophies, coop.id("Anne"))) fails e
+      and e.message == not_your_own
+    sophie.send(Server.links.link(annes, coop.id("Anne")))
+    sophie.send(Server.links.invite(coop.id("Gaston"), "gaston@example.com"))
+    sophie.send(Server.people.withdraw(id_of(sophie, "gaston")))
+
+    tab = anne.open_tab("/meetings/{coop.meeting}/journal")
+    expect coop.events().size == entries + 4 and not tab.received_text().contains("@example.com")
+    expect tab.texts(css(".journal strong"))[..4] == [
+      "Gaston's account was unlinked",
+      "An account was linked to Gaston",
+      "An account was linked to Anne",
+      "Anne's account was unlinked",
+    ]
+    expect tab.texts(css(".journal small"))[..4].all(it => it.ends_with("recorded by sophie"))
+
+    coop.close(id)
+    expect coop.votes_seen(id, anne)[0] == "Anne against holder"
+    coop.adjourn()
+    minutes = coop.events()
+    next = Cooperative { ..coop, meeting: sophie.send(Server.meetings.plan(coop.details())) }
+    sophie.send(Server.links.link(sophies, coop.id("Claire")))
+    expect coop.events() == minutes and next.events() == []
+
+    next.open_doors()
+    office = sophie.open_tab("/people")
+    office.click("More for sophie@example.com")
+    office.click("Unlink from Claire")
+    expect office.has_text(css("#notices"), not_your_own) and office.is_visible("Speaks for Claire")
+    expect next.events() == [:doors_opened]
   })
 }
