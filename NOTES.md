@@ -53,6 +53,8 @@ None.
 - The journal is only ever added to, and no grower can fill it.
 - An account that's linked to a grower signs the journal with that grower's name, and no entry's name changes afterward.
 - An account speaks for at most one grower, and a grower has at most one account.
+- While any meeting is in session, nobody links or unlinks their own account.
+- While a meeting is in session, no link changes without an entry in its journal.
 
 ## Other rules that people will notice
 - A request is for one meeting, and names one to five different members other than its grower. It can be filed, changed or withdrawn until the meeting is adjourned.

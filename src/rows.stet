@@ -128,6 +128,8 @@ pub type Event =
   | adjourned
   | vote_corrected(Correction)
   | instructions_dropped(title: Text, count: Int)
+  | account_linked(name: Text)
+  | account_unlinked(name: Text)
 
 pub data JournalEntry {
   at: Moment,

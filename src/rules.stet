@@ -132,6 +132,18 @@ pub State is saved_state.Stored {
     )
     proved require kept_signature
 
+    kept_own_link = tx.keeps_rule(
+      "nobody links or unlinks their own account during a meeting",
+      keeps_own_link(before, after, tx.user_id) or not before.has_meeting_in_session(),
+    )
+    proved require kept_own_link
+
+    kept_links = tx.keeps_rule(
+      "a link that changes is in the journal of every meeting in session",
+      journals_links(before, after),
+    )
+    proved require kept_links
+
     kept_hall =
       tx.keeps_rule("a motion's roll is the hall's as it opens", matches_hall(before, after))
     proved require kept_hall
@@ -258,6 +270,37 @@ fn spares_journal(before: State, after: State, account_id: Str) -> Bool {
 fn signs_as_grower(before: State, after: State, account_id: Str) -> Bool {
   (_, grower) = before.growers.find(it => it.account, account_id) else return true
   after.journal.all_changes(before.journal, (_, _, now) => now?.recorded_by == grower.details.name)
+}
+
+fn keeps_own_link(before: State, after: State, account_id: Str) -> Bool {
+  after.growers.all_changes(before.growers, (_, was, now) => {
+    (was?.account_id == account_id) == (now?.account_id == account_id)
+  })
+}
+
+// Swapping one account for another takes both entries.
+fn journals_links(before: State, after: State) -> Bool {
+  after.growers.all_changes(before.growers, (_, was, now) => {
+    if was?.account_id == now?.account_id { return true }
+    if was is some(earlier) and earlier.account_id is not none {
+      if not tells_every_session(before, after, :account_unlinked(earlier.details.name)) {
+        return false
+      }
+    }
+
+    later = now else return true
+    later.account_id is none
+      or tells_every_session(before, after, :account_linked(later.details.name))
+  })
+}
+
+// The entry has to be one that this change adds.
+fn tells_every_session(before: State, after: State, event: Event) -> Bool {
+  before.meetings_in_session().all(meeting_id => {
+    not after.journal.all_changes(before.journal, (key, _, now) => {
+      key.0 != meeting_id or now?.event != event
+    })
+  })
 }
 
 fn admits_only_members(before: State, after: State) -> Bool {

@@ -55,6 +55,12 @@ pub fn State.has_meeting_in_session(self) -> Bool {
   @meetings.count_by(it => it.stage, Int(Stage.in_session)) > 0
 }
 
+pub fn State.meetings_in_session(self) -> List<Text> {
+  claim every id: Text { result.has(id) == (@meetings.row(id)?.stage == :in_session) }
+
+  @meetings.all_with_key(it => it.stage, Int(Stage.in_session)).keys()
+}
+
 // How often this account has moved votes at a meeting by changing a request.
 pub fn State.moves_made(self, meeting_id: Str, account_id: Str) -> Int {
   @journal.count_by(it => it.request_changes, (meeting_id, account_id))

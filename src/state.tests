@@ -241,6 +241,52 @@ test "a linked account signs the journal with its grower's name, even if it's a 
     == "a linked account signs the journal with its grower's name"
 }
 
+fn link_ann(edit db: State, account_id: Text?) {
+  db.growers.put("ann", Grower { ..grower("ann"), account_id })
+}
+
+test "nobody links or unlinks their own account during a meeting" {
+  (was, now) = each<(Text?, Text?)>(("ann", secretary), (none, secretary), (secretary, none))
+  var planned = sample_state(:planned), sitting = sample_state(:in_session)
+  link_ann(edit planned, was)
+  link_ann(edit sitting, was)
+  expect broken_rule(planned, secretary, db => link_ann(edit db, now)) is none
+  expect broken_rule(sitting, secretary, db => link_ann(edit db, now))
+    == "nobody links or unlinks their own account during a meeting"
+}
+
+fn relink_ann(edit db: State, account_id: Text?, meeting_ids: [Str], events: [Event]) {
+  link_ann(edit db, account_id)
+  for meeting_id in meeting_ids {
+    for at, event in events {
+      db.journal.put((meeting_id, "{at}"), JournalEntry { ..sample_entry(), event })
+    }
+  }
+}
+
+test "a link that changes is in the journal of every meeting in session" {
+  var sitting = sample_state(:in_session)
+  sitting.meetings.put("other", meeting_at(:in_session))
+  (linked, unlinked) = (Event.account_linked("ann"), Event.account_unlinked("ann"))
+  sitting.journal.put(("other", "earlier"), JournalEntry { ..sample_entry(), event: unlinked })
+  both = ["agm", "other"]
+  expect broken_rule(sitting, secretary, db => relink_ann(edit db, none, both, [unlinked])) is none
+  expect broken_rule(sitting, secretary, db => relink_ann(edit db, "mal", both, [unlinked, linked]))
+    is none
+  expect broken_rule(
+    sitting,
+    secretary,
+    db => each(
+      link_ann(edit db, none),
+      relink_ann(edit db, none, ["agm"], [unlinked]),
+      relink_ann(edit db, none, both, [linked]),
+      relink_ann(edit db, none, both, [:account_unlinked("bo")]),
+      relink_ann(edit db, "mal", both, [unlinked]),
+      relink_ann(edit db, "mal", both, [linked]),
+    ),
+  ) == "a link that changes is in the journal of every meeting in session"
+}
+
 fn strike_off_ann(edit db: State) {
   db.growers.put("ann", Grower { ..grower("ann"), is_member: false })
 }

@@ -49,6 +49,8 @@ fn describe_event(happened: Event) -> Text {
     :adjourned => "The meeting was adjourned"
     :instructions_dropped(title, count) => "“{title}” was reworded or removed, which dropped {count.with_noun("instruction", "instructions")}"
     :vote_corrected(correction) => describe_correction(correction)
+    :account_linked(name) => "An account was linked to {name}"
+    :account_unlinked(name) => "{name}'s account was unlinked"
   }
 }
 
@@ -77,6 +79,8 @@ fn icon_for(happened: Event) -> icons.Drawing {
     :terms_changed(_) => icons.scale
     :motion_opened(_) | :counted(_, _) | :vote_corrected(_) => icons.gavel
     :instructions_dropped(_, _) => icons.eraser
+    :account_linked(_) => icons.link
+    :account_unlinked(_) => icons.unlink
     :adjourned => icons.door_closed
   }
 }
