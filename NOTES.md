@@ -91,10 +91,11 @@ None.
 - The hall screen follows changes by itself, and has no control but a link back. At 1280 by 720 nothing scrolls or is cut off, and the figures are at least 72 pixels. A long title is set smaller. On a phone nothing scrolls sideways.
 - No grower can be given a name that reads like another's. Case, spacing, invisible marks and the style of a hyphen or an apostrophe make no difference, but an accent does.
 - A pasted list is refused if any line has something in a third column, which might be private.
-- The page shows only secretaries who has an account, but that isn't secret: any grower's browser is sent it with the register.
+- The Growers page shows only secretaries who has an account, but that isn't secret: any grower's browser is sent it with the register.
 - A grower who is added or restored during a meeting counts toward its quorum at once.
 - Ending a membership withdraws that grower's requests and instructions for coming meetings. An adjourned meeting keeps its own, even on a motion that never opened. Where others have named them, they're passed over as absent.
 - An entry is recorded by the name that its account's grower has on the register at that moment, even for a secretary or a former member. Any other account goes by its own name, and so does an entry that an earlier release wrote.
 - A secretary needn't be a grower, so that role outlasts a membership. Until an admin demotes them, they can even restore their own membership.
+- Other people's links can change during a meeting, for latecomers. Each one that's made or removed, also by inviting a grower or withdrawing that invitation, adds an entry to the journal of every meeting in session. It names the grower, says whether an account was linked or unlinked, and has no email address. A call that changes no link adds none.
 - The journal mentions a request only when changing it moves a vote.
 - The screens are in English.

@@ -16,6 +16,7 @@ import ./projector
 import ./proxies
 import ./state { Wording }
 import ./votes
+import ./links
 
 with scenarios
 
@@ -78,6 +79,29 @@ test "one secretary lowers the quorum as another opens the doors, and just one o
       expect replies.count(reply => reply.status() == 200) == 1
       expect (meeting.stage, meeting.details.terms.quorum) is (:in_session, :half)
         | (:planned, :second_call)
+    })
+  })
+}
+
+test "links that race the opening of the doors come before it, or are journaled or refused" {
+  set_time_limit(2m)
+  play(() => {
+    coop = cooperative.planned()
+    ((clerk, clerks), (_, annes)) = (invited("clerk", :secretary), invited("anne"))
+    opening = Server.meetings.open_doors(seen_meeting(coop.secretary, coop.meeting))
+    simulate(only: [], () => {
+      replies = tasks.map_index(3, i => match i {
+        0 => clerk.post_call(Server.links.link(clerks, coop.id("Claire")))
+        1 => clerk.post_call(opening)
+        else => coop.secretary.post_call(Server.links.link(annes, coop.id("Anne")))
+      })
+
+      // The doors' entry is signed by whoever the clerk was as they opened.
+      entries = coop.secretary.send(Server.journal.page(coop.meeting, none)).entries.reversed()
+      expect entries[0].recorded_by == if replies[0].status() == 200 { "Claire" } else { "clerk" }
+      expect replies[0].status() == 200 or replies[0].contains("their own account")
+      expect replies[1].status() == 200 and replies[2].status() == 200
+      expect entries[1..].map(entry => entry.event) is [] | [:account_linked("Anne")]
     })
   })
 }

@@ -62,13 +62,13 @@ test "a withdrawal is recorded with the votes that it moves" {
 test "an entry says who made it and when, and a corrected count gets one of its own" {
   play(() => {
     coop = cooperative.with_quorum()
-    id = coop.opened("Accounts")
+    (bruno, claire, id) = (coop.grower("Bruno"), coop.grower("Claire"), coop.opened("Accounts"))
     coop.count(id, 2, 1)
     coop.count(id, 1, 2)
     wait(10m)
-    _ = coop.grower("Bruno").send(coop.first_filing("Bruno", ["Anne"]))
+    _ = bruno.send(coop.first_filing("Bruno", ["Anne"]))
 
-    entries = coop.grower("Claire").send(Server.journal.page(coop.meeting, none)).entries
+    entries = claire.send(Server.journal.page(coop.meeting, none)).entries
     expect entries[0].recorded_by == "Bruno" and entries[1].recorded_by == "Admin"
     expect 10m <= entries[0].at - entries[1].at < 11m
     expect entries[1].event
@@ -96,7 +96,7 @@ test "a grower signs with their name on the register, whatever their account is 
     expect signatures_on(tab) == signatures
     coop.secretary.send(Server.links.unlink(account_id, coop.id("Luc Roux")))
     tab.reload()
-    expect signatures_on(tab) == signatures
+    expect signatures_on(tab) == [Text("recorded by Admin")] + signatures
   })
 }
 
@@ -116,7 +116,8 @@ test "a secretary signs with the name that they have at the time, on the registe
     desk.check_in(["Denis"])
 
     entries = coop.secretary.send(Server.journal.page(coop.meeting, none)).entries.reversed()
-    expect entries.map(it => it.recorded_by) == ["Admin", "clerk", "Flore", "Flora", "clerk"]
+    expect entries.map(it => it.recorded_by)
+      == ["Admin", "clerk", "Admin", "Flore", "Flora", "Admin", "clerk"]
   })
 }
 

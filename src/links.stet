@@ -6,15 +6,18 @@ import server/members
 import server/password_reset
 import ./account_mail
 import ./growers
-import ./state { database, State }
+import ./journal
+import ./state { database, Event, State }
 
-export mutation link(_: Staff, edit db: State, account_id: Text, grower_id: Text) {
-  save_link(edit db, account_id, grower_id)
+export mutation link(_: Staff, edit db: State, edit tx: Tx, account_id: Text, grower_id: Text) {
+  save_link(edit db, edit tx, account_id, grower_id)
 }
 
 // This names both sides, so that a screen that's out of date can't undo a newer link.
-export mutation unlink(_: Staff, edit db: State, account_id: Text, grower_id: Text) {
-  if growers.saved(db, grower_id).account_id == account_id { forget_account(edit db, account_id) }
+export mutation unlink(_: Staff, edit db: State, edit tx: Tx, account_id: Text, grower_id: Text) {
+  if growers.saved(db, grower_id).account_id == account_id {
+    forget_account(edit db, edit tx, account_id)
+  }
 }
 
 // Makes an account that's already linked, and mails the grower a link to choose its password.
@@ -30,11 +33,11 @@ GrowerInvitation is backend.Change {
     grower = growers.saved(db, @grower_id)
     account = password_reset.invite(edit tx, @email, members.as_staff(staff), database)
     db.names.put(account.id, grower.details.name)
-    save_link(edit db, account.id, @grower_id)
+    save_link(edit db, edit tx, account.id, @grower_id)
   }
 }
 
-fn save_link(edit db: State, account_id: Str, grower_id: Str) {
+fn save_link(edit db: State, edit tx: Tx, account_id: Str, grower_id: Str) {
   var grower = growers.saved(db, grower_id)
   if grower.account_id == account_id { return }
   if not db.names.has(account_id) { fail calls.not_found("That account no longer exists.") }
@@ -46,11 +49,23 @@ fn save_link(edit db: State, account_id: Str, grower_id: Str) {
     fail calls.invalid("That account already speaks for {other.details.name}.")
   }
 
+  record_change(edit db, edit tx, account_id, :account_linked(grower.details.name))
   grower.account_id = Text(account_id)
   db.growers.put(grower_id, grower)
 }
 
-pub fn forget_account(edit db: State, account_id: Str) {
+pub fn forget_account(edit db: State, edit tx: Tx, account_id: Str) {
   (id, grower) = db.growers.find(it => it.account, account_id) else return
+  record_change(edit db, edit tx, account_id, :account_unlinked(grower.details.name))
   db.growers.put(id, state.Grower { ..grower, account_id: none })
+}
+
+// A link decides who casts a grower's votes and signs as them, so each meeting in session is told.
+// A secretary's own can't change then, or they could sign that very entry as someone else.
+fn record_change(edit db: State, edit tx: Tx, account_id: Str, event: Event) {
+  if account_id == tx.user_id and db.has_meeting_in_session() {
+    fail calls.invalid("Nobody can link or unlink their own account while a meeting is in session.")
+  }
+
+  for meeting_id in db.meetings_in_session() { journal.record(edit db, edit tx, meeting_id, event) }
 }

@@ -124,3 +124,25 @@ test "a secretary can't take a grower's place in a meeting, and the journal has 
     expect next.events() == [:doors_opened]
   })
 }
+
+test "each meeting in session is told of a link once, and a call that changes none adds nothing" {
+  play(() => {
+    first = cooperative.in_session()
+    others = [0, 1].map(_ => Cooperative {
+      ..first,
+      meeting: first.secretary.send(Server.meetings.plan(first.details())),
+    })
+
+    others[0].open_doors()
+    (office, anne) = (first.secretary, first.id("Anne"))
+    for _ in 0..2 { office.send(Server.links.invite(anne, "anne@example.com")) }
+    annes = id_of(office, "anne")
+    office.send(Server.links.link(annes, anne))
+    expect office.send(Server.links.link(annes, first.id("Bruno"))) fails _
+    for _ in 0..2 { office.send(Server.links.unlink(annes, anne)) }
+    office.send(Server.people.withdraw(annes))
+
+    told: List<Event> = [:doors_opened, :account_linked("Anne"), :account_unlinked("Anne")]
+    expect first.events() == told and others[0].events() == told and others[1].events() == []
+  })
+}

@@ -239,7 +239,9 @@ pub fn take_on_screens(coop: Cooperative, id: Str) {
   ]
 
   count = Tally { in_favor: 2, against: 1, abstaining: 2 }
-  expect coop.events() == earlier + [Event.motion_opened("New press"), :counted("New press", count)]
+  links = ["Denis", "Claire", "Bruno"].map(name => Event.account_linked(name))
+  expect coop.events()
+    == earlier + [Event.motion_opened("New press")] + links + [Event.counted("New press", count)]
 }
 
 test "holders vote on their phones, and the secretary enters the rest and closes" with test_tabs {
