@@ -135,6 +135,59 @@ test "a pasted line is its first two cells, and is refused if a later one has an
   }
 }
 
+test "a spreadsheet's quoted cells are read as it meant them" with test_tabs {
+  play(() => {
+    tab = signed_in("admin").open_tab("/growers")
+    tab.click("Paste a list")
+    tab.paste(
+      "One grower to a line",
+      "Hugo Blanc\t\"Mas des Oliviers\nRoute de Nyons\"\n\"Roux; père et fils\";\"Mas\"\n"
+        + "Luc Faure\t\"Domaine \"\"Les Pins\"\"\"\nMarc Petit\tClos \"Vieux\"",
+    )
+    tab.click("Add them all")
+    expect tab.texts(css("tbody tr > :first-child"))
+      == ["Hugo Blanc", "Luc Faure", "Marc Petit", "Roux; père et fils"]
+    expect tab.texts(css("tbody tr > :nth-child(2)"))
+      == ["Mas des Oliviers Route de Nyons", `Domaine "Les Pins"`, `Clos "Vieux"`, "Mas"]
+  })
+}
+
+test "a list with a bad row adds nobody, and is refused at the line where that row begins" {
+  play(() => {
+    secretary = signed_in("admin")
+    for (list, line) in [
+      ("Inès Roux\t\"Clos Roux\nVinsobres\"\t06 12 34 56 78", 1),
+      ("Anne\t\"Mas\nHaut\"\nLuc Faure\t\"Les Pins\nMarc", 3),
+      ("Anne\nLuc Faure\t\"Les Pins\" du Haut", 2),
+      ("Anne\t\"Mas\r\nHaut\"\r\n\r\nanne", 4),
+      ("Anne\nLuc\tLes Pins\rVinsobres", 2),
+    ] {
+      expect secretary.send(Server.growers.add_pasted(list)) fails e
+        and e.message.starts_with("Line {line} ")
+    }
+
+    expect secretary.send(Server.growers.list()).is_empty()
+  })
+}
+
+test "a name or an estate isn't added or corrected to one with a line break" {
+  play(() => {
+    secretary = signed_in("admin")
+    (id, saved) = (enrolled(secretary, "Luc"), GrowerDetails { name: "Luc", estate: "" })
+    for broken in [
+      GrowerDetails { name: "A\nB", estate: "" },
+      GrowerDetails { name: "A", estate: "B\r" },
+      GrowerDetails { name: "A\u{2028}B", estate: "" },
+    ] {
+      expect secretary.send(Server.growers.add(broken)) fails e and e.kind is :invalid
+      expect secretary.send(Server.growers.update(id, Edit.of(saved, broken))) fails e
+        and e.kind is :invalid
+    }
+
+    expect secretary.send(Server.growers.list()).map(grower => grower.details) == [saved]
+  })
+}
+
 test "a name can be corrected, but not to another grower's" with test_tabs {
   play(() => {
     secretary = signed_in("admin")
