@@ -170,6 +170,72 @@ test "a list with a bad row adds nobody, and is refused at the line where that r
   })
 }
 
+// `read` is what the register should make of it, unless it's in a run of line breaks and tabs.
+table Piece   | written: Str | read: Str | needs_quotes: Bool {
+  word        | "Mas"        | "Mas"     | false
+  accented    | "é"          | "é"       | false
+  space       | " "          | " "       | false
+  comma       | ","          | ","       | false
+  quote       | `"`          | `"`       | false
+  semicolon   | ";"          | ";"       | true
+  tab         | "\t"         | ""        | true
+  line_feed   | "\n"         | ""        | true
+  both        | "\r\n"       | ""        | true
+  return_only | "\r"         | ""        | true
+  separator   | "\u{2028}"   | ""        | true
+}
+
+type Cell { pieces: [Piece; 4], is_always_quoted: Bool }
+
+// As a spreadsheet copies it, with `suffix` at its end.
+fn Cell.copied(self, suffix: Str = "") -> Text {
+  text = @pieces.map(piece => piece.written).join("") + suffix
+  is_quoted =
+    @is_always_quoted or text.trim().starts_with(`"`) or @pieces.any(it => it.needs_quotes)
+  if is_quoted { `"` + text.replace(`"`, `""`) + `"` } else { text }
+}
+
+fn Cell.meant(self, suffix: Str = "") -> Text {
+  var text = ""
+  for at, piece in @pieces {
+    text.add(piece.read)
+    if piece.read.is_empty() and (at == 0 or not @pieces[at - 1].read.is_empty()) { text.add(" ") }
+  }
+
+  Text((text + suffix).trim())
+}
+
+type SheetRow { name: Cell, estate: Cell, has_tabs: Bool, is_from_windows: Bool }
+
+test "any spreadsheet adds one grower for each row, unless a row has a third column" (
+  rows: [SheetRow; 3],
+  has_phone: Bool,
+) {
+  play(() => {
+    secretary = signed_in("admin")
+    var list = "", last_line = 0
+    for at, row in rows {
+      last_line = list.bytes.count(byte => byte == '\n') + 1
+      var cells: List<Text> = [row.name.copied("{at}"), row.estate.copied()]
+      if has_phone and at == rows.size - 1 { cells.push("06 12 34 56 78") }
+      list.add(cells.join(if row.has_tabs { "\t" } else { " ; " }))
+      list.add(if row.is_from_windows { "\r\n" } else { "\n" })
+    }
+
+    if has_phone {
+      expect secretary.send(Server.growers.add_pasted(list)) fails e
+        and e.message.starts_with("Line {last_line} ")
+      expect secretary.send(Server.growers.list()).is_empty()
+      return
+    }
+
+    secretary.send(Server.growers.add_pasted(list))
+    added = secretary.send(Server.growers.list()).sorted_by(grower => grower.id[..])
+    expect added.map(it => (Text(it.details.name), Text(it.details.estate)))
+      == List.filled_by(rows.size, at => (rows[at].name.meant("{at}"), rows[at].estate.meant()))
+  })
+}
+
 test "a name or an estate isn't added or corrected to one with a line break" {
   play(() => {
     secretary = signed_in("admin")

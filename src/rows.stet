@@ -12,6 +12,13 @@ pub type Place = Text where it.char_count() <= 120, "Keep this to 120 characters
 
 pub data GrowerDetails { name: UserName, estate: Place }
 
+// A name or an estate can't say this in its type, since an earlier release saved some that fail it.
+pub fn is_one_line(text: Str) -> Bool { not text.chars.any(is_line_break) }
+
+pub fn is_line_break(c: Char) -> Bool {
+  c is '\n' | '\r' | '\u{b}' | '\u{c}' | '\u{85}' | '\u{2028}' | '\u{2029}'
+}
+
 // A grower who has left the cooperative keeps their row, since old requests name them.
 pub data Grower { details: GrowerDetails, account_id: Text? = none, is_member: Bool = true }
 

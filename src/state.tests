@@ -62,6 +62,25 @@ test "no grower is given a name that reads like another's, but an older pair can
   expect broken_rule(register, secretary, db => db.growers.put("twin", mended)) is none
 }
 
+test "no grower is given a name or an estate with a line break, but an older one may stay" {
+  var register = State {}
+  broken = Grower {
+    details: each(
+      GrowerDetails { name: "A\nB", estate: "" },
+      GrowerDetails { name: "A", estate: "B\rC" },
+    ),
+  }
+
+  expect broken_rule(register, secretary, db => db.growers.put("di", broken))
+    == "no grower is given a name or an estate with a line break"
+
+  register.growers.put("di", broken)
+  expect broken_rule(register, secretary, db => db.growers.put("di", Grower {
+    ..broken,
+    is_member: false,
+  })) is none
+}
+
 fn check_in_ann(edit db: State) { db.attendance.put(("agm", "ann"), Moment.epoch()) }
 
 test "only a secretary runs a meeting" {
