@@ -90,7 +90,9 @@ None.
 - The four figures and their bar appear once a motion is counted or closed. Until then a show of hands has none, and a motion by name has two, cast and not cast, even for a secretary.
 - The hall screen follows changes by itself, and has no control but a link back. At 1280 by 720 nothing scrolls or is cut off, and the figures are at least 72 pixels. A long title is set smaller. On a phone nothing scrolls sideways.
 - No grower can be given a name that reads like another's. Case, spacing, invisible marks and the style of a hyphen or an apostrophe make no difference, but an accent does.
-- A pasted list is refused if any line has something in a third column, which might be private.
+- A pasted list has a grower on each row, and its cells end at a tab or a semicolon. It's refused whole if any row has something in a third column, which might be private. Each refusal gives the line where its row begins.
+- A pasted cell that begins with a double quote runs to its closing quote, and loses both. Inside it, two quotes stand for one, a semicolon is text, and each run of line breaks or tabs becomes a space. The list is refused if it's never closed, or if more text follows in that cell. Spaces around a cell don't count, and other quotes are kept.
+- A grower's new name or estate is refused if it has a line break that isn't in such a cell. One that an earlier release saved can stay.
 - The Growers page shows only secretaries who has an account, but that isn't secret: any grower's browser is sent it with the register.
 - A grower who is added or restored during a meeting counts toward its quorum at once.
 - Ending a membership withdraws that grower's requests and instructions for coming meetings. An adjourned meeting keeps its own, even on a motion that never opened. Where others have named them, they're passed over as absent.

@@ -1,11 +1,11 @@
 // The register of growers. Each has one vote, whether or not they have an account.
 import calls { Edit }
 import fields
-import unicode
 import extra/text_order
 import server/backend { Staff, Tx, User }
 import ./access
 import ./instructions
+import ./pasted
 import ./state { GrowerDetails, State }
 
 pub data Grower { key id: Text, details: GrowerDetails, has_account: Bool, is_member: Bool }
@@ -23,23 +23,23 @@ export query list(user: User, db: State) -> List<Grower> {
 export query own_id(user: User, db: State) -> Text? { access.viewer(db, user).grower_id }
 
 export mutation add(_: Staff, edit db: State, edit tx: Tx, details: GrowerDetails) -> Text {
-  id = tx.new_id()
-  check_name_is_free(db, details.name, id)
-  db.growers.insert(id, state.Grower { details })
-  id
+  enroll(edit db, edit tx, details)
 }
 
-// Each line is a name, and then any estate after a tab or a semicolon. One bad line stops them all.
+// Each row is a name, and then any estate. One bad row stops them all.
 export mutation add_pasted(_: Staff, edit db: State, edit tx: Tx, lines: Text) {
-  for index, line in lines.lines() {
-    if line.is_blank() { continue }
-    details = parse_line(line) else fail calls.invalid(
-      "Line {index + 1} should be a name, with or without one estate after it."
+  for row in pasted.rows(lines) {
+    cells = row.cells else fail calls.invalid(
+      "Line {row.line} has a quote that isn't closed, or more text after a closing quote."
     )
 
-    id = tx.new_id()
-    check_name_is_free(db, details.name, id)
-    db.growers.insert(id, state.Grower { details })
+    details = details_in(cells) else fail calls.invalid(
+      "Line {row.line} should be a name, with or without one estate after it."
+    )
+
+    _ = enroll(edit db, edit tx, details) catch refusal {
+      fail calls.invalid("Line {row.line} can't be added. {refusal.message}")
+    }
   }
 }
 
@@ -49,11 +49,15 @@ export mutation update(
   id: Text,
   details: Edit<GrowerDetails>,
 ) -> GrowerDetails {
-  var grower = saved(db, id)
-  grower.details = details.over(grower.details)
-  check_name_is_free(db, grower.details.name, id)
-  db.growers.put(id, grower)
-  grower.details
+  grower = saved(db, id)
+  edited = details.over(grower.details)
+
+  // An earlier release saved some that would now be refused, and those may stay as they are.
+  if edited.name != grower.details.name { check_is_one_line(edited.name) }
+  if edited.estate != grower.details.estate { check_is_one_line(edited.estate) }
+  check_name_is_free(db, edited.name, id)
+  db.growers.put(id, state.Grower { ..grower, details: edited })
+  edited
 }
 
 // This waits until no meeting is in session, so that nobody reaches a quorum by shortening the
@@ -98,15 +102,26 @@ fn shown(id: Str, grower: state.Grower) -> Grower {
   }
 }
 
-fn parse_line(line: Str) -> GrowerDetails? {
-  cells = unicode.split_where(line, c => c is '\t' | ';').map(cell => Text(unicode.trim(cell)))
+fn enroll(edit db: State, edit tx: Tx, details: GrowerDetails) -> Text {
+  id = tx.new_id()
+  check_is_one_line(details.name)
+  check_is_one_line(details.estate)
+  check_name_is_free(db, details.name, id)
+  db.growers.insert(id, state.Grower { details })
+  id
+}
 
+fn details_in(cells: [Text]) -> GrowerDetails? {
   // A third column might be a phone number, which shouldn't be shown to everyone.
   if any at in 2..cells.size { not cells[at].is_empty() } { return none }
   GrowerDetails {
     name: try state.UserName.of(cells[0]),
     estate: try state.Place.of(cells.get(1) else ""),
   }
+}
+
+fn check_is_one_line(text: Str) {
+  if not state.is_one_line(text) { fail calls.invalid("A name or an estate can't have a line break.") }
 }
 
 // A roll lists people by name, so two growers can't share one.

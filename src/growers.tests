@@ -1,4 +1,5 @@
 import calls { Edit }
+import unicode
 import test_tabs { css }
 import server/scenarios { TestClient }
 import ./account { joined, signed_in }
@@ -6,6 +7,7 @@ import ./cooperative
 import ./main { play }
 import ./state { UserName }
 import ./hall
+import ./pasted
 
 with scenarios
 
@@ -114,6 +116,10 @@ test "a pasted list is added whole, or not at all" with test_tabs {
   })
 }
 
+fn parse_line(line: Str) -> GrowerDetails? { details_in(try pasted.rows(line).first()?.cells) }
+
+expect parse_line(`"Roux, Paul";"Mas"`) == GrowerDetails { name: "Roux, Paul", estate: "Mas" }
+expect parse_line("\u{feff}\"Luc\"") == GrowerDetails { name: "Luc", estate: "" }
 expect parse_line("Anne Vidal\tMas Neuf\t06 12 34 56 78") is none
 
 test "a pasted phone number isn't taken for the estate of a grower who has none" {
