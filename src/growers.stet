@@ -121,7 +121,9 @@ fn details_in(cells: [Text]) -> GrowerDetails? {
 }
 
 fn check_is_one_line(text: Str) {
-  if not state.is_one_line(text) { fail calls.invalid("A name or an estate can't have a line break.") }
+  if not state.is_one_line(text) {
+    fail calls.invalid("A name or an estate can't have a line break.")
+  }
 }
 
 // A roll lists people by name, so two growers can't share one.

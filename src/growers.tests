@@ -1,10 +1,11 @@
 import calls { Edit }
-import unicode
 import test_tabs { css }
+import unicode
 import server/scenarios { TestClient }
 import ./account { joined, signed_in }
 import ./cooperative
 import ./main { play }
+import ./meetings { details_for }
 import ./state { UserName }
 import ./hall
 import ./pasted
@@ -46,6 +47,41 @@ test "a second space doesn't give a grower a second vote" {
     _ = enrolled(secretary, "Luc Roux")
     expect enrolled(secretary, "Luc  Roux") fails e
       and e.message.starts_with("Luc Roux is already on the register.")
+  })
+}
+
+test "no dash, apostrophe or space around one gives a grower a second vote" {
+  play(() => {
+    coop = cooperative.founded(
+      "EARL Vidal - Roux\nJean-Pierre d'Arc\nJean Le Roux",
+      details_for("2027-03-01"),
+    )
+    twins: [UserName] = [
+      "EARL Vidal – Roux",
+      "EARL Vidal-Roux",
+      "earl vidal roux",
+      "Jean–Pierre d'Arc",
+      "Jean Pierre d' Arc",
+      "Jean-Pierre d\u{2018}Arc",
+      "Jean-Pierre d\u{2019}Arc",
+      "Jean-Pierre d\u{2bc}Arc",
+      "Jean-Pierre d\u{b4}Arc",
+      "Jean-Pierre d`Arc",
+    ]
+
+    taken = "is already on the register"
+    for twin in twins {
+      expect enrolled(coop.secretary, twin) fails e and e.message.contains(taken)
+      expect coop.secretary.send(Server.growers.add_pasted(twin)) fails e
+        and e.message.contains(taken)
+      expect coop.rename("Jean Le Roux", twin) fails e and e.message.contains(taken)
+    }
+
+    coop.secretary.send(
+      Server.growers.add_pasted("Jean Leroux\nJean Le Roux fils\nEARL Vidal - Röux")
+    )
+    coop.rename("EARL Vidal - Roux", "EARL Vidal-Roux")
+    expect coop.secretary.send(Server.growers.list()).size == 6
   })
 }
 

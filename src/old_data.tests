@@ -7,13 +7,17 @@
 // old_data/january/ was saved by a build of commit ca31ca8, before motions were taken by name. Its
 // "January meeting" is in session, with seven growers and six votes on the roll. "Accounts" is
 // counted, "Loan" is open and "New press" is drafted.
+// old_data/renamed/ was saved by a build of commit 34b2459. Its register has two spellings of one
+// EARL, and a name and an estate with a line break. At its adjourned "Press meeting", Denis carried
+// Flore and Bruno, and Élise instructed against "New press". They were then renamed Paul and Hugo.
 // A scene can't check a real password's hash, so it signs in as the admin that its start adds.
 import test_tabs { css }
-import server/scenarios
+import server/scenarios { wait }
 import ../share/terms { Terms }
 import ./account { signed_in }
 import ./cooperative { Cooperative }
-import ./growers
+import ./growers { enrolled }
+import ./links { linked }
 import ./main { play_on }
 import ./meetings
 import ./motions
@@ -32,7 +36,12 @@ fn saved_file(name: Str) -> List<u8> {
 }
 
 fn play_at(title: Str, scene: fn(Cooperative)) {
-  folder = if title == "January meeting" { "january/" } else { "" }
+  folder = match title {
+    "January meeting" => "january/"
+    "Press meeting" => "renamed/"
+    else => ""
+  }
+
   files: [(Str, [u8])] = [
     ("data/state.0", saved_file("{folder}state.0")),
     ("data/state.1", saved_file("{folder}state.1")),
@@ -122,5 +131,40 @@ test "the hall screen shows a motion that an earlier release opened, by the rule
     terms = "Two-thirds majority. It has 10 votes on its roll, and goes by those for and against."
     expect_motion(wall, ["Merger", terms, "Adopted"], four(4, 2, 4, 0))
     expect wall.is_visible("10 of 10 members represented")
+  })
+}
+
+test "growers whose names would now be refused stay, and can be edited, linked and struck off"
+    with test_tabs {
+  play_at("Press meeting", coop => {
+    expect enrolled(coop.secretary, "EARL Vidal-Roux") fails e
+      and e.message.contains("is already on the register")
+    expect coop.rename("EARL Vidal – Roux", "EARL Vidal-Roux") fails e and e.kind is :invalid
+
+    tab = coop.secretary.open_tab("/growers")
+    expect tab.is_visible("11 members, with one vote each")
+    for at, name in ["EARL Vidal - Roux", "EARL Vidal – Roux", "A\nB"] {
+      tab.click("More for {name.replace("\n", " ")}")
+      tab.click("Edit")
+      tab.type("Their estate or village", "Mas {at}")
+      tab.click("Save")
+      _ = linked(coop.secretary, "grower{at}", coop.id(name))
+      coop.secretary.send(Server.growers.end_membership(coop.id(name)))
+
+      saved = coop.secretary.send(Server.growers.list()).first_where(it => it.id == coop.id(name))
+      expect saved is some(grower)
+        and grower.has_account
+        and not grower.is_member
+        and grower.details.name == name
+        and grower.details.estate == "Mas {at}"
+      wait(2s)
+    }
+
+    tab.click("More for Luc Faure")
+    tab.click("Edit")
+    tab.type("Full name", "Luc Faure fils")
+    tab.click("Save")
+    expect coop.secretary.send(Server.growers.list())
+      .any(it => it.details.name == "Luc Faure fils" and it.details.estate == "Les Pins\nVinsobres")
   })
 }
