@@ -89,7 +89,7 @@ None.
 - Below that it has the motion that opened last, even if an earlier one is corrected or the server's clock is set back. It gives the title, the majority, the votes on the frozen roll, what two thirds needs, and whether the motion is being voted on, adopted or rejected. A two-thirds motion under the old rule needs no fixed number, so the screen gives that rule instead.
 - The four figures and their bar appear once a motion is counted or closed. Until then a show of hands has none, and a motion by name has two, cast and not cast, even for a secretary.
 - The hall screen follows changes by itself, and has no control but a link back. At 1280 by 720 nothing scrolls or is cut off, and the figures are at least 72 pixels. A long title is set smaller. On a phone nothing scrolls sideways.
-- No grower can be given a name that reads like another's. Case, spacing, invisible marks and the style of a hyphen or an apostrophe make no difference, but an accent does.
+- No grower can be given a name that reads like another's. Two read alike when they have the same words in the same order. Spaces, dashes, apostrophes of any style, other punctuation and symbols such as + only separate words. Case and invisible marks make no difference, but an accent does. A pair that an earlier release saved stays, and either can be edited without being renamed.
 - A pasted list has a grower on each row, and its cells end at a tab or a semicolon. It's refused whole if any row has something in a third column, which might be private. Each refusal gives the line where its row begins.
 - A pasted cell that begins with a double quote runs to its closing quote, and loses both. Inside it, two quotes stand for one, a semicolon is text, and each run of line breaks or tabs becomes a space. The list is refused if it's never closed, or if more text follows in that cell. Spaces around a cell don't count, and other quotes are kept.
 - A grower's new name or estate is refused if it has a line break that isn't in such a cell. One that an earlier release saved can stay.

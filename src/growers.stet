@@ -53,9 +53,8 @@ export mutation update(
   edited = details.over(grower.details)
 
   // An earlier release saved some that would now be refused, and those may stay as they are.
-  if edited.name != grower.details.name { check_is_one_line(edited.name) }
+  if edited.name != grower.details.name { check_new_name(db, edited.name, id) }
   if edited.estate != grower.details.estate { check_is_one_line(edited.estate) }
-  check_name_is_free(db, edited.name, id)
   db.growers.put(id, state.Grower { ..grower, details: edited })
   edited
 }
@@ -104,9 +103,8 @@ fn shown(id: Str, grower: state.Grower) -> Grower {
 
 fn enroll(edit db: State, edit tx: Tx, details: GrowerDetails) -> Text {
   id = tx.new_id()
-  check_is_one_line(details.name)
+  check_new_name(db, details.name, id)
   check_is_one_line(details.estate)
-  check_name_is_free(db, details.name, id)
   db.growers.insert(id, state.Grower { details })
   id
 }
@@ -127,7 +125,8 @@ fn check_is_one_line(text: Str) {
 }
 
 // A roll lists people by name, so two growers can't share one.
-fn check_name_is_free(db: State, name: Str, grower_id: Str) {
+fn check_new_name(db: State, name: Str, grower_id: Str) {
+  check_is_one_line(name)
   for holder in db.growers.all_with_key(it => it.name, state.as_read(name)) {
     if holder.key() == grower_id { continue }
     taken = holder.value().details.name

@@ -31,19 +31,22 @@ pub GrowerIndexes is store.Indexes<Text, Grower> {
   }
 }
 
-// Two names give the same text if they differ only in case, in spacing, in marks that aren't drawn,
-// or in the style of a hyphen or an apostrophe.
+// Two names give the same text if they have the same words in the same order. Case and marks that
+// aren't drawn make no difference, but an accent does.
 pub fn as_read(name: Str) -> Text {
   var drawn = ""
   for c in unicode.name_key(name).chars {
-    match c {
-      '\u{2010}' | '\u{2011}' => drawn.push('-')
-      '’' | '\u{2bc}' => drawn.push('\'')
-      else => if not unicode.is_default_ignorable(c) { drawn.push_char(c) }
-    }
+    if unicode.is_default_ignorable(c) { continue }
+    drawn.push_char(if is_punctuation(c) { ' ' } else { c })
   }
 
   unicode.words(drawn).join(" ")
+}
+
+// Unicode counts some dashes and apostrophes as symbols, and these apostrophes as letters.
+fn is_punctuation(c: Char) -> Bool {
+  unicode.is_punctuation_or_symbol(c)
+    or c is '\u{2b9}'..='\u{2bf}' | '\u{2c8}' | '\u{2ca}' | '\u{2cb}' | '\u{2ee}' | '\u{a78c}'
 }
 
 pub type Stage = planned | in_session | adjourned
