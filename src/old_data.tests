@@ -22,6 +22,7 @@ import ./main { play_on }
 import ./meetings
 import ./motions
 import ./projector { expect_motion, four }
+import ./renaming { expect_denis_and_elise }
 import ./state { MeetingDetails }
 import ./votes { take_on_screens }
 
@@ -166,5 +167,15 @@ test "growers whose names would now be refused stay, and can be edited, linked a
     tab.click("Save")
     expect coop.secretary.send(Server.growers.list())
       .any(it => it.details.name == "Luc Faure fils" and it.details.estate == "Les Pins\nVinsobres")
+  })
+}
+
+test "a meeting that was adjourned before a renaming keeps its record, and has the old names"
+    with test_tabs {
+  play_at("Press meeting", coop => {
+    id = coop.secretary.send(Server.motions.list(coop.meeting))[0].id
+    expect coop.outcome(id) == (0, 1, 0, false) and coop.events().size == 7
+    expect coop.carried() == ["Bruno by Denis", "Élise by Anne", "Flore by Denis"]
+    expect_denis_and_elise(coop)
   })
 }
