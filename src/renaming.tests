@@ -5,6 +5,7 @@ import ./cooperative { Cooperative, column }
 import ./growers
 import ./main { play }
 import ./meetings
+import ./state { UserName }
 import ./votes { rows_in }
 
 with scenarios, test_tabs
@@ -46,5 +47,69 @@ test "an adjourned meeting keeps the names that it had, and the next one has the
     expect rows_in(desk, "main", 3) == ["Hugo|1|1. Paul"]
     desk.visit("/meetings/{next.meeting}/motions/{next.proposed_by_name("Loan")}")
     expect rows_in(desk, ".instruction-list", 1) == today
+  })
+}
+
+// All that each page shows, for every address that links lead to from the meeting's own.
+fn every_page(tab: BrowserTab, meeting_id: Str) -> List<Text> {
+  links = "a[href^='/meetings/{meeting_id}']"
+  var addresses: List<Text> = ["/meetings/{meeting_id}"], screens = List<Text>()
+  while screens.size < addresses.size {
+    tab.visit(addresses[screens.size])
+    screens.push(tab.screen())
+    for label in tab.texts(css(links)) {
+      address = tab.attribute(css(links, text: label), "href") else panic("it's a link")
+      if not addresses.has(address) { addresses.push(address) }
+    }
+  }
+
+  screens
+}
+
+test "renaming everyone on an adjourned meeting's roll changes none of its pages" {
+  set_time_limit(5m)
+  play(() => {
+    coop = cooperative.with_six_votes()
+    flore = coop.grower("Flore")
+    (taken, shelved) = (coop.proposed_by_name("New press"), coop.proposed_by_name("Sale"))
+    for id in [taken, shelved] {
+      for name in ["Claire", "Élise", "Flore"] {
+        coop.secretary.send(coop.instructing(id, name, :against))
+      }
+    }
+
+    coop.count(coop.opened("Accounts"), 4, 2)
+    coop.open(taken)
+    coop.close(taken)
+    coop.correct(taken, "Bruno", :in_favor)
+    coop.adjourn()
+
+    tabs = [coop.secretary.open_tab("/"), flore.open_tab("/")]
+    minutes = tabs.map(tab => every_page(tab, coop.meeting))
+    expect minutes.map(pages => pages.size) == [13, 8]
+
+    // The new names sort the other way around.
+    for at, name in coop.ids.keys() {
+      coop.rename(
+        UserName.of(name) else panic("it's a name"),
+        UserName.of("Heir {9 - at}") else panic("it's a name"),
+      )
+    }
+
+    for at, tab in tabs { expect every_page(tab, coop.meeting) == minutes[at] }
+  })
+}
+
+test "someone who had left before the meeting goes by their present name" {
+  play(() => {
+    coop = cooperative.planned()
+    coop.file("Flore", ["Bruno", "Denis"])
+    coop.secretary.send(Server.growers.end_membership(coop.id("Bruno")))
+    coop.open_doors()
+    coop.rename("Denis", "Dennis")
+    coop.adjourn()
+    coop.rename("Bruno", "Hugo")
+    desk = coop.secretary.open_tab("/meetings/{coop.meeting}/requests")
+    expect column(desk, 3) == ["1. Hugo 2. Dennis"]
   })
 }
