@@ -48,6 +48,7 @@ None.
 - The doors open only on the meeting's own day in France.
 - Once the doors open, a meeting's day, starting time, quorum and carrying limit never change.
 - An adjourned meeting's roll is the hall's as it adjourned, and nothing about that meeting changes.
+- Renaming a grower changes no page of an adjourned meeting whose roll has them.
 - What's already on record keeps its result, its roll and its journal in every later release.
 - No membership ends while a meeting is in session, so nobody reaches a quorum by shortening the register.
 - The journal is only ever added to, and no grower can fill it.
@@ -97,6 +98,7 @@ None.
 - A grower who is added or restored during a meeting counts toward its quorum at once.
 - Ending a membership withdraws that grower's requests and instructions for coming meetings. An adjourned meeting keeps its own, even on a motion that never opened. Where others have named them, they're passed over as absent.
 - An entry is recorded by the name that its account's grower has on the register at that moment, even for a secretary or a former member. Any other account goes by its own name, and so does an entry that an earlier release wrote.
+- An adjourned meeting's requests and instructions have the names on its last roll. Only someone who isn't on it, such as a former member whom a request still named, goes by their present name.
 - A secretary needn't be a grower, so that role outlasts a membership. Until an admin demotes them, they can even restore their own membership.
 - Other people's links can change during a meeting, for latecomers. Each one that's made or removed, also by inviting a grower or withdrawing that invitation, adds an entry to the journal of every meeting in session. It names the grower, says whether an account was linked or unlinked, and has no email address. A call that changes no link adds none.
 - The journal mentions a request only when changing it moves a vote.

@@ -92,6 +92,12 @@ pub fn saved(db: State, id: Str) -> state.Grower {
   db.growers.get(id) else fail calls.not_found("That grower isn't on the register.")
 }
 
+// An adjourned meeting keeps the names on its last roll. Anyone else goes by their present name.
+pub fn name_at(db: State, meeting_id: Str, id: Str) -> Text {
+  recorded = db.meetings.read(meeting_id, meeting => meeting.last_roll?.names.get(id))
+  if recorded is some(some(name)) { name } else { saved(db, id).details.name }
+}
+
 fn shown(id: Str, grower: state.Grower) -> Grower {
   Grower {
     id,

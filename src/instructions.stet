@@ -1,5 +1,6 @@
 // How growers want their votes to go on a motion by name, if someone else comes to carry them.
 import calls { Seen }
+import extra/text_order
 import server/backend { Tx, User }
 import server/private_rows { Private }
 import ../share/tally { Direction }
@@ -10,7 +11,7 @@ import ./motions
 import ./roll { Roll }
 import ./state { State, Vote, VoteKey, Wording }
 
-pub data Instruction { key grower_id: Text, direction: Direction }
+pub data Instruction { key grower_id: Text, name: Text, direction: Direction }
 
 // A secretary is sent them all, and a grower just their own.
 export query list(user: User, db: State, id: Text, motion_id: Text) -> List<Instruction> {
@@ -22,13 +23,18 @@ export query list(user: User, db: State, id: Text, motion_id: Text) -> List<Inst
     }
   }
 
+  claim if succeeds {
+    every sent in result { db.is_name_on_record(id, sent.grower_id, sent.name) }
+  }
+
   viewer = access.viewer(db, user)
   var readable = List<Instruction>()
   for (key, saved) in db.instructions.all().under((id, motion_id)).to_list() {
     direction = viewer.instruction_in(saved) else continue
-    readable.push(Instruction { grower_id: key.2, direction })
+    readable.push(Instruction { grower_id: key.2, name: growers.name_at(db, id, key.2), direction })
   }
 
+  text_order.sort_by(edit readable, instruction => instruction.name)
   readable
 }
 

@@ -33,12 +33,17 @@ export query mine(user: User, db: State, id: Text) -> Request? {
     access.is_account_of(db, user.id, request.grower_id) and request.is_as_saved(db, id)
   }
 
+  claim if succeeds and result is some(request) { request.has_names_on_record(db, id) }
+
   viewer = access.viewer(db, user)
   readable_requests(db, viewer, id).first_where(request => viewer.grower_id == request.grower_id)
 }
 
 export query queue(user: User, db: State, id: Text) -> List<Request> {
   claim if succeeds { access.is_officer(user.role) }
+  claim if succeeds {
+    every request in result { request.has_names_on_record(db, id) }
+  }
 
   readable_requests(db, access.secretary(db, user), id)
 }
@@ -137,7 +142,9 @@ fn check_choices(db: State, grower_id: Str, choices: [Text]) {
 
 fn readable_requests(db: State, viewer: Viewer, meeting_id: Str) -> List<Request> {
   claim if succeeds {
-    every request in result { request.is_as_saved(db, meeting_id) }
+    every request in result {
+      request.is_as_saved(db, meeting_id) and request.has_names_on_record(db, meeting_id)
+    }
   }
 
   called = viewer.roll(db, meeting_id)
@@ -150,7 +157,7 @@ fn readable_requests(db: State, viewer: Viewer, meeting_id: Str) -> List<Request
       place: ahead + 1,
       filed_at: request.filed_at,
       is_on_paper: request.is_on_paper,
-      choices: explain(db, called, grower_id, choices),
+      choices: explain(db, meeting_id, called, grower_id, choices),
       choice_ids: choices,
     })
   }
@@ -159,13 +166,22 @@ fn readable_requests(db: State, viewer: Viewer, meeting_id: Str) -> List<Request
 }
 
 // Anyone who is in the hall and was passed over must have been full, as allocation.stet proves.
-fn explain(db: State, called: Roll, grower_id: Str, choices: [Text]) -> List<Choice> {
+fn explain(
+  db: State,
+  meeting_id: Str,
+  called: Roll,
+  grower_id: Str,
+  choices: [Text],
+) -> List<Choice> {
   claim if succeeds { result.map(choice => choice.id) == choices }
+  claim if succeeds {
+    every choice in result { db.is_name_on_record(meeting_id, choice.id, choice.name) }
+  }
 
   var explained = List<Choice>(), is_held = called.present.has(grower_id)
   for id in choices {
     is_carrier = called.carriers.get(grower_id) == id
-    name = growers.saved(db, id).details.name
+    name = growers.name_at(db, meeting_id, id)
     explained.push(Choice {
       id,
       name,
@@ -190,6 +206,11 @@ table outcome(is_already_held: Bool, is_carrier: Bool, is_present: Bool) -> Outc
 spec fn Request.is_as_saved(self, db: State, meeting_id: Str) -> Bool {
   named = db.named_by(meeting_id, @grower_id)
   @choices.map(choice => choice.id) == named and @choice_ids == named
+}
+
+spec fn Request.has_names_on_record(self, db: State, meeting_id: Str) -> Bool {
+  db.is_name_on_record(meeting_id, @grower_id, @name)
+    and every choice in @choices { db.is_name_on_record(meeting_id, choice.id, choice.name) }
 }
 
 // A member names one to five different members other than themselves.

@@ -70,6 +70,12 @@ pub spec fn State.roll_in_force(self, meeting_id: Str) -> Roll {
   @meetings.row(meeting_id)?.last_roll else @call_roll(meeting_id)
 }
 
+// If the meeting has adjourned with this grower on its roll, that's the name which they had there.
+pub spec fn State.is_name_on_record(self, meeting_id: Str, grower_id: Str, name: Str) -> Bool {
+  last_roll = @meetings.row(meeting_id)?.last_roll else return true
+  not last_roll.names.has(grower_id) or last_roll.names.get(grower_id) == name
+}
+
 spec fn State.member_name(self, id: Str) -> Text? {
   grower = try @growers.row(id)
   if grower.is_member { Text(grower.details.name) } else { none }

@@ -64,10 +64,14 @@ pub view InstructionList(
   live register = Server.growers.list()
   live decision = calls.deciding_on(motion.wording)
   live directions = Map.of(given, it => (copy it.grower_id, it.direction))
-  live rows = @register.map(all => {
-    listed = all.filter(it => @directions.has(it.id) or (may_change and it.is_member))
-    listed.map(it => Row { id: it.id, name: it.details.name, direction: @directions.get(it.id) })
-  })
+  live rows: List<Row>? = if may_change {
+    @register.map(all => {
+      listed = all.filter(it => it.is_member)
+      listed.map(it => Row { id: it.id, name: it.details.name, direction: @directions.get(it.id) })
+    })
+  } else {
+    given.map(it => Row { id: it.grower_id, name: it.name, direction: it.direction })
+  }
 
   live columns = [
     data_table.column("name", "Grower", cell_class: "wrap"),
