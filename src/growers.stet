@@ -29,6 +29,10 @@ export mutation add(_: Staff, edit db: State, edit tx: Tx, details: GrowerDetail
 // Each row is a name, and then any estate. One bad row stops them all.
 export mutation add_pasted(_: Staff, edit db: State, edit tx: Tx, lines: Text) {
   for row in pasted.rows(lines) {
+    invariant every id: Text {
+      db.growers.row(id)?.account_id == (old db).growers.row(id)?.account_id
+    }
+
     cells = row.cells else fail calls.invalid(
       "Line {row.line} has a quote that isn't closed, or more text after a closing quote."
     )
@@ -94,6 +98,8 @@ pub fn saved(db: State, id: Str) -> state.Grower {
 
 // An adjourned meeting keeps the names on its last roll. Anyone else goes by their present name.
 pub fn name_at(db: State, meeting_id: Str, id: Str) -> Text {
+  claim if succeeds { db.is_name_on_record(meeting_id, id, result) }
+
   recorded = db.meetings.read(meeting_id, meeting => meeting.last_roll?.names.get(id))
   if recorded is some(some(name)) { name } else { saved(db, id).details.name }
 }

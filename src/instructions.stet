@@ -4,7 +4,7 @@ import extra/text_order
 import server/backend { Tx, User }
 import server/private_rows { Private }
 import ../share/tally { Direction }
-import ./access
+import ./access { Viewer }
 import ./growers
 import ./journal
 import ./motions
@@ -27,14 +27,27 @@ export query list(user: User, db: State, id: Text, motion_id: Text) -> List<Inst
     every sent in result { db.is_name_on_record(id, sent.grower_id, sent.name) }
   }
 
-  viewer = access.viewer(db, user)
+  var sorted = readable_instructions(db, access.viewer(db, user), id, motion_id)
+  text_order.sort_by(edit sorted, instruction => instruction.name)
+  sorted
+}
+
+fn readable_instructions(db: State, viewer: Viewer, id: Str, motion_id: Str) -> List<Instruction> {
+  claim if succeeds {
+    every sent in result {
+      db.instructions.row((id, motion_id, sent.grower_id)) is some(saved)
+        and state.revealed(saved) == sent.direction
+        and (viewer.is_secretary or viewer.grower_id == saved.owner)
+        and db.is_name_on_record(id, sent.grower_id, sent.name)
+    }
+  }
+
   var readable = List<Instruction>()
   for (key, saved) in db.instructions.all().under((id, motion_id)).to_list() {
     direction = viewer.instruction_in(saved) else continue
     readable.push(Instruction { grower_id: key.2, name: growers.name_at(db, id, key.2), direction })
   }
 
-  text_order.sort_by(edit readable, instruction => instruction.name)
   readable
 }
 

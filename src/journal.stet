@@ -43,6 +43,22 @@ pub fn record(edit db: State, edit tx: Tx, meeting_id: Str, event: Event, moves:
   db.journal.insert((meeting_id, tx.new_id()), entry)
 }
 
+pub fn record_in_every_session(edit db: State, edit tx: Tx, event: Event) {
+  claim identical(db, State { ..old db, journal: db.journal })
+  claim adds_only_signed(old db, db, (old tx).user_id)
+  claim every id in (old db).meetings_in_session() { state.has_gained(old db, db, id, event) }
+
+  sessions = db.meetings_in_session()
+  for done, meeting_id in sessions {
+    invariant identical(db, State { ..old db, journal: db.journal })
+      and tx.user_id == (old tx).user_id
+    invariant adds_only_signed(old db, db, tx.user_id)
+    invariant every id in sessions[..done] { state.has_gained(old db, db, id, event) }
+
+    record(edit db, edit tx, meeting_id, event)
+  }
+}
+
 pub fn last_opening(db: State, meeting_id: Str) -> JournalEntry? {
   for row in db.journal.all().under(meeting_id).reversed() {
     entry = row.value()
@@ -56,4 +72,16 @@ fn signature(db: State, account_id: Str) -> Text {
   (_, grower) =
     db.growers.find(it => it.account, account_id) else return account.name_of(db, account_id)
   grower.details.name
+}
+
+// ## The words that the claims use
+
+// Each entry is as it was, or is a new one that this account has signed at a meeting in session.
+spec fn adds_only_signed(before: State, after: State, account_id: Str) -> Bool {
+  every key: (Text, Text) {
+    identical(after.journal.row(key), before.journal.row(key))
+      or (before.journal.row(key) is none
+        and before.meetings.row(key.0)?.stage == :in_session
+        and after.journal.row(key)?.recorded_by == signature(before, account_id))
+  }
 }

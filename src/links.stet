@@ -67,5 +67,5 @@ fn record_change(edit db: State, edit tx: Tx, account_id: Str, event: Event) {
     fail calls.invalid("Nobody can link or unlink their own account while a meeting is in session.")
   }
 
-  for meeting_id in db.meetings_in_session() { journal.record(edit db, edit tx, meeting_id, event) }
+  journal.record_in_every_session(edit db, edit tx, event)
 }

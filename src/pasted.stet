@@ -4,8 +4,8 @@ import scan { Scanner }
 import unicode
 import ./state { is_line_break }
 
-// `line` is where the row begins, from 1. It has no cells if a quote in it isn't closed, or has more
-// text after it, and is then the last row.
+// `line` is where the row begins, from 1. It has no cells if a quote in it isn't closed, or has
+// more text after it, and is then the last row.
 pub data Row { line: Int, cells: List<Text>? }
 
 // Blank lines are left out, and each cell is trimmed.

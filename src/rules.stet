@@ -306,13 +306,26 @@ fn journals_links(before: State, after: State) -> Bool {
   })
 }
 
-// The entry has to be one that this change adds.
 fn tells_every_session(before: State, after: State, event: Event) -> Bool {
-  before.meetings_in_session().all(meeting_id => {
-    not after.journal.all_changes(before.journal, (key, _, now) => {
-      key.0 != meeting_id or now?.event != event
-    })
+  claim result == every id in before.meetings_in_session() { has_gained(before, after, id, event) }
+
+  before.meetings_in_session().all(id => tells_meeting(before, after, id, event))
+}
+
+fn tells_meeting(before: State, after: State, meeting_id: Str, event: Event) -> Bool {
+  claim result == has_gained(before, after, meeting_id, event)
+
+  after.journal.all().under(meeting_id).keys().any(key => {
+    not before.journal.has(key) and after.journal.get(key)?.event == event
   })
+}
+
+// The meeting's journal has an entry for this event that it didn't have before.
+pub spec fn has_gained(before: State, after: State, meeting_id: Str, event: Event) -> Bool {
+  any id: Text {
+    before.journal.row((meeting_id, id)) is none
+      and after.journal.row((meeting_id, id))?.event == event
+  }
 }
 
 fn admits_only_members(before: State, after: State) -> Bool {
