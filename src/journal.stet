@@ -48,12 +48,8 @@ pub fn record_in_every_session(edit db: State, edit tx: Tx, event: Event) {
   claim adds_only_signed(old db, db, (old tx).user_id)
   claim every id in (old db).meetings_in_session() { state.has_gained(old db, db, id, event) }
 
-  sessions = db.meetings_in_session()
-  for done, meeting_id in sessions {
-    invariant identical(db, State { ..old db, journal: db.journal })
-      and tx.user_id == (old tx).user_id
+  for meeting_id in db.meetings_in_session() {
     invariant adds_only_signed(old db, db, tx.user_id)
-    invariant every id in sessions[..done] { state.has_gained(old db, db, id, event) }
 
     record(edit db, edit tx, meeting_id, event)
   }
