@@ -69,7 +69,7 @@ None.
 - Every member has one vote. The quorum counts members who are present or carried, and is rounded up.
 - A motion is taken by show of hands or by name, and that's part of its wording. Show of hands is the default, and covers every motion that an earlier release saved. There the hall votes as it always has, and the secretary types the count.
 - On a motion by name, a vote's holder on the frozen roll is its grower if in person, or else its carrier. The holder or a secretary can cast, change or clear it until the motion closes, whoever has come or gone, and the latest choice stands. One choice for all of a holder's votes passes over the instructed ones.
-- A press for a vote, an instruction or the door shows at once, paler until it's saved, and presses are saved in order. If one is refused, or the server is out of reach for 30 seconds, it goes back, and the page says whose choice wasn't saved. If only the replies are lost, it says that it can't tell.
+- A press for a vote, an instruction or the door shows at once, paler until it's saved, and presses are saved in order. If one is refused, or the server is out of reach for 30 seconds, it goes back, and the page says which choice wasn't saved. If only the replies are lost, it says that it can't tell.
 - A form, such as a request or a correction, can't be changed while it's being sent.
 - A vote is marked as cast by its holder or as entered by a secretary, by who chose last. A secretary who casts a vote that they hold is its holder, but a correction is always a secretary's.
 - While a motion by name is open, a grower sees their own vote, those that they hold, and how many are cast in all. Once it's closed, every member sees how each vote went, who held it and how it was cast, on screen and in print.

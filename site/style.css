@@ -23,7 +23,7 @@ p.own-vote, .own-vote p { font: 1.2rem/1.35 var(--font-heading) }
 .door .entry[aria-pressed=true] { background: var(--primary); color: var(--primary-foreground) }
 
 /* A choice that the server hasn't answered yet. */
-.saving [aria-pressed=true] { opacity: .55 }
+.saving { opacity: .65 }
 
 p.alert, p.own-vote { max-width: none }
 

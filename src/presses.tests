@@ -90,8 +90,9 @@ test "a holder's last offline press stands, and she's told of one that comes aft
     anne.set_network(:ok)
     wait(15s)
     expect anne.is_visible("2 for, 0 against, 0 abstaining, 4 not cast")
-    expect anne.texts(css("#notices [role=alert]"))
-      == ["The choice for Anne's vote wasn't saved. This motion has been closed. Dismiss"]
+    expect anne.texts(css("#notices [role=alert]")) == [
+      "The choice for Anne's vote, “Against”, wasn't saved. This motion has been closed. Dismiss",
+    ]
   })
 }
 
@@ -254,7 +255,10 @@ test "if no reply ever comes, the page doesn't say that a saved choice wasn't" {
     desk.tab.click("Your instruction: For")
     wait(1m)
     expect desk.saved("Anne") == :in_favor
-    expect desk.tab.has_text(css("#notices"), "your instruction may or may not have been saved")
+    expect desk.tab.has_text(
+      css("#notices"),
+      "your instruction, “For”, may or may not have been saved",
+    )
   })
 }
 

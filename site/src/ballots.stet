@@ -157,7 +157,8 @@ action cast(meeting_id: Text, motion_id: Text, lines: List<Line>, direction: Dir
 
   ids = lines.map(line => line.id)
   await Server.votes.cast(meeting_id, motion_id, lines[0].holder_id, ids, direction) catch error {
-    fail presses.unsaved(locale.list(lines.map(line => Text("{line.name}'s vote"))), error)
+    subject = locale.list(lines.map(line => Text("{line.name}'s vote")))
+    fail presses.unsaved(subject, direction?.label else "Clear", error)
   }
 }
 

@@ -43,7 +43,7 @@ action set_present(meeting_id: Text, line: Line, is_present: Bool) {
   overlap if running
 
   moves = await Server.hall.set_present(meeting_id, line.id, is_present) catch error {
-    fail presses.unsaved(line.name, error)
+    fail presses.unsaved(line.name, if is_present { "In" } else { "Out" }, error)
   }
 
   if not moves.is_empty() {

@@ -151,6 +151,6 @@ action give(
   overlap if running
 
   await Server.instructions.give(meeting_id, motion_id, grower_id, wording, direction) catch error {
-    fail presses.unsaved(subject, error)
+    fail presses.unsaved(subject, direction?.label else "Withdraw", error)
   }
 }

@@ -6,12 +6,12 @@
 // the calls that are pending.
 import calls { CallError }
 
-// The server's refusal gives just the reason, and may come long after the press.
-pub fn unsaved(subject: Str, error: CallError) -> CallError {
+// The server's refusal gives just the reason, and stays on the page after a later press is saved.
+pub fn unsaved(subject: Str, button: Str, error: CallError) -> CallError {
   message: Text = if error.kind is :uncertain {
-    "The choice for {subject} may or may not have been saved. Please check."
+    "The choice for {subject}, “{button}”, may or may not have been saved. Please check."
   } else {
-    "The choice for {subject} wasn't saved. {error.message}"
+    "The choice for {subject}, “{button}”, wasn't saved. {error.message}"
   }
 
   CallError { ..error, message }
