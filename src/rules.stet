@@ -22,17 +22,10 @@ pub State is saved_state.Stored {
     )
     tx.guard_rule("no grower is given a name that reads like another's", has_distinct_names)
 
-    has_single_lines = after.growers.all_new_values(
-      before.growers,
-      it => it.details.name,
-      name => is_one_line(name),
+    tx.guard_rule(
+      "no grower is given a name or an estate with a line break",
+      adds_no_line_break(before, after),
     )
-      and after.growers.all_new_values(
-        before.growers,
-        it => it.details.estate,
-        estate => is_one_line(estate),
-      )
-    tx.guard_rule("no grower is given a name or an estate with a line break", has_single_lines)
 
     kept_secretary = tx.keeps_rule(
       "only a secretary keeps the records",
@@ -251,6 +244,11 @@ pub State is saved_state.Stored {
 
     proved require if has_passed { after.is_valid() }
   }
+}
+
+fn adds_no_line_break(before: State, after: State) -> Bool {
+  after.growers.all_new_values(before.growers, it => it.details.name, name => is_one_line(name))
+    and after.growers.all_new_values(before.growers, it => it.details.estate, it => is_one_line(it))
 }
 
 fn leaves_records_alone(before: State, after: State) -> Bool {
