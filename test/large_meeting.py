@@ -59,8 +59,9 @@ def open_doors_today(meeting):
 
 def hold_meeting():
     call("account/sign_in", email="admin@example.com", password="a-long-password")
-    call("growers/add_pasted", lines="\n".join(f"Grower {n}" for n in range(GROWERS)))
+    call("growers/add_pasted", lines="\n".join(f'Grower {n}\t"Mas\nHaut"' for n in range(GROWERS)))
     names = {grower["id"]: grower["details"]["name"] for grower in call("growers/list")}
+    assert len(names) == GROWERS
     terms = {"limit": LIMIT, "quorum": "half"}
     details = {"title": "AGM", "day": "2999-01-01", "starts_at": "18:00", "place": "", "terms": terms}
     meeting = call("meetings/plan", details=details)
@@ -100,6 +101,13 @@ def hold_meeting():
 
     entries = call("journal/page", id=meeting, before=None)["entries"]
     assert [entry["recorded_by"] for entry in entries] == ["Admin"] * 50
+
+    call("meetings/adjourn", seen=call("meetings/one", id=meeting))
+    requests = call("proxies/queue", id=meeting)
+    for grower, name in names.items():
+        was = {"name": name, "estate": "Mas Haut"}
+        call("growers/update", id=grower, details={"was": was, "now": was | {"name": f"{name} fils"}})
+    assert call("proxies/queue", id=meeting) == requests
 
 
 settings = {"ADMIN_EMAIL": "admin@example.com", "ADMIN_PASSWORD": "a-long-password"}

@@ -186,6 +186,8 @@ try:
     wait_for_server()
     meeting, ids, held = fill_hall()
     phones = timed("Making the accounts", lambda: give_accounts(ids[:HOLDERS]))
+    entries = secretary.call("journal/page", id=meeting, before=None)["entries"]
+    assert all("account_linked" in entry["event"] for entry in entries)
     motion = propose(meeting)
     secretary.call("motions/open", id=meeting, seen=shown(motion))
     accepted = timed("The vote", lambda: vote_while_closing(motion, phones, held))
