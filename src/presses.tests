@@ -1,4 +1,5 @@
 // The last choice that someone presses is saved, or they're told that it wasn't.
+import random
 import test_server { NetworkMode }
 import test_tabs { BrowserTab, css }
 import server/scenarios { wait }
@@ -180,30 +181,28 @@ table Connection.mode(self) -> NetworkMode {
   :repeating    => :repeat(5s)
 }
 
-table Pause | length: Duration {
-  hurried   | 100ms
-  short     | 600ms
-  long      | 2s
+const pauses = [100ms, 600ms, 2s]
+
+fn draw_choice(edit rng: random.Rng) -> Choice {
+  direction = Direction.all.get(rng.below(Direction.all.size + 1))
+  Choice { whose: Whose.all[rng.below(Whose.all.size)], direction }
 }
 
-type Turns = Int where 2 <= it <= 4
-
 // Someone goes back and forth between two buttons, so that each is pressed while a call is waiting.
-type Wavering { between: [Choice; 2], turns: Turns, pause: Pause }
-
-// No outage here is long enough for the page to give up.
-test "whatever is pressed on whatever connection, the last press for each grower is saved" (
-  waverings: [Wavering; 12],
-) {
-  set_time_limit(5m)
+// No outage is long enough for the page to give up. The seed is fixed, since a run in Chromium is
+// too slow for the gate to make hundreds.
+test "whatever is pressed on whatever connection, the last press for each grower is saved" {
+  set_time_limit(10m)
   panel = each(Panel.all)
   play(() => {
     desk = Desk(panel)
-    var wanted = Map<Text, Direction?>()
-    for at, wavering in waverings {
-      connection = Connection.all[at % Connection.all.size]
-      for turn in 0..wavering.turns {
-        choice = wavering.between[turn % 2]
+    var wanted = Map<Text, Direction?>(), rng = random.new(u64(Int(panel)))
+    for round in 0..30 {
+      connection = Connection.all[round % Connection.all.size]
+      between = [draw_choice(edit rng), draw_choice(edit rng)]
+      pause = pauses[rng.below(pauses.size)]
+      for turn in 0..2 + rng.below(3) {
+        choice = between[turn % 2]
         names = desk.names(choice.whose)
         has_choice = names.any(name => wanted.get(name) is some(some(_)))
         if choice.direction is none and not has_choice and panel is not :door { continue }
@@ -211,7 +210,7 @@ test "whatever is pressed on whatever connection, the last press for each grower
         expect desk.tab.is_enabled(desk.button(choice))
         desk.tab.set_network(connection.mode(), optional: true)
         desk.tab.click(desk.button(choice))
-        wait(wavering.pause.length)
+        wait(pause)
         for name in names { wanted[name] = desk.meaning(choice) }
       }
 
