@@ -222,6 +222,17 @@ test "whatever is pressed on whatever connection, the last press for each grower
   })
 }
 
+test "a first choice that's still on its way can be cleared or withdrawn" {
+  panel = each(Panel.own_ballot, Panel.own_instruction)
+  play(() => {
+    desk = Desk(panel)
+    (chosen, undone) =
+      (Choice { whose: :anne, direction: :against }, Choice { whose: :anne, direction: none })
+    press_offline(desk.tab, [desk.button(chosen), desk.button(undone)])
+    expect desk.saved("Anne") is none
+  })
+}
+
 type Mishap = long_outage | too_late
 
 test "a press that can't be saved is said not to be, and isn't left looking chosen" {
