@@ -252,8 +252,3 @@ pub fn Cooperative.result_shown(self, tab: BrowserTab, id: Str) -> Text {
   expect tab.texts(css(".motion .badge")) == listed
   listed.join(" ")
 }
-
-// Reads one column of the table that's on the screen, counting from 1.
-pub fn column(tab: BrowserTab, number: Int) -> List<Text> {
-  tab.texts(css("tbody tr[aria-rowindex] > :nth-child({number})"))
-}

@@ -5,7 +5,7 @@ import test_tabs { css }
 import server/scenarios { becomes_true, kill, start, wait }
 import ../share/tally { Direction }
 import ../share/terms { Terms }
-import ./cooperative { Cooperative, carried_on, column }
+import ./cooperative { Cooperative, carried_on }
 import ./hall
 import ./journal
 import ./main { play }
@@ -14,6 +14,7 @@ import ./motions
 import ./people { invited }
 import ./projector
 import ./proxies
+import ./screens { column }
 import ./state { Wording }
 import ./votes
 import ./links

@@ -6,6 +6,7 @@ import ./account { joined, signed_in }
 import ./cooperative
 import ./main { play }
 import ./meetings { details_for }
+import ./screens { column }
 import ./state { UserName }
 import ./hall
 import ./pasted
@@ -27,7 +28,7 @@ test "the secretary adds growers, who are listed by name" with test_tabs {
       tab.click("Add to the register")
     }
 
-    expect tab.texts(css("tbody tr > :first-child")) == ["Anne Vidal", "Émile Fabre", "Zoé Roux"]
+    expect column(tab, 1) == ["Anne Vidal", "Émile Fabre", "Zoé Roux"]
     expect tab.is_visible("3 members, with one vote each")
   })
 }
@@ -147,8 +148,8 @@ test "a pasted list is added whole, or not at all" with test_tabs {
 
     tab.type("One grower to a line", "Luc Roux\tLes Aires\r\nAnne Vidal ; Mas Neuf\n")
     tab.click("Add them all")
-    expect tab.texts(css("tbody tr > :first-child")) == ["Anne Vidal", "Luc Roux"]
-    expect tab.texts(css("tbody tr > :nth-child(2)")) == ["Mas Neuf", "Les Aires"]
+    expect column(tab, 1) == ["Anne Vidal", "Luc Roux"]
+    expect column(tab, 2) == ["Mas Neuf", "Les Aires"]
   })
 }
 
@@ -187,9 +188,8 @@ test "a spreadsheet's quoted cells are read as it meant them" with test_tabs {
         + "Luc Faure\t\"Domaine \"\"Les Pins\"\"\"\nMarc Petit\tClos \"Vieux\"",
     )
     tab.click("Add them all")
-    expect tab.texts(css("tbody tr > :first-child"))
-      == ["Hugo Blanc", "Luc Faure", "Marc Petit", "Roux; père et fils"]
-    expect tab.texts(css("tbody tr > :nth-child(2)"))
+    expect column(tab, 1) == ["Hugo Blanc", "Luc Faure", "Marc Petit", "Roux; père et fils"]
+    expect column(tab, 2)
       == ["Mas des Oliviers Route de Nyons", `Domaine "Les Pins"`, `Clos "Vieux"`, "Mas"]
   })
 }
@@ -308,7 +308,7 @@ test "a name can be corrected, but not to another grower's" with test_tabs {
     expect tab.has_text(css("dialog"), "Luc is already on the register.")
     tab.type("Full name", "Anne")
     tab.click("Save")
-    expect tab.texts(css("tbody tr > :first-child")) == ["Anne", "Luc"]
+    expect column(tab, 1) == ["Anne", "Luc"]
   })
 }
 

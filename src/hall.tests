@@ -1,9 +1,10 @@
 import test_tabs { css }
 import server/scenarios { becomes_true }
-import ./cooperative { column }
+import ./cooperative
 import ./growers { enrolled }
 import ./main { play }
 import ./meetings { seen_meeting }
+import ./screens { column }
 
 with scenarios
 

@@ -7,8 +7,8 @@ import ./journal
 import ./main { play }
 import ./meetings { seen_meeting }
 import ./proxies
+import ./screens { rows_in }
 import ./state { Correction, Event }
-import ./votes { rows_in }
 
 with scenarios
 

@@ -1,8 +1,9 @@
 import test_tabs { BrowserTab, css }
 import server/scenarios { becomes_true }
-import ./cooperative { column }
+import ./cooperative
 import ./main { play }
 import ./meetings { details_for, seen_meeting }
+import ./screens { column }
 
 with scenarios
 

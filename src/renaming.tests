@@ -1,12 +1,12 @@
 // Renaming a grower changes no page of an adjourned meeting whose roll has them.
 import test_tabs { BrowserTab, css }
 import server/scenarios
-import ./cooperative { Cooperative, column }
+import ./cooperative { Cooperative }
 import ./growers
 import ./main { play }
 import ./meetings
+import ./screens { column, rows_in }
 import ./state { UserName }
-import ./votes { rows_in }
 
 with scenarios, test_tabs
 

@@ -1,4 +1,4 @@
-import test_tabs { BrowserTab, css }
+import test_tabs { css }
 import server/scenarios { becomes_true, wait }
 import ../share/tally { Tally }
 import ../share/terms { Terms }
@@ -6,6 +6,7 @@ import ./cooperative { Cooperative }
 import ./links
 import ./main { play }
 import ./people { invited }
+import ./screens { rows_in }
 import ./state { Event }
 
 with scenarios
@@ -169,15 +170,6 @@ test "only a secretary corrects a vote, once the motion is closed and from what 
 }
 
 // ## Through the page
-
-// The rows of the table inside `area`, with a bar between the cells.
-pub fn rows_in(tab: BrowserTab, area: Str, columns: Int) -> List<Text> {
-  cells = List.filled_by(
-    columns,
-    at => tab.texts(css("{area} tbody tr[aria-rowindex] > :nth-child({at + 1})")),
-  )
-  List.filled_by(cells[0].size, row => cells.map(column => column[row]).join("|"))
-}
 
 // Takes a drafted simple motion, "New press", in a cooperative that's like `with_six_votes`.
 pub fn take_on_screens(coop: Cooperative, id: Str) {
