@@ -58,18 +58,30 @@ pub fn with_quorum() -> Cooperative {
   coop
 }
 
-// Seven members, with Anne, Claire and Denis in the hall. Denis carries Flore and Bruno, Anne
-// carries Élise, and Gaston is unrepresented.
-pub fn with_six_votes() -> Cooperative {
+// Four of the seven members make a quorum, and each may carry two proxies. The doors aren't open.
+pub fn seven_members() -> Cooperative {
   details = details_for("2027-03-01", Terms { limit: 2, quorum: :half })
   coop = founded("Anne\nBruno\nClaire\nDenis\nÉlise\nFlore\nGaston", details)
   coop.file("Flore", ["Denis"])
   coop.file("Bruno", ["Denis", "Anne"])
   coop.file("Élise", ["Denis", "Anne"])
+  coop
+}
+
+// Those seven, with Anne, Claire and Denis in the hall. Denis carries Flore and Bruno, Anne carries
+// Élise, and Gaston is unrepresented.
+pub fn with_six_votes() -> Cooperative {
+  coop = seven_members()
   coop.file("Gaston", ["Flore"])
   coop.open_doors()
   coop.check_in(["Anne", "Claire", "Denis"])
   coop
+}
+
+// Plans another meeting for the same growers, on the same terms.
+pub fn Cooperative.another_meeting(self, day: Str = "2027-03-01") -> Cooperative {
+  meeting = @secretary.send(Server.meetings.plan(details_for(day, @details().terms)))
+  Cooperative { ..self, meeting }
 }
 
 pub fn Cooperative.id(self, name: Str) -> Text { @ids.get(name) else panic("no such grower") }
@@ -102,6 +114,10 @@ pub fn Cooperative.open_doors(self) {
 
 pub fn Cooperative.adjourn(self) {
   @secretary.send(Server.meetings.adjourn(seen_meeting(@secretary, @meeting)))
+}
+
+pub fn Cooperative.cancel(self) {
+  @secretary.send(Server.meetings.cancel(seen_meeting(@secretary, @meeting)))
 }
 
 pub fn Cooperative.check_in(self, names: [Str]) {

@@ -3,7 +3,6 @@ import server/scenarios { becomes_true }
 import ./cooperative
 import ./growers { enrolled }
 import ./main { play }
-import ./meetings { seen_meeting }
 import ./screens { column }
 
 with scenarios
@@ -49,8 +48,7 @@ test "an adjourned meeting keeps its last roll, and can't be reopened or cancele
     expect coop.secretary.send(Server.hall.roll(coop.meeting)) == last
 
     expect coop.open_doors() fails e and e.message == "This meeting has been adjourned."
-    canceling = Server.meetings.cancel(seen_meeting(coop.secretary, coop.meeting))
-    expect coop.secretary.send(canceling) fails e and e.message.contains("stays on record")
+    expect coop.cancel() fails e and e.message.contains("stays on record")
   })
 }
 

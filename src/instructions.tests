@@ -5,7 +5,6 @@ import ../share/tally { Tally }
 import ./cooperative { Cooperative }
 import ./journal
 import ./main { play }
-import ./meetings { seen_meeting }
 import ./proxies
 import ./screens { rows_in }
 import ./state { Correction, Event }
@@ -136,8 +135,7 @@ test "a member changes or withdraws their own instruction, and only on a motion 
 test "an instruction goes with its grower's membership, unless its meeting has adjourned" {
   play(() => {
     past = cooperative.with_six_votes()
-    meeting = past.secretary.send(Server.meetings.plan(past.details()))
-    coming = Cooperative { ..past, meeting }
+    coming = past.another_meeting()
     (shelved, id, flore) =
       (past.proposed_by_name("Sale"), coming.proposed_by_name("Merger"), past.grower("Flore"))
     flore.send(past.instructing(shelved, "Flore", :against))
@@ -159,7 +157,7 @@ test "an instruction goes with its grower's membership, unless its meeting has a
     expect coming.instructions_seen(id, coming.secretary) == ["Gaston against"]
     expect past.instructions_seen(shelved, flore) == ["Flore against"]
 
-    coming.secretary.send(Server.meetings.cancel(seen_meeting(coming.secretary, meeting)))
+    coming.cancel()
     expect coming.instructions_seen(id, coming.secretary) == []
   })
 }
@@ -194,7 +192,7 @@ test "any change to the wording drops the instructions, if that's as many as the
     // With none left to drop, the journal has nothing to add.
     coop.secretary.send(Server.motions.remove(coop.meeting, coop.seen_motion(id), 0))
     expect coop.events() == [Event.instructions_dropped("Merger", 1)]
-    coop.secretary.send(Server.meetings.cancel(seen_meeting(coop.secretary, coop.meeting)))
+    coop.cancel()
   })
 }
 

@@ -6,7 +6,6 @@ import ./growers { enrolled }
 import ./main { play }
 import ./people { id_of, invited }
 import ./reset
-import ./meetings
 
 with scenarios
 
@@ -112,7 +111,7 @@ test "a secretary can't take a grower's place in a meeting, and the journal has 
     expect coop.votes_seen(id, anne)[0] == "Anne against holder"
     coop.adjourn()
     minutes = coop.events()
-    next = Cooperative { ..coop, meeting: sophie.send(Server.meetings.plan(coop.details())) }
+    next = coop.another_meeting()
     sophie.send(Server.links.link(sophies, coop.id("Claire")))
     expect coop.events() == minutes and next.events() == []
 
@@ -128,11 +127,7 @@ test "a secretary can't take a grower's place in a meeting, and the journal has 
 test "each meeting in session is told of a link once, and a call that changes none adds nothing" {
   play(() => {
     first = cooperative.in_session()
-    others = [0, 1].map(_ => Cooperative {
-      ..first,
-      meeting: first.secretary.send(Server.meetings.plan(first.details())),
-    })
-
+    others = [first.another_meeting(), first.another_meeting()]
     others[0].open_doors()
     (office, anne) = (first.secretary, first.id("Anne"))
     for _ in 0..2 { office.send(Server.links.invite(anne, "anne@example.com")) }

@@ -104,13 +104,12 @@ test "a meeting isn't begun or canceled from a screen that's out of date" {
 test "each meeting has its own agenda and journal, which canceling another leaves alone" {
   play(() => {
     coop = cooperative.in_session()
-    var other = copy coop
-    other.meeting = coop.secretary.send(Server.meetings.plan(details_for("2027-06-01")))
+    other = coop.another_meeting("2027-06-01")
     (accounts, press) = (coop.proposed("Accounts"), other.proposed("New press"))
     expect coop.secretary.send(Server.motions.list(other.meeting)).map(it => it.id) == [press]
     expect coop.secretary.send(Server.journal.page(other.meeting, none)).entries.is_empty()
 
-    coop.secretary.send(Server.meetings.cancel(seen_meeting(coop.secretary, other.meeting)))
+    other.cancel()
     expect coop.secretary.send(Server.motions.list(coop.meeting)).map(it => it.id) == [accounts]
   })
 }
@@ -118,7 +117,7 @@ test "each meeting has its own agenda and journal, which canceling another leave
 test "an adjourned meeting moves to the earlier ones" with test_tabs {
   play(() => {
     coop = cooperative.with_quorum()
-    _ = coop.secretary.send(Server.meetings.plan(details_for("2027-06-01")))
+    _ = coop.another_meeting("2027-06-01")
     tab = coop.secretary.open_tab("/meetings/{coop.meeting}")
     tab.click("Adjourn")
     tab.click("Adjourn it")
@@ -245,12 +244,12 @@ test "the doors stay shut until the meeting's day begins in France" with test_ta
 test "a meeting whose day was missed doesn't open, but can be moved or canceled" {
   play(() => {
     coop = cooperative.planned("2027-03-02")
-    other = coop.secretary.send(Server.meetings.plan(coop.details()))
+    other = coop.another_meeting("2027-03-02")
     wait(48h)
     expect coop.open_doors() fails e and e.message == wrong_day
     coop.set_details(details_for("2027-03-03"))
     coop.open_doors()
-    coop.secretary.send(Server.meetings.cancel(seen_meeting(coop.secretary, other)))
+    other.cancel()
     expect coop.secretary.send(Server.meetings.list()).map(it => it.stage) == [:in_session]
   })
 }

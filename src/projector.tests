@@ -5,20 +5,9 @@ import ./account { joined }
 import ./cooperative { Cooperative }
 import ./growers { enrolled }
 import ./main { play }
-import ./meetings { details_for }
 import ./state { MeetingDetails, Title }
 
 with scenarios
-
-// Four of the seven members make a quorum, and each may carry two proxies.
-fn seven_members() -> Cooperative {
-  details = details_for("2027-03-01", Terms { limit: 2, quorum: :half })
-  coop = cooperative.founded("Anne\nBruno\nClaire\nDenis\nÉlise\nFlore\nGaston", details)
-  coop.file("Flore", ["Denis"])
-  coop.file("Bruno", ["Denis", "Anne"])
-  coop.file("Élise", ["Denis", "Anne"])
-  coop
-}
 
 fn address(coop: Cooperative) -> Text { "/meetings/{coop.meeting}/hall" }
 
@@ -54,7 +43,7 @@ test "the hall screen follows a meeting from before its doors open until after i
     with test_tabs {
   set_time_limit(2m)
   play(() => {
-    coop = seven_members()
+    coop = cooperative.seven_members()
     loan = coop.proposed("Loan", majority: :two_thirds)
     accounts = coop.proposed("Accounts")
     press = coop.proposed_by_name("New press", majority: :two_thirds)
@@ -182,11 +171,7 @@ test "a motion that's put again under the same title takes the place of the firs
 test "each meeting's screen has only its own motions" {
   play(() => {
     coop = cooperative.with_six_votes()
-    other = Cooperative {
-      ..coop,
-      meeting: coop.secretary.send(Server.meetings.plan(coop.details())),
-    }
-
+    other = coop.another_meeting()
     other.open_doors()
     other.check_in(["Anne", "Bruno", "Claire", "Denis"])
     id = coop.opened("Loan")
@@ -198,7 +183,7 @@ test "each meeting's screen has only its own motions" {
 
 test "the day and the time read the same in any browser" with test_tabs {
   play(() => {
-    coop = seven_members()
+    coop = cooperative.seven_members()
     abroad = test_tabs.open_blank_tab(browser: "abroad")
     abroad.set_language(each("fr-FR", "en-GB"))
     abroad.set_time_zone("Pacific/Honolulu")
@@ -237,7 +222,7 @@ test "a visitor, a newcomer and a former member are sent nothing of the meeting"
 
 test "a screen that's left open goes when its member's membership ends" with test_tabs {
   play(() => {
-    coop = seven_members()
+    coop = cooperative.seven_members()
     wall = coop.grower("Gaston").open_tab(address(coop))
     coop.secretary.send(Server.growers.end_membership(coop.id("Gaston")))
     expect_texts(wall, "h1", ["Your membership has ended."])

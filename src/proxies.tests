@@ -2,7 +2,6 @@ import test_tabs { BrowserTab, css }
 import server/scenarios { becomes_true }
 import ./cooperative
 import ./main { play }
-import ./meetings { details_for, seen_meeting }
 import ./screens { column }
 
 with scenarios
@@ -66,7 +65,7 @@ test "a grower who has moved their vote 20 times can still withdraw it, or go to
 
     _ = coop.grower("Flore").send(coop.first_filing("Flore", ["Denis"]))
     expect coop.carried() == ["Bruno by Anne", "Flore by Denis"]
-    coming = coop.secretary.send(Server.meetings.plan(details_for("2027-06-01")))
+    coming = coop.another_meeting("2027-06-01").meeting
     _ = bruno.send(Server.proxies.file(coming, id, Edit.of([], denis)))
   })
 }
@@ -116,7 +115,7 @@ test "a former member can't tell from a refusal what has become of a meeting" {
     coop = cooperative.in_session()
     (flore, flore_id) = (coop.grower("Flore"), coop.id("Flore"))
     coop.adjourn()
-    coming = coop.secretary.send(Server.meetings.plan(details_for("2027-06-01")))
+    coming = coop.another_meeting("2027-06-01").meeting
     coop.secretary.send(Server.growers.end_membership(flore_id))
 
     refusal = "Flore is no longer a member."
@@ -147,14 +146,13 @@ test "a request isn't withdrawn from a screen that's out of date, or after the m
 test "each meeting has its own requests and its own hall" {
   play(() => {
     coop = cooperative.in_session()
-    var other = copy coop
-    other.meeting = coop.secretary.send(Server.meetings.plan(details_for("2027-06-01")))
+    other = coop.another_meeting("2027-06-01")
     coop.file("Flore", ["Anne"])
     other.file("Claire", ["Bruno"])
     coop.check_in(["Anne", "Bruno"])
     expect coop.carried() == ["Flore by Anne"] and other.carried().is_empty()
 
-    coop.secretary.send(Server.meetings.cancel(seen_meeting(coop.secretary, other.meeting)))
+    other.cancel()
     expect coop.carried() == ["Flore by Anne"]
   })
 }

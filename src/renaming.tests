@@ -4,7 +4,6 @@ import server/scenarios
 import ./cooperative { Cooperative }
 import ./growers
 import ./main { play }
-import ./meetings
 import ./screens { column, rows_in }
 import ./state { UserName }
 
@@ -35,11 +34,7 @@ test "an adjourned meeting keeps the names that it had, and the next one has the
       == ["1. Denis"]
 
     today: List<Text> = ["Anne", "Bruno", "Claire", "Flore", "Gaston", "Hugo", "Paul"]
-    next = Cooperative {
-      ..coop,
-      meeting: coop.secretary.send(Server.meetings.plan(coop.details())),
-    }
-
+    next = coop.another_meeting()
     next.file("Élise", ["Denis"])
     desk = coop.secretary.open_tab("/growers")
     expect column(desk, 1) == today
