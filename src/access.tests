@@ -5,18 +5,17 @@ import server/two_worlds
 import ../share/tally { Direction }
 import ../share/terms { Terms }
 import ./account { joined, signed_in }
-import ./cooperative { Cooperative }
-import ./growers { enrolled }
-import ./links { linked }
+import ./cooperative { Cooperative, details_for, enrolled, linked, seen_meeting }
+import ./hall
+import ./instructions
+import ./links
 import ./main { play }
-import ./meetings { details_for, seen_meeting }
+import ./meetings
+import ./motions
 import ./people { id_of, invited }
 import ./projector
 import ./proxies
 import ./state { Wording }
-import ./motions
-import ./hall
-import ./instructions
 import ./votes
 
 // This fails if a user can see or change what's another's, or use what's only for staff. It finds

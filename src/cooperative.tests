@@ -1,21 +1,53 @@
-// A small cooperative with one meeting, for scenes to begin from.
+// The helpers that set a scene up, and call the server. screens.tests has those that read a page.
 import calls { Edit, ExportCall, Seen }
 import test_tabs { BrowserTab, css }
+import time
 import server/scenarios { TestClient }
 import ../share/tally { Direction, Majority, Tally, Votes }
 import ../share/terms { Terms }
-import ./account { signed_in }
+import ./account { joined, signed_in }
 import ./growers
 import ./hall
 import ./instructions
 import ./journal
-import ./links { linked }
-import ./meetings { details_for, seen_meeting }
+import ./links
+import ./meetings { Meeting }
 import ./motions { Motion }
+import ./people { id_of }
 import ./proxies
 import ./sheet { Sheet }
 import ./state { Event, GrowerDetails, MeetingDetails, Title, UserName, Wording }
 import ./votes { Poll }
+
+// ## For any scene
+
+// Puts someone on the register, and returns their id.
+pub fn enrolled(secretary: TestClient, name: UserName) -> Text {
+  secretary.send(Server.growers.add(GrowerDetails { name, estate: "" }))
+}
+
+// Has someone join as `login`, and links their account to a grower.
+pub fn linked(secretary: TestClient, login: Str, grower_id: Str) -> TestClient {
+  client = joined(login)
+  secretary.send(Server.links.link(id_of(secretary, login), grower_id))
+  client
+}
+
+pub fn details_for(day: Str, terms: Terms = Terms {}) -> MeetingDetails {
+  MeetingDetails {
+    title: "Annual meeting",
+    day: time.Date.parse(day) else panic("that isn't a date"),
+    starts_at: time.TimeOfDay.parse("18:00") else panic("that is a time"),
+    place: "",
+    terms,
+  }
+}
+
+pub fn seen_meeting(client: TestClient, id: Str) -> Seen<Meeting> {
+  Seen.of(client.send(Server.meetings.one(id)))
+}
+
+// ## Cooperatives to begin from
 
 pub data Cooperative { secretary: TestClient, meeting: Text, ids: Map<Text, Text> }
 
@@ -37,11 +69,13 @@ pub fn numbered(members: Int, terms: Terms) -> Cooperative {
 pub fn founded(register: Str, details: MeetingDetails) -> Cooperative {
   secretary = signed_in("admin")
   secretary.send(Server.growers.add_pasted(register))
-  Cooperative {
-    secretary,
-    meeting: secretary.send(Server.meetings.plan(details)),
-    ids: Map.of(secretary.send(Server.growers.list()), it => (Text(it.details.name), it.id)),
-  }
+  at_meeting(secretary, secretary.send(Server.meetings.plan(details)))
+}
+
+// For a meeting and a register that the server already has.
+pub fn at_meeting(secretary: TestClient, meeting: Text) -> Cooperative {
+  ids = Map.of(secretary.send(Server.growers.list()), it => (Text(it.details.name), it.id))
+  Cooperative { secretary, meeting, ids }
 }
 
 pub fn in_session() -> Cooperative {
@@ -78,11 +112,7 @@ pub fn with_six_votes() -> Cooperative {
   coop
 }
 
-// Plans another meeting for the same growers, on the same terms.
-pub fn Cooperative.another_meeting(self, day: Str = "2027-03-01") -> Cooperative {
-  meeting = @secretary.send(Server.meetings.plan(details_for(day, @details().terms)))
-  Cooperative { ..self, meeting }
-}
+// ## The register
 
 pub fn Cooperative.id(self, name: Str) -> Text { @ids.get(name) else panic("no such grower") }
 
@@ -94,6 +124,14 @@ pub fn Cooperative.grower(self, name: Str) -> TestClient {
 pub fn Cooperative.rename(self, was: UserName, name: UserName) {
   renaming = Edit.of(GrowerDetails { name: was, estate: "" }, GrowerDetails { name, estate: "" })
   _ = @secretary.send(Server.growers.update(@id(was), renaming))
+}
+
+// ## The meeting
+
+// Plans another meeting for the same growers, on the same terms.
+pub fn Cooperative.another_meeting(self, day: Str = "2027-03-01") -> Cooperative {
+  meeting = @secretary.send(Server.meetings.plan(details_for(day, @details().terms)))
+  Cooperative { ..self, meeting }
 }
 
 pub fn Cooperative.details(self) -> MeetingDetails {
@@ -135,6 +173,13 @@ pub fn Cooperative.check_out(self, name: Str) {
   _ = @secretary.send(Server.hall.set_present(@meeting, @id(name), false))
 }
 
+// The journal's latest events, with the newest last.
+pub fn Cooperative.events(self) -> List<Event> {
+  @secretary.send(Server.journal.page(@meeting, none)).entries.reversed().map(entry => entry.event)
+}
+
+// ## Requests
+
 // Has the secretary file a request, in place of any that the grower has.
 pub fn Cooperative.file(self, name: Str, choices: [Str]) {
   change = Edit.of(@choices_of(name), choices.map(choice => @id(choice)))
@@ -163,6 +208,8 @@ pub fn carried_on(shown: Sheet) -> List<Text> {
   shown.lines.filter_map(line => line.carrier.map(carrier => Text("{line.name} by {carrier}")))
 }
 
+// ## Motions
+
 // Puts a motion on the agenda, and returns its id.
 pub fn Cooperative.proposed(self, title: Title, majority: Majority = :simple) -> Text {
   @secretary.send(Server.motions.add(@meeting, Wording { title, text: "", majority }))
@@ -190,6 +237,24 @@ pub fn Cooperative.count(self, id: Str, in_favor: Votes, against: Votes, abstain
 pub fn Cooperative.roll_of(self, id: Str) -> Sheet {
   @secretary.send(Server.motions.one(@meeting, id)).roll else panic("it hasn't been opened")
 }
+
+// The count, and whether it adopts the motion.
+pub fn Cooperative.outcome(self, id: Str) -> (Int, Int, Int, Bool) {
+  motion = @seen_motion(id).value
+  count = motion.tally else panic("it hasn't been counted")
+  (count.in_favor, count.against, count.abstaining, motion.opened?.is_adopted == true)
+}
+
+// The badge on a motion's page, which has to be the one in the list of motions too.
+pub fn Cooperative.result_shown(self, tab: BrowserTab, id: Str) -> Text {
+  tab.visit("/meetings/{@meeting}/motions")
+  listed = tab.texts(css(".agenda li:has(a[href$='{id}']) .badge"))
+  tab.visit("/meetings/{@meeting}/motions/{id}")
+  expect tab.texts(css(".motion .badge")) == listed
+  listed.join(" ")
+}
+
+// ## Motions by name
 
 pub fn Cooperative.proposed_by_name(self, title: Title, majority: Majority = :simple) -> Text {
   wording = Wording { title, text: "It costs 80,000 euros.", majority, method: :by_name }
@@ -246,25 +311,4 @@ pub fn Cooperative.close(self, id: Str) {
 pub fn Cooperative.correct(self, id: Str, name: Str, direction: Direction?) {
   was = @poll(id, @secretary).lines.first_where(line => line.id == @id(name))?.direction
   _ = @secretary.send(Server.votes.correct(@meeting, id, @id(name), Edit.of(was, direction)))
-}
-
-// The count, and whether it adopts the motion.
-pub fn Cooperative.outcome(self, id: Str) -> (Int, Int, Int, Bool) {
-  motion = @seen_motion(id).value
-  count = motion.tally else panic("it hasn't been counted")
-  (count.in_favor, count.against, count.abstaining, motion.opened?.is_adopted == true)
-}
-
-// The journal's latest events, with the newest last.
-pub fn Cooperative.events(self) -> List<Event> {
-  @secretary.send(Server.journal.page(@meeting, none)).entries.reversed().map(entry => entry.event)
-}
-
-// The badge on a motion's page, which has to be the one in the list of motions too.
-pub fn Cooperative.result_shown(self, tab: BrowserTab, id: Str) -> Text {
-  tab.visit("/meetings/{@meeting}/motions")
-  listed = tab.texts(css(".agenda li:has(a[href$='{id}']) .badge"))
-  tab.visit("/meetings/{@meeting}/motions/{id}")
-  expect tab.texts(css(".motion .badge")) == listed
-  listed.join(" ")
 }

@@ -5,11 +5,12 @@ import test_tabs { css }
 import server/scenarios { becomes_true, kill, start, wait }
 import ../share/tally { Direction }
 import ../share/terms { Terms }
-import ./cooperative { Cooperative, carried_on }
+import ./cooperative { Cooperative, carried_on, seen_meeting }
 import ./hall
 import ./journal
+import ./links
 import ./main { play }
-import ./meetings { seen_meeting }
+import ./meetings
 import ./motions
 import ./people { invited }
 import ./projector
@@ -17,7 +18,6 @@ import ./proxies
 import ./screens { column }
 import ./state { Wording }
 import ./votes
-import ./links
 
 with scenarios
 

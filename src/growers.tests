@@ -3,20 +3,14 @@ import test_tabs { css }
 import unicode
 import server/scenarios { TestClient }
 import ./account { joined, signed_in }
-import ./cooperative
+import ./cooperative { details_for, enrolled }
+import ./hall
 import ./main { play }
-import ./meetings { details_for }
+import ./pasted
 import ./screens { column }
 import ./state { UserName }
-import ./hall
-import ./pasted
 
 with scenarios
-
-// Puts someone on the register, and returns their id.
-pub fn enrolled(secretary: TestClient, name: UserName) -> Text {
-  secretary.send(Server.growers.add(GrowerDetails { name, estate: "" }))
-}
 
 test "the secretary adds growers, who are listed by name" with test_tabs {
   play(() => {

@@ -1,7 +1,6 @@
 import test_tabs { css }
 import server/scenarios { becomes_true }
-import ./cooperative
-import ./growers { enrolled }
+import ./cooperative { enrolled }
 import ./main { play }
 import ./screens { column }
 

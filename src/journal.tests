@@ -3,13 +3,12 @@ import test_tabs { BrowserTab, css }
 import server/scenarios { wait }
 import ../share/tally { Tally }
 import ./account { joined_as }
-import ./cooperative { Cooperative }
+import ./cooperative { Cooperative, details_for }
+import ./growers
 import ./links
 import ./main { play }
-import ./meetings { details_for }
 import ./people { id_of, invited }
 import ./proxies
-import ./growers
 
 with scenarios
 

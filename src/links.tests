@@ -1,20 +1,13 @@
 import test_tabs { css }
 import server/scenarios { TestClient, anonymous, becomes_true, checkpoint }
 import ./account { joined, mailed_code, signed_in }
-import ./cooperative { Cooperative }
-import ./growers { enrolled }
+import ./cooperative { Cooperative, enrolled, linked }
+import ./growers
 import ./main { play }
 import ./people { id_of, invited }
 import ./reset
 
 with scenarios
-
-// Has someone join as `login`, and links their account to a grower.
-pub fn linked(secretary: TestClient, login: Str, grower_id: Str) -> TestClient {
-  client = joined(login)
-  secretary.send(Server.links.link(id_of(secretary, login), grower_id))
-  client
-}
 
 test "a newcomer sees the register only while their account is linked" with test_tabs {
   play(() => {

@@ -2,26 +2,12 @@ import test_tabs { css }
 import server/scenarios { TestClient, wait }
 import ../share/terms { Terms }
 import ./account { signed_in }
-import ./cooperative
+import ./cooperative { details_for, seen_meeting }
 import ./journal
 import ./main { play }
 import ./people { invited }
 
 with scenarios
-
-pub fn details_for(day: Str, terms: Terms = Terms {}) -> MeetingDetails {
-  MeetingDetails {
-    title: "Annual meeting",
-    day: time.Date.parse(day) else panic("that isn't a date"),
-    starts_at: time.TimeOfDay.parse("18:00") else panic("that is a time"),
-    place: "",
-    terms,
-  }
-}
-
-pub fn seen_meeting(client: TestClient, id: Str) -> Seen<Meeting> {
-  Seen.of(client.send(Server.meetings.one(id)))
-}
 
 test "the secretary plans a meeting, edits it and cancels it" with test_tabs {
   play(() => {

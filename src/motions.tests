@@ -2,8 +2,7 @@ import test_tabs { css, open_blank_tab }
 import server/scenarios { becomes_true, wait }
 import ../share/tally { Votes }
 import ../share/terms { Terms }
-import ./cooperative { carried_on }
-import ./growers { enrolled }
+import ./cooperative { carried_on, enrolled }
 import ./main { play }
 import ./meetings
 import ./screens { column }

@@ -1,67 +1,50 @@
-// What's already on record. old_data/ was saved by a build of commit 462d0a4, and has ten growers
-// and two meetings:
-// - "Winter meeting" is adjourned. Its terms were changed in session, Luc Roux moved his vote from
-//   an account named "Admin", and the two-thirds motion "Merger" was counted 4, 2, 4.
-// - "Distant meeting" is for a day in 2999, and is in session with six in the hall. Of its
-//   two-thirds motions, "Loan" is open and "Sale" is still to come.
-// old_data/january/ was saved by a build of commit ca31ca8, before motions were taken by name. Its
-// "January meeting" is in session, with seven growers and six votes on the roll. "Accounts" is
-// counted, "Loan" is open and "New press" is drafted.
-// old_data/renamed/ was saved by a build of commit 34b2459. Its register has two spellings of one
-// EARL, and a name and an estate with a line break. At its adjourned "Press meeting", Denis carried
-// Flore and Bruno, and Élise instructed against "New press". They were then renamed Paul and Hugo.
-// A scene can't check a real password's hash, so it signs in as the admin that its start adds.
+// What's already on record, in data that earlier releases saved.
 import test_tabs { css }
 import server/scenarios { wait }
 import ../share/terms { Terms }
 import ./account { signed_in }
-import ./cooperative { Cooperative }
-import ./growers { enrolled }
-import ./links { linked }
+import ./cooperative { Cooperative, enrolled, linked }
+import ./growers
 import ./main { play_on }
 import ./meetings
 import ./motions
-import ./projector { expect_motion, four }
-import ./renaming { expect_denis_and_elise }
+import ./scenes { expect_denis_and_elise, take_on_screens }
+import ./screens { expect_motion, four }
 import ./state { MeetingDetails }
-import ./votes { take_on_screens }
 
 with scenarios
 
-const saved_files = embed "old_data/"
+// A build of commit 462d0a4 saved this, with ten growers and two meetings:
+// - "Winter meeting" is adjourned. Its terms were changed in session, Luc Roux moved his vote from
+//   an account named "Admin", and the two-thirds motion "Merger" was counted 4, 2, 4.
+// - "Distant meeting" is for a day in 2999, and is in session with six in the hall. Of its
+//   two-thirds motions, "Loan" is open and "Sale" is still to come.
+const winter = embed "old_data/winter/"
 
-const old_rule = "Its majority is of the votes for and against, as was the rule when it opened."
+// A build of commit ca31ca8 saved this, before motions were taken by name. Its "January meeting" is
+// in session, with seven growers and six votes on the roll. "Accounts" is counted, "Loan" is open
+// and "New press" is drafted.
+const january = embed "old_data/january/"
 
-fn saved_file(name: Str) -> List<u8> {
-  saved_files.first_where(file => file.0 == name)?.1 else panic("no such file")
-}
+// A build of commit 34b2459 saved this. Its register has two spellings of one EARL, and a name and
+// an estate with a line break. At its adjourned "Press meeting", Denis carried Flore and Bruno, and
+// Élise instructed against "New press". They were then renamed Paul and Hugo.
+const renamed = embed "old_data/renamed/"
 
-fn play_at(title: Str, scene: fn(Cooperative)) {
-  folder = match title {
-    "January meeting" => "january/"
-    "Press meeting" => "renamed/"
-    else => ""
-  }
-
-  files: [(Str, [u8])] = [
-    ("data/state.0", saved_file("{folder}state.0")),
-    ("data/state.1", saved_file("{folder}state.1")),
-    ("data/state.end", saved_file("{folder}state.end")),
-  ]
-
-  play_on(files, () => {
+// A scene can't check a real password's hash, so it signs in as the admin that its start adds.
+fn play_at(saved: [(Str, [u8])], title: Str, scene: fn(Cooperative)) {
+  paths = saved.map(file => Text("data/{file.0}"))
+  play_on(List.filled_by(saved.size, at => (paths[at][..], saved[at].1)), () => {
     secretary = signed_in("admin")
     meeting = secretary.send(Server.meetings.list()).first_where(it => it.details.title == title)
-    scene(Cooperative {
-      secretary,
-      meeting: meeting?.id else panic("no such meeting"),
-      ids: Map.of(secretary.send(Server.growers.list()), it => (Text(it.details.name), it.id)),
-    })
+    scene(cooperative.at_meeting(secretary, meeting?.id else panic("no such meeting")))
   })
 }
 
+const old_rule = "Its majority is of the votes for and against, as was the rule when it opened."
+
 test "an adjourned meeting keeps its result, its roll and its journal" with test_tabs {
-  play_at("Winter meeting", coop => {
+  play_at(winter, "Winter meeting", coop => {
     tab = coop.secretary.open_tab("/meetings/{coop.meeting}/motions")
     expect tab.texts(css(".agenda .badge")) == ["Adopted"]
     tab.click("Merger")
@@ -78,7 +61,7 @@ test "an adjourned meeting keeps its result, its roll and its journal" with test
 }
 
 test "a meeting whose doors opened on the wrong day can still be run, on the terms that it has" {
-  play_at("Distant meeting", coop => {
+  play_at(winter, "Distant meeting", coop => {
     agenda = coop.secretary.send(Server.motions.list(coop.meeting))
     expect coop.set_terms(Terms { quorum: :second_call }) fails e and e.code == "doors_opened"
     coop.set_details(MeetingDetails { ..coop.details(), place: "The cellar" })
@@ -93,7 +76,7 @@ test "a meeting whose doors opened on the wrong day can still be run, on the ter
 
 test "a motion that was open keeps the old rule, and one that was only drafted gets the new"
     with test_tabs {
-  play_at("Distant meeting", coop => {
+  play_at(winter, "Distant meeting", coop => {
     agenda = coop.secretary.send(Server.motions.list(coop.meeting))
     (tab, loan, sale) = (coop.secretary.open_tab("/"), agenda[0].id, agenda[1].id)
     coop.count(loan, 3, 2)
@@ -111,7 +94,7 @@ test "a motion that was open keeps the old rule, and one that was only drafted g
 test "saved motions are by show of hands, and a drafted one can be changed to by name"
     with test_tabs {
   set_time_limit(2m)
-  play_at("January meeting", coop => {
+  play_at(january, "January meeting", coop => {
     agenda = coop.secretary.send(Server.motions.list(coop.meeting))
     (tab, accounts, loan) = (coop.secretary.open_tab("/"), agenda[0].id, agenda[1].id)
     expect coop.result_shown(tab, accounts) == "Adopted"
@@ -127,7 +110,7 @@ test "saved motions are by show of hands, and a drafted one can be changed to by
 
 test "the hall screen shows a motion that an earlier release opened, by the rule that it had"
     with test_tabs {
-  play_at("Winter meeting", coop => {
+  play_at(winter, "Winter meeting", coop => {
     wall = coop.secretary.open_tab("/meetings/{coop.meeting}/hall")
     terms = "Two-thirds majority. It has 10 votes on its roll, and goes by those for and against."
     expect_motion(wall, ["Merger", terms, "Adopted"], four(4, 2, 4, 0))
@@ -137,7 +120,7 @@ test "the hall screen shows a motion that an earlier release opened, by the rule
 
 test "growers whose names would now be refused stay, and can be edited, linked and struck off"
     with test_tabs {
-  play_at("Press meeting", coop => {
+  play_at(renamed, "Press meeting", coop => {
     expect enrolled(coop.secretary, "EARL Vidal-Roux") fails e
       and e.message.contains("is already on the register")
     expect coop.rename("EARL Vidal – Roux", "EARL Vidal-Roux") fails e and e.kind is :invalid
@@ -172,7 +155,7 @@ test "growers whose names would now be refused stay, and can be edited, linked a
 
 test "a meeting that was adjourned before a renaming keeps its record, and has the old names"
     with test_tabs {
-  play_at("Press meeting", coop => {
+  play_at(renamed, "Press meeting", coop => {
     id = coop.secretary.send(Server.motions.list(coop.meeting))[0].id
     expect coop.outcome(id) == (0, 1, 0, false) and coop.events().size == 7
     expect coop.carried() == ["Bruno by Denis", "Élise by Anne", "Flore by Denis"]

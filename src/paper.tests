@@ -5,13 +5,11 @@ import time
 import server/scenarios { TestClient }
 import ../share/tally { Direction, Tally }
 import ../share/terms { Quorum, Terms }
-import ./cooperative { Cooperative }
+import ./cooperative { Cooperative, details_for, linked }
 import ./growers
 import ./hall
 import ./journal
-import ./links { linked }
 import ./main { play }
-import ./meetings { details_for }
 import ./motions
 import ./projector
 import ./proxies { Outcome }

@@ -2,37 +2,21 @@ import test_tabs { BrowserTab, css }
 import server/scenarios { anonymous, becomes_true, move_clock, wait }
 import ../share/terms { Terms }
 import ./account { joined }
-import ./cooperative { Cooperative }
-import ./growers { enrolled }
+import ./cooperative { Cooperative, enrolled }
+import ./growers
 import ./main { play }
+import ./screens { expect_motion, expect_texts, four }
 import ./state { MeetingDetails, Title }
 
 with scenarios
 
 fn address(coop: Cooperative) -> Text { "/meetings/{coop.meeting}/hall" }
 
-// Waits, with no reload, until the matches read like this.
-fn expect_texts(tab: BrowserTab, selector: Str, expected: List<Text>) {
-  _ = becomes_true(5s, () => tab.texts(css(selector)) == expected)
-  expect tab.texts(css(selector)) == expected
-}
-
 const six_of_seven: List<Text> = [
   "6 of 7 members represented",
   "3 in person, 3 by proxy",
   "Quorum of 4 reached",
 ]
-
-// `figures` is empty if there should be none, and no bar.
-pub fn expect_motion(tab: BrowserTab, lines: List<Text>, figures: List<Text>) {
-  expect_texts(tab, ".latest :is(h2, p)", lines)
-  expect_texts(tab, "dl > div", figures)
-  expect tab.count(css(".bar")) == Int(not figures.is_empty())
-}
-
-pub fn four(in_favor: Int, against: Int, abstaining: Int, not_cast: Int) -> List<Text> {
-  ["For {in_favor}", "Against {against}", "Abstaining {abstaining}", "Not cast {not_cast}"]
-}
 
 const of_simple = "Simple majority. It has 6 votes on its roll."
 const of_two_thirds = "Two-thirds majority. It needs 4 of the 6 votes on its roll."

@@ -4,20 +4,11 @@ import server/scenarios
 import ./cooperative { Cooperative }
 import ./growers
 import ./main { play }
+import ./scenes { expect_denis_and_elise }
 import ./screens { column, rows_in }
 import ./state { UserName }
 
 with scenarios, test_tabs
-
-// For a cooperative that's like `with_six_votes`, once Élise has instructed against "New press".
-pub fn expect_denis_and_elise(coop: Cooperative) {
-  desk = coop.secretary.open_tab("/meetings/{coop.meeting}/requests")
-  expect rows_in(desk, "main", 3)[..3]
-    == ["Flore|1|1. Denis ✓", "Bruno|2|1. Denis ✓ 2. Anne", "Élise|3|1. Denis 2. Anne ✓"]
-  desk.click("Motions")
-  desk.click("New press")
-  expect rows_in(desk, ".instruction-list", 2) == ["Élise|Against"]
-}
 
 test "an adjourned meeting keeps the names that it had, and the next one has the new ones" {
   play(() => {

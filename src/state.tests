@@ -1,6 +1,6 @@
 // These tests break each rule and invariant on purpose. The mutations never do, so nothing else
 // would notice if one were weakened or removed.
-import ./meetings { details_for }
+import ./cooperative { details_for }
 import ./roll { sample_roll }
 
 const secretary = "secretary"
