@@ -1,37 +1,11 @@
 #!/usr/bin/env python3
 """Takes the built server through a meeting of 1,000 growers, and checks the roll and the result."""
-import datetime
-import json
-import os
 import random
-import subprocess
 import time
-import urllib.request
-import zoneinfo
+
+from built_server import ADMIN_EMAIL, Server, signed_in, today_in_france
 
 GROWERS, PRESENT, LIMIT = 1000, 300, 2
-browser = urllib.request.build_opener(
-    urllib.request.ProxyHandler({}), urllib.request.HTTPCookieProcessor()
-)
-
-
-def call(export, **arguments):
-    request = urllib.request.Request(
-        f"{os.environ['URL']}/_calls/{export}",
-        json.dumps(arguments).encode(),
-        {"content-type": "application/json", "origin": os.environ["URL"]},
-    )
-    with browser.open(request, timeout=30) as reply:
-        return json.loads(reply.read() or "null")
-
-
-def wait_for_server():
-    for _ in range(300):
-        try:
-            return browser.open(f"{os.environ['URL']}/healthz", timeout=5).close()
-        except OSError:
-            time.sleep(0.1)
-    raise TimeoutError("the server didn't start")
 
 
 def expected_carriers(queue, present):
@@ -45,20 +19,14 @@ def expected_carriers(queue, present):
     return carriers
 
 
-def open_doors_today(meeting):
-    now = datetime.datetime.now(zoneinfo.ZoneInfo("Europe/Paris"))
-    if (now + datetime.timedelta(seconds=10)).date() != now.date():
-        time.sleep(10)  # so that midnight doesn't come between the two calls
-        return open_doors_today(meeting)
-
+def open_doors_today(call, meeting):
     details = call("meetings/one", id=meeting)["details"]
-    moved = details | {"day": now.date().isoformat()}
+    moved = details | {"day": today_in_france()}
     call("meetings/update", id=meeting, details={"was": details, "now": moved})
     call("meetings/open_doors", seen=call("meetings/one", id=meeting))
 
 
-def hold_meeting():
-    call("account/sign_in", email="admin@example.com", password="a-long-password")
+def hold_meeting(call):
     call("growers/add_pasted", lines="\n".join(f'Grower {n}\t"Mas\nHaut"' for n in range(GROWERS)))
     names = {grower["id"]: grower["details"]["name"] for grower in call("growers/list")}
     assert len(names) == GROWERS
@@ -72,7 +40,7 @@ def hold_meeting():
         call("proxies/file", id=meeting, grower_id=grower, choice_ids={"was": [], "now": choices})
         queue.append((grower, choices))
 
-    open_doors_today(meeting)
+    open_doors_today(call, meeting)
     present, started = chance.sample(ids, PRESENT), time.monotonic()
     for grower in present:
         call("hall/set_present", id=meeting, grower_id=grower, is_present=True)
@@ -110,12 +78,5 @@ def hold_meeting():
     assert call("proxies/queue", id=meeting) == requests
 
 
-settings = {"ADMIN_EMAIL": "admin@example.com", "ADMIN_PASSWORD": "a-long-password"}
-with open("server.log", "w") as log:
-    server = subprocess.Popen([os.environ["PROGRAM"]], env=os.environ | settings, stderr=log)
-try:
-    wait_for_server()
-    hold_meeting()
-finally:
-    server.terminate()
-    server.wait()
+with Server():
+    hold_meeting(signed_in(ADMIN_EMAIL).call)

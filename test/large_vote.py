@@ -1,63 +1,16 @@
 #!/usr/bin/env python3
 """Has 400 of 1,000 growers vote at once on the built server, while the secretary closes the motion."""
 import concurrent.futures
-import datetime
 import json
-import os
 import re
-import subprocess
 import threading
 import time
 import urllib.error
-import urllib.request
-import zoneinfo
 
-GROWERS, HOLDERS, PASSWORD = 1000, 400, "a-long-password"
-URL = os.environ["URL"]
+from built_server import ADMIN_EMAIL, PASSWORD, Browser, Server, signed_in, today_in_france, wait_for
 
-
-class Browser:
-    def __init__(self):
-        self.opener = urllib.request.build_opener(
-            urllib.request.ProxyHandler({}), urllib.request.HTTPCookieProcessor()
-        )
-
-    def call(self, export, **arguments):
-        request = urllib.request.Request(
-            f"{URL}/_calls/{export}",
-            json.dumps(arguments).encode(),
-            {"content-type": "application/json", "origin": URL},
-        )
-        with self.opener.open(request, timeout=60) as reply:
-            return json.loads(reply.read() or "null")
-
-
+GROWERS, HOLDERS = 1000, 400
 secretary = Browser()
-
-
-def start_server():
-    settings = {
-        "ADMIN_EMAIL": "admin@example.com",
-        "ADMIN_PASSWORD": PASSWORD,
-        "SMTP": "log",
-    }
-    with open("server.log", "a") as log:
-        return subprocess.Popen([os.environ["PROGRAM"]], env=os.environ | settings, stderr=log)
-
-
-def wait_for(what, attempt):
-    for _ in range(600):
-        try:
-            if found := attempt():
-                return found
-        except OSError:
-            pass
-        time.sleep(0.1)
-    raise TimeoutError(what)
-
-
-def wait_for_server():
-    wait_for("the server didn't start", lambda: secretary.opener.open(f"{URL}/healthz", timeout=5))
 
 
 def mailed_codes():
@@ -66,28 +19,17 @@ def mailed_codes():
     return codes if len(codes) == HOLDERS else None
 
 
-def signed_in(number):
-    phone = Browser()
-    phone.call("account/sign_in", email=f"{number}@example.com", password=PASSWORD)
-    return phone
-
-
 def give_accounts(holders):
     for number, grower in enumerate(holders):
         secretary.call("links/invite", grower_id=grower, email=f"{number}@example.com")
     codes = wait_for("the invitations weren't mailed", mailed_codes)
     with concurrent.futures.ThreadPoolExecutor(4) as pool:
         list(pool.map(lambda code: Browser().call("reset/set_password", code=code, password=PASSWORD), codes))
-        return list(pool.map(signed_in, range(HOLDERS)))
+        return list(pool.map(signed_in, (f"{number}@example.com" for number in range(HOLDERS))))
 
 
 def open_meeting_today():
-    now = datetime.datetime.now(zoneinfo.ZoneInfo("Europe/Paris"))
-    if (now + datetime.timedelta(seconds=10)).date() != now.date():
-        time.sleep(10)  # so that midnight doesn't come between the two calls
-        return open_meeting_today()
-
-    day, terms = now.date().isoformat(), {"limit": 2, "quorum": "half"}
+    day, terms = today_in_france(), {"limit": 2, "quorum": "half"}
     details = {"title": "AGM", "day": day, "starts_at": "18:00", "place": "", "terms": terms}
     meeting = secretary.call("meetings/plan", details=details)
     secretary.call("meetings/open_doors", seen=secretary.call("meetings/one", id=meeting))
@@ -169,7 +111,7 @@ def take_instructed_motion(meeting, ids):
 
 
 def fill_hall():
-    secretary.call("account/sign_in", email="admin@example.com", password=PASSWORD)
+    secretary.call("account/sign_in", email=ADMIN_EMAIL, password=PASSWORD)
     secretary.call("growers/add_pasted", lines="\n".join(f"Grower {n}" for n in range(GROWERS)))
     ids = [grower["id"] for grower in secretary.call("growers/list")]
     held = list(zip(ids[:HOLDERS], ids[HOLDERS:]))
@@ -181,9 +123,7 @@ def fill_hall():
     return meeting, ids, held
 
 
-server = start_server()
-try:
-    wait_for_server()
+with Server() as server:
     meeting, ids, held = fill_hall()
     phones = timed("Making the accounts", lambda: give_accounts(ids[:HOLDERS]))
     entries = secretary.call("journal/page", id=meeting, before=None)["entries"]
@@ -195,12 +135,6 @@ try:
     assert accepted
     check_count(motion, accepted, phones[0])
 
-    server.kill()
-    server.wait()
-    server = start_server()
-    wait_for_server()
+    server.kill_and_restart()
     check_count(motion, accepted, phones[0])
     take_instructed_motion(meeting, ids)
-finally:
-    server.terminate()
-    server.wait()
