@@ -7,6 +7,7 @@ import ./cooperative { details_for, enrolled }
 import ./hall
 import ./main { play }
 import ./pasted
+import ./proxies
 import ./screens { column }
 import ./state { UserName }
 
@@ -147,6 +148,20 @@ test "a pasted list is added whole, or not at all" with test_tabs {
   })
 }
 
+test "blank lines and empty cells add nobody" {
+  play(() => {
+    secretary = signed_in("admin")
+    secretary.send(Server.growers.add_pasted(" \t\n\n\t \n  "))
+    expect secretary.send(Server.growers.list()).is_empty()
+
+    secretary.send(Server.growers.add_pasted("Anne; \"Mas\"\n\t\n  \nLuc Faure;;"))
+    expect secretary.send(Server.growers.list()).map(grower => grower.details) == [
+      GrowerDetails { name: "Anne", estate: "Mas" },
+      GrowerDetails { name: "Luc Faure", estate: "" },
+    ]
+  })
+}
+
 fn parse_line(line: Str) -> GrowerDetails? { details_in(try pasted.rows(line).first()?.cells) }
 
 expect parse_line(`"Roux, Paul";"Mas"`) == GrowerDetails { name: "Roux, Paul", estate: "Mas" }
@@ -197,6 +212,8 @@ test "a list with a bad row adds nobody, and is refused at the line where that r
       ("Anne\nLuc Faure\t\"Les Pins\" du Haut", 2),
       ("Anne\t\"Mas\r\nHaut\"\r\n\r\nanne", 4),
       ("Anne\nLuc\tLes Pins\rVinsobres", 2),
+      ("Anne\n;\nLuc", 2),
+      ("Vidal + Roux\n\nVidal & Roux", 3),
     ] {
       expect secretary.send(Server.growers.add_pasted(list)) fails e
         and e.message.starts_with("Line {line} ")
@@ -342,6 +359,38 @@ test "a former member has no vote, no request and no access, until they're resto
     tab.click("More for Flore")
     tab.click("Restore their membership")
     coop.check_in(["Flore"])
+  })
+}
+
+test "ending a membership takes that grower out of every coming meeting, and nobody else" {
+  play(() => {
+    first = cooperative.planned()
+    meetings = [copy first, first.another_meeting()]
+    agendas = meetings.map(coop => [coop.proposed_by_name("Loan"), coop.proposed_by_name("Sale")])
+    for at, coop in meetings {
+      coop.file("Flore", ["Denis"])
+      coop.file("Bruno", ["Flore", "Anne"])
+      for id in agendas[at] {
+        for name in ["Flore", "Bruno"] { coop.secretary.send(coop.instructing(id, name, :against)) }
+      }
+    }
+
+    flore = first.id("Flore")
+    for change in [Server.growers.end_membership(flore), Server.growers.restore_membership(flore)] {
+      first.secretary.send(change)
+      expect enrolled(first.secretary, "flore") fails e
+        and e.message.starts_with("Flore is already on the register.")
+      for at, coop in meetings {
+        expect coop.secretary.send(Server.proxies.queue(coop.meeting)) is [only]
+          and (only.name, only.place) == ("Bruno", 1)
+          and only.choices.map(choice => choice.name) == ["Flore", "Anne"]
+        for id in agendas[at] {
+          expect coop.instructions_seen(id, coop.secretary) == ["Bruno against"]
+        }
+
+        expect coop.events() == []
+      }
+    }
   })
 }
 

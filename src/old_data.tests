@@ -118,6 +118,23 @@ test "the hall screen shows a motion that an earlier release opened, by the rule
   })
 }
 
+test "under the old rule, abstentions alone reject a motion, and one vote for adopts it"
+    with test_tabs {
+  play_at(winter, "Distant meeting", coop => {
+    loan = coop.secretary.send(Server.motions.list(coop.meeting))[0].id
+    desk = coop.secretary.open_tab("/")
+    wall = coop.secretary.open_tab("/meetings/{coop.meeting}/hall")
+    terms = "Two-thirds majority. It has 6 votes on its roll, and goes by those for and against."
+    coop.count(loan, 0, 0, abstaining: 6)
+    expect coop.result_shown(desk, loan) == "Rejected"
+    expect_motion(wall, ["Loan", terms, "Rejected"], four(0, 0, 6, 0))
+
+    coop.count(loan, 1, 0, abstaining: 5)
+    expect coop.result_shown(desk, loan) == "Adopted"
+    expect_motion(wall, ["Loan", terms, "Adopted"], four(1, 0, 5, 0))
+  })
+}
+
 test "growers whose names would now be refused stay, and can be edited, linked and struck off"
     with test_tabs {
   play_at(renamed, "Press meeting", coop => {

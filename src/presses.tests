@@ -97,6 +97,50 @@ test "a holder's last offline press stands, and she's told of one that comes aft
   })
 }
 
+test "presses that are made offline are saved after the holder has left the page" {
+  play(() => {
+    coop = cooperative.with_six_votes()
+    id = coop.opened_by_name("New press")
+    denis = coop.motion_page("Denis", id)
+    denis.set_network(:offline)
+    for target in ["All of Denis's votes: Abstaining", "Bruno's vote: Against", "Journal"] {
+      denis.click(target)
+    }
+
+    wait(5s)
+    denis.set_network(:ok)
+    wait(1m)
+    expect coop.votes_seen(id, coop.secretary) == [
+      "Anne",
+      "Bruno against holder",
+      "Claire",
+      "Denis abstaining holder",
+      "Élise",
+      "Flore abstaining holder",
+    ]
+    expect denis.texts(css("#notices [role=alert]")) == []
+  })
+}
+
+test "if the page gives up on one press but saves a later one, it only says so of the first" {
+  play(() => {
+    coop = cooperative.with_six_votes()
+    id = coop.opened_by_name("New press")
+    anne = coop.motion_page("Anne", id)
+    anne.set_network(:offline)
+    anne.click("Anne's vote: For")
+    wait(25s)
+    anne.click("Anne's vote: Against")
+    wait(10s)
+    anne.set_network(:ok)
+    wait(1m)
+    expect coop.votes_seen(id, coop.secretary)[0] == "Anne against holder"
+    expect anne.texts(css("#notices [role=alert]")) is [told]
+      and told.contains("“For”, wasn't saved")
+      and not told.contains("Against")
+  })
+}
+
 // ## Every kind of button that saves a choice
 
 table Panel        | undo: Str {

@@ -1,4 +1,5 @@
 // Renaming a grower changes no page of an adjourned meeting whose roll has them.
+import calls { Edit }
 import test_tabs { BrowserTab, css }
 import server/scenarios
 import ./cooperative { Cooperative }
@@ -6,7 +7,7 @@ import ./growers
 import ./main { play }
 import ./scenes { expect_denis_and_elise }
 import ./screens { column, rows_in }
-import ./state { UserName }
+import ./state { GrowerDetails, UserName }
 
 with scenarios, test_tabs
 
@@ -34,6 +35,42 @@ test "an adjourned meeting keeps the names that it had, and the next one has the
     desk.visit("/meetings/{next.meeting}/motions/{next.proposed_by_name("Loan")}")
     expect rows_in(desk, ".instruction-list", 1) == today
   })
+}
+
+test "a motion keeps the name that it opened with, and its meeting the one that it adjourned with" {
+  set_time_limit(2m)
+  play(() => {
+    coop = cooperative.with_six_votes()
+    (denis, id) = (coop.grower("Denis"), coop.opened_by_name("New press"))
+    coop.rename("Denis", "Paul")
+    denis.send(coop.casting(id, "Denis", ["Denis", "Flore", "Bruno"], :in_favor))
+    coop.close(id)
+    coop.correct(id, "Denis", :against)
+
+    desk = coop.secretary.open_tab("/meetings/{coop.meeting}/motions/{id}")
+    expect rows_in(desk, ".vote-table", 4).filter(row => row.contains("Denis")) == [
+      "Bruno|For|Denis|Cast by Denis",
+      "Denis|Against|Denis|Entered by a secretary",
+      "Flore|For|Denis|Cast by Denis",
+    ]
+    desk.click("Journal")
+    expect desk.texts(css(".journal strong"))[0]
+      .starts_with("Denis's vote on “New press” was corrected")
+    expect_paul(coop, desk)
+
+    coop.adjourn()
+    renaming =
+      Edit.of(GrowerDetails { name: "Paul", estate: "" }, GrowerDetails { name: "Luc", estate: "" })
+    _ = coop.secretary.send(Server.growers.update(coop.id("Denis"), renaming))
+    expect_paul(coop, desk)
+  })
+}
+
+fn expect_paul(coop: Cooperative, desk: BrowserTab) {
+  desk.visit("/meetings/{coop.meeting}")
+  expect desk.texts(css(".holder h3")) == ["Paul", "Anne", "Claire"]
+  desk.click("Requests")
+  expect column(desk, 3)[..3] == ["1. Paul ✓", "1. Paul ✓ 2. Anne", "1. Paul 2. Anne ✓"]
 }
 
 // All that each page shows, for every address that links lead to from the meeting's own.

@@ -7,7 +7,7 @@ import ./links
 import ./main { play }
 import ./people { invited }
 import ./scenes { take_on_screens }
-import ./screens { rows_in }
+import ./screens { expect_motion, four, rows_in }
 import ./state { Event }
 
 with scenarios
@@ -214,6 +214,39 @@ test "the secretary corrects votes until adjournment, and the result and the jou
     expect not desk.is_visible("Correct Anne's vote")
     expect coop.correct(id, "Anne", :in_favor) fails e
       and e.message == "This meeting has been adjourned."
+  })
+}
+
+test "the list, the motion's page and the hall screen agree as a correction reaches two thirds"
+    with test_tabs {
+  set_time_limit(2m)
+  play(() => {
+    coop = cooperative.with_six_votes()
+    coop.check_in(["Gaston"])
+    id = coop.proposed_by_name("Merger", majority: :two_thirds)
+    coop.open(id)
+    coop.grower("Denis").send(coop.casting(id, "Denis", ["Denis", "Flore", "Bruno"], :in_favor))
+    coop.grower("Claire").send(coop.casting(id, "Claire", ["Claire"], :in_favor))
+    coop.close(id)
+
+    desk = coop.secretary.open_tab("/")
+    wall = coop.secretary.open_tab("/meetings/{coop.meeting}/hall")
+    terms = "Two-thirds majority, by name. It needs 5 of the 7 votes on its roll."
+    expect coop.result_shown(desk, id) == "Rejected"
+    expect desk.is_visible("It needs 5 votes in favor, two thirds of the 7 on its roll.")
+    expect desk.is_visible("4 for, 0 against, 0 abstaining, 3 not cast")
+    expect_motion(wall, ["Merger", terms, "Rejected"], four(4, 0, 0, 3))
+
+    coop.correct(id, "Gaston", :in_favor)
+    expect coop.result_shown(desk, id) == "Adopted"
+    expect_motion(wall, ["Merger", terms, "Adopted"], four(5, 0, 0, 2))
+
+    ignored = coop.opened_by_name("Loan")
+    coop.close(ignored)
+    expect coop.result_shown(desk, ignored) == "Rejected"
+    expect desk.is_visible("0 for, 0 against, 0 abstaining, 7 not cast")
+    simple = "Simple majority, by name. It has 7 votes on its roll."
+    expect_motion(wall, ["Loan", simple, "Rejected"], four(0, 0, 0, 7))
   })
 }
 
