@@ -24,27 +24,59 @@ pub table Majority | label: Str {
   two_thirds       | "Two-thirds majority"
 }
 
-// This goes by the votes for and against, as a simple motion does. A two-thirds motion goes by its
-// roll instead, in src/motions.stet, unless it's an old one.
-pub fn Tally.adopts(self, majority: Majority) -> Bool {
-  // Nothing is adopted on a tie, or with no vote in favor.
-  claim if result { @in_favor > @against }
+// What a two-thirds majority is taken of. A motion now opens with `whole_roll`. `for_and_against`
+// is the retired rule, which the motions that were opened under it keep.
+pub type Base = for_and_against | whole_roll
 
-  // It takes more than half of the votes for and against, or else two for each one against.
+// `on_roll` is the votes on the motion's frozen roll.
+pub fn Tally.adopts(self, majority: Majority, base: Base, on_roll: Int) -> Bool {
+  spec is_of_roll = majority is :two_thirds and base is :whole_roll
+
+  // Nothing is adopted on a tie, or with no vote in favor. A saved count always fits its roll.
+  claim if result and (not is_of_roll or @total() <= on_roll) { @in_favor > @against }
+
+  // It takes more than half of the votes for and against, two thirds of the roll, or under the
+  // retired rule two for each one against.
   claim if majority is :simple { result == (2 * @in_favor > @in_favor + @against) }
-  claim if majority is :two_thirds { result == (@in_favor >= max(1, 2 * @against)) }
+  claim if is_of_roll { result == (@in_favor > 0 and 3 * @in_favor >= 2 * on_roll) }
+  claim if majority is :two_thirds and not is_of_roll {
+    result == (@in_favor >= max(1, 2 * @against))
+  }
 
-  // No number of abstentions defeats a motion that has support and no opposition.
-  claim if @in_favor > 0 and @against == 0 { result }
+  // Unless it goes by its roll, no number of abstentions defeats a motion that has support and no
+  // opposition.
+  claim if not is_of_roll and @in_favor > 0 and @against == 0 { result }
 
-  match majority {
-    :simple => @in_favor > @against
-    :two_thirds => @in_favor > 0 and 3 * @in_favor >= 2 * (@in_favor + @against)
+  match (majority, base) {
+    (:simple, _) => @in_favor > @against
+    (:two_thirds, :whole_roll) => @in_favor >= two_thirds(on_roll)
+    (:two_thirds, :for_and_against) => @in_favor >= two_thirds(@in_favor + @against)
   }
 }
 
-expect Tally { in_favor: 3, against: 2, abstaining: 9 }.adopts(:simple)
-expect not Tally { in_favor: 3, against: 3, abstaining: 0 }.adopts(:simple)
-expect Tally { in_favor: 4, against: 2, abstaining: 9 }.adopts(:two_thirds)
-expect not Tally { in_favor: 5, against: 3, abstaining: 0 }.adopts(:two_thirds)
-expect not Tally { in_favor: 0, against: 0, abstaining: 9 }.adopts(:two_thirds)
+// The votes in favor that a motion takes. Returns none if that depends on the votes against.
+pub fn Majority.needed(self, base: Base, on_roll: Int) -> Int? {
+  if self is :two_thirds and base is :whole_roll { two_thirds(on_roll) } else { none }
+}
+
+// Even two thirds of no votes takes one in favor.
+fn two_thirds(votes: Int) -> Int { max(1, (2 * votes).ceil_div(3)) }
+
+test "a simple majority is more for than against, whatever the roll" {
+  base = each(Base.all)
+  expect Tally { in_favor: 3, against: 2, abstaining: 9 }.adopts(:simple, base, 20)
+  expect not Tally { in_favor: 3, against: 3, abstaining: 0 }.adopts(:simple, base, 6)
+}
+
+test "two thirds is of the whole roll, rounded up" {
+  expect Majority.two_thirds.needed(:whole_roll, 7) == 5
+  expect Tally { in_favor: 5, against: 2, abstaining: 0 }.adopts(:two_thirds, :whole_roll, 7)
+  expect not Tally { in_favor: 4, against: 0, abstaining: 0 }.adopts(:two_thirds, :whole_roll, 7)
+}
+
+test "the retired two thirds is of the votes for and against" {
+  retired = Base.for_and_against
+  expect Tally { in_favor: 4, against: 2, abstaining: 9 }.adopts(:two_thirds, retired, 15)
+  expect not Tally { in_favor: 5, against: 3, abstaining: 0 }.adopts(:two_thirds, retired, 8)
+  expect not Tally { in_favor: 0, against: 0, abstaining: 9 }.adopts(:two_thirds, retired, 9)
+}

@@ -223,21 +223,14 @@ fn shown(id: Str, motion: state.Motion) -> Motion {
   claim result.wording == motion.wording
   claim if motion.opening is some(opening) { result.opened?.votes == opening.roll.votes() }
 
-  // Nothing is adopted before it's counted, on a tie, or with no vote in favor.
-  claim if result.opened?.is_adopted == true {
-    motion.tally is some(count) and count.in_favor > count.against
-  }
-
   opened = motion.opening.map(opening => {
-    (votes, majority) = (opening.roll.votes(), motion.wording.majority)
-    is_of_roll = majority is :two_thirds and opening.two_thirds_of is :whole_roll
-    needed = if is_of_roll { some(max(1, (2 * votes).ceil_div(3))) } else { none }
-    is_adopted = motion.tally is some(count) and match needed {
-      some(least) => count.in_favor >= least
-      none => count.adopts(majority)
+    (majority, base, votes) = (motion.wording.majority, opening.two_thirds_of, opening.roll.votes())
+    Opened {
+      at: opening.at,
+      votes,
+      needed: majority.needed(base, votes),
+      is_adopted: motion.tally is some(count) and count.adopts(majority, base, votes),
     }
-
-    Opened { at: opening.at, votes, needed, is_adopted }
   })
 
   Motion { id, wording: motion.wording, opened, tally: motion.tally }

@@ -84,9 +84,8 @@ pub data Wording {
   method: Method = :show_of_hands,
 }
 
-// What a two-thirds majority is taken of. Only old motions go by the votes for and against.
-pub type Base = for_and_against | whole_roll
-
+// An opening that was saved before `two_thirds_of` existed is read with its default, so that has to
+// stay the retired rule. `State.rules` stops a new two-thirds motion from opening under it.
 pub data Opening { at: Moment, roll: Roll, two_thirds_of: Base = :for_and_against }
 
 // A count never has more votes than the motion's roll.

@@ -12,7 +12,7 @@ import server/members
 import server/private_rows { Private }
 import server/saved_state
 import server/store
-import ../share/tally { Direction, Majority, Method, Tally, Votes }
+import ../share/tally { Base, Direction, Majority, Method, Tally, Votes }
 import ../share/terms { Terms }
 import ./allocation
 import ./france
