@@ -6,8 +6,8 @@ import widgets/dialog
 import ../../share/tally { Direction }
 import ../../src/votes { Line, Poll }
 import ./direction_buttons { DirectionButtons }
+import ./phrases { describe_direction }
 import ./presses
-import ./vote_table { describe_direction }
 
 // This draws nothing for someone who has no vote on the roll.
 pub view OwnBallot(meeting_id: Text, motion_id: Text, title: Str, poll: Poll, own_id: Text) {

@@ -2,7 +2,7 @@
 import widgets/toasts
 import ../../src/hall
 import ../../src/sheet { Line }
-import ./journal_screen { describe_move }
+import ./phrases { describe_move }
 import ./presses
 
 // Each button keeps its place, so a double click can't check someone in and straight out again.

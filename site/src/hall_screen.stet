@@ -6,7 +6,7 @@ import ../../src/projector
 import ../../src/roll { Headcount }
 import ../../src/state { MeetingDetails }
 import ./layout { Layout }
-import ./motion_screen { describe_majority }
+import ./phrases { describe_majority }
 import ./quorum { represented }
 
 view HallScreen(id: Text) at "/meetings/{id}/hall" in Layout {

@@ -2,11 +2,9 @@
 import icons { Icon }
 import locale
 import ../../src/journal { Entry }
-import ../../src/roll { Move }
 import ../../src/state { Correction, Event }
 import ./meeting_layout { MeetingLayout }
-import ./motion_screen { describe_count }
-import ./vote_table { describe_direction }
+import ./phrases { describe_count, describe_direction, describe_move }
 
 view JournalScreen(id: Text, before: Text? = none) at "/meetings/{id}/journal" in MeetingLayout {
   live found = await Server.journal.page(id, before)
@@ -59,15 +57,6 @@ fn describe_correction(made: Correction) -> Text {
     (describe_direction(made.from).lower_ascii(), describe_direction(made.to).lower_ascii())
   "{made.name}'s vote on “{made.title}” was corrected from “{from}” to “{to}”. "
     + "The count is now {describe_count(made.tally, made.tally.total())}"
-}
-
-pub fn describe_move(move: Move) -> Text {
-  match (move.from, move.to) {
-    (some(from), some(to)) => "{move.grower}'s vote goes from {from} to {to}."
-    (none, some(to)) => "{to} now carries {move.grower}'s vote."
-    (some(from), none) if move.is_taken_back => "{move.grower} takes their vote back from {from}."
-    else => "Nobody carries {move.grower}'s vote now."
-  }
 }
 
 fn icon_for(happened: Event) -> icons.Drawing {

@@ -1,14 +1,14 @@
 // What goes around each of a meeting's screens.
 import icons { Icon }
-import locale
 import router
 import ../../src/account
 import ../../src/growers
 import ../../src/meetings
 import ../../src/motions
-import ../../src/state { MeetingDetails, Stage }
+import ../../src/state { Stage }
 import ./layout { Shell }
 import ./meeting_controls { MeetingControls }
+import ./phrases { when_and_where }
 
 pub view MeetingLayout(id: Text, children: view()) at "/meetings/{id}" in Shell {
   live meeting = await Server.meetings.one(id)
@@ -98,9 +98,4 @@ pub view StageBadge(stage: Stage) {
     :in_session => <span class="badge success">"In session"</span>
     :adjourned => <span class="badge">"Adjourned"</span>
   }
-}
-
-pub fn when_and_where(details: MeetingDetails) -> Text {
-  start = "{locale.date(details.day, :full)} at {locale.time(details.starts_at)}"
-  if details.place.is_blank() { start } else { "{start} · {details.place}" }
 }

@@ -1,20 +1,18 @@
 // One motion, with its frozen roll and its count. It prints as a sheet for the minutes.
 import icons { Icon }
 import locale
-import ../../share/tally { Tally }
 import ../../src/account
 import ../../src/growers
 import ../../src/instructions
 import ../../src/meetings
 import ../../src/motions { Motion }
-import ../../src/state { Wording }
 import ../../src/votes { Poll }
 import ./ballots { CloseButton, HolderList, OwnBallot }
 import ./instruction_forms { InstructionList, OwnInstruction }
 import ./meeting_layout { MeetingLayout }
 import ./motion_forms { CountDialog }
+import ./phrases { describe_count, describe_holding, describe_majority }
 import ./quorum { QuorumCard }
-import ./roll_screen { describe_holding }
 import ./roll_table { RollTable }
 import ./vote_table { VoteTable }
 
@@ -156,18 +154,4 @@ pub view MotionBadge(motion: Motion) {
   } else {
     <span class="badge">"Not opened"</span>
   }
-}
-
-pub fn describe_majority(wording: Wording) -> Text {
-  if wording.method is :by_name {
-    "{wording.majority.label}, by name"
-  } else {
-    wording.majority.label
-  }
-}
-
-pub fn describe_count(count: Tally, votes_on_roll: Int) -> Text {
-  counted = "{count.in_favor} for, {count.against} against, {count.abstaining} abstaining"
-  silent = votes_on_roll - count.total()
-  if silent == 0 { counted } else { "{counted}, {silent} not cast" }
 }

@@ -5,8 +5,8 @@ import extra/data_table
 import ../../src/growers
 import ../../src/meetings
 import ../../src/proxies { Request }
+import ./grower_picker { GrowerPicker }
 import ./meeting_layout { MeetingLayout }
-import ./request_editor { GrowerPicker }
 
 view QueueScreen(id: Text) at "/meetings/{id}/requests" in MeetingLayout {
   live meeting = await Server.meetings.one(id)

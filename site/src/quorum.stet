@@ -2,7 +2,7 @@
 import ../../src/roll { Headcount }
 import ../../src/sheet { Sheet, Standing }
 import ./bunch { Bunch }
-import ./roll_table { standing_label }
+import ./phrases { standing_label }
 
 pub view QuorumCard(shown: Sheet) {
   live count = shown.headcount

@@ -4,14 +4,13 @@ import calls
 import editing { Draft }
 import icons { Icon }
 import router
-import text_search
 import extra/sortable { Sortable }
-import widgets/combobox
 import widgets/dialog
 import widgets/toasts
 import ../../share/choices { max_choices }
 import ../../src/growers { Grower }
 import ../../src/proxies
+import ./grower_picker { GrowerPicker, Neighbor }
 
 // The form drops its presses until it's answered, so its other buttons are disabled meanwhile.
 live is_filing = not Server.proxies.file.pending.is_empty()
@@ -98,35 +97,6 @@ view Ranking(ids: List<Text>, register: List<Grower>, on.rank: List<Text>) {
       </button>
     }
   </Sortable>
-}
-
-pub view GrowerPicker(label: Str, offered: List<Grower>, edit search: Text, on.pick: Text) {
-  live matches = offered
-    .filter(it => it.is_member)
-    .filter(it => text_search.contains("{it.details.name} {it.details.estate}", @search))
-
-  <label>
-    {label}
-    <combobox.Combobox
-      text={@search}
-      options={@matches[..min(@matches.size, 50)]}
-      mode={:auto_highlight}
-      placeholder="Type a name or an estate"
-      on.input={@search = value}
-      on.pick={
-        @search = ""
-        on.pick(value.id)
-      }
-    >
-      view row(grower) { <Neighbor grower={grower}/> }
-    </combobox.Combobox>
-  </label>
-}
-
-view Neighbor(grower: Grower) {
-  <span class="neighbor">
-    {grower.details.name} <small class="muted">{grower.details.estate}</small>
-  </span>
 }
 
 view WithdrawButton(meeting_id: Text, grower_id: Text, saved: List<Text>) {

@@ -1,12 +1,12 @@
 // A meeting's first screen: whether there's a quorum, and who carries which votes.
 import avatar { Avatar }
-import locale
 import text_search
 import ../../src/hall
 import ../../src/meetings
 import ../../src/proxies
 import ../../src/sheet { Line }
 import ./meeting_layout { MeetingLayout }
+import ./phrases { describe_holding }
 import ./quorum { QuorumCard }
 
 view RollScreen(id: Text, edit search: Text = "") at "/meetings/{id}" in MeetingLayout {
@@ -53,16 +53,6 @@ view OwnVote(meeting_id: Text, own: Line, has_request: Bool) {
       <a class="end" href="/meetings/{meeting_id}/proxies">"See your request"</a>
     }
   </div>
-}
-
-// Returns none for a grower who isn't represented.
-pub fn describe_holding(own: Line) -> Text? {
-  if own.carrier is some(carrier) { return "{carrier} carries your vote." }
-  if not own.carries.is_empty() {
-    return "You hold {own.votes} votes: your own, and by proxy for {locale.list(own.carries)}."
-  }
-
-  if own.standing is :in_person { "You hold your own vote, in person." } else { none }
 }
 
 fn describe_absence(has_request: Bool) -> Text {

@@ -2,12 +2,7 @@
 import extra/data_table { Column, FilterOption }
 import ../../src/sheet { Line, Standing }
 import ./door_buttons { DoorButtons }
-
-pub table standing_label(standing: Standing) -> Str {
-  :in_person     => "In person"
-  :by_proxy      => "By proxy"
-  :unrepresented => "Not represented"
-}
+import ./phrases { standing_label }
 
 // With a meeting's id in `door_of`, each row has buttons to check its grower in and out.
 pub view RollTable(lines: List<Line>, door_of: Text? = none) {

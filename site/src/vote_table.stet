@@ -6,6 +6,7 @@ import widgets/dialog { AlertDialog }
 import ../../share/tally { Direction }
 import ../../src/votes { Line }
 import ./layout { FormButtons }
+import ./phrases { describe_direction }
 
 pub view VoteTable(meeting_id: Text, motion_id: Text, lines: List<Line>, may_correct: Bool) {
   live table = data_table.table(lines, line => line.id, columns(may_correct), is_paged: false)
@@ -96,8 +97,6 @@ view CorrectionDialog(meeting_id: Text, motion_id: Text, line: Line, on.close) {
     </form>
   </AlertDialog>
 }
-
-pub fn describe_direction(direction: Direction?) -> Text { direction?.label else "Not cast" }
 
 fn describe_source(line: Line) -> Text {
   match line.source {

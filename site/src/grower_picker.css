@@ -1,0 +1,1 @@
+.neighbor { display: grid; flex: 1; min-width: 0 }
