@@ -11,9 +11,9 @@ import ../../src/motions { Motion }
 import ./layout { MoreMenu }
 import ./meeting_layout { MeetingLayout }
 import ./motion_forms { NewMotionDialog, RewordDialog, count_instructions, describe_dropping }
-import ./motion_screen { MotionBadge }
 import ./phrases { describe_count, describe_majority }
 import ./quorum { QuorumBar }
+import ./status { MotionBadge }
 
 view AgendaScreen(id: Text) at "/meetings/{id}/motions" in MeetingLayout {
   live meeting = await Server.meetings.one(id)

@@ -8,6 +8,7 @@ import ../../src/state { MeetingDetails }
 import ./layout { Layout }
 import ./phrases { describe_majority }
 import ./quorum { represented }
+import ./status { status_of }
 
 view HallScreen(id: Text) at "/meetings/{id}/hall" in Layout {
   live shown = await Server.projector.screen(id)
@@ -57,12 +58,11 @@ view LatestMotion(motion: Motion, opened: Opened, cast: Int?) {
     <div class="terms">
       <p>"{describe_majority(motion.wording)}. {describe_roll(motion, opened)}"</p>
       <div role="status">
-        if motion.tally is none {
-          <p class="badge warning">"Being voted on"</p>
-        } else if opened.is_adopted {
-          <p class="badge success">"Adopted"</p>
-        } else {
-          <p class="badge danger">"Rejected"</p>
+        match status_of(motion) {
+          :not_opened => {}
+          :open => <p class="badge warning">"Being voted on"</p>
+          :adopted => <p class="badge success">"Adopted"</p>
+          :rejected => <p class="badge danger">"Rejected"</p>
         }
       </div>
     </div>

@@ -5,18 +5,17 @@ import ../../src/account
 import ../../src/growers
 import ../../src/meetings
 import ../../src/motions
-import ../../src/state { Stage }
 import ./layout { Shell }
 import ./meeting_controls { MeetingControls }
 import ./phrases { when_and_where }
+import ./status { StageBadge, status_of }
 
 pub view MeetingLayout(id: Text, children: view()) at "/meetings/{id}" in Shell {
   live meeting = await Server.meetings.one(id)
   live is_secretary = await Server.account.is_secretary()
   live own_id = await Server.growers.own_id()
   live agenda = await Server.motions.list(id)
-  live open_motion =
-    @agenda.first_where(motion => motion.opened is not none and motion.tally is none)
+  live open_motion = @agenda.first_where(motion => status_of(motion) is :open)
 
   <title>{@meeting.details.title}</title>
   <header>
@@ -90,12 +89,4 @@ view SectionLink(section: Str, icon: icons.Drawing, label: Str, ...a) {
   <a aria-current={if @is_current { "page" }} ...>
     <Icon name={icon} class="wide-only"/>{label}
   </a>
-}
-
-pub view StageBadge(stage: Stage) {
-  match stage {
-    :planned => <span class="badge primary">"Taking proxies"</span>
-    :in_session => <span class="badge success">"In session"</span>
-    :adjourned => <span class="badge">"Adjourned"</span>
-  }
 }

@@ -5,8 +5,8 @@ import ../../src/account
 import ../../src/meetings { Meeting }
 import ./layout { Shell }
 import ./meeting_forms { PlanMeetingDialog }
-import ./meeting_layout { StageBadge }
 import ./phrases { when_and_where }
+import ./status { StageBadge }
 
 view MeetingsScreen() at "/" in Shell {
   live all_meetings = await Server.meetings.list()

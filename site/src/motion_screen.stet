@@ -14,6 +14,7 @@ import ./motion_forms { CountDialog }
 import ./phrases { describe_count, describe_holding, describe_majority }
 import ./quorum { QuorumCard }
 import ./roll_table { RollTable }
+import ./status { MotionBadge }
 import ./vote_table { VoteTable }
 
 view MotionScreen(
@@ -142,16 +143,4 @@ view MotionCard(meeting_id: Text, motion: Motion, poll: Poll?, may_count: Bool) 
       }
     }
   </div>
-}
-
-pub view MotionBadge(motion: Motion) {
-  if motion.opened?.is_adopted == true {
-    <span class="badge success">"Adopted"</span>
-  } else if motion.tally is not none {
-    <span class="badge danger">"Rejected"</span>
-  } else if motion.opened is not none {
-    <span class="badge warning">"Voting now"</span>
-  } else {
-    <span class="badge">"Not opened"</span>
-  }
 }
