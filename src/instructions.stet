@@ -133,9 +133,14 @@ pub fn drop_as_told(
   journal.record(edit db, edit tx, meeting_id, :instructions_dropped(title, count))
 }
 
-// Nothing about an adjourned meeting changes, so one on a motion that it never opened stays.
+// For a membership that's ending, so each meeting is either planned or adjourned. An adjourned one
+// keeps its instructions, even on a motion that it never opened.
 pub fn withdraw_all(edit db: State, grower_id: Str) {
+  proved require every id: Text { db.meetings.row(id)?.stage != :in_session }
+
   for key in db.motions.all().keys() {
+    // A planned meeting has no opened motion. But a proof starts from any rows at all, and needs
+    // the second test to show that no instruction changes once its motion has opened.
     if db.meetings.get(key.0)?.stage == :planned and db.motions.get(key)?.opening is none {
       db.instructions.remove((key.0, key.1, grower_id))
     }

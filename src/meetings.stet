@@ -73,6 +73,9 @@ export mutation adjourn(_: Staff, edit db: State, edit tx: Tx, seen: Seen<Meetin
 export mutation cancel(_: Staff, edit db: State, seen: Seen<Meeting>) {
   id = seen.value.id
   meeting = db.meetings.get(id) else return
+
+  // A planned meeting has no opened motion. But a proof starts from any rows at all, and needs the
+  // second test to show that no opened motion, or instruction on one, is removed below.
   if meeting.stage is not :planned or motions.has_any_opened(db, id) {
     fail calls.invalid("This meeting has begun, so it stays on record.")
   }
@@ -80,7 +83,7 @@ export mutation cancel(_: Staff, edit db: State, seen: Seen<Meeting>) {
   seen.check_unchanged(shown(id, meeting))
   for key in db.requests.all().under(id).keys() { db.requests.remove(key) }
   _ = db.instructions.remove_range(:under(id))
-  motions.clear_agenda(edit db, id)
+  _ = db.motions.remove_range(:under(id))
   db.meetings.remove(id)
 }
 

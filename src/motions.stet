@@ -151,8 +151,7 @@ export mutation record_count(
   tally
 }
 
-// The motion that's open, or else the one that opened last. That goes by the journal's order, since
-// an opening's time is the server's clock, which can be set back.
+// The motion that's open, or else the one that opened last.
 pub fn latest(db: State, meeting_id: Str) -> Motion? {
   claim may_be_latest(result, db, meeting_id)
 
@@ -161,15 +160,29 @@ pub fn latest(db: State, meeting_id: Str) -> Motion? {
     return shown(key.1, voting)
   }
 
-  last = journal.last_opening(db, meeting_id) else panic("each opening is journaled")
+  // The claim allows none only if no motion has opened. `open` journals each one, but no rule says
+  // so, and the proof needs this panic in its place.
+  (id, motion) = opened_last(db, meeting_id) else panic("each opening is journaled")
+  shown(id, motion)
+}
+
+// An opening's time is the server's clock, which can be set back, so only the journal has their
+// order. The entries that are already saved have no motion's id, so this goes by the time and the
+// title, which an opened motion keeps. If two share both, it takes the later on the agenda.
+fn opened_last(db: State, meeting_id: Str) -> (Text, state.Motion)? {
+  claim if result is some((id, found)) {
+    identical(db.motions.row((meeting_id, id)), some(found)) and found.opening is not none
+  }
+
+  entry = try journal.last_opening(db, meeting_id)
   for row in db.motions.all().under(meeting_id).reversed() {
     motion = row.value()
-    if motion.opening?.at == last.at and last.event == :motion_opened(motion.wording.title) {
-      return shown(row.key().1, motion)
+    if motion.opening?.at == entry.at and entry.event == :motion_opened(motion.wording.title) {
+      return (row.key().1, motion)
     }
   }
 
-  panic("an opened motion keeps its time and its title")
+  none
 }
 
 pub fn check_none_is_open(db: State, meeting_id: Str) {
@@ -189,21 +202,6 @@ pub fn has_any_opened(db: State, meeting_id: Str) -> Bool {
   claim result == any id: Text { db.motions.row((meeting_id, id))?.opening is not none }
 
   db.motions.count_by(it => it.ever_opened, meeting_id) > 0
-}
-
-// Removes the motions that haven't been opened.
-pub fn clear_agenda(edit db: State, meeting_id: Str) {
-  claim identical(db, State { ..old db, motions: db.motions })
-  claim every key: (Text, Text) {
-    identical(db.motions.row(key), (old db).motions.row(key))
-      or (key.0 == meeting_id
-        and db.motions.row(key) is none
-        and (old db).motions.row(key)?.opening is none)
-  }
-
-  for key in db.motions.all().under(meeting_id).keys() {
-    if db.motions.get(key)?.opening is none { db.motions.remove(key) }
-  }
 }
 
 pub fn saved(db: State, meeting_id: Str, motion_id: Str) -> state.Motion {
