@@ -4,7 +4,14 @@ part invariants
 part roll_call
 part rows
 part rules
-part vote_rules
+part rules/hall
+part rules/instructions
+part rules/journal
+part rules/meetings
+part rules/motions
+part rules/records
+part rules/register
+part rules/votes
 
 import time
 import unicode
@@ -45,8 +52,14 @@ pub type State {
 
 pub State is store.Tables
 
+fn State.is_member(self, grower_id: Str) -> Bool { @growers.get(grower_id)?.is_member == true }
+
 pub fn State.speaks_for(self, account_id: Str, grower_id: Str) -> Bool {
   @growers.get(grower_id) is some(grower) and grower.account_id == account_id
+}
+
+fn State.is_adjourned(self, meeting_id: Str) -> Bool {
+  @meetings.get(meeting_id)?.stage == :adjourned
 }
 
 pub fn State.has_meeting_in_session(self) -> Bool {
@@ -64,6 +77,20 @@ pub fn State.meetings_in_session(self) -> List<Text> {
 // How often this account has moved votes at a meeting by changing a request.
 pub fn State.moves_made(self, meeting_id: Str, account_id: Str) -> Int {
   @journal.count_by(it => it.request_changes, (meeting_id, account_id))
+}
+
+// These three use `read`, since `get` would copy the motion's roll for each vote.
+fn State.holder_of(self, key: VoteKey) -> Text? {
+  try @motions.read((key.0, key.1), motion => motion.holder_of(key.2))
+}
+
+fn State.has_opened(self, key: VoteKey) -> Bool {
+  @motions.read((key.0, key.1), motion => motion.opening is not none) == true
+}
+
+fn State.is_open(self, key: VoteKey) -> Bool {
+  @motions.read((key.0, key.1), motion => motion.opening is not none and motion.tally is none)
+    == true
 }
 
 // The count of a motion by name. While that's open, no grower may be sent it.
@@ -93,4 +120,17 @@ pub const store_options: saved_state.Options = saved_state.Options {
     // the rest, so say that in your README.
     top_role: Role.admin.rank(),
   },
+}
+
+// ## The words that the claims use
+
+pub spec fn revealed(saved: Private<Direction>) -> Direction? {
+  saved.read(private_rows.read_as(saved.owner))
+}
+
+spec fn State.votes_going(self, meeting_id: Str, motion_id: Str, direction: Direction) -> Int {
+  @votes.all()
+    .under((meeting_id, motion_id))
+    .values()
+    .count(vote => revealed(vote.direction) == direction)
 }

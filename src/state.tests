@@ -1,5 +1,5 @@
 // These tests break each rule and invariant on purpose. The mutations never do, so nothing else
-// would notice if one were weakened or removed.
+// would notice if one were weakened or removed. They're in the order of `State.rules`.
 import ./cooperative { details_for }
 import ./roll { sample_roll }
 
@@ -28,6 +28,13 @@ fn sample_state(stage: Stage) -> State {
   db
 }
 
+// Ann and Bo are in the hall.
+fn quorate_state() -> State {
+  var db = sample_state(:in_session)
+  for id in ["ann", "bo"] { db.attendance.put(("agm", id), Moment.epoch()) }
+  db
+}
+
 // Returns the name of the rule that stops `user_id` from making this edit, if any does. It's made
 // on the sample meeting's day.
 fn broken_rule(before: State, user_id: Str, make_edit: fn(edit State)) -> Text? {
@@ -39,16 +46,76 @@ fn broken_rule(before: State, user_id: Str, make_edit: fn(edit State)) -> Text? 
   tx.broken_rule.map(broken => "{broken.text()}")
 }
 
-test "only a secretary can set someone else's name" {
-  expect broken_rule(State {}, each("ann", secretary), db => db.names.put("ann", "Ann")) is none
-  expect broken_rule(State {}, "bo", db => db.names.put("ann", "Ann"))
-    == "only a secretary can set someone else's name"
+// ## The edits that several subjects use
+
+fn check_in_ann(edit db: State) { db.attendance.put(("agm", "ann"), Moment.epoch()) }
+
+fn file_for_ann(edit db: State, number: Int, key: (Text, Text) = ("agm", "ann")) {
+  choices: List<Text> = ["bo"]
+  request = Request {
+    number,
+    filed_at: Moment.epoch(),
+    is_on_paper: false,
+    choices: Private("ann", choices),
+  }
+
+  db.requests.put(key, request)
+  db.filings += 1
 }
+
+fn strike_off_ann(edit db: State) {
+  db.growers.put("ann", Grower { ..grower("ann"), is_member: false })
+}
+
+fn link_ann(edit db: State, account_id: Text?) {
+  db.growers.put("ann", Grower { ..grower("ann"), account_id })
+}
+
+fn open_motion(edit db: State, frozen: Roll, title: Title = "Accounts") {
+  opening = Opening { at: Moment.epoch(), roll: frozen }
+  db.motions.put(("agm", "1"), Motion { wording: Wording { title, text: "" }, opening })
+}
+
+fn set_count(edit db: State, tally: Tally?) {
+  motion = db.motions.get(("agm", "1")) else panic("it has been opened")
+  db.motions.put(("agm", "1"), Motion { ..motion, tally })
+}
+
+fn adjourn(edit db: State, last_roll: Roll) {
+  db.meetings.put("agm", Meeting { ..meeting_at(:adjourned), last_roll })
+}
+
+// ## Records
 
 test "only a secretary keeps the register" {
   expect broken_rule(State {}, secretary, db => db.growers.put("di", grower("Di"))) is none
   expect broken_rule(State {}, "ann", db => db.growers.put("di", grower("Di")))
     == "only a secretary keeps the records"
+}
+
+test "only a secretary runs a meeting" {
+  (sitting, rule) = (sample_state(:in_session), "only a secretary keeps the records")
+  expect broken_rule(sitting, secretary, check_in_ann) is none
+  expect broken_rule(sitting, "ann", check_in_ann) == rule
+  expect broken_rule(sitting, "ann", db => db.meetings.remove("agm")) == rule
+}
+
+test "nothing about an adjourned meeting changes" {
+  (over, rule) = (sample_state(:adjourned), "nothing about an adjourned meeting changes")
+  expect broken_rule(over, secretary, db => db.meetings.put("agm", meeting_at(:planned))) == rule
+  expect broken_rule(over, secretary, db => db.meetings.remove("agm")) == rule
+
+  afterthought = Motion { wording: Wording { title: "Loan", text: "" } }
+  expect broken_rule(over, secretary, db => db.motions.put(("agm", "1"), afterthought)) == rule
+  expect broken_rule(over, secretary, db => db.journal.put(("agm", "1"), sample_entry())) == rule
+}
+
+// ## The register
+
+test "only a secretary can set someone else's name" {
+  expect broken_rule(State {}, each("ann", secretary), db => db.names.put("ann", "Ann")) is none
+  expect broken_rule(State {}, "bo", db => db.names.put("ann", "Ann"))
+    == "only a secretary can set someone else's name"
 }
 
 test "no grower is given a name that reads like another's, but an older pair can be mended" {
@@ -134,41 +201,99 @@ test "no grower is given a name or an estate with a line break, but an older one
   })) is none
 }
 
-fn check_in_ann(edit db: State) { db.attendance.put(("agm", "ann"), Moment.epoch()) }
+test "no membership ends during a meeting" {
+  expect broken_rule(sample_state(:planned), secretary, strike_off_ann) is none
+  expect broken_rule(sample_state(:in_session), secretary, strike_off_ann)
+    == "no membership ends during a meeting"
+}
 
-test "only a secretary runs a meeting" {
-  (sitting, rule) = (sample_state(:in_session), "only a secretary keeps the records")
-  expect broken_rule(sitting, secretary, check_in_ann) is none
-  expect broken_rule(sitting, "ann", check_in_ann) == rule
-  expect broken_rule(sitting, "ann", db => db.meetings.remove("agm")) == rule
+test "nobody links or unlinks their own account during a meeting" {
+  (was, now) = each<(Text?, Text?)>(("ann", secretary), (none, secretary), (secretary, none))
+  var planned = sample_state(:planned), sitting = sample_state(:in_session)
+  link_ann(edit planned, was)
+  link_ann(edit sitting, was)
+  expect broken_rule(planned, secretary, db => link_ann(edit db, now)) is none
+  expect broken_rule(sitting, secretary, db => link_ann(edit db, now))
+    == "nobody links or unlinks their own account during a meeting"
+}
+
+// ## Meetings
+
+test "a meeting only moves forward, and isn't canceled once it has begun" {
+  (planned, sitting) = (sample_state(:planned), sample_state(:in_session))
+  rule = "a meeting is planned, then in session, then adjourned"
+  expect broken_rule(planned, secretary, db => db.meetings.put("agm", meeting_at(:in_session)))
+    is none
+  expect broken_rule(planned, secretary, db => db.meetings.remove("agm")) is none
+  expect broken_rule(sitting, secretary, db => db.meetings.put("agm", meeting_at(:planned))) == rule
+  expect broken_rule(sitting, secretary, db => db.meetings.remove("agm")) == rule
+  expect broken_rule(planned, secretary, db => db.meetings.put("agm", meeting_at(:adjourned)))
+    == rule
+  expect broken_rule(planned, secretary, db => db.meetings.put("new", meeting_at(:in_session)))
+    == rule
+}
+
+test "a meeting's day, time and terms are fixed once its doors open" {
+  announced = meeting_at(:planned).details
+  moved = each(
+    details_for("2027-03-02"),
+    MeetingDetails { ..announced, starts_at: announced.starts_at.plus(1m) },
+    MeetingDetails { ..announced, terms: Terms { limit: 9 } },
+    MeetingDetails { ..announced, terms: Terms { quorum: :second_call } },
+  )
+
+  corrected = MeetingDetails { ..announced, title: "General meeting", place: "The cellar" }
+  rule = "a meeting's day, time and terms are fixed once its doors open"
+  expect rule_against(:planned, :planned, moved) is none
+  expect rule_against(:in_session, :in_session, corrected) is none
+  expect rule_against(each(:planned, :in_session), :in_session, moved) == rule
+}
+
+fn rule_against(was: Stage, stage: Stage, details: MeetingDetails) -> Text? {
+  broken_rule(sample_state(was), secretary, db => db.meetings.put("agm", Meeting {
+    details,
+    stage,
+  }))
+}
+
+test "the doors open only on the meeting's day, and a session outlasts that day" {
+  details = details_for(each("2027-02-28", "2027-03-02", "2999-03-01"))
+  sitting = Meeting { details, stage: :in_session }
+  var db = sample_state(:planned)
+  db.meetings.put("agm", Meeting { details })
+  expect broken_rule(db, secretary, later => later.meetings.put("agm", sitting))
+    == "the doors open only on the meeting's day"
+
+  db.meetings.put("agm", sitting)
+  renamed = Meeting { ..sitting, details: MeetingDetails { ..details, title: "General meeting" } }
+  expect broken_rule(db, secretary, later => later.meetings.put("agm", renamed)) is none
+}
+
+test "a meeting adjourns only on the hall's own roll" {
+  sitting = quorate_state()
+  honest = sitting.call_roll("agm")
+  expect broken_rule(sitting, secretary, db => adjourn(edit db, honest)) is none
+
+  var invented = copy honest, shortened = copy honest
+  invented.carriers["cy"] = "ann"
+  _ = shortened.names.swap_remove("cy")
+  expect broken_rule(sitting, secretary, db => adjourn(edit db, each(invented, shortened)))
+    == "a meeting's last roll is the hall's as it adjourns"
+}
+
+// ## The hall
+
+test "only a member is checked in or files a request" {
+  var sitting = sample_state(:in_session)
+  strike_off_ann(edit sitting)
+  rule = "only a member is checked in or files a request"
+  expect broken_rule(sitting, secretary, check_in_ann) == rule
+  expect broken_rule(sitting, secretary, db => file_for_ann(edit db, 1)) == rule
 }
 
 test "people come and go only while a meeting is in session" {
   expect broken_rule(sample_state(each(:planned, :adjourned)), secretary, check_in_ann)
     == "people come and go only while a meeting is in session"
-}
-
-test "nothing about an adjourned meeting changes" {
-  (over, rule) = (sample_state(:adjourned), "nothing about an adjourned meeting changes")
-  expect broken_rule(over, secretary, db => db.meetings.put("agm", meeting_at(:planned))) == rule
-  expect broken_rule(over, secretary, db => db.meetings.remove("agm")) == rule
-
-  afterthought = Motion { wording: Wording { title: "Loan", text: "" } }
-  expect broken_rule(over, secretary, db => db.motions.put(("agm", "1"), afterthought)) == rule
-  expect broken_rule(over, secretary, db => db.journal.put(("agm", "1"), sample_entry())) == rule
-}
-
-fn file_for_ann(edit db: State, number: Int, key: (Text, Text) = ("agm", "ann")) {
-  choices: List<Text> = ["bo"]
-  request = Request {
-    number,
-    filed_at: Moment.epoch(),
-    is_on_paper: false,
-    choices: Private("ann", choices),
-  }
-
-  db.requests.put(key, request)
-  db.filings += 1
 }
 
 test "only its grower or a secretary can change a request, and only until the meeting is over" {
@@ -188,16 +313,33 @@ test "nobody jumps the queue" {
     == "nobody jumps the queue"
 }
 
-// Ann and Bo are in the hall.
-fn quorate_state() -> State {
-  var db = sample_state(:in_session)
-  for id in ["ann", "bo"] { db.attendance.put(("agm", id), Moment.epoch()) }
-  db
+// ## Motions
+
+test "a motion is voted on in session, is counted before the meeting adjourns, and stays closed" {
+  var voting = quorate_state()
+  frozen = voting.call_roll("agm")
+  expect broken_rule(sample_state(:planned), secretary, db => open_motion(edit db, frozen))
+    == "a motion is opened and counted only in session"
+
+  open_motion(edit voting, frozen)
+  expect broken_rule(voting, secretary, db => adjourn(edit db, frozen))
+    == "a meeting isn't adjourned while a motion is open"
+
+  set_count(edit voting, Tally { in_favor: 2, against: 0, abstaining: 0 })
+  expect broken_rule(voting, secretary, db => adjourn(edit db, frozen)) is none
+  expect broken_rule(voting, secretary, db => set_count(edit db, none))
+    == "a counted motion stays closed"
 }
 
-fn open_motion(edit db: State, frozen: Roll, title: Title = "Accounts") {
-  opening = Opening { at: Moment.epoch(), roll: frozen }
-  db.motions.put(("agm", "1"), Motion { wording: Wording { title, text: "" }, opening })
+test "an opened motion keeps its roll and its wording" {
+  var voting = quorate_state()
+  frozen = voting.call_roll("agm")
+  open_motion(edit voting, frozen)
+  voting.attendance.put(("agm", "cy"), Moment.epoch())
+  (newer, rule) = (voting.call_roll("agm"), "an opened motion keeps its roll and its wording")
+  expect broken_rule(voting, secretary, db => open_motion(edit db, newer)) == rule
+  expect broken_rule(voting, secretary, db => open_motion(edit db, frozen, "Loan")) == rule
+  expect broken_rule(voting, secretary, db => db.motions.remove(("agm", "1"))) == rule
 }
 
 test "a motion opens only on the hall's own roll, which is sound and has a quorum" {
@@ -235,212 +377,6 @@ test "a two-thirds motion opens needing two thirds of its roll, and an opened on
     == "an opened motion keeps its roll and its wording"
 }
 
-test "an opened motion keeps its roll and its wording" {
-  var voting = quorate_state()
-  frozen = voting.call_roll("agm")
-  open_motion(edit voting, frozen)
-  voting.attendance.put(("agm", "cy"), Moment.epoch())
-  (newer, rule) = (voting.call_roll("agm"), "an opened motion keeps its roll and its wording")
-  expect broken_rule(voting, secretary, db => open_motion(edit db, newer)) == rule
-  expect broken_rule(voting, secretary, db => open_motion(edit db, frozen, "Loan")) == rule
-  expect broken_rule(voting, secretary, db => db.motions.remove(("agm", "1"))) == rule
-}
-
-test "a meeting's day, time and terms are fixed once its doors open" {
-  announced = meeting_at(:planned).details
-  moved = each(
-    details_for("2027-03-02"),
-    MeetingDetails { ..announced, starts_at: announced.starts_at.plus(1m) },
-    MeetingDetails { ..announced, terms: Terms { limit: 9 } },
-    MeetingDetails { ..announced, terms: Terms { quorum: :second_call } },
-  )
-
-  corrected = MeetingDetails { ..announced, title: "General meeting", place: "The cellar" }
-  rule = "a meeting's day, time and terms are fixed once its doors open"
-  expect rule_against(:planned, :planned, moved) is none
-  expect rule_against(:in_session, :in_session, corrected) is none
-  expect rule_against(each(:planned, :in_session), :in_session, moved) == rule
-}
-
-fn rule_against(was: Stage, stage: Stage, details: MeetingDetails) -> Text? {
-  broken_rule(sample_state(was), secretary, db => db.meetings.put("agm", Meeting {
-    details,
-    stage,
-  }))
-}
-
-test "the journal is only ever added to" {
-  var sitting = sample_state(:in_session)
-  entry = sample_entry()
-  sitting.journal.put(("agm", "1"), entry)
-  expect broken_rule(sitting, secretary, db => db.journal.put(("agm", "2"), entry)) is none
-  expect broken_rule(sitting, secretary, db => db.journal.remove(("agm", "1")))
-    == "the journal is only ever added to"
-}
-
-test "a grower can't fill or forge the journal" {
-  var sitting = sample_state(:in_session)
-  rule = "a grower can't fill or forge the journal"
-  own = JournalEntry {
-    ..sample_entry(),
-    account_id: "ann",
-    event: :request_changed("ann"),
-    recorded_by: "ann",
-  }
-
-  forged =
-    each(JournalEntry { ..own, account_id: "bo" }, JournalEntry { ..own, event: :arrived("ann") })
-  expect broken_rule(sitting, "ann", db => db.journal.put(("agm", "a"), forged)) == rule
-  expect broken_rule(sitting, "ann", db => {
-    for id in ["a", "b"] { db.journal.put(("agm", id), own) }
-  }) == rule
-
-  for number in 0..19 { sitting.journal.put(("agm", "{number}"), own) }
-  expect broken_rule(sitting, "ann", db => db.journal.put(("agm", "a"), own)) is none
-  sitting.journal.put(("agm", "19"), own)
-  expect broken_rule(sitting, "ann", db => db.journal.put(("agm", "a"), own)) == rule
-}
-
-test "a linked account signs the journal with its grower's name, even if it's a secretary's" {
-  var sitting = sample_state(:in_session)
-  account_id = each("luc", secretary)
-  sitting.growers.put("luc", Grower { ..grower("Luc Roux"), account_id })
-  unsigned = JournalEntry { ..sample_entry(), account_id, event: :request_changed("Luc Roux") }
-  own = JournalEntry { ..unsigned, recorded_by: "Luc Roux" }
-  forged = each(unsigned, JournalEntry { ..unsigned, recorded_by: "Admin" })
-  expect broken_rule(sitting, account_id, db => db.journal.put(("agm", "1"), own)) is none
-  expect broken_rule(sitting, account_id, db => db.journal.put(("agm", "1"), forged))
-    == "a linked account signs the journal with its grower's name"
-}
-
-fn link_ann(edit db: State, account_id: Text?) {
-  db.growers.put("ann", Grower { ..grower("ann"), account_id })
-}
-
-test "nobody links or unlinks their own account during a meeting" {
-  (was, now) = each<(Text?, Text?)>(("ann", secretary), (none, secretary), (secretary, none))
-  var planned = sample_state(:planned), sitting = sample_state(:in_session)
-  link_ann(edit planned, was)
-  link_ann(edit sitting, was)
-  expect broken_rule(planned, secretary, db => link_ann(edit db, now)) is none
-  expect broken_rule(sitting, secretary, db => link_ann(edit db, now))
-    == "nobody links or unlinks their own account during a meeting"
-}
-
-fn relink_ann(edit db: State, account_id: Text?, meeting_ids: [Str], events: [Event]) {
-  link_ann(edit db, account_id)
-  for meeting_id in meeting_ids {
-    for at, event in events {
-      db.journal.put((meeting_id, "{at}"), JournalEntry { ..sample_entry(), event })
-    }
-  }
-}
-
-test "a link that changes is in the journal of every meeting in session" {
-  var sitting = sample_state(:in_session)
-  sitting.meetings.put("other", meeting_at(:in_session))
-  (linked, unlinked) = (Event.account_linked("ann"), Event.account_unlinked("ann"))
-  sitting.journal.put(("other", "earlier"), JournalEntry { ..sample_entry(), event: unlinked })
-  both = ["agm", "other"]
-  expect broken_rule(sitting, secretary, db => relink_ann(edit db, none, both, [unlinked])) is none
-  expect broken_rule(sitting, secretary, db => relink_ann(edit db, "mal", both, [unlinked, linked]))
-    is none
-  expect broken_rule(
-    sitting,
-    secretary,
-    db => each(
-      link_ann(edit db, none),
-      relink_ann(edit db, none, ["agm"], [unlinked]),
-      relink_ann(edit db, none, both, [linked]),
-      relink_ann(edit db, none, both, [:account_unlinked("bo")]),
-      relink_ann(edit db, "mal", both, [unlinked]),
-      relink_ann(edit db, "mal", both, [linked]),
-    ),
-  ) == "a link that changes is in the journal of every meeting in session"
-}
-
-fn strike_off_ann(edit db: State) {
-  db.growers.put("ann", Grower { ..grower("ann"), is_member: false })
-}
-
-test "no membership ends during a meeting" {
-  expect broken_rule(sample_state(:planned), secretary, strike_off_ann) is none
-  expect broken_rule(sample_state(:in_session), secretary, strike_off_ann)
-    == "no membership ends during a meeting"
-}
-
-test "only a member is checked in or files a request" {
-  var sitting = sample_state(:in_session)
-  strike_off_ann(edit sitting)
-  rule = "only a member is checked in or files a request"
-  expect broken_rule(sitting, secretary, check_in_ann) == rule
-  expect broken_rule(sitting, secretary, db => file_for_ann(edit db, 1)) == rule
-}
-
-test "a meeting only moves forward, and isn't canceled once it has begun" {
-  (planned, sitting) = (sample_state(:planned), sample_state(:in_session))
-  rule = "a meeting is planned, then in session, then adjourned"
-  expect broken_rule(planned, secretary, db => db.meetings.put("agm", meeting_at(:in_session)))
-    is none
-  expect broken_rule(planned, secretary, db => db.meetings.remove("agm")) is none
-  expect broken_rule(sitting, secretary, db => db.meetings.put("agm", meeting_at(:planned))) == rule
-  expect broken_rule(sitting, secretary, db => db.meetings.remove("agm")) == rule
-  expect broken_rule(planned, secretary, db => db.meetings.put("agm", meeting_at(:adjourned)))
-    == rule
-  expect broken_rule(planned, secretary, db => db.meetings.put("new", meeting_at(:in_session)))
-    == rule
-}
-
-test "the doors open only on the meeting's day, and a session outlasts that day" {
-  details = details_for(each("2027-02-28", "2027-03-02", "2999-03-01"))
-  sitting = Meeting { details, stage: :in_session }
-  var db = sample_state(:planned)
-  db.meetings.put("agm", Meeting { details })
-  expect broken_rule(db, secretary, later => later.meetings.put("agm", sitting))
-    == "the doors open only on the meeting's day"
-
-  db.meetings.put("agm", sitting)
-  renamed = Meeting { ..sitting, details: MeetingDetails { ..details, title: "General meeting" } }
-  expect broken_rule(db, secretary, later => later.meetings.put("agm", renamed)) is none
-}
-
-fn adjourn(edit db: State, last_roll: Roll) {
-  db.meetings.put("agm", Meeting { ..meeting_at(:adjourned), last_roll })
-}
-
-test "a meeting adjourns only on the hall's own roll" {
-  sitting = quorate_state()
-  honest = sitting.call_roll("agm")
-  expect broken_rule(sitting, secretary, db => adjourn(edit db, honest)) is none
-
-  var invented = copy honest, shortened = copy honest
-  invented.carriers["cy"] = "ann"
-  _ = shortened.names.swap_remove("cy")
-  expect broken_rule(sitting, secretary, db => adjourn(edit db, each(invented, shortened)))
-    == "a meeting's last roll is the hall's as it adjourns"
-}
-
-fn set_count(edit db: State, tally: Tally?) {
-  motion = db.motions.get(("agm", "1")) else panic("it has been opened")
-  db.motions.put(("agm", "1"), Motion { ..motion, tally })
-}
-
-test "a motion is voted on in session, is counted before the meeting adjourns, and stays closed" {
-  var voting = quorate_state()
-  frozen = voting.call_roll("agm")
-  expect broken_rule(sample_state(:planned), secretary, db => open_motion(edit db, frozen))
-    == "a motion is opened and counted only in session"
-
-  open_motion(edit voting, frozen)
-  expect broken_rule(voting, secretary, db => adjourn(edit db, frozen))
-    == "a meeting isn't adjourned while a motion is open"
-
-  set_count(edit voting, Tally { in_favor: 2, against: 0, abstaining: 0 })
-  expect broken_rule(voting, secretary, db => adjourn(edit db, frozen)) is none
-  expect broken_rule(voting, secretary, db => set_count(edit db, none))
-    == "a counted motion stays closed"
-}
-
 test "a motion's row can't hold a count that's larger than its roll, or that has no roll" {
   opening = Opening { at: Moment.epoch(), roll: quorate_state().call_roll("agm") }
   expect fits_roll(Tally { in_favor: 1, against: 0, abstaining: 1 }, opening)
@@ -448,7 +384,7 @@ test "a motion's row can't hold a count that's larger than its roll, or that has
   expect not fits_roll(Tally { in_favor: 0, against: 0, abstaining: 0 }, none)
 }
 
-// ## Motions by name
+// ## Votes
 
 const by_name = Wording { title: "New press", text: "", method: :by_name }
 
@@ -528,6 +464,8 @@ test "the count of a motion by name is the sum of its votes" {
   expect broken_rule(voting, secretary, db => db.votes.remove(("agm", "1", "cy"))) == rule
 }
 
+// ## Instructions
+
 fn instruct(edit db: State, grower_id: Str, direction: Direction = :against) {
   db.instructions.put(("agm", "1", grower_id), Private(grower_id, direction))
 }
@@ -577,31 +515,92 @@ test "a carried vote goes as its grower instructed, and no other is marked as in
     == rule
 }
 
-// ## Invariants
+// ## The journal
 
-test "an instruction is a member's own, on a motion by name" {
-  var planned = sample_state(:planned)
-  rule = "an instruction is a member's own, on a motion by name"
-  expect broken_rule(planned, "ann", db => instruct(edit db, "ann")) == rule
-  planned.motions.put(("agm", "1"), Motion { wording: Wording { title: "Loan", text: "" } })
-  expect broken_rule(planned, "ann", db => instruct(edit db, "ann")) == rule
-
-  planned.motions.put(("agm", "1"), Motion { wording: by_name })
-  borrowed = Private("bo", Direction.against)
-  expect broken_rule(planned, "ann", db => db.instructions.put(("agm", "1", "ann"), borrowed))
-    == rule
-  instruct(edit planned, "ann")
-  expect broken_rule(planned, secretary, strike_off_ann) == rule
+test "the journal is only ever added to" {
+  var sitting = sample_state(:in_session)
+  entry = sample_entry()
+  sitting.journal.put(("agm", "1"), entry)
+  expect broken_rule(sitting, secretary, db => db.journal.put(("agm", "2"), entry)) is none
+  expect broken_rule(sitting, secretary, db => db.journal.remove(("agm", "1")))
+    == "the journal is only ever added to"
 }
 
-test "a vote is its grower's own, and a start refuses one that's off the roll" {
-  var voting = voting_state()
-  borrowed = Vote { direction: Private("ann", Direction.against), source: :secretary }
-  expect broken_rule(voting, secretary, db => db.votes.put(("agm", "1", "cy"), borrowed))
-    == "a vote is its grower's own, and is on its motion's roll"
+test "a grower can't fill or forge the journal" {
+  var sitting = sample_state(:in_session)
+  rule = "a grower can't fill or forge the journal"
+  own = JournalEntry {
+    ..sample_entry(),
+    account_id: "ann",
+    event: :request_changed("ann"),
+    recorded_by: "ann",
+  }
 
-  cast(edit voting, "di", :secretary)
-  expect not has_valid_votes(State {}, voting)
+  forged =
+    each(JournalEntry { ..own, account_id: "bo" }, JournalEntry { ..own, event: :arrived("ann") })
+  expect broken_rule(sitting, "ann", db => db.journal.put(("agm", "a"), forged)) == rule
+  expect broken_rule(sitting, "ann", db => {
+    for id in ["a", "b"] { db.journal.put(("agm", id), own) }
+  }) == rule
+
+  for number in 0..19 { sitting.journal.put(("agm", "{number}"), own) }
+  expect broken_rule(sitting, "ann", db => db.journal.put(("agm", "a"), own)) is none
+  sitting.journal.put(("agm", "19"), own)
+  expect broken_rule(sitting, "ann", db => db.journal.put(("agm", "a"), own)) == rule
+}
+
+test "a linked account signs the journal with its grower's name, even if it's a secretary's" {
+  var sitting = sample_state(:in_session)
+  account_id = each("luc", secretary)
+  sitting.growers.put("luc", Grower { ..grower("Luc Roux"), account_id })
+  unsigned = JournalEntry { ..sample_entry(), account_id, event: :request_changed("Luc Roux") }
+  own = JournalEntry { ..unsigned, recorded_by: "Luc Roux" }
+  forged = each(unsigned, JournalEntry { ..unsigned, recorded_by: "Admin" })
+  expect broken_rule(sitting, account_id, db => db.journal.put(("agm", "1"), own)) is none
+  expect broken_rule(sitting, account_id, db => db.journal.put(("agm", "1"), forged))
+    == "a linked account signs the journal with its grower's name"
+}
+
+fn relink_ann(edit db: State, account_id: Text?, meeting_ids: [Str], events: [Event]) {
+  link_ann(edit db, account_id)
+  for meeting_id in meeting_ids {
+    for at, event in events {
+      db.journal.put((meeting_id, "{at}"), JournalEntry { ..sample_entry(), event })
+    }
+  }
+}
+
+test "a link that changes is in the journal of every meeting in session" {
+  var sitting = sample_state(:in_session)
+  sitting.meetings.put("other", meeting_at(:in_session))
+  (linked, unlinked) = (Event.account_linked("ann"), Event.account_unlinked("ann"))
+  sitting.journal.put(("other", "earlier"), JournalEntry { ..sample_entry(), event: unlinked })
+  both = ["agm", "other"]
+  expect broken_rule(sitting, secretary, db => relink_ann(edit db, none, both, [unlinked])) is none
+  expect broken_rule(sitting, secretary, db => relink_ann(edit db, "mal", both, [unlinked, linked]))
+    is none
+  expect broken_rule(
+    sitting,
+    secretary,
+    db => each(
+      link_ann(edit db, none),
+      relink_ann(edit db, none, ["agm"], [unlinked]),
+      relink_ann(edit db, none, both, [linked]),
+      relink_ann(edit db, none, both, [:account_unlinked("bo")]),
+      relink_ann(edit db, "mal", both, [unlinked]),
+      relink_ann(edit db, "mal", both, [linked]),
+    ),
+  ) == "a link that changes is in the journal of every meeting in session"
+}
+
+// ## Invariants
+
+// A rule would stop a change first, so this only comes up in rows that another release saved.
+test "a start refuses a check-in at a meeting that hasn't begun" {
+  var saved = quorate_state()
+  expect has_valid_check_ins(State {}, saved)
+  saved.meetings.put("agm", meeting_at(:planned))
+  expect not has_valid_check_ins(State {}, saved)
 }
 
 test "a request is its grower's own, and its meeting exists" {
@@ -629,10 +628,27 @@ test "a roll isn't frozen if a stray row has put a stranger on it" {
   expect broken_rule(sitting, secretary, db => adjourn(edit db, padded)) == rule
 }
 
-// A rule would stop a change first, so this only comes up in rows that another release saved.
-test "a start refuses a check-in at a meeting that hasn't begun" {
-  var saved = quorate_state()
-  expect has_valid_check_ins(State {}, saved)
-  saved.meetings.put("agm", meeting_at(:planned))
-  expect not has_valid_check_ins(State {}, saved)
+test "a vote is its grower's own, and a start refuses one that's off the roll" {
+  var voting = voting_state()
+  borrowed = Vote { direction: Private("ann", Direction.against), source: :secretary }
+  expect broken_rule(voting, secretary, db => db.votes.put(("agm", "1", "cy"), borrowed))
+    == "a vote is its grower's own, and is on its motion's roll"
+
+  cast(edit voting, "di", :secretary)
+  expect not has_valid_votes(State {}, voting)
+}
+
+test "an instruction is a member's own, on a motion by name" {
+  var planned = sample_state(:planned)
+  rule = "an instruction is a member's own, on a motion by name"
+  expect broken_rule(planned, "ann", db => instruct(edit db, "ann")) == rule
+  planned.motions.put(("agm", "1"), Motion { wording: Wording { title: "Loan", text: "" } })
+  expect broken_rule(planned, "ann", db => instruct(edit db, "ann")) == rule
+
+  planned.motions.put(("agm", "1"), Motion { wording: by_name })
+  borrowed = Private("bo", Direction.against)
+  expect broken_rule(planned, "ann", db => db.instructions.put(("agm", "1", "ann"), borrowed))
+    == rule
+  instruct(edit planned, "ann")
+  expect broken_rule(planned, secretary, strike_off_ann) == rule
 }
