@@ -6,6 +6,7 @@ import server/backend { Staff, Tx, User }
 import ./access
 import ./instructions
 import ./pasted
+import ./spelling
 import ./state { GrowerDetails, State }
 
 pub data Grower { key id: Text, details: GrowerDetails, has_account: Bool, is_member: Bool }
@@ -131,7 +132,7 @@ fn details_in(cells: [Text]) -> GrowerDetails? {
 }
 
 fn check_is_one_line(text: Str) {
-  if not state.is_one_line(text) {
+  if not spelling.is_one_line(text) {
     fail calls.invalid("A name or an estate can't have a line break.")
   }
 }
@@ -139,7 +140,7 @@ fn check_is_one_line(text: Str) {
 // A roll lists people by name, so two growers can't share one.
 fn check_new_name(db: State, name: Str, grower_id: Str) {
   check_is_one_line(name)
-  for holder in db.growers.all_with_key(it => it.name, state.as_read(name)) {
+  for holder in db.growers.all_with_key(it => it.name, spelling.as_read(name)) {
     if holder.key() == grower_id { continue }
     taken = holder.value().details.name
     fail calls.invalid(

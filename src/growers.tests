@@ -1,6 +1,5 @@
 import calls { Edit }
 import test_tabs { css }
-import unicode
 import server/scenarios { TestClient }
 import ./account { joined, signed_in }
 import ./cooperative { details_for, enrolled }
@@ -28,34 +27,14 @@ test "the secretary adds growers, who are listed by name" with test_tabs {
   })
 }
 
-test "nobody is put on the register twice" {
-  play(() => {
-    secretary = signed_in("admin")
-    _ = enrolled(secretary, "Émile Fabre")
-    expect enrolled(secretary, " émile FABRE") fails e
-      and e.message.starts_with("Émile Fabre is already on the register.")
-  })
-}
-
-test "a second space doesn't give a grower a second vote" {
-  play(() => {
-    secretary = signed_in("admin")
-    _ = enrolled(secretary, "Luc Roux")
-    expect enrolled(secretary, "Luc  Roux") fails e
-      and e.message.starts_with("Luc Roux is already on the register.")
-  })
-}
-
-test "no dash, apostrophe or space around one gives a grower a second vote" {
-  play(() => {
-    coop = cooperative.founded(
-      "EARL Vidal - Roux\nJean-Pierre d'Arc\nJean Le Roux",
-      details_for("2027-03-01"),
-    )
-    twins: [UserName] = [
-      "EARL Vidal – Roux",
-      "EARL Vidal-Roux",
-      "earl vidal roux",
+// spelling.tests has every way in which two names can read alike.
+const twins: List<(UserName, List<UserName>)> = [
+  ("Émile Fabre", ["Émile Fabre", " émile FABRE"]),
+  ("Luc Roux", ["Luc  Roux"]),
+  ("EARL Vidal - Roux", ["EARL Vidal – Roux", "EARL Vidal-Roux", "earl vidal roux"]),
+  (
+    "Jean-Pierre d'Arc",
+    [
       "Jean–Pierre d'Arc",
       "Jean Pierre d' Arc",
       "Jean-Pierre d\u{2018}Arc",
@@ -63,70 +42,33 @@ test "no dash, apostrophe or space around one gives a grower a second vote" {
       "Jean-Pierre d\u{2bc}Arc",
       "Jean-Pierre d\u{b4}Arc",
       "Jean-Pierre d`Arc",
-    ]
+    ],
+  ),
+  (
+    "Marie\u{2011}Ève\u{a0}d’Arc",
+    ["Marie-Ève d'Arc", "MARIE\u{2010}ÈVE\u{202f}D’ARC", "Marie-\u{ad}Ève \u{200e} d'Arc"],
+  ),
+]
 
-    taken = "is already on the register"
-    for twin in twins {
-      expect enrolled(coop.secretary, twin) fails e and e.message.contains(taken)
-      expect coop.secretary.send(Server.growers.add_pasted(twin)) fails e
-        and e.message.contains(taken)
-      expect coop.rename("Jean Le Roux", twin) fails e and e.message.contains(taken)
+test "a name that reads like a grower's is refused, whether it's added, pasted or a correction" {
+  play(() => {
+    coop = cooperative.founded("Jean Le Roux", details_for("2027-03-01"))
+    for (taken, respellings) in twins {
+      _ = enrolled(coop.secretary, taken)
+      refusal = "{taken} is already on the register."
+      for twin in respellings {
+        expect enrolled(coop.secretary, twin) fails e and e.message.starts_with(refusal)
+        expect coop.secretary.send(Server.growers.add_pasted(twin)) fails e
+          and e.message.contains(refusal)
+        expect coop.rename("Jean Le Roux", twin) fails e and e.message.starts_with(refusal)
+      }
     }
 
-    coop.secretary.send(
-      Server.growers.add_pasted("Jean Leroux\nJean Le Roux fils\nEARL Vidal - Röux")
-    )
-    coop.rename("EARL Vidal - Roux", "EARL Vidal-Roux")
-    expect coop.secretary.send(Server.growers.list()).size == 6
-  })
-}
-
-// Keyboards, word processors and spreadsheets each have their own way to write these.
-table Space      | written: Str {
-  plain          | " "
-  double         | "  "
-  no_break       | "\u{a0}"
-  narrow         | "\u{202f}"
-  direction_mark | " \u{200e} "
-}
-
-table Hyphen  | written: Str {
-  plain       | "-"
-  typographic | "\u{2010}"
-  no_break    | "\u{2011}"
-  with_soft   | "-\u{ad}"
-}
-
-table Apostrophe | written: Str {
-  straight       | "'"
-  curly          | "’"
-  letter         | "\u{2bc}"
-}
-
-type Spelling { hyphen: Hyphen, space: Space, apostrophe: Apostrophe, is_in_capitals: Bool }
-
-fn Spelling.name(self) -> UserName {
-  typed = "Marie{@hyphen.written}Ève{@space.written}d{@apostrophe.written}Arc"
-  UserName.of(if @is_in_capitals { unicode.upper(typed) } else { typed }) else panic("it's a name")
-}
-
-test "a name that reads like a grower's is refused, whether it's added, pasted or a correction" (
-  first: Spelling,
-  second: Spelling,
-) {
-  play(() => {
-    secretary = signed_in("admin")
-    (_, other) = (enrolled(secretary, first.name()), enrolled(secretary, "Marie-Ève Darc"))
-    twin = GrowerDetails { name: second.name(), estate: "" }
-    correction = Edit.of(GrowerDetails { name: "Marie-Ève Darc", estate: "" }, twin)
-    replies = [
-      secretary.post_call(Server.growers.add(twin)),
-      secretary.post_call(Server.growers.add_pasted(twin.name)),
-      secretary.post_call(Server.growers.update(other, correction)),
-    ]
-
-    expect replies.all(reply => reply.contains("is already on the register"))
-    expect secretary.send(Server.growers.list()).size == 2
+    // Other words or an accent make another name, and a grower can respell their own.
+    others = "Jean Leroux\nJean Le Roux fils\nEARL Vidal - Röux\nMarie-Ève Darc"
+    coop.secretary.send(Server.growers.add_pasted(others))
+    coop.rename("Jean Le Roux", "Jean Le-Roux")
+    expect coop.secretary.send(Server.growers.list()).size == 10
   })
 }
 

@@ -2,7 +2,7 @@
 // separator, and here a cell ends at either a tab or a semicolon.
 import scan { Scanner }
 import unicode
-import ./state { is_line_break }
+import ./spelling { is_line_break }
 
 // `line` is where the row begins, from 1. It has no cells if a quote in it isn't closed, or has
 // more text after it, and is then the last row.

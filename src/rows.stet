@@ -10,14 +10,9 @@ pub type Title = Text
 
 pub type Place = Text where it.char_count() <= 120, "Keep this to 120 characters."
 
+// A new name or estate has to be one line. Its type can't say so, since an earlier release saved
+// some that aren't.
 pub data GrowerDetails { name: UserName, estate: Place }
-
-// A name or an estate can't say this in its type, since an earlier release saved some that fail it.
-pub fn is_one_line(text: Str) -> Bool { not text.chars.any(is_line_break) }
-
-pub fn is_line_break(c: Char) -> Bool {
-  c is '\n' | '\r' | '\u{b}' | '\u{c}' | '\u{85}' | '\u{2028}' | '\u{2029}'
-}
 
 // A grower who has left the cooperative keeps their row, since old requests name them.
 pub data Grower { details: GrowerDetails, account_id: Text? = none, is_member: Bool = true }
@@ -29,24 +24,6 @@ pub GrowerIndexes is store.Indexes<Text, Grower> {
     @name.add(as_read(grower.details.name))  // `State.rules` keeps new names unique.
     if grower.account_id is some(account_id) { @account.add_unique(account_id) }
   }
-}
-
-// Two names give the same text if they have the same words in the same order. Case and marks that
-// aren't drawn make no difference, but an accent does.
-pub fn as_read(name: Str) -> Text {
-  var drawn = ""
-  for c in unicode.name_key(name).chars {
-    if unicode.is_default_ignorable(c) { continue }
-    drawn.push_char(if is_punctuation(c) { ' ' } else { c })
-  }
-
-  unicode.words(drawn).join(" ")
-}
-
-// Unicode counts some dashes and apostrophes as symbols, and these apostrophes as letters.
-fn is_punctuation(c: Char) -> Bool {
-  unicode.is_punctuation_or_symbol(c)
-    or c is '\u{2b9}'..='\u{2bf}' | '\u{2c8}' | '\u{2ca}' | '\u{2cb}' | '\u{2ee}' | '\u{a78c}'
 }
 
 pub type Stage = planned | in_session | adjourned

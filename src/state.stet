@@ -14,7 +14,6 @@ part rules/register
 part rules/votes
 
 import time
-import unicode
 import server/members
 import server/private_rows { Private }
 import server/saved_state
@@ -25,6 +24,7 @@ import ./allocation
 import ./france
 import ./roll { Move, Roll }
 import ./roles { Role }
+import ./spelling { as_read, is_one_line }
 
 pub type State {
   pub names: store.Table<Text, UserName> = store.Table(),  // by account

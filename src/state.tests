@@ -129,59 +129,6 @@ test "no grower is given a name that reads like another's, but an older pair can
   expect broken_rule(register, secretary, db => db.growers.put("twin", mended)) is none
 }
 
-// Unicode files some apostrophes as letters or as accents, and the minus sign as a symbol.
-const lookalikes = "`´\u{2b9}\u{2bb}\u{2bc}\u{2bd}\u{2be}\u{2c8}\u{2ca}\u{2cb}\u{384}\u{1fbd}\u{a78b}\u{a78c}\u{ff40}\u{2212}"
-
-// Every space and punctuation mark that there is.
-fn every_separator() -> List<Char> {
-  var found = lookalikes.chars.list()
-  for code in 0..0x20000 {
-    c = Char.of(code) else continue
-    if c.is_space() or unicode.category(c).label.starts_with("P") { found.push(c) }
-  }
-
-  found
-}
-
-const separators: List<Char> = every_separator()
-
-test "any space or punctuation mark only separates words" {
-  for c in separators {
-    expect as_read("Le{c}Roux") == as_read("Le Roux") and as_read("Le{c}Roux") != as_read("Leroux")
-  }
-}
-
-table Word | spellings: [Str; 2] {
-  le       | ["Le", "LE"]
-  roux     | ["Roux", "ro\u{ad}ux"]
-  leroux   | ["Leroux", "Le\u{200b}Roux"]
-  accented | ["Röux", "RO\u{308}UX"]
-  two      | ["2", "\u{200e}2"]
-}
-
-type Typing { is_respelled: Bool, marks: [u16; 2] }
-
-fn typed(words: [Word], typings: [Typing]) -> Text {
-  var name = ""
-  for at, word in words {
-    name.add(word.spellings[Int(typings[at].is_respelled)])
-    for mark in typings[at].marks { name.push_char(separators[Int(mark) % separators.size]) }
-  }
-
-  name
-}
-
-test "two names read alike just when they have the same words in the same order" (
-  words: [Word; 3],
-  others: [Word; 3],
-  first: [Typing; 3],
-  second: [Typing; 3],
-) {
-  one = words[..each(1..=3)]
-  other = each(one, others[..1], others[..2], [words[1], words[0], words[2]][..])
-  expect (as_read(typed(one, first)) == as_read(typed(other, second))) == (one == other)
-}
-
 test "no grower is given a name or an estate with a line break, but an older one may stay" {
   var register = State {}
   broken = Grower {
