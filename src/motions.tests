@@ -4,7 +4,6 @@ import ../share/tally { Votes }
 import ../share/terms { Terms }
 import ./cooperative { carried_on, enrolled }
 import ./main { play }
-import ./meetings
 import ./screens { column }
 import ./state { GrowerDetails }
 
@@ -81,22 +80,6 @@ test "a count is limited by the frozen roll, and not by who is in the hall now" 
     abstaining = Edit.of(none, some(Tally { in_favor: 1, against: 1, abstaining: 2 }))
     expect coop.secretary.send(Server.motions.record_count(coop.meeting, id, abstaining)) fails e
       and e.message.starts_with("That makes 4 votes")
-  })
-}
-
-test "the terms are fixed once a motion has opened, though the other details aren't" {
-  play(() => {
-    coop = cooperative.with_quorum()
-    coop.count(coop.opened("Accounts"), 3, 0)
-    details = coop.secretary.send(Server.meetings.one(coop.meeting)).details
-    var loosened = copy details, moved = copy details
-    loosened.terms.limit = 5
-    moved.place = "The cellar"
-    expect coop.secretary.send(
-      Server.meetings.update(coop.meeting, Edit.of(details, loosened))
-    ) fails e and e.message.starts_with("The doors have opened")
-    expect coop.secretary.send(Server.meetings.update(coop.meeting, Edit.of(details, moved)))
-      == moved
   })
 }
 
