@@ -1,8 +1,8 @@
-import test_tabs { BrowserTab, css }
+import test_tabs { css }
 import server/scenarios { becomes_true }
 import ./cooperative
 import ./main { play }
-import ./screens { column }
+import ./screens { column, pick }
 
 with scenarios
 
@@ -158,11 +158,6 @@ test "each meeting has its own requests and its own hall" {
 }
 
 // ## Through the page
-
-fn pick(tab: BrowserTab, field: Str, search: Str) {
-  tab.type(field, search)
-  tab.press_in(field, "enter")
-}
 
 test "a grower ranks their neighbors, follows their vote, and withdraws" with test_tabs {
   play(() => {

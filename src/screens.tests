@@ -1,4 +1,4 @@
-// Reading back what a page shows, for the tests of any feature.
+// Working a page and reading back what it shows, for the tests of any feature.
 import test_tabs { BrowserTab, css }
 import server/scenarios { becomes_true }
 
@@ -6,6 +6,12 @@ import server/scenarios { becomes_true }
 pub fn expect_texts(tab: BrowserTab, selector: Str, expected: List<Text>) {
   _ = becomes_true(5s, () => tab.texts(css(selector)) == expected)
   expect tab.texts(css(selector)) == expected
+}
+
+// Chooses the first grower whom a search finds.
+pub fn pick(tab: BrowserTab, field: Str, search: Str) {
+  tab.type(field, search)
+  tab.press_in(field, "enter")
 }
 
 // ## Tables
