@@ -25,12 +25,12 @@ None.
 - A meeting is planned, then in session, then adjourned, and never goes back. It's only canceled while it's planned.
 - The doors open only on the meeting's own day in France. From then on its day, starting time, quorum and carrying limit never change.
 - No membership ends while a meeting is in session, so nobody reaches a quorum by shortening the register.
-- A meeting adjourns on the hall's roll, with no motion open, and nothing about it changes afterward. Its pages keep the names on that roll, whoever is renamed. Only someone who isn't on it, such as a former member whom a request still named, goes by their present name.
+- A meeting adjourns on the hall's roll, with no motion open, and nothing about it changes afterward. Renaming a grower who is on that roll changes none of its pages, and its requests and instructions have the names that the roll does. Only someone who isn't on it, such as a former member whom a request still named, goes by their present name.
 - What's already on record keeps its result, its roll and its journal in every later release.
 
 ### Motions
 - A motion opens only in session and with a quorum, and only one is open at a time. Once it's counted, it stays closed.
-- Its roll is the hall's at the moment when it opens, and never changes afterward. Nor does its wording, which includes its majority and how it's taken.
+- Its roll is the hall's at the moment when it opens, and never changes afterward, even in its names. Nor does its wording, which includes its majority and how it's taken.
 - A count never has more votes than the motion's roll.
 - A simple majority adopts just when more votes are for than against.
 - Two thirds adopts just when the votes for are at least two thirds of all the votes on the frozen roll, so abstentions and votes not cast don't help it. The exception is a motion that was opened before that rule came in. It goes by two thirds of the votes for and against, with at least one for, also if its count is corrected.
